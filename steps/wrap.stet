@@ -1,0 +1,37 @@
+// Breaks the tokens into lines.
+
+import ../arctags { Extent, Rect }
+
+// The room that a token takes, which may be more than its own width.
+pub data Column { width: Int, gap_before: Int }
+
+// Where a column ended up.
+pub data Cell { line: Size, left: Int, right: Int }
+
+// The first and last tokens of a line.
+pub data Row { first: Size, last: Size }
+
+pub data Wrapped { cells: List<Cell>, rows: List<Row> }
+
+// Fills each line with as many columns as fit. The gap at a line break is dropped.
+pub fn wrap(columns: [Column], page_width: Int) -> Wrapped {
+  var cells = List<Cell>(), rows = List<Row>()
+  for at, column in columns {
+    if at > 0 and cells[at - 1].right + column.gap_before + column.width <= page_width {
+      left = cells[at - 1].right + column.gap_before
+      cells.push(Cell { line: rows.size - 1, left, right: left + column.width })
+      rows[rows.size - 1].last = at
+    } else {
+      cells.push(Cell { line: rows.size, left: 0, right: column.width })
+      rows.push(Row { first: at, last: at })
+    }
+  }
+
+  Wrapped { cells, rows }
+}
+
+// Returns the box of a token that's centered in this cell, and stands on `bottom`.
+pub fn Cell.hold(self, token: Extent, bottom: Int) -> Rect {
+  left = @left + (@right - @left - token.width) / 2
+  Rect { left, top: bottom - token.height, right: left + token.width, bottom }
+}
