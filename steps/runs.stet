@@ -1,0 +1,61 @@
+// Cuts the horizontal part of a bracket or an arc at the line breaks, and finds its label a place.
+
+import ../arctags { Extent }
+
+// A position along the wrapped text.
+pub data Place { line: Size, x: Int }
+
+// A part of one line. Both of its ends belong to it.
+pub data Stretch { left: Int, right: Int }
+
+// A bracket or an arc that has no level yet. It has a stretch for each line from first_line on, and
+// its label is over the one at label_at.
+pub data Run {
+  first_line: Size,
+  stretches: List<Stretch>,
+  label: Extent,
+  label_at: Size,
+  label_left: Int,
+}
+
+pub fn Stretch.width(self) -> Int { @right - @left }
+pub fn Stretch.middle(self) -> Int { @left + @width() / 2 }
+
+// Returns the run from start to end. On a line that it runs off, it stops at that line's entry in
+// line_ends.
+pub fn cut(start: Place, end: Place, label: Extent, line_ends: [Int], page_width: Int) -> Run {
+  stretches = List.filled_by(end.line - start.line + 1, at => {
+    line = start.line + at
+    Stretch {
+      left: if line == start.line { start.x } else { 0 },
+      right: if line == end.line { end.x } else { line_ends[line] },
+    }
+  })
+
+  // The earlier the label comes, the sooner a reader knows what they're following.
+  label_at = stretches.find_where(stretch => stretch.width() >= label.width)
+    else stretches.find_max_by(stretch => stretch.width())
+    else panic("a run has a stretch")
+
+  // A label that's wider than its stretch overhangs it, but not the edge of the page.
+  centered = stretches[label_at].left + (stretches[label_at].width() - label.width) / 2
+  label_left = centered.clamp(0, page_width - label.width)
+  Run { first_line: start.line, stretches, label, label_at, label_left }
+}
+
+pub fn Run.last_line(self) -> Int { @first_line + @stretches.size - 1 }
+
+// Returns the space that a stretch takes on its level, including any label that overhangs it.
+pub fn Run.footprint(self, at: Size) -> Stretch {
+  stretch = @stretches[at]
+  if at != @label_at { return stretch }
+  Stretch {
+    left: min(stretch.left, @label_left),
+    right: max(stretch.right, @label_left + @label.width),
+  }
+}
+
+// Returns the room that a stretch needs above it.
+pub fn Run.headroom(self, at: Size) -> Int {
+  if at == @label_at { @label.height } else { 0 }
+}
