@@ -5,6 +5,10 @@
 
 pub module
 
+import ./steps/checks
+import ./steps/floors
+import ./steps/marks
+import ./steps/stack
 import ./steps/wrap { Column }
 
 // With this limit, no page that fits in memory can overflow a coordinate.
@@ -19,50 +23,91 @@ pub type Gap = Int where 1 <= it <= max_length
 // The measured size of a token or a label, with any padding that it should have.
 pub data Extent { width: Length, height: Length }
 
+// A tag over the tokens from first to last, including both. Spans may nest, cross or coincide.
+pub data Span { first: Int, last: Int, label: Extent }
+
 // The defaults suit text that's about 16 units tall.
 pub data Spacing {
   word_gap: Gap = 8,   // The least space between two tokens.
   line_gap: Gap = 16,  // The space between two lines.
+  // The space under each level of brackets. Their ends reach halfway down it.
+  bracket_gap: Gap = 6,
 }
 
+pub data Point { x: Int, y: Int }
 pub data Rect { left: Int, top: Int, right: Int, bottom: Int }
 
 // A line holds the tokens from first_token to last_token, and all that's stacked above them.
 pub data Line { first_token: Size, last_token: Size, top: Int, height: Int }
 
-// The tokens are in the order that they were given.
-pub data Layout { tokens: List<Rect>, lines: List<Line>, height: Int }
+// The horizontal stroke that a bracket has on one line. Level 0 is nearest the tokens.
+pub data Piece { line: Size, level: Size, left: Int, right: Int, y: Int }
 
-pub type Problem = page_too_narrow(Int)  // It holds the least width that would do.
+// A bracket. It rises from one point, runs along its pieces, and comes down at the other.
+pub data Mark {
+  from: Point,
+  to: Point,
+  pieces: List<Piece>,  // There's one for each line that it crosses, in reading order.
+  label: Rect,
+  label_piece: Size,  // The index of the piece that the label stands on.
+}
+
+// The tokens and brackets are in the order that the tokens and spans were given.
+pub data Layout { tokens: List<Rect>, brackets: List<Mark>, lines: List<Line>, height: Int }
+
+pub type Problem =
+  | bad_span(Size)        // The span at this index runs backward, or past the tokens.
+  | page_too_narrow(Int)  // A token or a label doesn't fit. This is the least width that would do.
 
 Problem is Shown {
   fn text(self) -> Text {
     match self {
+      :bad_span(index) => "span {index} isn't a range of the tokens"
       :page_too_narrow(needed) => "the page has to be at least {needed} wide"
     }
   }
 }
 
-pub fn lay_out(tokens: [Extent], page_width: Length, spacing: Spacing = Spacing {}) -> Layout
-    fails Problem {
-  needed = tokens.map(token => token.width).max() else 0
-  if needed > page_width { fail :page_too_narrow(needed) }
+pub fn lay_out(
+  tokens: [Extent],
+  spans: [Span],
+  page_width: Length,
+  spacing: Spacing = Spacing {},
+) -> Layout fails Problem {
+  checks.check_input(tokens, spans, page_width)
 
+  // First everything gets its x.
   columns = tokens.map(token => Column { width: token.width, gap_before: spacing.word_gap })
   text = wrap.wrap(columns, page_width)
+  bracket_runs = marks.bracket_runs(spans, text, page_width)
 
-  var lines = List<Line>(), height = 0
-  for row in text.rows {
-    top = if lines.is_empty() { 0 } else { height + spacing.line_gap }
-    tallest = tokens[row.first..=row.last].map(token => token.height).max() else 0
-    lines.push(Line { first_token: row.first, last_token: row.last, top, height: tallest })
-    height = top + tallest
+  // Then the levels decide how tall each line is, and so everything's y.
+  bracket_tier = stack.stack(bracket_runs, text.rows.size, spacing.bracket_gap)
+  page = floors.of_page(tokens, text.rows, bracket_tier.bands, spacing.line_gap)
+
+  Layout {
+    tokens: List.filled_by(tokens.size, at => {
+      text.cells[at].hold(tokens[at], page.lines[text.cells[at].line].bottom())
+    }),
+    brackets: marks.brackets(bracket_runs, bracket_tier, page.bracket_floors, spacing),
+    lines: page.lines,
+    height: page.lines.last()?.bottom() else 0,
+  }
+}
+
+pub fn Line.bottom(self) -> Int { @top + @height }
+
+// Returns the points to join, as one path for each line. The first path starts at `from`, and the
+// last one ends at `to`.
+pub fn Mark.paths(self) -> List<List<Point>> {
+  var paths = List<List<Point>>()
+  for at, piece in @pieces {
+    var path = List<Point>()
+    if at == 0 { path.push(@from) }
+    path.extend([Point { x: piece.left, y: piece.y }, Point { x: piece.right, y: piece.y }])
+    if at == @pieces.size - 1 { path.push(@to) }
+    paths.push(path)
   }
 
-  boxes = List.filled_by(tokens.size, at => {
-    line = lines[text.cells[at].line]
-    text.cells[at].hold(tokens[at], line.top + line.height)
-  })
-
-  Layout { tokens: boxes, lines, height }
+  paths
 }
