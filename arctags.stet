@@ -8,8 +8,9 @@ pub module
 import ./steps/checks
 import ./steps/floors
 import ./steps/marks
+import ./steps/spread
 import ./steps/stack
-import ./steps/wrap { Column }
+import ./steps/wrap
 
 // With this limit, no page that fits in memory can overflow a coordinate.
 pub const max_length = 2_147_483_647
@@ -77,8 +78,7 @@ pub fn lay_out(
   checks.check_input(tokens, spans, page_width)
 
   // First everything gets its x.
-  columns = tokens.map(token => Column { width: token.width, gap_before: spacing.word_gap })
-  text = wrap.wrap(columns, page_width)
+  text = wrap.wrap(spread.columns(tokens, spans, spacing), page_width)
   bracket_runs = marks.bracket_runs(spans, text, page_width)
 
   // Then the levels decide how tall each line is, and so everything's y.
