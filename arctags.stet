@@ -27,6 +27,12 @@ pub data Extent { width: Length, height: Length }
 // A tag over the tokens from first to last, including both. Spans may nest, cross or coincide.
 pub data Span { first: Int, last: Int, label: Extent }
 
+// What an arc lands on, by its index among the tokens or the spans.
+pub type Anchor = token(Int) | span(Int)
+
+// An arc to draw. It may point either way, or loop back to where it starts.
+pub data Relation { from: Anchor, to: Anchor, label: Extent }
+
 // The defaults suit text that's about 16 units tall.
 pub data Spacing {
   word_gap: Gap = 8,   // The least space between two tokens.

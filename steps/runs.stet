@@ -5,6 +5,8 @@ import ../arctags { Extent }
 // A position along the wrapped text.
 pub data Place { line: Size, x: Int }
 
+pub Place is Ordered
+
 // A part of one line. Both of its ends belong to it.
 pub data Stretch { left: Int, right: Int }
 
