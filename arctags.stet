@@ -6,6 +6,7 @@
 pub module
 
 import ./steps/checks
+import ./steps/feet
 import ./steps/floors
 import ./steps/marks
 import ./steps/spread
@@ -35,10 +36,11 @@ pub data Relation { from: Anchor, to: Anchor, label: Extent }
 
 // The defaults suit text that's about 16 units tall.
 pub data Spacing {
-  word_gap: Gap = 8,   // The least space between two tokens.
-  line_gap: Gap = 16,  // The space between two lines.
-  // The space under each level of brackets. Their ends reach halfway down it.
-  bracket_gap: Gap = 6,
+  word_gap: Gap = 8,     // The least space between two tokens.
+  line_gap: Gap = 16,    // The space between two lines.
+  bracket_gap: Gap = 6,  // The space under each level of brackets. Their ends reach halfway down.
+  arc_gap: Gap = 10,     // The space under each level of arcs, which has to hold an arrowhead.
+  foot_gap: Gap = 8,     // The space between arcs that land on the same thing.
 }
 
 pub data Point { x: Int, y: Int }
@@ -47,29 +49,39 @@ pub data Rect { left: Int, top: Int, right: Int, bottom: Int }
 // A line holds the tokens from first_token to last_token, and all that's stacked above them.
 pub data Line { first_token: Size, last_token: Size, top: Int, height: Int }
 
-// The horizontal stroke that a bracket has on one line. Level 0 is nearest the tokens.
+// The horizontal stroke that a bracket or an arc has on one line. Level 0 is the lowest. Brackets
+// and arcs count their levels separately, and a line's arcs are all above its brackets.
 pub data Piece { line: Size, level: Size, left: Int, right: Int, y: Int }
 
-// A bracket. It rises from one point, runs along its pieces, and comes down at the other.
+// A bracket or an arc. It rises from one point, runs along its pieces, and comes down at the other.
 pub data Mark {
   from: Point,
   to: Point,
+  is_backward: Bool,  // Whether `to` comes before `from` in reading order. A bracket's never does.
   pieces: List<Piece>,  // There's one for each line that it crosses, in reading order.
   label: Rect,
   label_piece: Size,  // The index of the piece that the label stands on.
 }
 
-// The tokens and brackets are in the order that the tokens and spans were given.
-pub data Layout { tokens: List<Rect>, brackets: List<Mark>, lines: List<Line>, height: Int }
+// The tokens, brackets and arcs have the same indexes as the tokens, spans and relations.
+pub data Layout {
+  tokens: List<Rect>,
+  brackets: List<Mark>,
+  arcs: List<Mark>,
+  lines: List<Line>,
+  height: Int,
+}
 
 pub type Problem =
   | bad_span(Size)        // The span at this index runs backward, or past the tokens.
+  | bad_relation(Size)    // The relation at this index names a token or a span that isn't there.
   | page_too_narrow(Int)  // A token or a label doesn't fit. This is the least width that would do.
 
 Problem is Shown {
   fn text(self) -> Text {
     match self {
       :bad_span(index) => "span {index} isn't a range of the tokens"
+      :bad_relation(index) => "relation {index} names a token or a span that isn't there"
       :page_too_narrow(needed) => "the page has to be at least {needed} wide"
     }
   }
@@ -78,42 +90,57 @@ Problem is Shown {
 pub fn lay_out(
   tokens: [Extent],
   spans: [Span],
+  relations: [Relation],
   page_width: Length,
   spacing: Spacing = Spacing {},
 ) -> Layout fails Problem {
-  checks.check_input(tokens, spans, page_width)
+  checks.check_input(tokens, spans, relations, page_width)
 
   // First everything gets its x.
   text = wrap.wrap(spread.columns(tokens, spans, spacing), page_width)
   bracket_runs = marks.bracket_runs(spans, text, page_width)
+  arc_feet = feet.place(relations, text.cells, bracket_runs, spacing.foot_gap)
+  arc_runs = marks.arc_runs(relations, arc_feet, text.rows.size, page_width)
 
   // Then the levels decide how tall each line is, and so everything's y.
   bracket_tier = stack.stack(bracket_runs, text.rows.size, spacing.bracket_gap)
-  page = floors.of_page(tokens, text.rows, bracket_tier.bands, spacing.line_gap)
+  arc_tier = stack.stack(arc_runs, text.rows.size, spacing.arc_gap)
+  page = floors.of_page(tokens, text.rows, bracket_tier.bands, arc_tier.bands, spacing.line_gap)
 
-  Layout {
-    tokens: List.filled_by(tokens.size, at => {
-      text.cells[at].hold(tokens[at], page.lines[text.cells[at].line].bottom())
-    }),
-    brackets: marks.brackets(bracket_runs, bracket_tier, page.bracket_floors, spacing),
-    lines: page.lines,
-    height: page.lines.last()?.bottom() else 0,
-  }
+  boxes = List.filled_by(tokens.size, at => {
+    text.cells[at].hold(tokens[at], page.lines[text.cells[at].line].bottom())
+  })
+
+  brackets = List.filled_by(spans.size, at => {
+    pieces = marks.pieces_of(bracket_runs, at, bracket_tier, page.bracket_floors)
+    marks.bracket(bracket_runs[at], pieces, tick: spacing.bracket_gap / 2)
+  })
+
+  arcs = List.filled_by(relations.size, at => {
+    pieces = marks.pieces_of(arc_runs, at, arc_tier, page.arc_floors)
+    marks.arc(arc_runs[at], pieces, relations[at], arc_feet[at], boxes, brackets)
+  })
+
+  height = page.lines.last()?.bottom() else 0
+  Layout { tokens: boxes, brackets, arcs, lines: page.lines, height }
 }
 
 pub fn Line.bottom(self) -> Int { @top + @height }
 
 // Returns the points to join, as one path for each line. The first path starts at `from`, and the
-// last one ends at `to`.
+// last one ends at `to`, which is where an arrowhead goes.
 pub fn Mark.paths(self) -> List<List<Point>> {
   var paths = List<List<Point>>()
-  for at, piece in @pieces {
-    var path = List<Point>()
-    if at == 0 { path.push(@from) }
-    path.extend([Point { x: piece.left, y: piece.y }, Point { x: piece.right, y: piece.y }])
-    if at == @pieces.size - 1 { path.push(@to) }
-    paths.push(path)
+  for piece in @pieces {
+    paths.push([Point { x: piece.left, y: piece.y }, Point { x: piece.right, y: piece.y }])
   }
 
+  if @is_backward {
+    paths.reverse()
+    for edit path in paths { path.reverse() }
+  }
+
+  paths[0].insert(0, @from)
+  paths[paths.size - 1].push(@to)
   paths
 }

@@ -1,14 +1,29 @@
 // Refuses input that has no layout. The other steps rely on these checks.
 
-import ../arctags { Extent, Problem, Span }
+import ../arctags { Anchor, Extent, Problem, Relation, Span }
 
-pub fn check_input(tokens: [Extent], spans: [Span], page_width: Int) fails Problem {
+pub fn check_input(tokens: [Extent], spans: [Span], relations: [Relation], page_width: Int)
+    fails Problem {
   for index, span in spans {
     if not (0 <= span.first <= span.last < tokens.size) { fail :bad_span(index) }
+  }
+
+  for index, relation in relations {
+    if not (exists(relation.from, tokens, spans) and exists(relation.to, tokens, spans)) {
+      fail :bad_relation(index)
+    }
   }
 
   var needed = 0
   for token in tokens { needed = max(needed, token.width) }
   for span in spans { needed = max(needed, span.label.width) }
+  for relation in relations { needed = max(needed, relation.label.width) }
   if needed > page_width { fail :page_too_narrow(needed) }
+}
+
+fn exists(anchor: Anchor, tokens: [Extent], spans: [Span]) -> Bool {
+  match anchor {
+    :token(at) => 0 <= at < tokens.size
+    :span(at) => 0 <= at < spans.size
+  }
 }

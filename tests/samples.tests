@@ -1,6 +1,6 @@
 // Short ways to write a test's input.
 
-import arctags { Extent, Length, Span }
+import arctags { Extent, Length, Relation, Span }
 
 // Returns tokens of these widths, each 20 tall.
 pub fn words(widths: [Length]) -> List<Extent> { widths.map(width => Extent { width, height: 20 }) }
@@ -8,4 +8,9 @@ pub fn words(widths: [Length]) -> List<Extent> { widths.map(width => Extent { wi
 // Returns a span whose label is 10 tall.
 pub fn tag(first: Int, last: Int, width: Length) -> Span {
   Span { first, last, label: Extent { width, height: 10 } }
+}
+
+// Returns a relation between two tokens, whose label is 10 tall.
+pub fn link(from: Int, to: Int, width: Length) -> Relation {
+  Relation { from: :token(from), to: :token(to), label: Extent { width, height: 10 } }
 }

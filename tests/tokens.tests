@@ -2,13 +2,13 @@ import arctags { Extent, Layout, Line, Rect, Spacing, lay_out }
 import ./samples { words }
 
 test "no tokens make an empty page" {
-  page = lay_out([], [], 0)
+  page = lay_out([], [], [], 0)
   expect page.tokens.is_empty() and page.lines.is_empty() and page.height == 0
 }
 
 test "a token that just fits stays on its line" {
-  expect lay_out(words([40, 52]), [], 100).lines.size == 1
-  expect lay_out(words([40, 53]), [], 100).lines.size == 2
+  expect lay_out(words([40, 52]), [], [], 100).lines.size == 1
+  expect lay_out(words([40, 53]), [], [], 100).lines.size == 2
 }
 
 test "tokens wrap, and each line is as tall as its tallest token" {
@@ -18,7 +18,7 @@ test "tokens wrap, and each line is as tall as its tallest token" {
     Extent { width: 50, height: 12 },
   ]
 
-  page = lay_out(tokens, [], 100, Spacing { word_gap: 5, line_gap: 7 })
+  page = lay_out(tokens, [], [], 100, Spacing { word_gap: 5, line_gap: 7 })
   expect page.tokens == [
     Rect { left: 0, top: 15, right: 40, bottom: 25 },
     Rect { left: 45, top: 0, right: 75, bottom: 25 },
@@ -34,6 +34,6 @@ test "tokens wrap, and each line is as tall as its tallest token" {
 }
 
 test "a token that's wider than the page is refused, with the width that would do" {
-  expect lay_out(words([101, 130, 20]), [], 100) fails :page_too_narrow(130)
-  expect lay_out(words([101, 130, 20]), [], 130).lines.size == 3
+  expect lay_out(words([101, 130, 20]), [], [], 100) fails :page_too_narrow(130)
+  expect lay_out(words([101, 130, 20]), [], [], 130).lines.size == 3
 }
