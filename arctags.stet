@@ -97,7 +97,8 @@ pub fn lay_out(
   checks.check_input(tokens, spans, relations, page_width)
 
   // First everything gets its x.
-  text = wrap.wrap(spread.columns(tokens, spans, spacing), page_width)
+  columns = spread.columns(tokens, spans, relations, page_width, spacing)
+  text = wrap.wrap(columns, page_width)
   bracket_runs = marks.bracket_runs(spans, text, page_width)
   arc_feet = feet.place(relations, text.cells, bracket_runs, spacing.foot_gap)
   arc_runs = marks.arc_runs(relations, arc_feet, text.rows.size, page_width)

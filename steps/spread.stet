@@ -2,16 +2,95 @@
 //
 // Short things are given room first, since a longer one around them may then need no more.
 
-import ../arctags { Extent, Spacing, Span }
+import ../arctags { Anchor, Extent, Relation, Spacing, Span }
 import ./wrap { Column }
 
-pub fn columns(tokens: [Extent], spans: [Span], spacing: Spacing) -> List<Column> {
+// The tokens from first to last, including both.
+type Phrase { first: Int, last: Int }
+
+type Need =
+  | width(Phrase, Int)             // The phrase has to be this wide.
+  | distance(Phrase, Phrase, Int)  // The middles of two phrases have to be this far apart.
+
+pub fn columns(
+  tokens: [Extent],
+  spans: [Span],
+  relations: [Relation],
+  page_width: Int,
+  spacing: Spacing,
+) -> List<Column> {
   var row = tokens.map(token => Column { width: token.width, gap_before: spacing.word_gap })
-  for span in spans.sorted_by(span => span.last - span.first) {
-    widen_columns(edit row[span.first..span.last + 1], span.label.width)
+  for need in needs_of(spans, relations, page_width, spacing.foot_gap).sorted_by(turn) {
+    match need {
+      :width(phrase, width) => widen_columns(edit row[phrase.first..phrase.last + 1], width)
+      :distance(left, right, distance) => widen_gaps(edit row, left, right, distance)
+    }
   }
 
   row
+}
+
+fn needs_of(spans: [Span], relations: [Relation], page_width: Int, foot_gap: Int) -> List<Need> {
+  var needs = List<Need>()
+  for span in spans {
+    needs.push(:width(Phrase { first: span.first, last: span.last }, span.label.width))
+  }
+
+  var fan_widths = Map<Phrase, Int>()
+  for relation in relations {
+    fan_widths.get_or_insert(phrase_of(relation.from, spans), 0) += foot_gap
+    fan_widths.get_or_insert(phrase_of(relation.to, spans), 0) += foot_gap
+  }
+
+  // A fan that's wider than the page is squeezed when its feet are placed.
+  for phrase, width in fan_widths { needs.push(:width(phrase, min(width, page_width))) }
+
+  for relation in relations {
+    from = phrase_of(relation.from, spans)
+    to = phrase_of(relation.to, spans)
+    (left, right) = if from.first <= to.first { (from, to) } else { (to, from) }
+
+    // Anchors that share a token have no gap between them to widen, so their label may overhang.
+    if left.last >= right.first { continue }
+
+    // This leaves half a foot_gap on each side of the label, even if the arc is outermost in both
+    // of its fans.
+    distance = relation.label.width + (fan_widths[left] + fan_widths[right]).ceil_div(2)
+    needs.push(:distance(left, right, distance))
+  }
+
+  needs
+}
+
+fn phrase_of(anchor: Anchor, spans: [Span]) -> Phrase {
+  match anchor {
+    :token(at) => Phrase { first: at, last: at }
+    :span(at) => Phrase { first: spans[at].first, last: spans[at].last }
+  }
+}
+
+// Orders needs by how many tokens they reach over. An arc goes before a bracket over the same
+// tokens, since the room that it makes is all of use to the bracket.
+fn turn(need: Need) -> (Int, Int) {
+  match need {
+    :distance(left, right, _) => (right.last - left.first, 0)
+    :width(phrase, _) => (phrase.last - phrase.first, 1)
+  }
+}
+
+// Widens the gaps between two phrases evenly, until their middles are `needed` apart.
+fn widen_gaps(edit row: [Column], left: Phrase, right: Phrase, needed: Int) {
+  left_half = width_up_to(row[left.first..left.last + 1], 2 * needed).ceil_div(2)
+  right_half = width_up_to(row[right.first..right.last + 1], 2 * needed) / 2
+  ends = row[left.last].width + row[right.first].width
+  between = width_up_to(row[left.last..right.first + 1], ends + needed) - ends
+  missing = needed - (left_half + between + right_half)
+  if missing <= 0 { return }
+
+  gap_count = right.first - left.last
+  for at in 0..gap_count {
+    row[left.last + 1 + at].gap_before += share(missing, gap_count, at)
+  }
 }
 
 // Widens the columns evenly, until they and the gaps between them add up to `needed`.

@@ -1,5 +1,5 @@
-import arctags { Layout, lay_out }
-import ./samples { tag, words }
+import arctags { Extent, Layout, Relation, lay_out }
+import ./samples { link, tag, words }
 
 fn lefts(page: Layout) -> List<Int> { page.tokens.map(token => token.left) }
 
@@ -26,4 +26,29 @@ test "room that's made for an inner tag counts toward an outer one" {
 
 test "lines are broken after the words are spread" {
   expect lay_out(words([10, 10]), [tag(0, 0, 60), tag(1, 1, 60)], [], 100).lines.size == 2
+}
+
+test "an arc's words are moved apart until its label fits between its legs" {
+  page = lay_out(words([10, 10, 10]), [], [link(1, 0, 50)], 500)
+  expect lefts(page) == [0, 58, 76]
+  expect (page.arcs[0].to.x, page.arcs[0].label.left) == (5, 9)
+  expect (page.arcs[0].label.right, page.arcs[0].from.x) == (59, 63)
+}
+
+test "the gaps under an arc share the room, after the shorter arcs have had theirs" {
+  expect lefts(lay_out(words([10, 10, 10, 10]), [], [link(0, 3, 76)], 500)) == [0, 28, 56, 84]
+  expect lefts(lay_out(words([20, 20, 20]), [], [link(0, 2, 60), link(0, 1, 50)], 500))
+    == [0, 62, 90]
+}
+
+test "an arc between spans widens only the gap between them" {
+  relation = Relation { from: :span(0), to: :span(1), label: Extent { width: 92, height: 10 } }
+  page = lay_out(words([10, 10, 10, 10]), [tag(0, 1, 5), tag(2, 3, 5)], [relation], 500)
+  expect lefts(page) == [0, 18, 100, 118]
+}
+
+test "a short word gets room for the arcs that land on it" {
+  page = lay_out(words([4, 90]), [], [link(0, 1, 0), link(0, 1, 0), link(0, 1, 0)], 500)
+  expect lefts(page) == [10, 32]
+  expect page.arcs.map(arc => arc.from.x) == [20, 12, 4]
 }
