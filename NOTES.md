@@ -1,7 +1,7 @@
 # Notes
 
 ## Open questions about the spec
-- **When is an arc nested, if it joins spans?** Here, when both of its feet lie between the other arc's feet, in reading order. An arc lands on the middle of a span, so this is the nesting that a reader sees. For arcs between tokens it's the same as nesting by token numbers.
+- **When is an arc nested, if it joins spans?** Here, when both of its feet lie between the other arc's feet, in reading order. An arc lands on the middle of a span, so this is the nesting that a reader sees. For arcs between tokens it's the same as nesting by token numbers, except that a loop on the word where another arc ends stands beside that arc.
 - **What if a token or a label is wider than the page?** The layout is refused, and the failure gives the width that would do. The other choice was to let it stick out.
 - **What are the units?** Whole numbers, so that "no overlap" is exact. A caller who measures in fractions scales them up.
 

@@ -1,0 +1,324 @@
+// Tries the rules in NOTES.md on generated pages. The checks look only at the input and the
+// finished layout, and compare every pair of things.
+
+import arctags { Anchor, Extent, Layout, Mark, Point, Rect, Relation, Spacing, Span, lay_out }
+import random
+
+// Sizes are small, so that things often touch, tie or just fit.
+type Small = Int where 0 <= it <= 40
+type SmallGap = Int where 1 <= it <= 9
+type Measure { width: Small, height: Small }
+
+// Positions are taken modulo the number of tokens or spans.
+type DrawnSpan { one_end: u8, other_end: u8, label: Measure }
+type DrawnAnchor { is_span: Bool, at: u8 }
+type DrawnRelation { from: DrawnAnchor, to: DrawnAnchor, label: Measure }
+
+type Document {
+  tokens: List<Extent>,
+  spans: List<Span>,
+  relations: List<Relation>,
+  page_width: arctags.Length,
+  spacing: Spacing,
+}
+
+fn Measure.extent(self) -> Extent { Extent { width: @width, height: @height } }
+
+fn DrawnAnchor.among(self, token_count: Size, span_count: Size) -> Anchor {
+  if @is_span and span_count > 0 { :span(@at % span_count) } else { :token(@at % token_count) }
+}
+
+test "the rules hold on small pages" (
+  first: Measure,
+  rest: List<Measure>,
+  spans: List<DrawnSpan>,
+  relations: List<DrawnRelation>,
+  spare_width: u8,
+  gaps: [SmallGap; 5],
+) {
+  count = rest.size + 1
+  expect_rules(Document {
+    tokens: [first.extent()] + rest.map(token => token.extent()),
+    spans: spans.map(span => {
+      (a, b) = (span.one_end % count, span.other_end % count)
+      Span { first: min(a, b), last: max(a, b), label: span.label.extent() }
+    }),
+    relations: relations.map(relation => Relation {
+      from: relation.from.among(count, spans.size),
+      to: relation.to.among(count, spans.size),
+      label: relation.label.extent(),
+    }),
+    page_width: 40 + Int(spare_width),
+    spacing: Spacing {
+      word_gap: gaps[0],
+      line_gap: gaps[1],
+      bracket_gap: gaps[2],
+      arc_gap: gaps[3],
+      foot_gap: gaps[4],
+    },
+  })
+}
+
+test "the rules hold on pages like real ones" {
+  expect_rules(paragraph(each(0..40), page_width: each(90, 300, 5000), span_count: each(0, 15)))
+}
+
+test "on one line, a label fits between its legs and over its bracket" {
+  page = paragraph(each(0..40), page_width: 100_000, span_count: 15).laid_out()
+  for bracket in page.brackets { expect is_label_within_piece(bracket) }
+
+  words_only = paragraph(each(0..5), page_width: 100_000, span_count: 0)
+  for at, arc in words_only.laid_out().arcs {
+    relation = words_only.relations[at]
+    expect relation.from == relation.to or is_label_within_piece(arc)
+  }
+}
+
+test "the rules hold at the largest sizes" {
+  most: arctags.Gap = arctags.max_length
+  huge = Extent { width: each(0, most), height: most }
+  expect_rules(Document {
+    tokens: [huge, huge, huge],
+    spans: [Span { first: 0, last: 2, label: huge }, Span { first: 1, last: 1, label: huge }],
+    relations: [
+      Relation { from: :token(0), to: :token(2), label: huge },
+      Relation { from: :span(1), to: :token(0), label: huge },
+      Relation { from: :span(0), to: :span(0), label: huge },
+    ],
+    page_width: most,
+    spacing: Spacing {
+      word_gap: most,
+      line_gap: most,
+      bracket_gap: most,
+      arc_gap: most,
+      foot_gap: most,
+    },
+  })
+}
+
+// Returns 30 tokens, with spans and arcs that are mostly short.
+fn paragraph(seed: Int, page_width: arctags.Length, span_count: Size) -> Document {
+  var rng = random.new(u64(seed))
+  var document = Document { tokens: [], spans: [], relations: [], page_width, spacing: Spacing {} }
+  for _ in 0..30 {
+    document.tokens.push(Extent { width: 4 + rng.below(70), height: 20 })
+  }
+
+  for _ in 0..span_count {
+    first = rng.below(30)
+    last = min(first + rng.below(5), 29)
+    document.spans.push(Span { first, last, label: Extent { width: rng.below(90), height: 14 } })
+  }
+
+  for _ in 0..25 {
+    near = rng.below(30)
+    far = if rng.below(5) == 0 { rng.below(30) } else { (near + rng.below(9) - 4).clamp(0, 29) }
+    document.relations.push(Relation {
+      from: DrawnAnchor { is_span: rng.below(4) == 0, at: u8(near) }.among(30, span_count),
+      to: DrawnAnchor { is_span: rng.below(4) == 0, at: u8(far) }.among(30, span_count),
+      label: Extent { width: rng.below(80), height: 10 + rng.below(5) },
+    })
+  }
+
+  document
+}
+
+fn Document.laid_out(self) -> Layout { lay_out(@tokens, @spans, @relations, @page_width, @spacing) }
+
+fn expect_rules(document: Document) {
+  page = document.laid_out()
+  expect page.tokens.map(size_of) == document.tokens
+  expect page.brackets.map(mark => size_of(mark.label)) == document.spans.map(span => span.label)
+  expect page.arcs.map(mark => size_of(mark.label)) == document.relations.map(each => each.label)
+
+  expect_reading_order(page, document)
+  expect_nothing_covered(page)
+  expect_stacked(page.brackets)
+  expect_stacked(page.arcs)
+  expect_nested_by_tokens(page, document)
+  for mark in page.brackets + page.arcs { expect_on_its_lines(mark, page, document.page_width) }
+  for at, span in document.spans { expect_bracket_covers(page.brackets[at], span, page) }
+  for at, relation in document.relations {
+    expect_arc_joins(page.arcs[at], relation, page, document)
+  }
+}
+
+fn expect_reading_order(page: Layout, document: Document) {
+  var next_token = 0, next_top = 0
+  for line in page.lines {
+    expect line.first_token == next_token and line.first_token <= line.last_token
+    expect line.top == next_top
+    var next_left = 0
+    for token in page.tokens[line.first_token..=line.last_token] {
+      expect token.left >= next_left and token.right <= document.page_width
+      expect token.top >= line.top and token.bottom == line.bottom()
+      next_left = token.right + document.spacing.word_gap
+    }
+
+    next_token = line.last_token + 1
+    next_top = line.bottom() + document.spacing.line_gap
+  }
+
+  expect next_token == page.tokens.size and page.height == next_top - document.spacing.line_gap
+}
+
+// No label or token covers another, and no horizontal stroke passes through one.
+fn expect_nothing_covered(page: Layout) {
+  marks = page.brackets + page.arcs
+  boxes = page.tokens + marks.map(mark => mark.label)
+  for at, box in boxes {
+    expect not boxes[..at].any(other => overlap(box, other))
+    for mark in marks {
+      expect not mark.pieces.any(piece => {
+        overlap(box, Rect { left: piece.left, top: piece.y, right: piece.right, bottom: piece.y })
+      })
+    }
+  }
+}
+
+fn expect_stacked(marks: [Mark]) {
+  for i, a in marks {
+    for j, b in marks {
+      if i == j { continue }
+      if ends(b).0 <= ends(a).0 and ends(a).1 <= ends(b).1 and ends(a) != ends(b) {
+        expect_below(a, b)
+      }
+
+      for p in a.pieces {
+        q = b.pieces.first_where(piece => piece.line == p.line) else continue
+        expect (p.level < q.level) == (p.y > q.y)
+        if p.left <= q.right and q.left <= p.right { expect p.level != q.level }
+      }
+    }
+  }
+}
+
+// Nesting as the caller sees it, which needs no coordinates.
+fn expect_nested_by_tokens(page: Layout, document: Document) {
+  for i, inner in document.spans {
+    for j, outer in document.spans {
+      if is_within((inner.first, inner.last), (outer.first, outer.last)) {
+        expect_below(page.brackets[i], page.brackets[j])
+      }
+    }
+  }
+
+  ranges = document.relations.map(token_range)
+  for i in 0..ranges.size {
+    inner = ranges[i] else continue
+    for j in 0..ranges.size {
+      outer = ranges[j] else continue
+
+      // A loop on the word where another arc ends stands beside that arc, and not within it.
+      is_beside = inner.0 == inner.1 and (inner.0 == outer.0 or inner.0 == outer.1)
+      if is_within(inner, outer) and not is_beside { expect_below(page.arcs[i], page.arcs[j]) }
+    }
+  }
+}
+
+fn token_range(relation: Relation) -> (Int, Int)? {
+  :token(from) = relation.from else return none
+  :token(to) = relation.to else return none
+  (min(from, to), max(from, to))
+}
+
+fn is_within(inner: (Int, Int), outer: (Int, Int)) -> Bool {
+  outer.0 <= inner.0 and inner.1 <= outer.1 and inner != outer
+}
+
+fn expect_below(inner: Mark, outer: Mark) {
+  for piece in inner.pieces {
+    above = outer.pieces.first_where(other => other.line == piece.line) else panic("no piece above")
+    expect piece.level < above.level and piece.y > above.y
+  }
+}
+
+fn expect_on_its_lines(mark: Mark, page: Layout, page_width: Int) {
+  for at, piece in mark.pieces {
+    line = page.lines[piece.line]
+    expect piece.line == mark.pieces[0].line + at and (at == 0 or piece.left == 0)
+    expect 0 <= piece.left <= piece.right <= page_width
+    expect line.top <= piece.y
+    expect page.tokens[line.first_token..=line.last_token].all(token => piece.y < token.top)
+  }
+
+  piece = mark.pieces[mark.label_piece]
+  expect mark.label.bottom == piece.y and mark.label.top >= page.lines[piece.line].top
+  expect 0 <= mark.label.left and mark.label.right <= page_width
+  expect is_label_within_piece(mark)
+    or (mark.label.left <= piece.left and piece.right <= mark.label.right)
+
+  // A path has no slanted strokes.
+  paths = mark.paths()
+  expect paths.size == mark.pieces.size
+  for path in paths {
+    for at in 1..path.size {
+      expect path[at].x == path[at - 1].x or path[at].y == path[at - 1].y
+    }
+  }
+}
+
+fn expect_bracket_covers(bracket: Mark, span: Span, page: Layout) {
+  for at, token in page.tokens {
+    piece = bracket.pieces.first_where(piece => piece.line == line_of(at, page))
+    if span.first <= at <= span.last {
+      expect piece is some(over) and over.left <= token.left and token.right <= over.right
+    } else if piece is some(over) {
+      expect token.right < over.left or over.right < token.left
+    }
+  }
+
+  expect bracket.pieces.size == line_of(span.last, page) - line_of(span.first, page) + 1
+}
+
+fn expect_arc_joins(arc: Mark, relation: Relation, page: Layout, document: Document) {
+  from_line = expect_lands(arc.from, relation.from, page)
+  to_line = expect_lands(arc.to, relation.to, page)
+  expect arc.pieces[0].line == min(from_line, to_line)
+  expect arc.pieces.size == (to_line - from_line).abs() + 1
+  expect arc.pieces[..arc.pieces.size - 1].all(piece => piece.right == document.page_width)
+  expect from_line == to_line or arc.is_backward == (to_line < from_line)
+}
+
+// Returns the line that the anchor is on.
+fn expect_lands(foot: Point, anchor: Anchor, page: Layout) -> Size {
+  match anchor {
+    :token(at) => {
+      line = line_of(at, page)
+      expect foot.y == page.tokens[at].top
+      expect at == page.lines[line].first_token or page.tokens[at - 1].right < foot.x
+      expect at == page.lines[line].last_token or foot.x < page.tokens[at + 1].left
+      line
+    }
+    :span(at) => {
+      label = page.brackets[at].label
+      piece = page.brackets[at].pieces[page.brackets[at].label_piece]
+      expect piece.left <= foot.x <= piece.right
+      expect foot.y == if label.left <= foot.x <= label.right { label.top } else { piece.y }
+      piece.line
+    }
+  }
+}
+
+fn line_of(token: Int, page: Layout) -> Size {
+  page.lines.find_where(line => line.first_token <= token <= line.last_token) else panic("no line")
+}
+
+// Returns the line and the x at which a mark starts, and those at which it ends.
+fn ends(mark: Mark) -> ((Int, Int), (Int, Int)) {
+  last = mark.pieces[mark.pieces.size - 1]
+  ((mark.pieces[0].line, mark.pieces[0].left), (last.line, last.right))
+}
+
+fn is_label_within_piece(mark: Mark) -> Bool {
+  piece = mark.pieces[mark.label_piece]
+  piece.left <= mark.label.left and mark.label.right <= piece.right
+}
+
+fn size_of(box: Rect) -> Extent {
+  Extent { width: box.right - box.left, height: box.bottom - box.top }
+}
+
+fn overlap(a: Rect, b: Rect) -> Bool {
+  a.left < b.right and b.left < a.right and a.top < b.bottom and b.top < a.bottom
+}
