@@ -6,6 +6,7 @@
 pub module
 
 import ./steps/checks
+import ./steps/dodge
 import ./steps/feet
 import ./steps/floors
 import ./steps/marks
@@ -112,15 +113,23 @@ pub fn lay_out(
     text.cells[at].hold(tokens[at], page.lines[text.cells[at].line].bottom())
   })
 
-  brackets = List.filled_by(spans.size, at => {
+  var brackets = List.filled_by(spans.size, at => {
     pieces = marks.pieces_of(bracket_runs, at, bracket_tier, page.bracket_floors)
     marks.bracket(bracket_runs[at], pieces, tick: spacing.bracket_gap / 2)
   })
 
-  arcs = List.filled_by(relations.size, at => {
+  var arcs = List.filled_by(relations.size, at => {
     pieces = marks.pieces_of(arc_runs, at, arc_tier, page.arc_floors)
     marks.arc(arc_runs[at], pieces, relations[at], arc_feet[at], boxes, brackets)
   })
+
+  dodge.move_labels(
+    edit brackets,
+    edit arcs,
+    relations,
+    text.rows.size,
+    spacing.foot_gap.ceil_div(2),
+  )
 
   height = page.lines.last()?.bottom() else 0
   Layout { tokens: boxes, brackets, arcs, lines: page.lines, height }
