@@ -34,15 +34,20 @@ pub fn cut(start: Place, end: Place, label: Extent, line_ends: [Int], page_width
     }
   })
 
-  // The earlier the label comes, the sooner a reader knows what they're following.
-  label_at = stretches.find_where(stretch => stretch.width() >= label.width)
-    else stretches.find_max_by(stretch => stretch.width())
-    else panic("a run has a stretch")
+  label_at = stretch_for_label(stretches, label.width)
 
   // A label that's wider than its stretch overhangs it, but not the edge of the page.
   centered = stretches[label_at].left + (stretches[label_at].width() - label.width) / 2
   label_left = centered.clamp(0, page_width - label.width)
   Run { first_line: start.line, stretches, label, label_at, label_left }
+}
+
+// The earlier the label comes, the sooner a reader knows what they're following. But on a sliver at
+// the end of a line, it would seem to belong to just the word below.
+fn stretch_for_label(stretches: [Stretch], label_width: Int) -> Size {
+  widest = stretches.find_max_by(stretch => stretch.width()) else panic("a run has a stretch")
+  enough = max(label_width, stretches[widest].width() / 2)
+  stretches.find_where(stretch => stretch.width() >= enough) else widest
 }
 
 pub fn Run.last_line(self) -> Int { @first_line + @stretches.size - 1 }

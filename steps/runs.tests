@@ -25,10 +25,15 @@ test "a run resumes on each line that it crosses" {
 }
 
 test "the label goes on the first stretch with room, or else on the widest" {
-  expect cut_sample((0, 60), (2, 15), 30).label_at == 0
-  expect cut_sample((0, 60), (2, 15), 31).label_at == 1
+  expect cut_sample((0, 40), (2, 15), 50).label_at == 0
+  expect cut_sample((0, 40), (2, 15), 51).label_at == 1
   expect cut_sample((0, 80), (1, 15), 31).label_at == 1
   expect cut_sample((0, 70), (1, 15), 31).label_at == 0
+}
+
+test "the label skips a stretch that's less than half as wide as the widest" {
+  expect cut_sample((0, 50), (1, 80), 5).label_at == 0
+  expect cut_sample((0, 51), (1, 80), 5).label_at == 1
 }
 
 test "a label that overhangs stays on the page, and adds to the footprint" {
