@@ -1,0 +1,50 @@
+// Lays out a book's worth of text, and the shapes of input that are hardest to stack.
+
+import arctags { Extent, Layout, Length, Relation, Span }
+import random
+
+const label = Extent { width: 45, height: 14 }
+
+fn link(from: Int, to: Int) -> Relation { Relation { from: :token(from), to: :token(to), label } }
+
+fn words(count: Size) -> List<Extent> {
+  var rng = random.new(1)
+  List.filled_by(count, _ => Extent { width: 8 + rng.below(70), height: 20 })
+}
+
+fn timed(name: Str, tokens: [Extent], spans: [Span], links: [Relation], width: Length) -> Layout {
+  started = Clock.monotonic()
+  page = arctags.lay_out(tokens, spans, links, width)
+  Console.print("{name}: {page.lines.size} lines in {(Clock.monotonic() - started).ms()} ms")
+  page
+}
+
+fn top_level(page: Layout) -> Int {
+  page.arcs.flat_map(arc => arc.pieces.map(piece => Int(piece.level))).max() else 0
+}
+
+fn ensure(holds: Bool, what: Str) {
+  if not holds { panic("expected {what}") }
+}
+
+fn main() {
+  // Each word has a tag, and an arc to a word nearby.
+  count = 500_000
+  book = words(count)
+  var rng = random.new(2)
+  tags = List.filled_by(count, at => Span { first: at, last: at, label })
+  parse = List.filled_by(count, at => link(at, min(at + 1 + rng.below(6), count - 1)))
+  ensure(top_level(timed("book", book, tags, parse, 900)) < 20, "short arcs to stay low")
+  ensure(timed("one line", book, tags, parse, arctags.max_length).lines.size == 1, "one line")
+
+  chapter = words(20_000)
+  nested = List.filled_by(10_000, at => link(at, 19_999 - at))
+  ensure(top_level(timed("nested", chapter, [], nested, 900)) == 9_999, "a level for each arc")
+
+  crossing = List.filled_by(10_000, at => link(at, 10_000 + at))
+  page = timed("crossing", chapter, [], crossing, arctags.max_length)
+  ensure(top_level(page) == 9_999, "a level for each arc")
+
+  star = List.filled_by(10_000, at => link(0, at + 1))
+  ensure(top_level(timed("star", chapter, [], star, 900)) == 9_999, "a level for each arc")
+}
