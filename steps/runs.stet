@@ -1,6 +1,6 @@
 // Cuts the horizontal part of a bracket or an arc at the line breaks, and finds its label a place.
 
-import ../arctags { Extent }
+import ../arctags { Extent, Length }
 
 // A position along the wrapped text.
 pub data Place { line: Size, x: Int }
@@ -8,7 +8,7 @@ pub data Place { line: Size, x: Int }
 pub Place is Ordered
 
 // A part of one line. Both of its ends belong to it.
-pub data Stretch { left: Int, right: Int }
+pub data Stretch { left: Int, right: Int } where 0 <= left <= right
 
 // A bracket or an arc that has no level yet. It has a stretch for each line from first_line on, and
 // its label is over the one at label_at.
@@ -18,7 +18,7 @@ pub data Run {
   label: Extent,
   label_at: Size,
   label_left: Int,
-}
+} where label_at < stretches.size and label_left >= 0
 
 pub fn Stretch.width(self) -> Int { @right - @left }
 pub fn Stretch.middle(self) -> Int { @left + @width() / 2 }
@@ -63,6 +63,6 @@ pub fn Run.footprint(self, at: Size) -> Stretch {
 }
 
 // Returns the room that a stretch needs above it.
-pub fn Run.headroom(self, at: Size) -> Int {
+pub fn Run.headroom(self, at: Size) -> Length {
   if at == @label_at { @label.height } else { 0 }
 }

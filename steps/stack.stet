@@ -3,13 +3,14 @@
 // Runs are taken in the order that they end, so a run comes after all that are nested within it.
 // Each level then only has to remember its last stretch, and no two runs are ever compared.
 
+import ../arctags { Length }
 import ./runs { Run }
 
 // One level of one line.
 type Shelf {
   taken_to: Int,      // Everything on the shelf ends here or before.
   covered_from: Int,  // A later stretch that starts here or before has to go above this shelf.
-  headroom: Int,
+  headroom: Length,
 }
 
 // The levels of one line. A level's rise is how far it is above the bottom of the band.
@@ -20,9 +21,21 @@ pub data Band { rises: List<Int>, height: Int }
 pub data Tier { levels: List<List<Size>>, bands: List<Band> }
 
 pub fn stack(runs: [Run], line_count: Size, level_gap: Int) -> Tier {
+  require level_gap > 0
+  claim result.bands.size == line_count and result.stacks(runs)
+
   var levels = List.filled(runs.size, List<Size>())
   var shelves = List.filled(line_count, List<Shelf>())
-  for index in List.filled_by(runs.size, index => index).sorted_by(index => turn(runs[index])) {
+  order = List.filled_by(runs.size, index => index).sorted_by(index => turn(runs[index]))
+  for done, index in order {
+    invariant levels.size == runs.size and shelves.size == line_count
+    invariant every i in order[..done] { is_shelved(runs[i], levels[i], shelves) }
+    invariant every i in order[..done] {
+      every j in order[..done] {
+        if i != j { are_in_order(runs[i], levels[i], runs[j], levels[j]) }
+      }
+    }
+
     levels[index] = shelve(edit shelves, runs[index])
   }
 
@@ -37,8 +50,26 @@ fn turn(run: Run) -> (Int, Int, Int, Int) {
 
 // Adds a run to the shelves of each line that it's on, and returns its levels.
 fn shelve(edit shelves: [List<Shelf>], run: Run) -> List<Size> {
+  claim is_shelved(run, result, shelves)
+  claim every line in 0..shelves.size { only_grew((old shelves)[line], shelves[line]) }
+  claim every at in 0..run.stretches.size {
+    is_open((old shelves)[run.first_line + at], result[at], run, at)
+  }
+
   var levels = List<Size>()
   for at in 0..run.stretches.size {
+    invariant levels.size == at
+    invariant every line in 0..shelves.size { only_grew((old shelves)[line], shelves[line]) }
+    invariant every line in run.first_line + at..shelves.size {
+      shelves[line] == (old shelves)[line]
+    }
+
+    invariant every k in 0..at {
+      run.first_line + k < shelves.size
+        and has_stretch(shelves[run.first_line + k], levels[k], run, k)
+        and is_open((old shelves)[run.first_line + k], levels[k], run, k)
+    }
+
     levels.push(shelve_stretch(edit shelves[run.first_line + at], run, at))
   }
 
@@ -46,6 +77,9 @@ fn shelve(edit shelves: [List<Shelf>], run: Run) -> List<Size> {
 }
 
 fn shelve_stretch(edit shelves: List<Shelf>, run: Run, at: Size) -> Size {
+  claim is_open(old shelves, result, run, at) and has_stretch(shelves, result, run, at)
+  claim only_grew(old shelves, shelves)
+
   left = run.stretches[at].left
   footprint = run.footprint(at)
   level = lowest_level(shelves, left, footprint.left)
@@ -66,6 +100,10 @@ fn shelve_stretch(edit shelves: List<Shelf>, run: Run, at: Size) -> Size {
 
 // Returns the lowest level that's free, and is above all that a stretch from `left` has to cover.
 fn lowest_level(shelves: [Shelf], left: Int, footprint_left: Int) -> Size {
+  claim result == shelves.size
+    or (result < shelves.size and shelves[result].taken_to < footprint_left)
+  claim every level in result..shelves.size { shelves[level].covered_from < left }
+
   var lowest: Size = shelves.size
   for level, shelf in reverse shelves {
     if left <= shelf.covered_from { break }
@@ -76,6 +114,10 @@ fn lowest_level(shelves: [Shelf], left: Int, footprint_left: Int) -> Size {
 }
 
 fn band_of(shelves: [Shelf], level_gap: Int) -> Band {
+  require level_gap > 0
+  claim result.rises.size == shelves.size and result.height >= 0
+  claim every level, shelf in shelves { result.has_room(level, shelf.headroom) }
+
   var rises = List<Int>(), height = 0
   for shelf in shelves {
     rises.push(height + level_gap)
@@ -83,4 +125,82 @@ fn band_of(shelves: [Shelf], level_gap: Int) -> Band {
   }
 
   Band { rises, height }
+}
+
+// The rest of this file defines the terms that the claims use.
+
+pub spec fn Tier.stacks(self, runs: [Run]) -> Bool {
+  @levels.size == runs.size
+    and (every i, run in runs { fits_bands(run, @levels[i], @bands) })
+    and every i in 0..runs.size {
+      every j in 0..runs.size {
+        if i != j { are_in_order(runs[i], @levels[i], runs[j], @levels[j]) }
+      }
+    }
+}
+
+pub spec fn fits_bands(run: Run, levels: [Size], bands: [Band]) -> Bool {
+  levels.size == run.stretches.size
+    and run.first_line + levels.size <= bands.size
+    and every at, level in levels { bands[run.first_line + at].has_room(level, run.headroom(at)) }
+}
+
+// Something this tall can stand on the level, and not reach a higher one or leave the band.
+pub spec fn Band.has_room(self, level: Int, headroom: Int) -> Bool {
+  0 <= level < @rises.size
+    and @rises[level] > 0
+    and @rises[level] + headroom <= @height
+    and every higher in level + 1..@rises.size { @rises[level] + headroom < @rises[higher] }
+}
+
+// On each line that two runs share, they're apart if they have the same level, and the first is
+// lower if it ends sooner and the second starts no later on that line.
+pub spec fn are_in_order(a: Run, a_levels: [Size], b: Run, b_levels: [Size]) -> Bool {
+  a_levels.size == a.stretches.size
+    and b_levels.size == b.stretches.size
+    and every p in 0..a_levels.size {
+      every q in 0..b_levels.size {
+        if a.first_line + p == b.first_line + q {
+          (if a_levels[p] == b_levels[q] {
+            a.footprint(p).right < b.footprint(q).left or b.footprint(q).right < a.footprint(p).left
+          })
+            and (if turn(a) < turn(b) and b.stretches[q].left <= a.stretches[p].left {
+              a_levels[p] < b_levels[q]
+            })
+        }
+      }
+    }
+}
+
+spec fn is_shelved(run: Run, levels: [Size], shelves: [List<Shelf>]) -> Bool {
+  levels.size == run.stretches.size
+    and run.first_line + levels.size <= shelves.size
+    and every at, level in levels { has_stretch(shelves[run.first_line + at], level, run, at) }
+}
+
+// The shelf at this level accounts for the stretch.
+spec fn has_stretch(shelves: [Shelf], level: Int, run: Run, at: Int) -> Bool {
+  0 <= level < shelves.size
+    and 0 <= at < run.stretches.size
+    and shelves[level].taken_to >= run.footprint(at).right
+    and shelves[level].covered_from >= run.stretches[at].left
+    and shelves[level].headroom >= run.headroom(at)
+}
+
+// The level is free for the stretch, and is above each shelf that the stretch has to cover.
+spec fn is_open(shelves: [Shelf], level: Int, run: Run, at: Int) -> Bool {
+  0 <= level
+    and 0 <= at < run.stretches.size
+    and (if level < shelves.size { shelves[level].taken_to < run.footprint(at).left })
+    and every higher in level..shelves.size {
+      shelves[higher].covered_from < run.stretches[at].left
+    }
+}
+
+spec fn only_grew(before: [Shelf], after: [Shelf]) -> Bool {
+  before.size <= after.size and every level, shelf in before {
+    after[level].taken_to >= shelf.taken_to
+      and after[level].covered_from >= shelf.covered_from
+      and after[level].headroom >= shelf.headroom
+  }
 }
