@@ -5,6 +5,7 @@
 
 pub module
 
+import ./rules
 import ./steps/checks
 import ./steps/dodge
 import ./steps/feet
@@ -95,6 +96,29 @@ pub fn lay_out(
   page_width: Length,
   spacing: Spacing = Spacing {},
 ) -> Layout fails Problem {
+  claim if succeeds {
+    rules.labels_are_apart(result.brackets) and rules.labels_are_apart(result.arcs)
+  }
+
+  claim if succeeds {
+    every arc in result.arcs {
+      every bracket in result.brackets { rules.are_apart(arc.label, bracket.label) }
+    }
+  }
+
+  claim if succeeds {
+    rules.labels_miss(result.brackets, result.tokens)
+      and rules.labels_miss(result.arcs, result.tokens)
+  }
+
+  claim if succeeds {
+    rules.nested_are_below(result.brackets) and rules.nested_are_below(result.arcs)
+  }
+
+  claim if succeeds {
+    rules.overlaps_are_stacked(result.brackets) and rules.overlaps_are_stacked(result.arcs)
+  }
+
   checks.check_input(tokens, spans, relations, page_width)
 
   // First everything gets its x.
@@ -123,6 +147,8 @@ pub fn lay_out(
     marks.arc(arc_runs[at], pieces, relations[at], arc_feet[at], boxes, brackets)
   })
 
+  prove marks.show_all(brackets, bracket_runs, bracket_tier, page.bracket_floors)
+  prove marks.show_all(arcs, arc_runs, arc_tier, page.arc_floors)
   dodge.move_labels(
     edit brackets,
     edit arcs,
@@ -130,6 +156,9 @@ pub fn lay_out(
     text.rows.size,
     spacing.foot_gap.ceil_div(2),
   )
+
+  proof marks.keep_the_rules(brackets, bracket_runs, bracket_tier, page.bracket_floors)
+  proof marks.keep_the_rules(arcs, arc_runs, arc_tier, page.arc_floors)
 
   height = page.lines.last()?.bottom() else 0
   Layout { tokens: boxes, brackets, arcs, lines: page.lines, height }

@@ -15,6 +15,8 @@ pub fn move_labels(
   line_count: Size,
   margin: Int,
 ) {
+  claim only_labels_slid(old brackets, brackets) and only_labels_slid(old arcs, arcs)
+
   legs = legs_by_line(arcs, line_count)
   for edit arc in arcs { move_label(edit arc, legs, margin) }
 
@@ -49,6 +51,8 @@ fn add_leg(edit lines: [List<Leg>], foot: Point, piece: Piece) {
 
 // Moves a mark's label to the nearest spot that's at least `margin` from each leg, if there is one.
 fn move_label(edit mark: Mark, lines: [List<Leg>], margin: Int) {
+  claim only_label_slid(old mark, mark)
+
   piece = mark.pieces[mark.label_piece]
   label = mark.label
   if label.left < piece.left or piece.right < label.right { return }
@@ -68,10 +72,12 @@ fn move_label(edit mark: Mark, lines: [List<Leg>], margin: Int) {
 
 // Returns the least that a label can move to the left to be clear, or none if that's over `room`.
 fn shift_left(label: Rect, legs: [Leg], margin: Int, room: Int) -> Int? {
+  claim if result is some(shift) and room >= 0 { 0 <= shift <= room }
+
   var shift = 0
   for leg in reverse legs[..legs.partition_point(leg => leg.x < label.right + margin)] {
     if leg.x <= label.left - shift - margin { break }
-    if leg.passes_height_of(label) { shift = label.right + margin - leg.x }
+    if leg.passes_height_of(label) { shift = max(shift, label.right + margin - leg.x) }
     if shift > room { return none }
   }
 
@@ -79,10 +85,12 @@ fn shift_left(label: Rect, legs: [Leg], margin: Int, room: Int) -> Int? {
 }
 
 fn shift_right(label: Rect, legs: [Leg], margin: Int, room: Int) -> Int? {
+  claim if result is some(shift) and room >= 0 { 0 <= shift <= room }
+
   var shift = 0
   for leg in legs[legs.partition_point(leg => leg.x <= label.left - margin)..] {
     if leg.x >= label.right + shift + margin { break }
-    if leg.passes_height_of(label) { shift = leg.x + margin - label.left }
+    if leg.passes_height_of(label) { shift = max(shift, leg.x + margin - label.left) }
     if shift > room { return none }
   }
 
@@ -90,3 +98,23 @@ fn shift_right(label: Rect, legs: [Leg], margin: Int, room: Int) -> Int? {
 }
 
 fn Leg.passes_height_of(self, label: Rect) -> Bool { @top < label.bottom and label.top < @bottom }
+
+pub spec fn only_labels_slid(before: [Mark], after: [Mark]) -> Bool {
+  before.size == after.size and every at, mark in before { only_label_slid(mark, after[at]) }
+}
+
+// Nothing changed but the label's x, and if that did, the label is within its piece.
+pub spec fn only_label_slid(before: Mark, after: Mark) -> Bool {
+  after.pieces == before.pieces
+    and after.label_piece == before.label_piece
+    and after.from == before.from
+    and after.to == before.to
+    and after.is_backward == before.is_backward
+    and after.label.top == before.label.top
+    and after.label.bottom == before.label.bottom
+    and after.label.right - after.label.left == before.label.right - before.label.left
+    and (after.label.left == before.label.left
+      or (after.pieces.get(after.label_piece) is some(piece)
+        and piece.left <= after.label.left
+        and after.label.right <= piece.right))
+}

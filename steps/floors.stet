@@ -15,6 +15,21 @@ pub fn of_page(
   arc_bands: [Band],
   line_gap: Int,
 ) -> Page {
+  require line_gap > 0, every row in rows { row.last < tokens.size }
+  require every band in bracket_bands { band.height >= 0 }
+  require every band in arc_bands { band.height >= 0 }
+  claim result.has_room_for(bracket_bands, arc_bands) and result.lines.size == rows.size
+  claim every at, row in rows {
+    result.lines[at].first_token == row.first and result.lines[at].last_token == row.last
+  }
+
+  claim every at, row in rows {
+    every token in row.first..row.last + 1 {
+      result.bracket_floors[at] + tokens[token].height
+        <= result.lines[at].top + result.lines[at].height
+    }
+  }
+
   var lines = List<Line>(), arc_floors = List<Int>(), bracket_floors = List<Int>(), top = 0
   for at, row in rows {
     arc_floor = top + arc_bands[at].height
@@ -30,7 +45,23 @@ pub fn of_page(
 }
 
 fn tallest(tokens: [Extent], row: Row) -> Int {
+  claim result >= 0 and every at in row.first..row.last + 1 { tokens[at].height <= result }
+
   var height = 0
   for at in row.first..row.last + 1 { height = max(height, tokens[at].height) }
   height
+}
+
+// Each line holds its two bands, and is wholly above the lines that come after it.
+pub spec fn Page.has_room_for(self, bracket_bands: [Band], arc_bands: [Band]) -> Bool {
+  @arc_floors.size == @lines.size
+    and @bracket_floors.size == @lines.size
+    and @lines.size <= bracket_bands.size
+    and @lines.size <= arc_bands.size
+    and every at, line in @lines {
+      @arc_floors[at] == line.top + arc_bands[at].height
+        and @bracket_floors[at] == @arc_floors[at] + bracket_bands[at].height
+        and @bracket_floors[at] <= line.top + line.height
+        and every earlier in 0..at { @lines[earlier].top + @lines[earlier].height < line.top }
+    }
 }

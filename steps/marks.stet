@@ -1,9 +1,10 @@
 // Turns spans and relations into runs, and stacked runs into the marks that the caller draws.
 
 import ../arctags { Anchor, Mark, Piece, Point, Rect, Relation, Span }
+import ../rules
 import ./feet { Feet }
 import ./runs { Place, Run }
-import ./stack { Tier }
+import ./stack { Band, Tier }
 import ./wrap { Wrapped }
 
 // A bracket covers its tokens' cells. If it's cut, it stops where the line's text does.
@@ -30,6 +31,8 @@ pub fn arc_runs(
 }
 
 pub fn pieces_of(stacked: [Run], index: Size, tier: Tier, floors: [Int]) -> List<Piece> {
+  claim follow(result, stacked[index], tier.levels[index], tier.bands, floors)
+
   run = stacked[index]
   List.filled_by(run.stretches.size, at => {
     line = run.first_line + at
@@ -90,4 +93,63 @@ fn label_box(run: Run, bottom: Int) -> Rect {
     right: run.label_left + run.label.width,
     bottom,
   }
+}
+
+// The rest of this file carries what's proved of the stacked runs over to the marks.
+
+// The pieces are the run's stretches, each at the height of its level.
+pub spec fn follow(
+  pieces: [Piece],
+  run: Run,
+  levels: [Size],
+  bands: [Band],
+  floors: [Int],
+) -> Bool {
+  pieces.size == run.stretches.size and pieces.size <= levels.size and every at, piece in pieces {
+    piece.line == run.first_line + at
+      and piece.level == levels[at]
+      and piece.left == run.stretches[at].left
+      and piece.right == run.stretches[at].right
+      and piece.line < floors.size
+      and piece.line < bands.size
+      and piece.level < bands[piece.line].rises.size
+      and piece.y == floors[piece.line] - bands[piece.line].rises[piece.level]
+  }
+}
+
+// The mark's label stands on the right piece, and keeps to the room that was made for it.
+pub spec fn has_label_of(mark: Mark, run: Run) -> Bool {
+  mark.label_piece == run.label_at
+    and mark.label_piece < mark.pieces.size
+    and mark.label.bottom == mark.pieces[mark.label_piece].y
+    and mark.label.bottom - mark.label.top == run.label.height
+    and mark.label.right - mark.label.left == run.label.width
+    and run.leftmost(run.label_at) <= mark.label.left
+    and mark.label.right <= run.rightmost(run.label_at)
+}
+
+pub spec fn show_all(marks: [Mark], stacked: [Run], tier: Tier, floors: [Int]) -> Bool {
+  marks.size == stacked.size and marks.size <= tier.levels.size and every at, mark in marks {
+    follow(mark.pieces, stacked[at], tier.levels[at], tier.bands, floors)
+      and has_label_of(mark, stacked[at])
+  }
+}
+
+pub proof fn keep_the_rules(marks: [Mark], stacked: [Run], tier: Tier, floors: [Int]) {
+  require tier.stacks(stacked), show_all(marks, stacked, tier, floors)
+  require floors.size == tier.bands.size
+  require every line in 0..floors.size {
+    every earlier in 0..line { floors[earlier] < floors[line] - tier.bands[line].height }
+  }
+
+  claim every mark in marks {
+    mark.pieces.get(mark.label_piece) is some(piece)
+      and piece.line < floors.size
+      and floors[piece.line] - tier.bands[piece.line].height <= mark.label.top
+      and mark.label.bottom < floors[piece.line]
+  }
+
+  claim rules.labels_are_apart(marks)
+  claim rules.overlaps_are_stacked(marks)
+  claim rules.nested_are_below(marks)
 }

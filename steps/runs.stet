@@ -18,7 +18,10 @@ pub data Run {
   label: Extent,
   label_at: Size,
   label_left: Int,
-} where label_at < stretches.size and label_left >= 0
+}
+  where label_at < stretches.size
+    and label_left >= 0
+    and every at in 1..stretches.size { stretches[at].left == 0 }
 
 pub fn Stretch.width(self) -> Int { @right - @left }
 pub fn Stretch.middle(self) -> Int { @left + @width() / 2 }
@@ -54,6 +57,8 @@ pub fn Run.last_line(self) -> Int { @first_line + @stretches.size - 1 }
 
 // Returns the space that a stretch takes on its level, including any label that overhangs it.
 pub fn Run.footprint(self, at: Size) -> Stretch {
+  claim result.left == @leftmost(at) and result.right == @rightmost(at)
+
   stretch = @stretches[at]
   if at != @label_at { return stretch }
   Stretch {
@@ -65,4 +70,15 @@ pub fn Run.footprint(self, at: Size) -> Stretch {
 // Returns the room that a stretch needs above it.
 pub fn Run.headroom(self, at: Size) -> Length {
   if at == @label_at { @label.height } else { 0 }
+}
+
+// The ends of a stretch's footprint, for claims.
+pub spec fn Run.leftmost(self, at: Int) -> Int {
+  stretch = @stretches.get(at) else return 0
+  if at == @label_at { min(stretch.left, @label_left) } else { stretch.left }
+}
+
+pub spec fn Run.rightmost(self, at: Int) -> Int {
+  stretch = @stretches.get(at) else return 0
+  if at == @label_at { max(stretch.right, @label_left + @label.width) } else { stretch.right }
 }

@@ -23,6 +23,7 @@ pub data Tier { levels: List<List<Size>>, bands: List<Band> }
 pub fn stack(runs: [Run], line_count: Size, level_gap: Int) -> Tier {
   require level_gap > 0
   claim result.bands.size == line_count and result.stacks(runs)
+  claim every band in result.bands { band.height >= 0 }
 
   var levels = List.filled(runs.size, List<Size>())
   var shelves = List.filled(line_count, List<Shelf>())
@@ -162,7 +163,7 @@ pub spec fn are_in_order(a: Run, a_levels: [Size], b: Run, b_levels: [Size]) -> 
       every q in 0..b_levels.size {
         if a.first_line + p == b.first_line + q {
           (if a_levels[p] == b_levels[q] {
-            a.footprint(p).right < b.footprint(q).left or b.footprint(q).right < a.footprint(p).left
+            a.rightmost(p) < b.leftmost(q) or b.rightmost(q) < a.leftmost(p)
           })
             and (if turn(a) < turn(b) and b.stretches[q].left <= a.stretches[p].left {
               a_levels[p] < b_levels[q]
@@ -182,7 +183,7 @@ spec fn is_shelved(run: Run, levels: [Size], shelves: [List<Shelf>]) -> Bool {
 spec fn has_stretch(shelves: [Shelf], level: Int, run: Run, at: Int) -> Bool {
   0 <= level < shelves.size
     and 0 <= at < run.stretches.size
-    and shelves[level].taken_to >= run.footprint(at).right
+    and shelves[level].taken_to >= run.rightmost(at)
     and shelves[level].covered_from >= run.stretches[at].left
     and shelves[level].headroom >= run.headroom(at)
 }
@@ -191,7 +192,7 @@ spec fn has_stretch(shelves: [Shelf], level: Int, run: Run, at: Int) -> Bool {
 spec fn is_open(shelves: [Shelf], level: Int, run: Run, at: Int) -> Bool {
   0 <= level
     and 0 <= at < run.stretches.size
-    and (if level < shelves.size { shelves[level].taken_to < run.footprint(at).left })
+    and (if level < shelves.size { shelves[level].taken_to < run.leftmost(at) })
     and every higher in level..shelves.size {
       shelves[higher].covered_from < run.stretches[at].left
     }

@@ -15,6 +15,12 @@ pub data Wrapped { cells: List<Cell>, rows: List<Row> }
 
 // Fills each line with as many columns as fit. The gap at a line break is dropped.
 pub fn wrap(columns: [Column], page_width: Int) -> Wrapped {
+  claim result.cells.size == columns.size
+  claim every at, cell in result.cells {
+    cell.line < result.rows.size
+      and result.rows[cell.line].first <= at <= result.rows[cell.line].last
+  }
+
   var cells = List<Cell>(), rows = List<Row>()
   for at, column in columns {
     if at > 0 and cells[at - 1].right + column.gap_before + column.width <= page_width {
