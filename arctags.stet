@@ -96,6 +96,7 @@ pub fn lay_out(
   page_width: Length,
   spacing: Spacing = Spacing {},
 ) -> Layout fails Problem {
+  // No label touches another, or a token.
   claim if succeeds {
     rules.labels_are_apart(result.brackets) and rules.labels_are_apart(result.arcs)
   }
@@ -111,6 +112,7 @@ pub fn lay_out(
       and rules.labels_miss(result.arcs, result.tokens)
   }
 
+  // What's nested is lower, and what shares horizontal space doesn't share a level.
   claim if succeeds {
     rules.nested_are_below(result.brackets) and rules.nested_are_below(result.arcs)
   }
@@ -118,6 +120,22 @@ pub fn lay_out(
   claim if succeeds {
     rules.overlaps_are_stacked(result.brackets) and rules.overlaps_are_stacked(result.arcs)
   }
+
+  // A cut arc or bracket resumes on each line between its ends, and has its one label.
+  claim if succeeds {
+    result.arcs.size == relations.size and every at, relation in relations {
+      rules.joins(result.arcs[at], relation, result)
+        and rules.runs_to_edges(result.arcs[at], page_width)
+    }
+  }
+
+  claim if succeeds {
+    result.brackets.size == spans.size
+      and every at, span in spans { rules.reaches_over(result.brackets[at], span, result) }
+  }
+
+  // Nothing is refused without cause.
+  claim succeeds == rules.can_be_laid_out(tokens, spans, relations, page_width)
 
   checks.check_input(tokens, spans, relations, page_width)
 

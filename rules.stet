@@ -1,7 +1,7 @@
 // The terms that lay_out's claims are written in. They look only at the input and the finished
 // layout, and are never compiled.
 
-import ./arctags { Mark, Rect }
+import ./arctags { Anchor, Extent, Layout, Mark, Rect, Relation, Span }
 
 pub spec fn are_apart(a: Rect, b: Rect) -> Bool {
   a.right < b.left or b.right < a.left or a.bottom < b.top or b.bottom < a.top
@@ -58,4 +58,76 @@ pub spec fn is_below(inner: Mark, outer: Mark) -> Bool {
       if p.line == q.line { p.level < q.level and p.y > q.y }
     }
   }
+}
+
+// The arc goes from the line of one anchor to the line of the other.
+pub spec fn joins(arc: Mark, relation: Relation, page: Layout) -> Bool {
+  is_whole(arc, relation.label)
+    and is_on(if arc.is_backward { relation.to } else { relation.from }, arc.pieces[0].line, page)
+    and is_on(
+      if arc.is_backward { relation.from } else { relation.to },
+      arc.pieces[arc.pieces.size - 1].line,
+      page,
+    )
+}
+
+pub spec fn reaches_over(bracket: Mark, span: Span, page: Layout) -> Bool {
+  is_whole(bracket, span.label)
+    and has_token(page, bracket.pieces[0].line, span.first)
+    and has_token(page, bracket.pieces[bracket.pieces.size - 1].line, span.last)
+}
+
+// The mark skips no line, and its label has the given size and stands on one of its pieces.
+pub spec fn is_whole(mark: Mark, label: Extent) -> Bool {
+  mark.label_piece < mark.pieces.size
+    and mark.label.bottom == mark.pieces[mark.label_piece].y
+    and has_size(mark.label, label)
+    and every at, piece in mark.pieces { piece.line == mark.pieces[0].line + at }
+}
+
+// At each line break, the arc runs off the right of the page and comes back at the left.
+pub spec fn runs_to_edges(arc: Mark, page_width: Int) -> Bool {
+  every at in 1..arc.pieces.size {
+    arc.pieces[at - 1].right == page_width and arc.pieces[at].left == 0
+  }
+}
+
+// A span counts as being on the line that has its label.
+pub spec fn is_on(anchor: Anchor, line: Int, page: Layout) -> Bool {
+  match anchor {
+    :token(at) => has_token(page, line, at)
+    :span(at) => page.brackets.get(at) is some(bracket)
+      and bracket.pieces.get(bracket.label_piece) is some(piece)
+      and piece.line == line
+  }
+}
+
+pub spec fn has_token(page: Layout, line: Int, token: Int) -> Bool {
+  page.lines.get(line) is some(found) and found.first_token <= token <= found.last_token
+}
+
+pub spec fn has_size(box: Rect, size: Extent) -> Bool {
+  box.right - box.left == size.width and box.bottom - box.top == size.height
+}
+
+pub spec fn can_be_laid_out(
+  tokens: [Extent],
+  spans: [Span],
+  relations: [Relation],
+  page_width: Int,
+) -> Bool {
+  (every token in tokens { token.width <= page_width })
+    and (every span in spans {
+      0 <= span.first <= span.last < tokens.size and span.label.width <= page_width
+    })
+    and every relation in relations {
+      is_given(relation.from, tokens.size, spans.size)
+        and is_given(relation.to, tokens.size, spans.size)
+        and relation.label.width <= page_width
+    }
+}
+
+pub spec fn is_given(anchor: Anchor, token_count: Int, span_count: Int) -> Bool {
+  (anchor is :token(token) and 0 <= token < token_count)
+    or (anchor is :span(span) and 0 <= span < span_count)
 }

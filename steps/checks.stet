@@ -1,9 +1,12 @@
 // Refuses input that has no layout. The other steps rely on these checks.
 
-import ../arctags { Anchor, Extent, Problem, Relation, Span }
+import ../arctags { Anchor, Extent, Length, Problem, Relation, Span }
+import ../rules
 
-pub fn check_input(tokens: [Extent], spans: [Span], relations: [Relation], page_width: Int)
+pub fn check_input(tokens: [Extent], spans: [Span], relations: [Relation], page_width: Length)
     fails Problem {
+  claim succeeds == rules.can_be_laid_out(tokens, spans, relations, page_width)
+
   for index, span in spans {
     if not (0 <= span.first <= span.last < tokens.size) { fail :bad_span(index) }
   }

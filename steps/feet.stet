@@ -41,6 +41,9 @@ pub fn landing_of(anchor: Anchor, cells: [Cell], brackets: [Run]) -> Landing {
 fn Landing.middle(self) -> Place { Place { line: @line, x: @room.middle() } }
 
 pub fn place(relations: [Relation], cells: [Cell], brackets: [Run], foot_gap: Int) -> List<Feet> {
+  claim result.size == relations.size
+  claim every at, relation in relations { result[at].are_on_lines_of(relation, cells, brackets) }
+
   var arcs = List<Feet>(), feet = List<Foot>()
   for arc, relation in relations {
     from = landing_of(relation.from, cells, brackets)
@@ -80,6 +83,12 @@ fn Foot.rank(self) -> (Int, Int, Int, Int) {
 
 // Moves the feet of one fan apart. They're closer than foot_gap if there's no room for that.
 fn fan_out(edit arcs: [Feet], fan: [Foot], foot_gap: Int) {
+  claim every at, before in old arcs {
+    arcs[at].start.line == before.start.line
+      and arcs[at].end.line == before.end.line
+      and arcs[at].is_backward == before.is_backward
+  }
+
   room = fan.map(foot => foot.landing.room.width()).min() else panic("a fan has a foot")
   width = min(room, fan.size * foot_gap)
   left = fan[0].landing.room.middle() - width / 2
@@ -87,5 +96,17 @@ fn fan_out(edit arcs: [Feet], fan: [Foot], foot_gap: Int) {
     // Each foot stands in the middle of an equal part of the width.
     x = left + Int(i128(2 * at + 1) * width / (2 * fan.size))
     if foot.is_start { arcs[foot.arc].start.x = x } else { arcs[foot.arc].end.x = x }
+  }
+}
+
+pub spec fn Feet.are_on_lines_of(self, relation: Relation, cells: [Cell], brackets: [Run]) -> Bool {
+  lands_on(if @is_backward { relation.to } else { relation.from }, @start.line, cells, brackets)
+    and lands_on(if @is_backward { relation.from } else { relation.to }, @end.line, cells, brackets)
+}
+
+pub spec fn lands_on(anchor: Anchor, line: Int, cells: [Cell], brackets: [Run]) -> Bool {
+  match anchor {
+    :token(at) => cells.get(at) is some(cell) and cell.line == line
+    :span(at) => brackets.get(at) is some(run) and run.first_line + run.label_at == line
   }
 }

@@ -29,6 +29,11 @@ pub fn Stretch.middle(self) -> Int { @left + @width() / 2 }
 // Returns the run from start to end. On a line that it runs off, it stops at that line's entry in
 // line_ends.
 pub fn cut(start: Place, end: Place, label: Extent, line_ends: [Int], page_width: Int) -> Run {
+  claim result.goes_between(start.line, end.line) and result.label == label
+  claim every at in 0..result.stretches.size - 1 {
+    result.stretches[at].right == line_ends[start.line + at]
+  }
+
   stretches = List.filled_by(end.line - start.line + 1, at => {
     line = start.line + at
     Stretch {
@@ -70,6 +75,10 @@ pub fn Run.footprint(self, at: Size) -> Stretch {
 // Returns the room that a stretch needs above it.
 pub fn Run.headroom(self, at: Size) -> Length {
   if at == @label_at { @label.height } else { 0 }
+}
+
+pub spec fn Run.goes_between(self, first_line: Int, last_line: Int) -> Bool {
+  @first_line == first_line and @first_line + @stretches.size - 1 == last_line
 }
 
 // The ends of a stretch's footprint, for claims.
