@@ -134,6 +134,15 @@ pub fn lay_out(
       and every at, span in spans { rules.reaches_over(result.brackets[at], span, result) }
   }
 
+  // The tokens keep their sizes and their order, and are on the page.
+  claim if succeeds {
+    result.tokens.size == tokens.size and every at, box in result.tokens {
+      rules.has_size(box, tokens[at]) and 0 <= box.left and box.right <= page_width
+    }
+  }
+
+  claim if succeeds { rules.are_in_reading_order(result.tokens) }
+
   // Nothing is refused without cause.
   claim succeeds == rules.can_be_laid_out(tokens, spans, relations, page_width)
 

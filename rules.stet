@@ -19,6 +19,16 @@ pub spec fn labels_miss(marks: [Mark], boxes: [Rect]) -> Bool {
   }
 }
 
+// Each token is to the right of every earlier one, on the same line, or else wholly below it.
+pub spec fn are_in_reading_order(tokens: [Rect]) -> Bool {
+  every at, token in tokens {
+    every earlier in 0..at {
+      tokens[earlier].bottom < token.top
+        or (tokens[earlier].bottom == token.bottom and tokens[earlier].right < token.left)
+    }
+  }
+}
+
 // Two marks with an x in common on some line have different levels there, and different heights.
 pub spec fn overlaps_are_stacked(marks: [Mark]) -> Bool {
   every i, a in marks {

@@ -19,6 +19,11 @@ pub fn columns(
   page_width: Int,
   spacing: Spacing,
 ) -> List<Column> {
+  require every token in tokens { token.width <= page_width }
+  require every span in spans { span.label.width <= page_width }
+  claim result.size == tokens.size
+  claim every at, column in result { tokens[at].width <= column.width <= page_width }
+
   var row = tokens.map(token => Column { width: token.width, gap_before: spacing.word_gap })
   for need in needs_of(spans, relations, page_width, spacing.foot_gap).sorted_by(turn) {
     match need {
@@ -31,6 +36,11 @@ pub fn columns(
 }
 
 fn needs_of(spans: [Span], relations: [Relation], page_width: Int, foot_gap: Int) -> List<Need> {
+  require every span in spans { span.label.width <= page_width }
+  claim every need in result {
+    if need is :width(_, width) { width <= page_width }
+  }
+
   var needs = List<Need>()
   for span in spans {
     needs.push(:width(Phrase { first: span.first, last: span.last }, span.label.width))
@@ -80,6 +90,8 @@ fn turn(need: Need) -> (Int, Int) {
 
 // Widens the gaps between two phrases evenly, until their middles are `needed` apart.
 fn widen_gaps(edit row: [Column], left: Phrase, right: Phrase, needed: Int) {
+  claim every at, column in old row { row[at].width == column.width }
+
   left_half = width_up_to(row[left.first..left.last + 1], 2 * needed).ceil_div(2)
   right_half = width_up_to(row[right.first..right.last + 1], 2 * needed) / 2
   ends = row[left.last].width + row[right.first].width
@@ -95,6 +107,8 @@ fn widen_gaps(edit row: [Column], left: Phrase, right: Phrase, needed: Int) {
 
 // Widens the columns evenly, until they and the gaps between them add up to `needed`.
 fn widen_columns(edit row: [Column], needed: Int) {
+  claim every at, column in old row { column.width <= row[at].width <= max(column.width, needed) }
+
   missing = needed - width_up_to(row, needed)
   if missing <= 0 { return }
   for at in 0..row.size { row[at].width += share(missing, row.size, at) }
@@ -103,6 +117,8 @@ fn widen_columns(edit row: [Column], needed: Int) {
 // Returns the width of the columns and the gaps between them. It stops counting at `enough`, so
 // that a span over a whole book costs no more than one over a phrase.
 fn width_up_to(row: [Column], enough: Int) -> Int {
+  claim result >= enough or every column in row { column.width <= result }
+
   var width = row[0].width
   for column in row[1..] {
     if width >= enough { break }
@@ -114,5 +130,7 @@ fn width_up_to(row: [Column], enough: Int) -> Int {
 
 // Returns one of `count` shares that add up to `total`, and differ by at most 1.
 fn share(total: Int, count: Int, at: Int) -> Int {
+  claim if total > 0 and 0 <= at < count { 0 <= result <= total }
+
   total / count + if at < total % count { 1 } else { 0 }
 }

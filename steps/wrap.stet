@@ -3,7 +3,7 @@
 import ../arctags { Extent, Rect }
 
 // The room that a token takes, which may be more than its own width.
-pub data Column { width: Int, gap_before: Int }
+pub data Column { width: Int, gap_before: Int } where width >= 0 and gap_before > 0
 
 // Where a column ended up.
 pub data Cell { line: Size, left: Int, right: Int }
@@ -16,6 +16,18 @@ pub data Wrapped { cells: List<Cell>, rows: List<Row> }
 // Fills each line with as many columns as fit. The gap at a line break is dropped.
 pub fn wrap(columns: [Column], page_width: Int) -> Wrapped {
   claim result.cells.size == columns.size
+  claim every at, cell in result.cells {
+    cell.left >= 0
+      and cell.right - cell.left == columns[at].width
+      and (cell.left == 0 or cell.right <= page_width)
+  }
+
+  claim every at, cell in result.cells {
+    every before in result.cells[..at] {
+      before.line < cell.line or (before.line == cell.line and before.right < cell.left)
+    }
+  }
+
   claim every at, cell in result.cells {
     cell.line < result.rows.size
       and result.rows[cell.line].first <= at <= result.rows[cell.line].last
