@@ -160,6 +160,10 @@ pub fn lay_out(
   arc_tier = stack.stack(arc_runs, text.rows.size, spacing.arc_gap)
   page = floors.of_page(tokens, text.rows, bracket_tier.bands, arc_tier.bands, spacing.line_gap)
 
+  prove every at, cell in text.cells {
+    page.lines[cell.line].first_token <= at <= page.lines[cell.line].last_token
+  }
+
   boxes = List.filled_by(tokens.size, at => {
     text.cells[at].hold(tokens[at], page.lines[text.cells[at].line].bottom())
   })
@@ -186,6 +190,9 @@ pub fn lay_out(
 
   proof marks.keep_the_rules(brackets, bracket_runs, bracket_tier, page.bracket_floors)
   proof marks.keep_the_rules(arcs, arc_runs, arc_tier, page.arc_floors)
+  proof floors.kinds_keep_apart(
+    page, brackets, bracket_tier.bands, arcs, arc_tier.bands, boxes, text.cells,
+  )
 
   height = page.lines.last()?.bottom() else 0
   Layout { tokens: boxes, brackets, arcs, lines: page.lines, height }

@@ -1,8 +1,10 @@
 // Works out how tall each line is, and where it goes on the page.
 
-import ../arctags { Extent, Line }
+import ../arctags { Extent, Line, Mark, Rect }
+import ../rules
+import ./marks
 import ./stack { Band }
-import ./wrap { Row }
+import ./wrap { Cell, Row }
 
 // From the top, a line has a band of arcs, a band of brackets, and then its tokens. A floor is the
 // y of a band's bottom, and there's one for each line.
@@ -64,4 +66,33 @@ pub spec fn Page.has_room_for(self, bracket_bands: [Band], arc_bands: [Band]) ->
         and @bracket_floors[at] <= line.top + line.height
         and every earlier in 0..at { @lines[earlier].top + @lines[earlier].height < line.top }
     }
+}
+
+// Arcs' labels, brackets' labels and tokens each keep to their own part of a line, so one of each
+// kind can't touch one of another.
+pub proof fn kinds_keep_apart(
+  page: Page,
+  brackets: [Mark],
+  bracket_bands: [Band],
+  arcs: [Mark],
+  arc_bands: [Band],
+  boxes: [Rect],
+  cells: [Cell],
+) {
+  require page.has_room_for(bracket_bands, arc_bands)
+  require every band in bracket_bands { band.height >= 0 }
+  require every band in arc_bands { band.height >= 0 }
+  require marks.labels_are_in_bands(brackets, bracket_bands, page.bracket_floors)
+  require marks.labels_are_in_bands(arcs, arc_bands, page.arc_floors)
+  require boxes.size == cells.size,
+    every at, cell in cells {
+      cell.line < page.lines.size
+        and page.bracket_floors[cell.line] <= boxes[at].top
+        and boxes[at].bottom == page.lines[cell.line].top + page.lines[cell.line].height
+    }
+
+  claim rules.labels_miss(brackets, boxes) and rules.labels_miss(arcs, boxes)
+  claim every arc in arcs {
+    every bracket in brackets { rules.are_apart(arc.label, bracket.label) }
+  }
 }

@@ -9,6 +9,12 @@ import ./wrap { Wrapped }
 
 // A bracket covers its tokens' cells. If it's cut, it stops where the line's text does.
 pub fn bracket_runs(spans: [Span], text: Wrapped, page_width: Int) -> List<Run> {
+  claim result.size == spans.size
+  claim every at, span in spans {
+    result[at].goes_between(text.cells[span.first].line, text.cells[span.last].line)
+      and result[at].label == span.label
+  }
+
   line_ends = text.rows.map(row => text.cells[row.last].right)
   spans.map(span => {
     start = Place { line: text.cells[span.first].line, x: text.cells[span.first].left }
@@ -135,6 +141,15 @@ pub spec fn show_all(marks: [Mark], stacked: [Run], tier: Tier, floors: [Int]) -
   }
 }
 
+pub spec fn labels_are_in_bands(marks: [Mark], bands: [Band], floors: [Int]) -> Bool {
+  floors.size == bands.size and every mark in marks {
+    mark.pieces.get(mark.label_piece) is some(piece)
+      and piece.line < floors.size
+      and floors[piece.line] - bands[piece.line].height <= mark.label.top
+      and mark.label.bottom < floors[piece.line]
+  }
+}
+
 pub proof fn keep_the_rules(marks: [Mark], stacked: [Run], tier: Tier, floors: [Int]) {
   require tier.stacks(stacked), show_all(marks, stacked, tier, floors)
   require floors.size == tier.bands.size
@@ -142,12 +157,7 @@ pub proof fn keep_the_rules(marks: [Mark], stacked: [Run], tier: Tier, floors: [
     every earlier in 0..line { floors[earlier] < floors[line] - tier.bands[line].height }
   }
 
-  claim every mark in marks {
-    mark.pieces.get(mark.label_piece) is some(piece)
-      and piece.line < floors.size
-      and floors[piece.line] - tier.bands[piece.line].height <= mark.label.top
-      and mark.label.bottom < floors[piece.line]
-  }
+  claim labels_are_in_bands(marks, tier.bands, floors)
 
   claim rules.labels_are_apart(marks)
   claim rules.overlaps_are_stacked(marks)
