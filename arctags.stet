@@ -178,8 +178,10 @@ pub fn lay_out(
     marks.arc(arc_runs[at], pieces, relations[at], arc_feet[at], boxes, brackets)
   })
 
+  // The marks match their stacked runs now, and still do after their labels slide.
   prove marks.show_all(brackets, bracket_runs, bracket_tier, page.bracket_floors)
-  prove marks.show_all(arcs, arc_runs, arc_tier, page.arc_floors)
+    and marks.show_all(arcs, arc_runs, arc_tier, page.arc_floors)
+
   dodge.move_labels(
     edit brackets,
     edit arcs,

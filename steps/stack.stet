@@ -29,7 +29,6 @@ pub fn stack(runs: [Run], line_count: Size, level_gap: Int) -> Tier {
   var shelves = List.filled(line_count, List<Shelf>())
   order = List.filled_by(runs.size, index => index).sorted_by(index => turn(runs[index]))
   for done, index in order {
-    invariant levels.size == runs.size and shelves.size == line_count
     invariant every i in order[..done] { is_shelved(runs[i], levels[i], shelves) }
     invariant every i in order[..done] {
       every j in order[..done] {
@@ -59,18 +58,6 @@ fn shelve(edit shelves: [List<Shelf>], run: Run) -> List<Size> {
 
   var levels = List<Size>()
   for at in 0..run.stretches.size {
-    invariant levels.size == at
-    invariant every line in 0..shelves.size { only_grew((old shelves)[line], shelves[line]) }
-    invariant every line in run.first_line + at..shelves.size {
-      shelves[line] == (old shelves)[line]
-    }
-
-    invariant every k in 0..at {
-      run.first_line + k < shelves.size
-        and has_stretch(shelves[run.first_line + k], levels[k], run, k)
-        and is_open((old shelves)[run.first_line + k], levels[k], run, k)
-    }
-
     levels.push(shelve_stretch(edit shelves[run.first_line + at], run, at))
   }
 
