@@ -64,13 +64,26 @@ test "the rules hold on pages like real ones" {
 }
 
 test "on one line, a label fits between its legs and over its bracket" {
-  page = paragraph(each(0..40), page_width: 100_000, span_count: 15).laid_out()
+  seed = each(0..40)
+  page = paragraph(seed, page_width: 100_000, span_count: 15).laid_out()
   for bracket in page.brackets { expect is_label_within_piece(bracket) }
 
-  words_only = paragraph(each(0..5), page_width: 100_000, span_count: 0)
+  words_only = paragraph(seed, page_width: 100_000, span_count: 0)
   for at, arc in words_only.laid_out().arcs {
     relation = words_only.relations[at]
     expect relation.from == relation.to or is_label_within_piece(arc)
+  }
+}
+
+test "a leg passes through an arc's label only if its piece has no clear spot" {
+  page = paragraph(each(0..40), page_width: each(300, 5000), span_count: 15).laid_out()
+  for arc in page.arcs {
+    if is_clear_of_legs(arc.label, page) { continue }
+    piece = arc.pieces[arc.label_piece]
+    width = arc.label.right - arc.label.left
+    for left in piece.left..piece.right - width + 1 {
+      expect not is_clear_of_legs(Rect { ..arc.label, left, right: left + width }, page)
+    }
   }
 }
 
@@ -308,6 +321,16 @@ fn line_of(token: Int, page: Layout) -> Size {
 fn ends(mark: Mark) -> ((Int, Int), (Int, Int)) {
   last = mark.pieces[mark.pieces.size - 1]
   ((mark.pieces[0].line, mark.pieces[0].left), (last.line, last.right))
+}
+
+// With the default spacing, a label is to be 4 from each leg.
+fn is_clear_of_legs(label: Rect, page: Layout) -> Bool {
+  page.arcs.all(arc => {
+    (start, end) = if arc.is_backward { (arc.to, arc.from) } else { (arc.from, arc.to) }
+    [(start, arc.pieces[0].y), (end, arc.pieces[arc.pieces.size - 1].y)].all(((foot, top)) => {
+      not overlap(label, Rect { left: foot.x - 4, top, right: foot.x + 4, bottom: foot.y })
+    })
+  })
 }
 
 fn is_label_within_piece(mark: Mark) -> Bool {
