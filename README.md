@@ -80,8 +80,8 @@ the number of pieces, and time also with how many levels a line has.
 These hold for every layout that `lay_out` returns. Its claims are in the terms of rules.stet.
 
 - No label touches another label, or a token.
-- An arc whose feet lie between another's feet is lower, on every line that they share. So is a
-  bracket within a bracket.
+- An arc whose pieces start and end within those of a longer arc is lower, on every line that they
+  share. So is a bracket within a longer bracket.
 - Two arcs, or two brackets, that have any x in common on a line are on different levels there.
 - An arc has a piece on each line from one anchor's to the other's, and runs to the page's edge at
   each break. A bracket has a piece on each line of its span. Each has one label, of the size that
@@ -93,8 +93,9 @@ These hold for every layout that `lay_out` returns. Its claims are in the terms 
 
 Examples, generated pages and a script of large inputs test the rest:
 
-- Feet land on their anchors, and a bracket covers just its own words. So it's only tested that
-  nesting by token numbers gives the nesting by feet that's proved above.
+- An arc's feet are under its pieces' ends and on its anchors, and a bracket covers just its own
+  words. So it's only tested that nesting by token numbers gives the nesting that's proved above.
 - Words are spread enough for the labels. Labels sit over their pieces, and slide clear of legs.
 - Labels and strokes stay on the page and within their line's height, and `paths()` is right.
-- `lay_out` finishes without a panic. Some of its indexes and sums are checked as it runs.
+- `lay_out` finishes without a panic. Some of its indexes, sums and inner conditions are checked
+  as it runs.
