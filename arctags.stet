@@ -134,6 +134,14 @@ pub fn lay_out(
       and every at, span in spans { rules.reaches_over(result.brackets[at], span, result) }
   }
 
+  // Every arc touches the word or the tag at each of its ends.
+  claim if succeeds {
+    result.arcs.size == relations.size and every at, relation in relations {
+      rules.touches(result.arcs[at].from, relation.from, result.tokens, result.brackets)
+        and rules.touches(result.arcs[at].to, relation.to, result.tokens, result.brackets)
+    }
+  }
+
   // The tokens keep their sizes and their order, and are on the page.
   claim if succeeds {
     result.tokens.size == tokens.size and every at, box in result.tokens {

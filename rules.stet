@@ -1,7 +1,7 @@
 // The terms that lay_out's claims are written in. They look only at the input and the finished
 // layout, and are never compiled.
 
-import ./arctags { Anchor, Extent, Layout, Mark, Rect, Relation, Span }
+import ./arctags { Anchor, Extent, Layout, Mark, Point, Rect, Relation, Span }
 
 pub spec fn are_apart(a: Rect, b: Rect) -> Bool {
   a.right < b.left or b.right < a.left or a.bottom < b.top or b.bottom < a.top
@@ -79,6 +79,21 @@ pub spec fn joins(arc: Mark, relation: Relation, page: Layout) -> Bool {
       arc.pieces[arc.pieces.size - 1].line,
       page,
     )
+}
+
+// The point is on the top edge of the token, or else on the span's label or its bracket.
+pub spec fn touches(end: Point, anchor: Anchor, tokens: [Rect], brackets: [Mark]) -> Bool {
+  match anchor {
+    :token(at) => tokens.get(at) is some(box) and is_on_top(end, box)
+    :span(at) => brackets.get(at) is some(bracket)
+      and bracket.pieces.get(bracket.label_piece) is some(piece)
+      and (is_on_top(end, bracket.label)
+        or (end.y == piece.y and piece.left <= end.x <= piece.right))
+  }
+}
+
+pub spec fn is_on_top(point: Point, box: Rect) -> Bool {
+  point.y == box.top and box.left <= point.x <= box.right
 }
 
 pub spec fn reaches_over(bracket: Mark, span: Span, page: Layout) -> Bool {

@@ -63,6 +63,10 @@ test "the rules hold on pages like real ones" {
   expect_rules(paragraph(each(0..40), page_width: each(90, 300, 5000), span_count: each(0, 15)))
 }
 
+test "the rules hold where a few short words have many arcs" {
+  expect_rules(crowd(each(0..200), widest_word: each(3, 20), page_width: each(70, 5000)))
+}
+
 test "on one line, a label fits between its legs and over its bracket" {
   seed = each(0..40)
   page = paragraph(seed, page_width: 100_000, span_count: 15).laid_out()
@@ -136,6 +140,25 @@ fn paragraph(seed: Int, page_width: arctags.Length, span_count: Size) -> Documen
   document
 }
 
+// Returns 5 tokens and 2 spans, with up to 15 arcs among them.
+fn crowd(seed: Int, widest_word: Int, page_width: arctags.Length) -> Document {
+  var rng = random.new(u64(seed))
+  tokens = List.filled_by(5, _ => Extent { width: rng.below(widest_word + 1), height: 20 })
+  spans = List.filled_by(2, _ => {
+    first = rng.below(3)
+    Span { first, last: first + rng.below(3), label: Extent { width: rng.below(60), height: 14 } }
+  })
+
+  count = rng.below(16)
+  relations = List.filled_by(count, _ => Relation {
+    from: DrawnAnchor { is_span: rng.below(3) == 0, at: u8(rng.below(5)) }.among(5, 2),
+    to: DrawnAnchor { is_span: rng.below(3) == 0, at: u8(rng.below(5)) }.among(5, 2),
+    label: Extent { width: rng.below(60), height: 14 },
+  })
+
+  Document { tokens, spans, relations, page_width, spacing: Spacing { foot_gap: 1 + rng.below(9) } }
+}
+
 fn Document.laid_out(self) -> Layout { lay_out(@tokens, @spans, @relations, @page_width, @spacing) }
 
 fn expect_rules(document: Document) {
@@ -154,6 +177,8 @@ fn expect_rules(document: Document) {
   for at, relation in document.relations {
     expect_arc_joins(page.arcs[at], relation, page, document)
   }
+
+  for token in 0..page.tokens.size { expect_fanned_out(token, page, document) }
 }
 
 fn expect_reading_order(page: Layout, document: Document) {
@@ -297,11 +322,9 @@ fn expect_arc_joins(arc: Mark, relation: Relation, page: Layout, document: Docum
 fn expect_lands(foot: Point, anchor: Anchor, page: Layout) -> Size {
   match anchor {
     :token(at) => {
-      line = line_of(at, page)
-      expect foot.y == page.tokens[at].top
-      expect at == page.lines[line].first_token or page.tokens[at - 1].right < foot.x
-      expect at == page.lines[line].last_token or foot.x < page.tokens[at + 1].left
-      line
+      box = page.tokens[at]
+      expect foot.y == box.top and box.left <= foot.x <= box.right
+      line_of(at, page)
     }
     :span(at) => {
       label = page.brackets[at].label
@@ -311,6 +334,55 @@ fn expect_lands(foot: Point, anchor: Anchor, page: Layout) -> Size {
       piece.line
     }
   }
+}
+
+// The ends on a token are in order, and as far apart as it has room for.
+fn expect_fanned_out(token: Int, page: Layout, document: Document) {
+  all_ends = arc_ends(page, document)
+  own = all_ends.filter(end => end.anchor == :token(token))
+  ranked = own.filter_map(end => end.rank(token).map(rank => (rank, end.x)))
+  expect ranked.sorted().map(((_, x)) => x).is_sorted()
+
+  fan_size = own.size + all_ends.count(end => is_span_centered_on(end.anchor, token, page))
+  width = size_of(page.tokens[token]).width
+  gap = document.spacing.foot_gap
+  xs = own.map(end => end.x).sorted()
+  for at in 1..xs.size {
+    step = xs[at] - xs[at - 1]
+    if width >= fan_size { expect step > 0 }
+    if width >= (fan_size - 1) * gap { expect step >= gap }
+    if fan_size == own.size { expect step <= gap }
+  }
+}
+
+type ArcEnd { arc: Int, is_from: Bool, x: Int, anchor: Anchor, other: Anchor }
+
+fn arc_ends(page: Layout, document: Document) -> List<ArcEnd> {
+  var found = List<ArcEnd>()
+  for arc, relation in document.relations {
+    (from, to) = (relation.from, relation.to)
+    found.push(ArcEnd { arc, is_from: true, x: page.arcs[arc].from.x, anchor: from, other: to })
+    found.push(ArcEnd { arc, is_from: false, x: page.arcs[arc].to.x, anchor: to, other: from })
+  }
+
+  found
+}
+
+// From the left, a token has the arcs to earlier tokens, nearest first, then its loops, and then
+// the arcs to later tokens, farthest first. Of arcs with the same ends, the first is innermost.
+fn ArcEnd.rank(self, token: Int) -> (Int, Int, Int)? {
+  :token(other) = @other else return none
+  if other < token { return (0, -other, @arc) }
+  if other > token { return (3, -other, -@arc) }
+  if @is_from { (1, 0, -@arc) } else { (2, 0, @arc) }
+}
+
+fn is_span_centered_on(anchor: Anchor, token: Int, page: Layout) -> Bool {
+  :span(at) = anchor else return false
+  piece = page.brackets[at].pieces[page.brackets[at].label_piece]
+  box = page.tokens[token]
+  middle = (piece.left + piece.right) / 2
+  piece.line == line_of(token, page) and (box.left + box.right - 2 * middle).abs() <= 1
 }
 
 fn line_of(token: Int, page: Layout) -> Size {
