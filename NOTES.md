@@ -11,7 +11,8 @@
 3. Arcs that share horizontal space never share a level.
 4. An arc that's cut by a line break resumes on every line that it crosses, and its label appears exactly once.
 5. Every word appears once, in reading order, and nothing sticks out of the page or out of its line.
-6. An arc starts and ends on the things that it relates, and a bracket covers just its own words.
+6. Every arc touches the word or the tag at each of its ends: a token on the top edge of its box, corners included, and a span on its bracket or its label.
+7. A bracket covers just its own words.
 
 ## Other rules that a user would notice
 - Lines are filled greedily and aligned to the left. A break may fall inside a span, and a gap that was widened for an arc stays wide even if that arc is then cut.
@@ -19,7 +20,9 @@
 - Extra room is shared evenly: among a span's words for its label, and among the gaps between an arc's anchors for its label.
 - A label overhangs its stroke if there's no gap to widen (a loop, or anchors that share a token), or if line breaks leave no piece that's wide enough. It never overhangs the page.
 - A cut mark's label is on the first piece that can hold it and is at least half as wide as the widest, or else on the widest. Arcs land on that piece of a bracket.
-- Arcs that land on the same middle fan out by `foot_gap`, or by less if there's no room. The fans of overlapping anchors with slightly different middles aren't merged, so their legs can be closer, or coincide.
+- Arcs that land on the same middle fan out by `foot_gap`, or by less if there's no room. A token has room if the ends fit from corner to corner, while a bracket needs half a gap more at each end.
+- A fan that has an end on a token stays within that token's width, and that includes its ends on any span that's centered over the token.
+- The fans of overlapping anchors with slightly different middles aren't merged, so their legs can be closer, or coincide.
 - Of marks with the same ends, the one that was given first is lowest.
 - A mark's level can change from line to line, but marks that are cut by the same break keep their order across it.
 - A span's label stays in the middle if an arc lands on it.

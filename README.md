@@ -70,6 +70,9 @@ and run it with `stet run demo/main.stet -- 640 > page.svg`.
 - Draw the labels last, on a solid background. A label slides aside for another arc's leg where it
   can, but otherwise the leg passes behind it. To have an arc stop at a word's tag, aim it at that
   span and not at the token.
+- The ends of arcs crowd together on a narrow word, and padding its width gives them room. For n
+  ends to stand a full `foot_gap` apart, it has to be (n − 1) × `foot_gap` wide, and if it's less
+  than n wide, some may coincide. Ends on a tag that's centered over the word count toward n.
 - Text runs from left to right. For the other direction, mirror each x.
 
 Half a million words, each with a tag and an arc, take about 1.3 seconds. Time and memory grow with
@@ -86,6 +89,8 @@ These hold for every layout that `lay_out` returns. Its claims are in the terms 
 - An arc has a piece on each line from one anchor's to the other's, and runs to the page's edge at
   each break. A bracket has a piece on each line of its span. Each has one label, of the size that
   you gave, standing at the height of one of its pieces.
+- Each end of an arc, `from` and `to`, is on the top edge of its token, or on its span's label or
+  bracket.
 - The tokens keep their sizes and their order, don't touch, and are within the page's width.
 - It fails only for a bad index or for something that's wider than the page, and always for those.
 
@@ -93,8 +98,9 @@ These hold for every layout that `lay_out` returns. Its claims are in the terms 
 
 Examples, generated pages and a script of large inputs test the rest:
 
-- An arc's feet are under its pieces' ends and on its anchors, and a bracket covers just its own
-  words. So it's only tested that nesting by token numbers gives the nesting that's proved above.
+- An arc's feet are under its pieces' ends, and a bracket covers just its own words. So it's only
+  tested that nesting by token numbers gives the nesting that's proved above.
+- The ends that share a word are in order, and are spaced as described above.
 - Words are spread enough for the labels. Labels sit over their pieces, and slide clear of legs.
 - Labels and strokes stay on the page and within their line's height, and `paths()` is right.
 - `lay_out` finishes without a panic. Some of its indexes, sums and inner conditions are checked

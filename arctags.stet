@@ -160,7 +160,7 @@ pub fn lay_out(
   columns = spread.columns(tokens, spans, relations, page_width, spacing)
   text = wrap.wrap(columns, page_width)
   bracket_runs = marks.bracket_runs(spans, text, page_width)
-  arc_feet = feet.place(relations, text.cells, bracket_runs, spacing.foot_gap)
+  arc_feet = feet.place(relations, tokens, text.cells, bracket_runs, spacing.foot_gap)
   arc_runs = marks.arc_runs(relations, arc_feet, text.rows.size, page_width)
 
   // Then the levels decide how tall each line is, and so everything's y.

@@ -16,18 +16,33 @@ pub fn move_labels(
   margin: Int,
 ) {
   claim only_labels_slid(old brackets, brackets) and only_labels_slid(old arcs, arcs)
+  claim every at, before in old brackets {
+    every relation in relations {
+      if names_span(relation, at) { brackets[at].label == before.label }
+    }
+  }
 
   legs = legs_by_line(arcs, line_count)
   for edit arc in arcs { move_label(edit arc, legs, margin) }
 
   // A label that arcs land on has to stay under their feet.
   var is_landed_on = List.filled(brackets.size, false)
-  for relation in relations {
+  for done, relation in relations {
+    invariant every i, is_set in is_landed_on {
+      every earlier in relations[..done] {
+        if names_span(earlier, i) { is_set }
+      }
+    }
+
     if relation.from is :span(at) { is_landed_on[at] = true }
     if relation.to is :span(at) { is_landed_on[at] = true }
   }
 
   for at in 0..brackets.size {
+    invariant every i, before in old brackets {
+      if is_landed_on[i] { brackets[i].label == before.label }
+    }
+
     if not is_landed_on[at] { move_label(edit brackets[at], legs, margin) }
   }
 }
@@ -98,6 +113,10 @@ fn shift_right(label: Rect, legs: [Leg], margin: Int, room: Int) -> Int? {
 }
 
 fn Leg.passes_height_of(self, label: Rect) -> Bool { @top < label.bottom and label.top < @bottom }
+
+spec fn names_span(relation: Relation, span: Int) -> Bool {
+  (relation.from is :span(from) and from == span) or (relation.to is :span(to) and to == span)
+}
 
 pub spec fn only_labels_slid(before: [Mark], after: [Mark]) -> Bool {
   before.size == after.size and every at, mark in before { only_label_slid(mark, after[at]) }

@@ -1,4 +1,3 @@
-import ../arctags { Extent }
 import ./runs
 
 const no_label = Extent { width: 0, height: 0 }
@@ -11,11 +10,14 @@ const cells: List<Cell> = [
   Cell { line: 1, left: 0, right: 40 },
 ]
 
+// Each one fills its cell.
+const tokens = List.filled(4, Extent { width: 40, height: 20 })
+
 // Returns the x of each arc's start and end.
 fn xs(ends: [(Int, Int)], foot_gap: Int = 8) -> List<(Int, Int)> {
   relations =
     ends.map(((from, to)) => Relation { from: :token(from), to: :token(to), label: no_label })
-  place(relations, cells, [], foot_gap).map(arc => (arc.start.x, arc.end.x))
+  place(relations, tokens, cells, [], foot_gap).map(arc => (arc.start.x, arc.end.x))
 }
 
 test "a lone arc lands on the middles, whichever way it points" {
@@ -41,6 +43,15 @@ test "a fan is squeezed to stay on its word" {
   expect xs([(0, 1), (0, 2)], foot_gap: 500) == [(30, 120), (10, 220)]
 }
 
+test "a fan may reach a word's corners, but not a bracket's" {
+  expect xs([(0, 0)], foot_gap: 40) == [(0, 40)]
+
+  bracket = runs.cut(Place { line: 0, x: 0 }, Place { line: 0, x: 40 }, no_label, [240], 240)
+  on_span = Relation { from: :span(0), to: :span(0), label: no_label }
+  arc = place([on_span], tokens, cells, [bracket], 40)[0]
+  expect (arc.start.x, arc.end.x) == (10, 30)
+}
+
 test "a span and a word with the same middle share a fan" {
   bracket = runs.cut(Place { line: 0, x: 0 }, Place { line: 0, x: 240 }, no_label, [240], 240)
   relations = [
@@ -48,7 +59,7 @@ test "a span and a word with the same middle share a fan" {
     Relation { from: :token(1), to: :token(2), label: no_label },
   ]
 
-  expect place(relations, cells, [bracket], 8).map(arc => arc.start.x) == [116, 124]
+  expect place(relations, tokens, cells, [bracket], 8).map(arc => arc.start.x) == [116, 124]
 }
 
 test "an arc that fanning turns around still starts on the left" {
@@ -58,6 +69,6 @@ test "an arc that fanning turns around still starts on the left" {
     Relation { from: :token(0), to: :token(1), label: no_label },
   ]
 
-  arc = place(relations, cells, [bracket], 8)[0]
+  arc = place(relations, tokens, cells, [bracket], 8)[0]
   expect (arc.start.x, arc.end.x, arc.is_backward) == (121, 124, true)
 }

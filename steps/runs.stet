@@ -77,6 +77,8 @@ pub fn Run.headroom(self, at: Size) -> Length {
   if at == @label_at { @label.height } else { 0 }
 }
 
+pub spec fn Stretch.has(self, x: Int) -> Bool { @left <= x <= @right }
+
 pub spec fn Run.goes_between(self, first_line: Int, last_line: Int) -> Bool {
   @first_line == first_line and @first_line + @stretches.size - 1 == last_line
 }

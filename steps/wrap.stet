@@ -48,8 +48,11 @@ pub fn wrap(columns: [Column], page_width: Int) -> Wrapped {
   Wrapped { cells, rows }
 }
 
+// Returns the left edge of a token that's centered in this cell.
+pub fn Cell.left_of(self, token: Extent) -> Int { @left + (@right - @left - token.width) / 2 }
+
 // Returns the box of a token that's centered in this cell, and stands on `bottom`.
 pub fn Cell.hold(self, token: Extent, bottom: Int) -> Rect {
-  left = @left + (@right - @left - token.width) / 2
+  left = @left_of(token)
   Rect { left, top: bottom - token.height, right: left + token.width, bottom }
 }

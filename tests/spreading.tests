@@ -50,5 +50,5 @@ test "an arc between spans widens only the gap between them" {
 test "a short word gets room for the arcs that land on it" {
   page = lay_out(words([4, 90]), [], [link(0, 1, 0), link(0, 1, 0), link(0, 1, 0)], 500)
   expect lefts(page) == [10, 32]
-  expect page.arcs.map(arc => arc.from.x) == [20, 12, 4]
+  expect page.arcs.map(arc => arc.from.x) == [13, 12, 10]
 }
