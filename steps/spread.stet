@@ -8,6 +8,9 @@ import ./wrap { Column }
 // The tokens from first to last, including both.
 type Phrase { first: Int, last: Int }
 
+// The ends of the arcs that land on a phrase. The width includes half a foot_gap on each side.
+type Fan { width: Int = 0, is_on_token: Bool = false }
+
 type Need =
   | width(Phrase, Int)             // The phrase has to be this wide.
   | distance(Phrase, Phrase, Int)  // The middles of two phrases have to be this far apart.
@@ -25,7 +28,7 @@ pub fn columns(
   claim every at, column in result { tokens[at].width <= column.width <= page_width }
 
   var row = tokens.map(token => Column { width: token.width, gap_before: spacing.word_gap })
-  for need in needs_of(spans, relations, page_width, spacing.foot_gap).sorted_by(turn) {
+  for need in needs_of(tokens, spans, relations, page_width, spacing.foot_gap).sorted_by(turn) {
     match need {
       :width(phrase, width) => widen_columns(edit row[phrase.first..phrase.last + 1], width)
       :distance(left, right, distance) => widen_gaps(edit row, left, right, distance)
@@ -35,7 +38,13 @@ pub fn columns(
   row
 }
 
-fn needs_of(spans: [Span], relations: [Relation], page_width: Int, foot_gap: Int) -> List<Need> {
+fn needs_of(
+  tokens: [Extent],
+  spans: [Span],
+  relations: [Relation],
+  page_width: Int,
+  foot_gap: Int,
+) -> List<Need> {
   require every span in spans { span.label.width <= page_width }
   claim every need in result {
     if need is :width(_, width) { width <= page_width }
@@ -46,14 +55,12 @@ fn needs_of(spans: [Span], relations: [Relation], page_width: Int, foot_gap: Int
     needs.push(:width(Phrase { first: span.first, last: span.last }, span.label.width))
   }
 
-  var fan_widths = Map<Phrase, Int>()
-  for relation in relations {
-    fan_widths.get_or_insert(phrase_of(relation.from, spans), 0) += foot_gap
-    fan_widths.get_or_insert(phrase_of(relation.to, spans), 0) += foot_gap
+  // A bracket can be widened for its fan, but a token can't. A fan that's wider than the page is
+  // squeezed when its feet are placed.
+  fans = fans_of(tokens, spans, relations, foot_gap)
+  for phrase, fan in fans {
+    if not fan.is_on_token { needs.push(:width(phrase, min(fan.width, page_width))) }
   }
-
-  // A fan that's wider than the page is squeezed when its feet are placed.
-  for phrase, width in fan_widths { needs.push(:width(phrase, min(width, page_width))) }
 
   for relation in relations {
     from = phrase_of(relation.from, spans)
@@ -65,11 +72,33 @@ fn needs_of(spans: [Span], relations: [Relation], page_width: Int, foot_gap: Int
 
     // This leaves half a foot_gap on each side of the label, even if the arc is outermost in both
     // of its fans.
-    distance = relation.label.width + (fan_widths[left] + fan_widths[right]).ceil_div(2)
+    distance = relation.label.width + (fans[left].width + fans[right].width).ceil_div(2)
     needs.push(:distance(left, right, distance))
   }
 
   needs
+}
+
+fn fans_of(
+  tokens: [Extent],
+  spans: [Span],
+  relations: [Relation],
+  foot_gap: Int,
+) -> Map<Phrase, Fan> {
+  var fans = Map<Phrase, Fan>()
+  for relation in relations {
+    for anchor in [relation.from, relation.to] {
+      phrase = phrase_of(anchor, spans)
+      edit fan = fans.get_or_insert(phrase, Fan {})
+      fan.width += foot_gap
+      if anchor is :token(_) { fan.is_on_token = true }
+      if fan.is_on_token {
+        fan.width = min(fan.width, tokens[phrase.first].width + foot_gap)
+      }
+    }
+  }
+
+  fans
 }
 
 fn phrase_of(anchor: Anchor, spans: [Span]) -> Phrase {

@@ -47,8 +47,18 @@ test "an arc between spans widens only the gap between them" {
   expect lefts(page) == [0, 18, 100, 118]
 }
 
-test "a short word gets room for the arcs that land on it" {
-  page = lay_out(words([4, 90]), [], [link(0, 1, 0), link(0, 1, 0), link(0, 1, 0)], 500)
+test "a short word takes no room for arcs that can't spread beyond it" {
+  page = lay_out(words([4, 90]), [], List.filled(3, link(0, 1, 0)), 500)
+  expect lefts(page) == [0, 12]
+  expect page.arcs.map(arc => arc.from.x) == [3, 2, 0]
+
+  labeled = lay_out(words([4, 4]), [], List.filled(3, link(0, 1, 50)), 500)
+  expect lefts(labeled) == [0, 62]
+}
+
+test "a short word's tag gets room for the arcs that land on it" {
+  relation = Relation { from: :span(0), to: :token(1), label: Extent { width: 0, height: 10 } }
+  page = lay_out(words([4, 90]), [tag(0, 0, 4)], List.filled(3, relation), 500)
   expect lefts(page) == [10, 32]
-  expect page.arcs.map(arc => arc.from.x) == [13, 12, 10]
+  expect page.arcs.map(arc => arc.from.x) == [20, 12, 4]
 }
