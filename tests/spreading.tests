@@ -62,3 +62,12 @@ test "a short word's tag gets room for the arcs that land on it" {
   expect lefts(page) == [10, 32]
   expect page.arcs.map(arc => arc.from.x) == [20, 12, 4]
 }
+
+test "a label fits between its legs when a phrase's arcs share its word's fan" {
+  from_phrase = Relation { from: :span(0), to: :token(3), label: Extent { width: 0, height: 10 } }
+  relations = [link(1, 0, 60), link(1, 2, 60), from_phrase, from_phrase, from_phrase]
+  page = lay_out(words([40, 40, 40, 40]), [tag(0, 2, 20)], relations, 640)
+  for arc in page.arcs[..2] {
+    expect arc.pieces[0].left <= arc.label.left and arc.label.right <= arc.pieces[0].right
+  }
+}
