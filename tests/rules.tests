@@ -67,6 +67,10 @@ test "the rules hold where a few short words have many arcs" {
   expect_rules(crowd(each(0..200), widest_word: each(3, 20), page_width: each(70, 5000)))
 }
 
+test "the rules hold where phrases are centered over words" {
+  expect_rules(even_phrases(each(0..100), page_width: each(200, 330, 5000)))
+}
+
 test "on one line, a label fits between its legs and over its bracket" {
   seed = each(0..40)
   page = paragraph(seed, page_width: 100_000, span_count: 15).laid_out()
@@ -159,6 +163,24 @@ fn crowd(seed: Int, widest_word: Int, page_width: arctags.Length) -> Document {
   Document { tokens, spans, relations, page_width, spacing: Spacing { foot_gap: 1 + rng.below(9) } }
 }
 
+// Returns 8 tokens of one size, each joined to the next, and 3 spans with 8 more arcs among them.
+fn even_phrases(seed: Int, page_width: arctags.Length) -> Document {
+  var rng = random.new(u64(seed))
+  tokens = List.filled(8, Extent { width: rng.below(60), height: 20 })
+  label = Extent { width: rng.below(80), height: 14 }
+  spans = List.filled_by(3, _ => {
+    first = rng.below(6)
+    Span { first, last: first + 1 + rng.below(2), label }
+  })
+
+  var relations = List.filled_by(7, at => Relation { from: :token(at), to: :token(at + 1), label })
+  for _ in 0..8 {
+    relations.push(Relation { from: :span(rng.below(3)), to: :span(rng.below(3)), label })
+  }
+
+  Document { tokens, spans, relations, page_width, spacing: Spacing {} }
+}
+
 fn Document.laid_out(self) -> Layout { lay_out(@tokens, @spans, @relations, @page_width, @spacing) }
 
 fn expect_rules(document: Document) {
@@ -176,6 +198,7 @@ fn expect_rules(document: Document) {
   for at, span in document.spans { expect_bracket_covers(page.brackets[at], span, page) }
   for at, relation in document.relations {
     expect_arc_joins(page.arcs[at], relation, page, document)
+    expect_label_between_legs(page.arcs[at], relation)
   }
 
   for token in 0..page.tokens.size { expect_fanned_out(token, page, document) }
@@ -316,6 +339,12 @@ fn expect_arc_joins(arc: Mark, relation: Relation, page: Layout, document: Docum
   expect arc.pieces.size == (to_line - from_line).abs() + 1
   expect arc.pieces[..arc.pieces.size - 1].all(piece => piece.right == document.page_width)
   expect from_line == to_line or arc.is_backward == (to_line < from_line)
+}
+
+// This is promised of an arc that joins two different tokens on one line.
+fn expect_label_between_legs(arc: Mark, relation: Relation) {
+  (first, last) = token_range(relation) else return
+  if first < last and arc.pieces.size == 1 { expect is_label_within_piece(arc) }
 }
 
 // Returns the line that the anchor is on.
