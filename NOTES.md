@@ -18,6 +18,7 @@
 - Lines are filled greedily and aligned to the left. A break may fall inside a span, and a gap that was widened for an arc stays wide even if that arc is then cut.
 - Tokens of different heights stand on the bottom of their line.
 - Extra room is shared evenly: among a span's words for its label, and among the gaps between an arc's anchors for its label.
+- If a phrase's arcs would push a word's ends in under the label of an arc to another word, then all the words on that page are spread as if each shared its fan with every phrase over it.
 - A label overhangs its stroke if there's no gap to widen (a loop, or anchors that share a token), or if line breaks leave no piece that's wide enough. It never overhangs the page.
 - A cut mark's label is on the first piece that can hold it and is at least half as wide as the widest, or else on the widest. Arcs land on that piece of a bracket.
 - Arcs that land on the same middle fan out by `foot_gap`, or by less if there's no room. A token has room if the ends fit from corner to corner, while a bracket needs half a gap more at each end.

@@ -101,7 +101,8 @@ Examples, generated pages and a script of large inputs test the rest:
 - An arc's feet are under its pieces' ends, and a bracket covers just its own words. So it's only
   tested that nesting by token numbers gives the nesting that's proved above.
 - The ends that share a word are in order, and are spaced as described above.
-- Words are spread enough for the labels. Labels sit over their pieces, and slide clear of legs.
+- Words are spread enough for the labels, so that the label of an uncut arc between two different
+  tokens fits between its legs. Labels sit over their pieces, and slide clear of legs.
 - Labels and strokes stay on the page and within their line's height, and `paths()` is right.
 - `lay_out` finishes without a panic. Some of its indexes, sums and inner conditions are checked
   as it runs.

@@ -6,14 +6,12 @@
 pub module
 
 import ./rules
+import ./steps/across { Placed }
 import ./steps/checks
 import ./steps/dodge
-import ./steps/feet
 import ./steps/floors
 import ./steps/marks
-import ./steps/spread
 import ./steps/stack
-import ./steps/wrap
 
 // With this limit, no page that fits in memory can overflow a coordinate.
 pub const max_length = 2_147_483_647
@@ -157,10 +155,8 @@ pub fn lay_out(
   checks.check_input(tokens, spans, relations, page_width)
 
   // First everything gets its x.
-  columns = spread.columns(tokens, spans, relations, page_width, spacing)
-  text = wrap.wrap(columns, page_width)
-  bracket_runs = marks.bracket_runs(spans, text, page_width)
-  arc_feet = feet.place(relations, tokens, text.cells, bracket_runs, spacing.foot_gap)
+  Placed { text, bracket_runs, arc_feet } =
+    across.place(tokens, spans, relations, page_width, spacing)
   arc_runs = marks.arc_runs(relations, arc_feet, text.rows.size, page_width)
 
   // Then the levels decide how tall each line is, and so everything's y.

@@ -15,20 +15,26 @@ type Need =
   | width(Phrase, Int)             // The phrase has to be this wide.
   | distance(Phrase, Phrase, Int)  // The middles of two phrases have to be this far apart.
 
+// With may_fans_merge, labels have room even if a token's fan takes in those of all the phrases
+// over it.
 pub fn columns(
   tokens: [Extent],
   spans: [Span],
   relations: [Relation],
   page_width: Int,
   spacing: Spacing,
+  may_fans_merge: Bool,
 ) -> List<Column> {
   require every token in tokens { token.width <= page_width }
   require every span in spans { span.label.width <= page_width }
   claim result.size == tokens.size
   claim every at, column in result { tokens[at].width <= column.width <= page_width }
 
+  var fans = fans_of(tokens, spans, relations, spacing.foot_gap)
+  if may_fans_merge { merge_fans(edit fans, tokens, spacing.foot_gap) }
+
   var row = tokens.map(token => Column { width: token.width, gap_before: spacing.word_gap })
-  for need in needs_of(tokens, spans, relations, page_width, spacing.foot_gap).sorted_by(turn) {
+  for need in needs_of(spans, relations, fans, page_width).sorted_by(turn) {
     match need {
       :width(phrase, width) => widen_columns(edit row[phrase.first..phrase.last + 1], width)
       :distance(left, right, distance) => widen_gaps(edit row, left, right, distance)
@@ -39,11 +45,10 @@ pub fn columns(
 }
 
 fn needs_of(
-  tokens: [Extent],
   spans: [Span],
   relations: [Relation],
+  fans: Map<Phrase, Fan>,
   page_width: Int,
-  foot_gap: Int,
 ) -> List<Need> {
   require every span in spans { span.label.width <= page_width }
   claim every need in result {
@@ -57,7 +62,6 @@ fn needs_of(
 
   // A bracket can be widened for its fan, but a token can't. A fan that's wider than the page is
   // squeezed when its feet are placed.
-  fans = fans_of(tokens, spans, relations, foot_gap)
   for phrase, fan in fans {
     if not fan.is_on_token { needs.push(:width(phrase, min(fan.width, page_width))) }
   }
@@ -99,6 +103,26 @@ fn fans_of(
   }
 
   fans
+}
+
+// Widens each token's fan by those of the longer phrases that it's in, as far as the token allows.
+fn merge_fans(edit fans: Map<Phrase, Fan>, tokens: [Extent], foot_gap: Int) {
+  // Each phrase is counted in at its first token and out after its last.
+  var changes = List.filled(tokens.size + 1, 0)
+  for phrase, fan in fans {
+    if phrase.first == phrase.last { continue }
+    changes[phrase.first] += fan.width
+    changes[phrase.last + 1] -= fan.width
+  }
+
+  var width_above = 0
+  for at, token in tokens {
+    width_above += changes[at]
+    edit fan = fans.get(Phrase { first: at, last: at }) else continue
+    if fan.is_on_token {
+      fan.width = min(fan.width + width_above, token.width + foot_gap)
+    }
+  }
 }
 
 fn phrase_of(anchor: Anchor, spans: [Span]) -> Phrase {

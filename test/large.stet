@@ -1,6 +1,6 @@
 // Lays out a book's worth of text, and the shapes of input that are hardest to stack.
 
-import arctags { Extent, Layout, Length, Relation, Span }
+import arctags { Extent, Layout, Length, Mark, Relation, Span }
 import random
 
 const label = Extent { width: 45, height: 14 }
@@ -23,6 +23,10 @@ fn top_level(page: Layout) -> Int {
   page.arcs.flat_map(arc => arc.pieces.map(piece => Int(piece.level))).max() else 0
 }
 
+fn labels_fit(arcs: [Mark]) -> Bool {
+  arcs.all(arc => arc.pieces.size > 1 or (arc.to.x - arc.from.x).abs() >= label.width)
+}
+
 fn ensure(holds: Bool, what: Str) {
   if not holds { panic("expected {what}") }
 }
@@ -36,6 +40,16 @@ fn main() {
   parse = List.filled_by(count, at => link(at, min(at + 1 + rng.below(6), count - 1)))
   ensure(top_level(timed("book", book, tags, parse, 900)) < 20, "short arcs to stay low")
   ensure(timed("one line", book, tags, parse, arctags.max_length).lines.size == 1, "one line")
+
+  // Each phrase is centered over a word and crowds its fan, so the words are spread a second time.
+  even = List.filled(150_000, Extent { width: 40, height: 20 })
+  phrases = List.filled_by(50_000, at => Span { first: 3 * at, last: 3 * at + 2, label })
+  chain = List.filled_by(even.size - 1, at => link(at, at + 1))
+  loops = List.filled_by(100_000, at => Relation { from: :span(at / 2), to: :span(at / 2), label })
+  ensure(
+    labels_fit(timed("phrases", even, phrases, chain + loops, 900).arcs[..chain.size]),
+    "labels to fit",
+  )
 
   chapter = words(20_000)
   nested = List.filled_by(10_000, at => link(at, 19_999 - at))

@@ -1,0 +1,54 @@
+// Gives each token, bracket and foot its line and its x.
+
+import ../arctags { Extent, Relation, Spacing, Span }
+import ./feet { Feet }
+import ./marks
+import ./runs { Run }
+import ./spread
+import ./wrap { Wrapped }
+
+pub data Placed { text: Wrapped, bracket_runs: List<Run>, arc_feet: List<Feet> }
+
+// A phrase's arcs join the fan of a word that it's centered over, and can push that word's feet in
+// under their labels. That's rare, and isn't known until the lines are broken, so the words are
+// only spread for it on a page where it happens.
+pub fn place(
+  tokens: [Extent],
+  spans: [Span],
+  relations: [Relation],
+  page_width: Int,
+  spacing: Spacing,
+) -> Placed {
+  tight = attempt(tokens, spans, relations, page_width, spacing, may_fans_merge: false)
+  if labels_fit(relations, tight.arc_feet) { return tight }
+  attempt(tokens, spans, relations, page_width, spacing, may_fans_merge: true)
+}
+
+fn attempt(
+  tokens: [Extent],
+  spans: [Span],
+  relations: [Relation],
+  page_width: Int,
+  spacing: Spacing,
+  may_fans_merge: Bool,
+) -> Placed {
+  columns = spread.columns(tokens, spans, relations, page_width, spacing, may_fans_merge)
+  text = wrap.wrap(columns, page_width)
+  bracket_runs = marks.bracket_runs(spans, text, page_width)
+  arc_feet = feet.place(relations, tokens, text.cells, bracket_runs, spacing.foot_gap)
+  Placed { text, bracket_runs, arc_feet }
+}
+
+// Returns whether each arc that joins two tokens on one line has room for its label between its
+// legs.
+fn labels_fit(relations: [Relation], arcs: [Feet]) -> Bool {
+  for at, relation in relations {
+    :token(from) = relation.from else continue
+    :token(to) = relation.to else continue
+    (start, end) = (arcs[at].start, arcs[at].end)
+    if from == to or start.line != end.line { continue }
+    if end.x - start.x < relation.label.width { return false }
+  }
+
+  true
+}
