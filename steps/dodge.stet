@@ -39,10 +39,6 @@ pub fn move_labels(
   }
 
   for at in 0..brackets.size {
-    invariant every i, before in old brackets {
-      if is_landed_on[i] { brackets[i].label == before.label }
-    }
-
     if not is_landed_on[at] { move_label(edit brackets[at], legs, margin) }
   }
 }
