@@ -1,9 +1,7 @@
 # Notes
 
 ## Open questions about the spec
-- **When is an arc nested, if it joins spans?** Here, when both of its feet lie between the other arc's feet, in reading order. An arc lands on the middle of a span, so this is the nesting that a reader sees. For arcs between tokens it's the same as nesting by token numbers, except that a loop on the word where another arc ends stands beside that arc.
-- **What if a token or a label is wider than the page?** The layout is refused, and the failure gives the width that would do. The other choice was to let it stick out.
-- **What are the units?** Whole numbers, so that "no overlap" is exact. A caller who measures in fractions scales them up.
+- **Should a narrow word also crowd the ends on its tag?** Here it does, if an arc ends on the word and the tag is centered over it. They share one fan, which keeps its order and stays within the word's width. The other choice was to spread the tag's ends over its label, where their arcs would cross the word's.
 
 ## Rules that must always hold
 1. No label covers another label, or a word.
@@ -22,8 +20,9 @@
 - A label overhangs its stroke if there's no gap to widen (a loop, or anchors that share a token), or if line breaks leave no piece that's wide enough. It never overhangs the page.
 - A cut mark's label is on the first piece that can hold it and is at least half as wide as the widest, or else on the widest. Arcs land on that piece of a bracket.
 - Arcs that land on the same middle fan out by `foot_gap`, or by less if there's no room. A token has room if the ends fit from corner to corner, while a bracket needs half a gap more at each end.
-- A fan that has an end on a token stays within that token's width, and that includes its ends on any span that's centered over the token.
+- Ends that coincide share horizontal space, so their arcs take different levels.
 - The fans of overlapping anchors with slightly different middles aren't merged, so their legs can be closer, or coincide.
+- Nesting goes by where arcs land: an arc is nested when both of its feet lie between the other arc's feet, in reading order. For arcs between tokens that's nesting by token numbers, except that a loop on the word where another arc ends stands beside that arc, unless their ends coincide.
 - Of marks with the same ends, the one that was given first is lowest.
 - A mark's level can change from line to line, but marks that are cut by the same break keep their order across it.
 - A span's label stays in the middle if an arc lands on it.
