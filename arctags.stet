@@ -209,6 +209,8 @@ pub fn Line.bottom(self) -> Int { @top + @height }
 // Returns the points to join, as one path for each line. The first path starts at `from`, and the
 // last one ends at `to`, which is where an arrowhead goes.
 pub fn Mark.paths(self) -> List<List<Point>> {
+  claim result.size == @pieces.size and every at, path in result { path == rules.path_of(self, at) }
+
   var paths = List<List<Point>>()
   for piece in @pieces {
     paths.push([Point { x: piece.left, y: piece.y }, Point { x: piece.right, y: piece.y }])

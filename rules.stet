@@ -117,6 +117,15 @@ pub spec fn runs_to_edges(arc: Mark, page_width: Int) -> Bool {
   }
 }
 
+// A mark's paths follow its pieces in the direction that it points, from one end to the other.
+pub spec fn path_of(mark: Mark, at: Int) -> [Point] {
+  last = mark.pieces.size - 1
+  piece = mark.pieces.get(if mark.is_backward { last - at } else { at }) else return []
+  (left, right) = (Point { x: piece.left, y: piece.y }, Point { x: piece.right, y: piece.y })
+  stroke = if mark.is_backward { [right, left] } else { [left, right] }
+  (if at == 0 { [mark.from] } else { [] }) + stroke + (if at == last { [mark.to] } else { [] })
+}
+
 // A span counts as being on the line that has its label.
 pub spec fn is_on(anchor: Anchor, line: Int, page: Layout) -> Bool {
   match anchor {
