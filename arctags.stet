@@ -149,6 +149,18 @@ pub fn lay_out(
 
   claim if succeeds { rules.are_in_reading_order(result.tokens) }
 
+  // Each token is within its own line, and the lines add up to the page.
+  claim if succeeds { rules.lines_share_out(result.lines, tokens.size) }
+  claim if succeeds {
+    every line in result.lines {
+      rules.holds_its_tokens(line, result.tokens, spacing.word_gap)
+    }
+  }
+
+  claim if succeeds {
+    rules.lines_are_spaced(result.lines, spacing.line_gap) and rules.ends_with_last_line(result)
+  }
+
   // Nothing is refused without cause.
   claim succeeds == rules.can_be_laid_out(tokens, spans, relations, page_width)
 

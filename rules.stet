@@ -1,7 +1,7 @@
 // The terms that lay_out's claims are written in. They look only at the input and the finished
 // layout, and are never compiled.
 
-import ./arctags { Anchor, Extent, Layout, Mark, Point, Rect, Relation, Span }
+import ./arctags { Anchor, Extent, Layout, Line, Mark, Point, Rect, Relation, Span }
 
 pub spec fn are_apart(a: Rect, b: Rect) -> Bool {
   a.right < b.left or b.right < a.left or a.bottom < b.top or b.bottom < a.top
@@ -27,6 +27,34 @@ pub spec fn are_in_reading_order(tokens: [Rect]) -> Bool {
         or (tokens[earlier].bottom == token.bottom and tokens[earlier].right < token.left)
     }
   }
+}
+
+// Each line has some tokens, and takes up where the one before left off, until there are none left.
+pub spec fn lines_share_out(lines: [Line], token_count: Int) -> Bool {
+  token_count == (if lines.last() is some(last) { last.last_token + 1 } else { 0 })
+    and every at, line in lines {
+      line.first_token <= line.last_token
+        and line.first_token == if at == 0 { 0 } else { lines[at - 1].last_token + 1 }
+    }
+}
+
+// The line's tokens stand on its bottom, at least word_gap apart, and don't rise above its top.
+pub spec fn holds_its_tokens(line: Line, tokens: [Rect], word_gap: Int) -> Bool {
+  line.last_token < tokens.size and every at in line.first_token..line.last_token + 1 {
+    line.top <= tokens[at].top
+      and tokens[at].bottom == line.top + line.height
+      and (at == line.first_token or tokens[at - 1].right + word_gap <= tokens[at].left)
+  }
+}
+
+pub spec fn lines_are_spaced(lines: [Line], line_gap: Int) -> Bool {
+  every at, line in lines {
+    line.top == if at == 0 { 0 } else { lines[at - 1].top + lines[at - 1].height + line_gap }
+  }
+}
+
+pub spec fn ends_with_last_line(page: Layout) -> Bool {
+  page.height == if page.lines.last() is some(last) { last.top + last.height } else { 0 }
 }
 
 // Two marks with an x in common on some line have different levels there, and different heights.

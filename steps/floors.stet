@@ -25,6 +25,7 @@ pub fn of_page(
     result.lines[at].first_token == row.first and result.lines[at].last_token == row.last
   }
 
+  claim rules.lines_are_spaced(result.lines, line_gap)
   claim every at, row in rows {
     every token in row.first..row.last + 1 {
       result.bracket_floors[at] + tokens[token].height

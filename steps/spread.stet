@@ -29,6 +29,7 @@ pub fn columns(
   require every span in spans { span.label.width <= page_width }
   claim result.size == tokens.size
   claim every at, column in result { tokens[at].width <= column.width <= page_width }
+  claim every column in result { column.gap_before >= spacing.word_gap }
 
   var fans = fans_of(tokens, spans, relations, spacing.foot_gap)
   if may_fans_merge { merge_fans(edit fans, tokens, spacing.foot_gap) }
@@ -144,6 +145,7 @@ fn turn(need: Need) -> (Int, Int) {
 // Widens the gaps between two phrases evenly, until their middles are `needed` apart.
 fn widen_gaps(edit row: [Column], left: Phrase, right: Phrase, needed: Int) {
   claim every at, column in old row { row[at].width == column.width }
+  claim every at, column in old row { row[at].gap_before >= column.gap_before }
 
   left_half = width_up_to(row[left.first..left.last + 1], 2 * needed).ceil_div(2)
   right_half = width_up_to(row[right.first..right.last + 1], 2 * needed) / 2
@@ -161,6 +163,7 @@ fn widen_gaps(edit row: [Column], left: Phrase, right: Phrase, needed: Int) {
 // Widens the columns evenly, until they and the gaps between them add up to `needed`.
 fn widen_columns(edit row: [Column], needed: Int) {
   claim every at, column in old row { column.width <= row[at].width <= max(column.width, needed) }
+  claim every at, column in old row { row[at].gap_before == column.gap_before }
 
   missing = needed - width_up_to(row, needed)
   if missing <= 0 { return }

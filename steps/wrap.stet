@@ -11,7 +11,22 @@ pub data Cell { line: Size, left: Int, right: Int }
 // The first and last tokens of a line.
 pub data Row { first: Size, last: Size }
 
-pub data Wrapped { cells: List<Cell>, rows: List<Row> }
+pub type Wrapped { pub readonly cells: List<Cell>, pub readonly rows: List<Row> }
+  // The cells are in reading order, and don't touch.
+  claim every at, cell in @cells {
+    every earlier in 0..at {
+      @cells[earlier].line < cell.line
+        or (@cells[earlier].line == cell.line and @cells[earlier].right < cell.left)
+    }
+  }
+  // Each cell is in its line's row, and a row has no others.
+  claim every at, cell in @cells {
+    cell.line < @rows.size and @rows[cell.line].first <= at <= @rows[cell.line].last
+  }
+  claim every line, row in @rows {
+    row.first <= row.last < @cells.size
+      and every at in row.first..row.last + 1 { @cells[at].line == line }
+  }
 
 // Fills each line with as many columns as fit. The gap at a line break is dropped.
 pub fn wrap(columns: [Column], page_width: Int) -> Wrapped {
@@ -22,16 +37,17 @@ pub fn wrap(columns: [Column], page_width: Int) -> Wrapped {
       and (cell.left == 0 or cell.right <= page_width)
   }
 
-  claim every at, cell in result.cells {
-    every before in result.cells[..at] {
-      before.line < cell.line or (before.line == cell.line and before.right < cell.left)
+  claim every at in 1..columns.size {
+    if result.cells[at - 1].line == result.cells[at].line {
+      result.cells[at].left == result.cells[at - 1].right + columns[at].gap_before
     }
   }
 
-  claim every at, cell in result.cells {
-    cell.line < result.rows.size
-      and result.rows[cell.line].first <= at <= result.rows[cell.line].last
+  claim every line, row in result.rows {
+    row.first == if line == 0 { 0 } else { result.rows[line - 1].last + 1 }
   }
+
+  claim columns.size == if result.rows.last() is some(row) { row.last + 1 } else { 0 }
 
   var cells = List<Cell>(), rows = List<Row>()
   for at, column in columns {
