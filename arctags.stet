@@ -161,6 +161,17 @@ pub fn lay_out(
     rules.lines_are_spaced(result.lines, spacing.line_gap) and rules.ends_with_last_line(result)
   }
 
+  // Labels and strokes stay on the page, in their line and above its words.
+  claim if succeeds {
+    rules.keep_to_lines(result.brackets, result.lines, result.tokens, page_width)
+      and rules.keep_to_lines(result.arcs, result.lines, result.tokens, page_width)
+  }
+
+  // A label is over its piece, and only overhangs if none of the pieces could hold it.
+  claim if succeeds {
+    rules.labels_are_over_pieces(result.brackets) and rules.labels_are_over_pieces(result.arcs)
+  }
+
   // Nothing is refused without cause.
   claim succeeds == rules.can_be_laid_out(tokens, spans, relations, page_width)
 
@@ -206,10 +217,10 @@ pub fn lay_out(
     spacing.foot_gap.ceil_div(2),
   )
 
-  proof marks.keep_the_rules(brackets, bracket_runs, bracket_tier, page.bracket_floors)
-  proof marks.keep_the_rules(arcs, arc_runs, arc_tier, page.arc_floors)
+  proof marks.keep_the_rules(brackets, bracket_runs, bracket_tier, page.bracket_floors, page_width)
+  proof marks.keep_the_rules(arcs, arc_runs, arc_tier, page.arc_floors, page_width)
   proof floors.kinds_keep_apart(
-    page, brackets, bracket_tier.bands, arcs, arc_tier.bands, boxes, text.cells,
+    page, brackets, bracket_tier.bands, arcs, arc_tier.bands, boxes, text.cells, page_width,
   )
 
   height = page.lines.last()?.bottom() else 0

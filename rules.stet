@@ -138,6 +138,35 @@ pub spec fn is_whole(mark: Mark, label: Extent) -> Bool {
     and every at, piece in mark.pieces { piece.line == mark.pieces[0].line + at }
 }
 
+pub spec fn keep_to_lines(marks: [Mark], lines: [Line], tokens: [Rect], page_width: Int) -> Bool {
+  every mark in marks {
+    0 <= mark.label.left and mark.label.right <= page_width and every at, piece in mark.pieces {
+      0 <= piece.left <= piece.right <= page_width
+        and lines.get(piece.line) is some(line)
+        and line.top <= piece.y
+        and (at != mark.label_piece or line.top <= mark.label.top)
+        and is_above_words(piece.y, line, tokens)
+    }
+  }
+}
+
+pub spec fn is_above_words(y: Int, line: Line, tokens: [Rect]) -> Bool {
+  line.last_token < tokens.size
+    and every at in line.first_token..line.last_token + 1 { y < tokens[at].top }
+}
+
+// A label is within its piece, or else it's wider than every piece and covers all of its own.
+pub spec fn labels_are_over_pieces(marks: [Mark]) -> Bool {
+  every mark in marks {
+    label = mark.label
+    mark.pieces.get(mark.label_piece) is some(own)
+      and ((own.left <= label.left and label.right <= own.right)
+        or (label.left <= own.left
+          and own.right <= label.right
+          and every piece in mark.pieces { piece.right - piece.left < label.right - label.left }))
+  }
+}
+
 // At each line break, the arc runs off the right of the page and comes back at the left.
 pub spec fn runs_to_edges(arc: Mark, page_width: Int) -> Bool {
   every at in 1..arc.pieces.size {

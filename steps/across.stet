@@ -19,6 +19,9 @@ pub fn place(
   page_width: Int,
   spacing: Spacing,
 ) -> Placed {
+  claim result.is_placing_of(tokens, spans, relations, page_width)
+  claim result.text.has_gaps_of(spacing.word_gap)
+
   tight = attempt(tokens, spans, relations, page_width, spacing, may_fans_merge: false)
   if labels_fit(relations, tight.arc_feet) { return tight }
   attempt(tokens, spans, relations, page_width, spacing, may_fans_merge: true)
@@ -32,6 +35,9 @@ fn attempt(
   spacing: Spacing,
   may_fans_merge: Bool,
 ) -> Placed {
+  claim result.is_placing_of(tokens, spans, relations, page_width)
+  claim result.text.has_gaps_of(spacing.word_gap)
+
   columns = spread.columns(tokens, spans, relations, page_width, spacing, may_fans_merge)
   text = wrap.wrap(columns, page_width)
   bracket_runs = marks.bracket_runs(spans, text, page_width)
@@ -51,4 +57,21 @@ fn labels_fit(relations: [Relation], arcs: [Feet]) -> Bool {
   }
 
   true
+}
+
+pub spec fn Placed.is_placing_of(
+  self,
+  tokens: [Extent],
+  spans: [Span],
+  relations: [Relation],
+  page_width: Int,
+) -> Bool {
+  @text.holds(tokens, page_width)
+    and @bracket_runs.size == spans.size
+    and (every run in @bracket_runs { run.is_tidy(page_width) })
+    and (every at, span in spans { marks.is_run_over(@bracket_runs[at], span, @text) })
+    and @arc_feet.size == relations.size
+    and every at, pair in @arc_feet {
+      pair.are_on(relations[at], tokens, @text.cells, @bracket_runs)
+    }
 }

@@ -79,12 +79,26 @@ pub proof fn kinds_keep_apart(
   arc_bands: [Band],
   boxes: [Rect],
   cells: [Cell],
+  page_width: Int,
 ) {
   require page.has_room_for(bracket_bands, arc_bands)
   require every band in bracket_bands { band.height >= 0 }
   require every band in arc_bands { band.height >= 0 }
   require marks.labels_are_in_bands(brackets, bracket_bands, page.bracket_floors)
   require marks.labels_are_in_bands(arcs, arc_bands, page.arc_floors)
+  require every mark in brackets {
+    marks.is_in_bands(mark, bracket_bands, page.bracket_floors, page_width)
+  }
+
+  require every mark in arcs {
+    marks.is_in_bands(mark, arc_bands, page.arc_floors, page_width)
+  }
+
+  require every at, line in page.lines {
+    line.last_token < cells.size
+      and every token in line.first_token..line.last_token + 1 { cells[token].line == at }
+  }
+
   require boxes.size == cells.size,
     every at, cell in cells {
       cell.line < page.lines.size
@@ -92,6 +106,8 @@ pub proof fn kinds_keep_apart(
         and boxes[at].bottom == page.lines[cell.line].top + page.lines[cell.line].height
     }
 
+  claim rules.keep_to_lines(brackets, page.lines, boxes, page_width)
+  claim rules.keep_to_lines(arcs, page.lines, boxes, page_width)
   claim rules.labels_miss(brackets, boxes) and rules.labels_miss(arcs, boxes)
   claim every arc in arcs {
     every bracket in brackets { rules.are_apart(arc.label, bracket.label) }

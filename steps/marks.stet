@@ -1,6 +1,6 @@
 // Turns spans and relations into runs, and stacked runs into the marks that the caller draws.
 
-import ../arctags { Anchor, Mark, Piece, Point, Rect, Relation, Span }
+import ../arctags { Anchor, Extent, Mark, Piece, Point, Rect, Relation, Span }
 import ../rules
 import ./feet { Feet }
 import ./runs { Place, Run }
@@ -9,11 +9,9 @@ import ./wrap { Wrapped }
 
 // A bracket covers its tokens' cells. If it's cut, it stops where the line's text does.
 pub fn bracket_runs(spans: [Span], text: Wrapped, page_width: Int) -> List<Run> {
-  claim result.size == spans.size
-  claim every at, span in spans {
-    result[at].goes_between(text.cells[span.first].line, text.cells[span.last].line)
-      and result[at].label == span.label
-  }
+  proved require every cell in text.cells { cell.right <= page_width }
+  claim result.size == spans.size and every run in result { run.is_tidy(page_width) }
+  claim every at, span in spans { is_run_over(result[at], span, text) }
 
   line_ends = text.rows.map(row => text.cells[row.last].right)
   spans.map(span => {
@@ -30,6 +28,12 @@ pub fn arc_runs(
   line_count: Size,
   page_width: Int,
 ) -> List<Run> {
+  proved require every pair in feet { pair.end.x <= page_width }
+  claim result.size == relations.size and every run in result { run.is_tidy(page_width) }
+  claim every at, run in result {
+    is_run_between(run, feet[at], relations[at].label, page_width)
+  }
+
   line_ends = List.filled(line_count, page_width)
   List.filled_by(relations.size, at => {
     runs.cut(feet[at].start, feet[at].end, relations[at].label, line_ends, page_width)
@@ -101,6 +105,19 @@ fn label_box(run: Run, bottom: Int) -> Rect {
   }
 }
 
+pub spec fn is_run_over(run: Run, span: Span, text: Wrapped) -> Bool {
+  text.cells.get(span.first) is some(first)
+    and text.cells.get(span.last) is some(last)
+    and run.goes_between(first.line, last.line)
+    and run.label == span.label
+}
+
+pub spec fn is_run_between(run: Run, feet: Feet, label: Extent, page_width: Int) -> Bool {
+  run.goes_between(feet.start.line, feet.end.line)
+    and run.label == label
+    and every at in 0..run.stretches.size - 1 { run.stretches[at].right == page_width }
+}
+
 // The rest of this file carries what's proved of the stacked runs over to the marks.
 
 // The pieces are the run's stretches, each at the height of its level.
@@ -150,7 +167,24 @@ pub spec fn labels_are_in_bands(marks: [Mark], bands: [Band], floors: [Int]) -> 
   }
 }
 
-pub proof fn keep_the_rules(marks: [Mark], stacked: [Run], tier: Tier, floors: [Int]) {
+// The mark is on the page from left to right, and each of its pieces is in its line's band.
+pub spec fn is_in_bands(mark: Mark, bands: [Band], floors: [Int], page_width: Int) -> Bool {
+  0 <= mark.label.left and mark.label.right <= page_width and every piece in mark.pieces {
+    0 <= piece.left <= piece.right <= page_width
+      and piece.line < floors.size
+      and piece.line < bands.size
+      and floors[piece.line] - bands[piece.line].height <= piece.y < floors[piece.line]
+  }
+}
+
+pub proof fn keep_the_rules(
+  marks: [Mark],
+  stacked: [Run],
+  tier: Tier,
+  floors: [Int],
+  page_width: Int,
+) {
+  require every run in stacked { run.is_tidy(page_width) }
   require tier.stacks(stacked), show_all(marks, stacked, tier, floors)
   require floors.size == tier.bands.size
   require every line in 0..floors.size {
@@ -158,7 +192,9 @@ pub proof fn keep_the_rules(marks: [Mark], stacked: [Run], tier: Tier, floors: [
   }
 
   claim labels_are_in_bands(marks, tier.bands, floors)
+  claim every mark in marks { is_in_bands(mark, tier.bands, floors, page_width) }
 
+  claim rules.labels_are_over_pieces(marks)
   claim rules.labels_are_apart(marks)
   claim rules.overlaps_are_stacked(marks)
   claim rules.nested_are_below(marks)

@@ -29,10 +29,15 @@ pub fn Stretch.middle(self) -> Int { @left + @width() / 2 }
 // Returns the run from start to end. On a line that it runs off, it stops at that line's entry in
 // line_ends.
 pub fn cut(start: Place, end: Place, label: Extent, line_ends: [Int], page_width: Int) -> Run {
+  proved require end.x <= page_width, every x in line_ends { x <= page_width }
   claim result.goes_between(start.line, end.line) and result.label == label
   claim every at in 0..result.stretches.size - 1 {
     result.stretches[at].right == line_ends[start.line + at]
   }
+
+  claim result.stretches[0].left == start.x
+    and result.stretches[result.stretches.size - 1].right == end.x
+  claim result.is_tidy(page_width)
 
   stretches = List.filled_by(end.line - start.line + 1, at => {
     line = start.line + at
@@ -53,6 +58,11 @@ pub fn cut(start: Place, end: Place, label: Extent, line_ends: [Int], page_width
 // The earlier the label comes, the sooner a reader knows what they're following. But on a sliver at
 // the end of a line, it would seem to belong to just the word below.
 fn stretch_for_label(stretches: [Stretch], label_width: Int) -> Size {
+  claim result < stretches.size
+  claim every stretch in stretches {
+    if stretch.width() >= label_width { stretches[result].width() >= label_width }
+  }
+
   widest = stretches.find_max_by(stretch => stretch.width()) else panic("a run has a stretch")
   enough = max(label_width, stretches[widest].width() / 2)
   stretches.find_where(stretch => stretch.width() >= enough) else widest
@@ -81,6 +91,21 @@ pub spec fn Stretch.has(self, x: Int) -> Bool { @left <= x <= @right }
 
 pub spec fn Run.goes_between(self, first_line: Int, last_line: Int) -> Bool {
   @first_line == first_line and @first_line + @stretches.size - 1 == last_line
+}
+
+// The run is on the page, and its label is over its stretch.
+pub spec fn Run.is_tidy(self, page_width: Int) -> Bool {
+  @label_left + @label.width <= page_width
+    and @has_label_over_stretch()
+    and every stretch in @stretches { stretch.right <= page_width }
+}
+
+pub spec fn Run.has_label_over_stretch(self) -> Bool {
+  own = @stretches[@label_at]
+  (own.left <= @label_left and @label_left + @label.width <= own.right)
+    or (@label_left <= own.left
+      and own.right <= @label_left + @label.width
+      and every stretch in @stretches { stretch.right - stretch.left < @label.width })
 }
 
 // The ends of a stretch's footprint, for claims.

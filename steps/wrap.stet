@@ -27,6 +27,10 @@ pub type Wrapped { pub readonly cells: List<Cell>, pub readonly rows: List<Row> 
     row.first <= row.last < @cells.size
       and every at in row.first..row.last + 1 { @cells[at].line == line }
   }
+  claim every line, row in @rows {
+    row.first == if line == 0 { 0 } else { @rows[line - 1].last + 1 }
+  }
+  claim @cells.size == if @rows.last() is some(row) { row.last + 1 } else { 0 }
 
 // Fills each line with as many columns as fit. The gap at a line break is dropped.
 pub fn wrap(columns: [Column], page_width: Int) -> Wrapped {
@@ -42,12 +46,6 @@ pub fn wrap(columns: [Column], page_width: Int) -> Wrapped {
       result.cells[at].left == result.cells[at - 1].right + columns[at].gap_before
     }
   }
-
-  claim every line, row in result.rows {
-    row.first == if line == 0 { 0 } else { result.rows[line - 1].last + 1 }
-  }
-
-  claim columns.size == if result.rows.last() is some(row) { row.last + 1 } else { 0 }
 
   var cells = List<Cell>(), rows = List<Row>()
   for at, column in columns {
@@ -71,4 +69,17 @@ pub fn Cell.left_of(self, token: Extent) -> Int { @left + (@right - @left - toke
 pub fn Cell.hold(self, token: Extent, bottom: Int) -> Rect {
   left = @left_of(token)
   Rect { left, top: bottom - token.height, right: left + token.width, bottom }
+}
+
+// Each token has a cell that's wide enough for it, and is on the page.
+pub spec fn Wrapped.holds(self, tokens: [Extent], page_width: Int) -> Bool {
+  @cells.size == tokens.size and every at, cell in @cells {
+    0 <= cell.left and cell.left + tokens[at].width <= cell.right <= page_width
+  }
+}
+
+pub spec fn Wrapped.has_gaps_of(self, least: Int) -> Bool {
+  every at in 1..@cells.size {
+    if @cells[at - 1].line == @cells[at].line { @cells[at - 1].right + least <= @cells[at].left }
+  }
 }
