@@ -140,6 +140,17 @@ pub fn lay_out(
     }
   }
 
+  // Legs and a bracket's ends come straight down from the ends of the strokes, within their line.
+  claim if succeeds {
+    every arc in result.arcs { rules.stands_on_legs(arc, result.lines, spacing.arc_gap) }
+  }
+
+  claim if succeeds {
+    every bracket in result.brackets {
+      rules.has_ticks(bracket, result.lines, result.tokens, spacing.bracket_gap / 2)
+    }
+  }
+
   // The tokens keep their sizes and their order, and are on the page.
   claim if succeeds {
     result.tokens.size == tokens.size and every at, box in result.tokens {
@@ -233,6 +244,11 @@ pub fn Line.bottom(self) -> Int { @top + @height }
 // last one ends at `to`, which is where an arrowhead goes.
 pub fn Mark.paths(self) -> List<List<Point>> {
   claim result.size == @pieces.size and every at, path in result { path == rules.path_of(self, at) }
+
+  // lay_out's marks meet this condition, so nothing that's drawn from them is slanted.
+  claim if rules.has_upright_ends(self) {
+    every path in result { rules.is_square(path) }
+  }
 
   var paths = List<List<Point>>()
   for piece in @pieces {

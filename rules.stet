@@ -1,7 +1,7 @@
 // The terms that lay_out's claims are written in. They look only at the input and the finished
 // layout, and are never compiled.
 
-import ./arctags { Anchor, Extent, Layout, Line, Mark, Point, Rect, Relation, Span }
+import ./arctags { Anchor, Extent, Layout, Line, Mark, Piece, Point, Rect, Relation, Span }
 
 pub spec fn are_apart(a: Rect, b: Rect) -> Bool {
   a.right < b.left or b.right < a.left or a.bottom < b.top or b.bottom < a.top
@@ -124,6 +124,45 @@ pub spec fn is_on_top(point: Point, box: Rect) -> Bool {
   point.y == box.top and box.left <= point.x <= box.right
 }
 
+// Each end of the mark has the x of that end of its strokes.
+pub spec fn has_upright_ends(mark: Mark) -> Bool {
+  (start, end) = if mark.is_backward { (mark.to, mark.from) } else { (mark.from, mark.to) }
+  mark.pieces.first() is some(first)
+    and mark.pieces.last() is some(last)
+    and start.x == first.left
+    and end.x == last.right
+}
+
+// Each end of the arc is straight below that end of its strokes, by at least `least`.
+pub spec fn stands_on_legs(arc: Mark, lines: [Line], least: Int) -> Bool {
+  (start, end) = if arc.is_backward { (arc.to, arc.from) } else { (arc.from, arc.to) }
+  has_upright_ends(arc)
+    and arc.pieces.first() is some(first)
+    and arc.pieces.last() is some(last)
+    and is_under(start, first, lines, least)
+    and is_under(end, last, lines, least)
+}
+
+pub spec fn is_under(end: Point, piece: Piece, lines: [Line], least: Int) -> Bool {
+  lines.get(piece.line) is some(line) and piece.y + least <= end.y <= line.top + line.height
+}
+
+// Each end of the bracket is straight below that end of its strokes, and stops short of the words.
+pub spec fn has_ticks(bracket: Mark, lines: [Line], tokens: [Rect], length: Int) -> Bool {
+  has_upright_ends(bracket)
+    and not bracket.is_backward
+    and bracket.pieces.first() is some(first)
+    and bracket.pieces.last() is some(last)
+    and is_tick(bracket.from, first, lines, tokens, length)
+    and is_tick(bracket.to, last, lines, tokens, length)
+}
+
+pub spec fn is_tick(end: Point, piece: Piece, lines: [Line], tokens: [Rect], length: Int) -> Bool {
+  end.y == piece.y + length
+    and lines.get(piece.line) is some(line)
+    and is_above_words(end.y, line, tokens)
+}
+
 pub spec fn reaches_over(bracket: Mark, span: Span, page: Layout) -> Bool {
   is_whole(bracket, span.label)
     and has_token(page, bracket.pieces[0].line, span.first)
@@ -181,6 +220,10 @@ pub spec fn path_of(mark: Mark, at: Int) -> [Point] {
   (left, right) = (Point { x: piece.left, y: piece.y }, Point { x: piece.right, y: piece.y })
   stroke = if mark.is_backward { [right, left] } else { [left, right] }
   (if at == 0 { [mark.from] } else { [] }) + stroke + (if at == last { [mark.to] } else { [] })
+}
+
+pub spec fn is_square(path: [Point]) -> Bool {
+  every at in 1..path.size { path[at - 1].x == path[at].x or path[at - 1].y == path[at].y }
 }
 
 // A span counts as being on the line that has its label.

@@ -114,6 +114,8 @@ pub spec fn is_run_over(run: Run, span: Span, text: Wrapped) -> Bool {
 
 pub spec fn is_run_between(run: Run, feet: Feet, label: Extent, page_width: Int) -> Bool {
   run.goes_between(feet.start.line, feet.end.line)
+    and run.stretches[0].left == feet.start.x
+    and run.stretches[run.stretches.size - 1].right == feet.end.x
     and run.label == label
     and every at in 0..run.stretches.size - 1 { run.stretches[at].right == page_width }
 }

@@ -23,7 +23,7 @@ pub data Tier { levels: List<List<Size>>, bands: List<Band> }
 pub fn stack(runs: [Run], line_count: Size, level_gap: Int) -> Tier {
   require level_gap > 0
   claim result.bands.size == line_count and result.stacks(runs)
-  claim every band in result.bands { band.height >= 0 }
+  claim every band in result.bands { band.height >= 0 and band.is_raised_by(level_gap) }
 
   var levels = List.filled(runs.size, List<Size>())
   var shelves = List.filled(line_count, List<Shelf>())
@@ -103,7 +103,7 @@ fn lowest_level(shelves: [Shelf], left: Int, footprint_left: Int) -> Size {
 
 fn band_of(shelves: [Shelf], level_gap: Int) -> Band {
   require level_gap > 0
-  claim result.rises.size == shelves.size and result.height >= 0
+  claim result.rises.size == shelves.size and result.height >= 0 and result.is_raised_by(level_gap)
   claim every level, shelf in shelves { result.has_room(level, shelf.headroom) }
 
   var rises = List<Int>(), height = 0
@@ -131,6 +131,10 @@ pub spec fn fits_bands(run: Run, levels: [Size], bands: [Band]) -> Bool {
   levels.size == run.stretches.size
     and run.first_line + levels.size <= bands.size
     and every at, level in levels { bands[run.first_line + at].has_room(level, run.headroom(at)) }
+}
+
+pub spec fn Band.is_raised_by(self, gap: Int) -> Bool {
+  every rise in @rises { rise >= gap }
 }
 
 // Something this tall can stand on the level, and not reach a higher one or leave the band.
