@@ -132,6 +132,15 @@ pub fn lay_out(
       and every at, span in spans { rules.reaches_over(result.brackets[at], span, result) }
   }
 
+  // A bracket covers just its own words, and is below the bracket of any longer span around it.
+  claim if succeeds {
+    result.brackets.size == spans.size and every at, span in spans {
+      rules.covers_just(result.brackets[at], span, result.lines, result.tokens)
+    }
+  }
+
+  claim if succeeds { rules.nested_spans_are_below(result.brackets, spans) }
+
   // Every arc touches the word or the tag at each of its ends.
   claim if succeeds {
     result.arcs.size == relations.size and every at, relation in relations {

@@ -80,6 +80,18 @@ pub spec fn nested_are_below(marks: [Mark]) -> Bool {
   }
 }
 
+pub spec fn nested_spans_are_below(brackets: [Mark], spans: [Span]) -> Bool {
+  brackets.size == spans.size and every i, inner in spans {
+    every j, outer in spans {
+      if outer.first <= inner.first
+          and inner.last <= outer.last
+          and inner.last - inner.first < outer.last - outer.first {
+        is_below(brackets[i], brackets[j])
+      }
+    }
+  }
+}
+
 // In reading order, the inner mark starts no sooner than the outer one and ends no later.
 pub spec fn is_within(inner: Mark, outer: Mark) -> Bool {
   inner.pieces.first() is some(start)
@@ -167,6 +179,21 @@ pub spec fn reaches_over(bracket: Mark, span: Span, page: Layout) -> Bool {
   is_whole(bracket, span.label)
     and has_token(page, bracket.pieces[0].line, span.first)
     and has_token(page, bracket.pieces[bracket.pieces.size - 1].line, span.last)
+}
+
+// Each piece is over the whole of the span's tokens on its line, and over no part of the others.
+pub spec fn covers_just(bracket: Mark, span: Span, lines: [Line], tokens: [Rect]) -> Bool {
+  every piece in bracket.pieces {
+    lines.get(piece.line) is some(line)
+      and line.last_token < tokens.size
+      and every at in line.first_token..line.last_token + 1 {
+        if span.first <= at <= span.last {
+          piece.left <= tokens[at].left and tokens[at].right <= piece.right
+        } else {
+          tokens[at].right < piece.left or piece.right < tokens[at].left
+        }
+      }
+  }
 }
 
 // The mark skips no line, and its label has the given size and stands on one of its pieces.

@@ -3,9 +3,9 @@
 import ../arctags { Anchor, Extent, Mark, Piece, Point, Rect, Relation, Span }
 import ../rules
 import ./feet { Feet }
-import ./runs { Place, Run }
+import ./runs { Place, Run, Stretch }
 import ./stack { Band, Tier }
-import ./wrap { Wrapped }
+import ./wrap { Cell, Wrapped }
 
 // A bracket covers its tokens' cells. If it's cut, it stops where the line's text does.
 pub fn bracket_runs(spans: [Span], text: Wrapped, page_width: Int) -> List<Run> {
@@ -109,7 +109,24 @@ pub spec fn is_run_over(run: Run, span: Span, text: Wrapped) -> Bool {
   text.cells.get(span.first) is some(first)
     and text.cells.get(span.last) is some(last)
     and run.goes_between(first.line, last.line)
+    and run.stretches[0].left == first.left
+    and run.stretches[run.stretches.size - 1].right == last.right
     and run.label == span.label
+    and every at, stretch in run.stretches {
+      covers_just(stretch, run.first_line + at, span, text.cells)
+    }
+}
+
+// Of the cells on this line, the stretch has the whole of the span's, and no part of the others.
+pub spec fn covers_just(stretch: Stretch, line: Int, span: Span, cells: [Cell]) -> Bool {
+  every at, cell in cells {
+    cell.line != line
+      or if span.first <= at <= span.last {
+        stretch.left <= cell.left and cell.right <= stretch.right
+      } else {
+        cell.right < stretch.left or stretch.right < cell.left
+      }
+  }
 }
 
 pub spec fn is_run_between(run: Run, feet: Feet, label: Extent, page_width: Int) -> Bool {

@@ -1,12 +1,12 @@
 // Breaks the tokens into lines.
 
-import ../arctags { Extent, Rect }
+import ../arctags { Extent, Length, Rect }
 
 // The room that a token takes, which may be more than its own width.
 pub data Column { width: Int, gap_before: Int } where width >= 0 and gap_before > 0
 
 // Where a column ended up.
-pub data Cell { line: Size, left: Int, right: Int }
+pub data Cell { line: Size, left: Length, right: Length } where left <= right
 
 // The first and last tokens of a line.
 pub data Row { first: Size, last: Size }
