@@ -1,7 +1,7 @@
 // Gives each token, bracket and foot its line and its x.
 
 import ../arctags { Extent, Relation, Spacing, Span }
-import ./feet { Feet }
+import ./feet { Feet, Ground }
 import ./marks
 import ./runs { Run }
 import ./spread
@@ -41,7 +41,8 @@ fn attempt(
   columns = spread.columns(tokens, spans, relations, page_width, spacing, may_fans_merge)
   text = wrap.wrap(columns, page_width)
   bracket_runs = marks.bracket_runs(spans, text, page_width)
-  arc_feet = feet.place(relations, tokens, text.cells, bracket_runs, spacing.foot_gap)
+  ground = Ground { tokens, cells: text.cells, brackets: bracket_runs }
+  arc_feet = feet.place(relations, ground, spacing.foot_gap)
   Placed { text, bracket_runs, arc_feet }
 }
 
@@ -71,7 +72,9 @@ pub spec fn Placed.is_placing_of(
     and (every run in @bracket_runs { run.is_tidy(page_width) })
     and (every at, span in spans { marks.is_run_over(@bracket_runs[at], span, @text) })
     and @arc_feet.size == relations.size
-    and every at, pair in @arc_feet {
-      pair.are_on(relations[at], tokens, @text.cells, @bracket_runs)
-    }
+    and every at, pair in @arc_feet { pair.are_on(relations[at], @ground(tokens)) }
+}
+
+pub spec fn Placed.ground(self, tokens: [Extent]) -> Ground {
+  Ground { tokens, cells: @text.cells, brackets: @bracket_runs }
 }

@@ -3,9 +3,12 @@
 // The arcs that land on one spot fan out from it, in an order that keeps them from crossing each
 // other there. So two arcs that only meet at a word don't share any horizontal space.
 
-import ../arctags { Anchor, Extent, Relation }
+import ../arctags { Anchor, Extent, Gap, Relation }
 import ./runs { Place, Run, Stretch }
 import ./wrap { Cell }
+
+// What arcs can land on: the tokens in their cells, and the spans' brackets.
+pub data Ground { tokens: [Extent], cells: [Cell], brackets: [Run] }
 
 // The part of a line that an anchor offers to arcs, and the spot that they fan out from.
 type Landing { middle: Place, room: Stretch, is_token: Bool }
@@ -20,21 +23,26 @@ type Side = arriving | loop_start | loop_end | leaving
 // One end of an arc, before it's been fanned out.
 type Foot { arc: Size, is_start: Bool, landing: Landing, other_end: Place }
 
+// Arcs that go from middle to middle, and their feet: each one's `from`, and then its `to`.
+type Aimed { arcs: List<Feet>, feet: List<Foot> }
+
 // An arc lands on a token's own box, or on the part of a bracket that has the label.
-fn landing_of(anchor: Anchor, tokens: [Extent], cells: [Cell], brackets: [Run]) -> Landing {
+fn Ground.landing_of(self, anchor: Anchor) -> Landing {
+  claim @has_landing(anchor, result)
+
   match anchor {
     :token(at) => {
-      cell = cells[at]
-      left = cell.left_of(tokens[at])
+      cell = @cells[at]
+      left = cell.left_of(@tokens[at])
       Landing {
         // The token's own middle may round differently, and it has to share a fan with its tags.
         middle: Place { line: cell.line, x: (cell.left + cell.right) / 2 },
-        room: Stretch { left, right: left + tokens[at].width },
+        room: Stretch { left, right: left + @tokens[at].width },
         is_token: true,
       }
     }
     :span(at) => {
-      bracket = brackets[at]
+      bracket = @brackets[at]
       room = bracket.stretches[bracket.label_at]
       middle = Place { line: bracket.first_line + bracket.label_at, x: room.middle() }
       Landing { middle, room, is_token: false }
@@ -42,43 +50,39 @@ fn landing_of(anchor: Anchor, tokens: [Extent], cells: [Cell], brackets: [Run]) 
   }
 }
 
-pub fn place(
-  relations: [Relation],
-  tokens: [Extent],
-  cells: [Cell],
-  brackets: [Run],
-  foot_gap: Int,
-) -> List<Feet> {
+pub fn place(relations: [Relation], ground: Ground, foot_gap: Gap) -> List<Feet> {
   claim result.size == relations.size
-  claim every at, relation in relations { result[at].are_on(relation, tokens, cells, brackets) }
+  claim every at, relation in relations { result[at].are_on(relation, ground) }
 
-  var arcs = List<Feet>(), feet = List<Foot>()
+  aimed = aim(relations, ground)
+  spec feet = aimed.feet
+  fanned = fan_out(take aimed.arcs, take aimed.feet, foot_gap)
+  prove every at, relation in relations {
+    feet[2 * at].is_end_of(relation, true, fanned[at], ground)
+      and feet[2 * at + 1].is_end_of(relation, false, fanned[at], ground)
+      and fanned[at].are_on(relation, ground)
+  }
+
+  fanned.map(arc => arc.in_reading_order())
+}
+
+fn aim(relations: [Relation], ground: Ground) -> Aimed {
+  claim result.is_for(relations, ground)
+
+  var aimed = Aimed { arcs: [], feet: [] }
   for arc, relation in relations {
-    invariant every at, found in arcs { found.are_on(relations[at], tokens, cells, brackets) }
-    invariant every foot in feet {
-      foot.has_room_on_anchor(arcs, relations, tokens, cells, brackets)
-    }
+    invariant aimed.is_for(relations[..arc], ground)
 
-    from = landing_of(relation.from, tokens, cells, brackets)
-    to = landing_of(relation.to, tokens, cells, brackets)
+    from = ground.landing_of(relation.from)
+    to = ground.landing_of(relation.to)
     is_backward = to.middle < from.middle
     (start, end) = if is_backward { (to, from) } else { (from, to) }
-    arcs.push(Feet { start: start.middle, end: end.middle, is_backward })
-    feet.push(Foot { arc, is_start: true, landing: start, other_end: end.middle })
-    feet.push(Foot { arc, is_start: false, landing: end, other_end: start.middle })
+    aimed.arcs.push(Feet { start: start.middle, end: end.middle, is_backward })
+    aimed.feet.push(Foot { arc, is_start: not is_backward, landing: from, other_end: to.middle })
+    aimed.feet.push(Foot { arc, is_start: is_backward, landing: to, other_end: from.middle })
   }
 
-  feet.sort_by(foot => (foot.landing.middle, foot.rank()))
-  for fan in feet.chunks_by(foot => foot.landing.middle) {
-    invariant every at, found in arcs { found.are_on(relations[at], tokens, cells, brackets) }
-    invariant every foot in feet {
-      foot.has_room_on_anchor(arcs, relations, tokens, cells, brackets)
-    }
-
-    fan_out(edit arcs, fan, foot_gap)
-  }
-
-  arcs.map(arc => arc.in_reading_order())
+  aimed
 }
 
 // The fans of two overlapping anchors can mingle, and so turn a short arc between them around.
@@ -102,25 +106,50 @@ fn Foot.rank(self) -> (Int, Int, Int, Int) {
   (Int(side), -@other_end.line, -@other_end.x, if @is_start { -@arc } else { @arc })
 }
 
-// Moves the feet of one fan apart, within the room that all of their anchors offer.
-fn fan_out(edit arcs: [Feet], fan: [Foot], foot_gap: Int) {
-  claim every at, before in old arcs {
-    arcs[at].start.line == before.start.line
-      and arcs[at].end.line == before.end.line
-      and arcs[at].is_backward == before.is_backward
+// Returns the arcs with each foot moved to its own spot.
+fn fan_out(take arcs: List<Feet>, take feet: List<Foot>, foot_gap: Gap) -> List<Feet> {
+  proved require are_distinct(feet)
+  claim only_moved_sideways(old arcs, result)
+  claim every foot in old feet { foot.landing.room.has(foot.x_in(result)) }
+
+  feet.sort_by(foot => (foot.landing.middle, foot.rank()))
+  prove are_distinct(feet)
+  xs = spots(feet, foot_gap)
+  for at, foot in feet {
+    invariant only_moved_sideways(old arcs, arcs)
+    invariant every done in 0..at { feet[done].x_in(arcs) == xs[done] }
+
+    if foot.is_start { arcs[foot.arc].start.x = xs[at] } else { arcs[foot.arc].end.x = xs[at] }
   }
 
-  // An end only moves if it's in the fan, and then it stays in its own room.
-  claim every at, before in old arcs {
-    (arcs[at].start.x == before.start.x or offers(fan, at, is_start: true, x: arcs[at].start.x))
-      and (arcs[at].end.x == before.end.x or offers(fan, at, is_start: false, x: arcs[at].end.x))
+  arcs
+}
+
+// Returns the x of each of the sorted feet. Those with the same middle are a fan, which spreads out
+// within the room that all of their anchors offer.
+fn spots(feet: [Foot], foot_gap: Gap) -> List<Int> {
+  claim result.size == feet.size and every at, x in result { feet[at].landing.room.has(x) }
+
+  var xs = List<Int>()
+  while xs.size < feet.size {
+    invariant xs.size <= feet.size and every at, x in xs { feet[at].landing.room.has(x) }
+
+    fan = feet[xs.size..end_of_fan(feet, xs.size)]
+    landing = shared_landing(fan)
+    for at in 0..fan.size { xs.push(landing.spot(at, fan.size, foot_gap)) }
   }
 
-  landing = shared_landing(fan)
-  for at, foot in fan {
-    x = landing.spot(at, fan.size, foot_gap)
-    if foot.is_start { arcs[foot.arc].start.x = x } else { arcs[foot.arc].end.x = x }
-  }
+  xs
+}
+
+// Returns the index of the next foot that has another middle, or else the number of feet.
+fn end_of_fan(feet: [Foot], start: Size) -> Size {
+  require start < feet.size
+  claim start < result <= feet.size
+
+  var end = start + 1
+  while end < feet.size and feet[end].landing.middle == feet[start].landing.middle { end += 1 }
+  end
 }
 
 // Returns what the landings of a fan's feet have in common.
@@ -157,61 +186,86 @@ fn Landing.spot(self, at: Size, count: Size, foot_gap: Int) -> Int {
   }
 }
 
-pub spec fn Feet.are_on(
-  self,
-  relation: Relation,
-  tokens: [Extent],
-  cells: [Cell],
-  brackets: [Run],
-) -> Bool {
-  (from, to) = if @is_backward { (@end, @start) } else { (@start, @end) }
-  lands_on(relation.from, from, tokens, cells, brackets)
-    and lands_on(relation.to, to, tokens, cells, brackets)
+// The rest of this file defines the terms that the claims use.
+
+pub spec fn Feet.are_on(self, relation: Relation, ground: Ground) -> Bool {
+  ground.has_foot(relation.from, @foot(true)) and ground.has_foot(relation.to, @foot(false))
 }
 
-pub spec fn lands_on(
-  anchor: Anchor,
-  foot: Place,
-  tokens: [Extent],
-  cells: [Cell],
-  brackets: [Run],
-) -> Bool {
+pub spec fn Feet.foot(self, is_from: Bool) -> Place {
+  if is_from == @is_backward { @end } else { @start }
+}
+
+pub spec fn Ground.has_foot(self, anchor: Anchor, foot: Place) -> Bool {
   match anchor {
-    :token(at) => cells.get(at) is some(cell)
-      and tokens.get(at) is some(token)
+    :token(at) => @cells.get(at) is some(cell)
+      and @tokens.get(at) is some(token)
       and cell.line == foot.line
       and cell.left_of(token) <= foot.x <= cell.left_of(token) + token.width
-    :span(at) => brackets.get(at) is some(run)
+    :span(at) => @brackets.get(at) is some(run)
       and run.first_line + run.label_at == foot.line
       and run.stretches[run.label_at].has(foot.x)
   }
 }
 
-// The fan has this end of the arc, and x is in that end's room.
-spec fn offers(fan: [Foot], arc: Int, is_start: Bool, x: Int) -> Bool {
-  any foot in fan {
-    foot.arc == arc and foot.is_start == is_start and foot.landing.room.has(x)
+// The line and the x that the arcs on an anchor fan out from.
+pub spec fn Ground.middle_of(self, anchor: Anchor) -> (Int, Int) {
+  match anchor {
+    :token(at) => {
+      cell = @cells.get(at) else return (-1, 0)
+      (Int(cell.line), (cell.left + cell.right) / 2)
+    }
+    :span(at) => {
+      run = @brackets.get(at) else return (-1, 0)
+      stretch = run.stretches[run.label_at]
+      (run.first_line + run.label_at, (stretch.left + stretch.right) / 2)
+    }
   }
 }
 
-// All of the foot's room is on the anchor that its arc has at that end.
-spec fn Foot.has_room_on_anchor(
-  self,
-  arcs: [Feet],
-  relations: [Relation],
-  tokens: [Extent],
-  cells: [Cell],
-  brackets: [Run],
-) -> Bool {
-  arc = arcs.get(@arc) else return false
-  relation = relations.get(@arc) else return false
-  anchor = if @is_start == arc.is_backward { relation.to } else { relation.from }
-  lands_on(anchor, Place { ..@landing.middle, x: @landing.room.left }, tokens, cells, brackets)
-    and lands_on(
-      anchor,
-      Place { ..@landing.middle, x: @landing.room.right },
-      tokens,
-      cells,
-      brackets,
-    )
+spec fn Ground.has_landing(self, anchor: Anchor, landing: Landing) -> Bool {
+  landing.middle.pair() == @middle_of(anchor) and match anchor {
+    :token(at) => landing.is_token
+      and @cells.get(at) is some(cell)
+      and @tokens.get(at) is some(token)
+      and landing.room.left == cell.left_of(token)
+      and landing.room.right == landing.room.left + token.width
+    :span(at) => not landing.is_token
+      and @brackets.get(at) is some(run)
+      and landing.room == run.stretches[run.label_at]
+  }
+}
+
+spec fn Aimed.is_for(self, relations: [Relation], ground: Ground) -> Bool {
+  @arcs.size == relations.size and @feet.size == 2 * relations.size and every at, foot in @feet {
+    foot.arc == at / 2 and foot.is_end_of(relations[foot.arc], at % 2 == 0, @arcs[foot.arc], ground)
+  }
+}
+
+spec fn Foot.is_end_of(self, relation: Relation, is_from: Bool, arc: Feet, ground: Ground) -> Bool {
+  (own, other) = if is_from { (relation.from, relation.to) } else { (relation.to, relation.from) }
+  ground.has_landing(own, @landing)
+    and @other_end.pair() == ground.middle_of(other)
+    and arc.is_backward == (ground.middle_of(relation.to) < ground.middle_of(relation.from))
+    and @is_start == (is_from != arc.is_backward)
+    and arc.foot(is_from).line == @landing.middle.line
+}
+
+spec fn Foot.x_in(self, arcs: [Feet]) -> Int {
+  arc = arcs.get(@arc) else return -1
+  if @is_start { arc.start.x } else { arc.end.x }
+}
+
+spec fn are_distinct(feet: [Foot]) -> Bool {
+  every i, a in feet {
+    every j, b in feet { i == j or a.arc != b.arc or a.is_start != b.is_start }
+  }
+}
+
+spec fn only_moved_sideways(before: [Feet], after: [Feet]) -> Bool {
+  before.size == after.size and every at, arc in after {
+    arc.start.line == before[at].start.line
+      and arc.end.line == before[at].end.line
+      and arc.is_backward == before[at].is_backward
+  }
 }

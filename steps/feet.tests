@@ -14,10 +14,11 @@ const cells: List<Cell> = [
 const tokens = List.filled(4, Extent { width: 40, height: 20 })
 
 // Returns the x of each arc's start and end.
-fn xs(ends: [(Int, Int)], foot_gap: Int = 8) -> List<(Int, Int)> {
+fn xs(ends: [(Int, Int)], foot_gap: Gap = 8) -> List<(Int, Int)> {
   relations =
     ends.map(((from, to)) => Relation { from: :token(from), to: :token(to), label: no_label })
-  place(relations, tokens, cells, [], foot_gap).map(arc => (arc.start.x, arc.end.x))
+  place(relations, Ground { tokens, cells, brackets: [] }, foot_gap)
+    .map(arc => (arc.start.x, arc.end.x))
 }
 
 test "a lone arc lands on the middles, whichever way it points" {
@@ -48,7 +49,7 @@ test "a fan may reach a word's corners, but not a bracket's" {
 
   bracket = runs.cut(Place { line: 0, x: 0 }, Place { line: 0, x: 40 }, no_label, [240], 240)
   on_span = Relation { from: :span(0), to: :span(0), label: no_label }
-  arc = place([on_span], tokens, cells, [bracket], 40)[0]
+  arc = place([on_span], Ground { tokens, cells, brackets: [bracket] }, 40)[0]
   expect (arc.start.x, arc.end.x) == (10, 30)
 }
 
@@ -59,7 +60,8 @@ test "a span and a word with the same middle share a fan" {
     Relation { from: :token(1), to: :token(2), label: no_label },
   ]
 
-  expect place(relations, tokens, cells, [bracket], 8).map(arc => arc.start.x) == [116, 124]
+  expect place(relations, Ground { tokens, cells, brackets: [bracket] }, 8).map(arc => arc.start.x)
+    == [116, 124]
 }
 
 test "an arc that fanning turns around still starts on the left" {
@@ -69,6 +71,6 @@ test "an arc that fanning turns around still starts on the left" {
     Relation { from: :token(0), to: :token(1), label: no_label },
   ]
 
-  arc = place(relations, tokens, cells, [bracket], 8)[0]
+  arc = place(relations, Ground { tokens, cells, brackets: [bracket] }, 8)[0]
   expect (arc.start.x, arc.end.x, arc.is_backward) == (121, 124, true)
 }

@@ -87,6 +87,8 @@ pub fn Run.headroom(self, at: Size) -> Length {
   if at == @label_at { @label.height } else { 0 }
 }
 
+pub spec fn Place.pair(self) -> (Int, Int) { (Int(@line), Int(@x)) }
+
 pub spec fn Stretch.has(self, x: Int) -> Bool { @left <= x <= @right }
 
 pub spec fn Run.goes_between(self, first_line: Int, last_line: Int) -> Bool {
