@@ -9,8 +9,10 @@ import ./rules
 import ./steps/across { Placed }
 import ./steps/checks
 import ./steps/dodge
+import ./steps/feet { Ground }
 import ./steps/floors
 import ./steps/marks
+import ./steps/proofs/ends
 import ./steps/stack
 
 // With this limit, no page that fits in memory can overflow a coordinate.
@@ -149,6 +151,9 @@ pub fn lay_out(
     }
   }
 
+  // The ends on a token are as far apart as it has room for.
+  claim if succeeds { rules.ends_are_spaced(result, relations, spacing.foot_gap) }
+
   // Legs and a bracket's ends come straight down from the ends of the strokes, within their line.
   claim if succeeds {
     every arc in result.arcs { rules.stands_on_legs(arc, result.lines, spacing.arc_gap) }
@@ -244,7 +249,10 @@ pub fn lay_out(
   )
 
   height = page.lines.last()?.bottom() else 0
-  Layout { tokens: boxes, brackets, arcs, lines: page.lines, height }
+  layout = Layout { tokens: boxes, brackets, arcs, lines: page.lines, height }
+  spec ground = Ground { tokens, cells: text.cells, brackets: bracket_runs }
+  proof ends.keep_the_rules(layout, ground, arc_feet, relations, spacing.foot_gap)
+  layout
 }
 
 pub fn Line.bottom(self) -> Int { @top + @height }

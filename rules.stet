@@ -175,6 +175,57 @@ pub spec fn is_tick(end: Point, piece: Piece, lines: [Line], tokens: [Rect], len
     and is_above_words(end.y, line, tokens)
 }
 
+// One end of one of the arcs.
+pub spec data End { arc: Int, is_from: Bool }
+
+pub spec fn End.other(self) -> End { End { arc: @arc, is_from: not @is_from } }
+
+// This is none for an end on a span, or of an arc that isn't there.
+pub spec fn End.token(self, relations: [Relation]) -> Int? {
+  relation = try relations.get(@arc)
+  :token(at) = (if @is_from { relation.from } else { relation.to }) else return none
+  at
+}
+
+pub spec fn End.x(self, arcs: [Mark]) -> Int {
+  arc = arcs.get(@arc) else return -1
+  if @is_from { arc.from.x } else { arc.to.x }
+}
+
+pub spec fn ends_are_spaced(page: Layout, relations: [Relation], foot_gap: Int) -> Bool {
+  every a: End {
+    every b: End {
+      if a != b and a.token(relations) is some(at) and b.token(relations) == at {
+        page.tokens.get(at) is some(box)
+          and (a.x(page.arcs) - b.x(page.arcs)).abs()
+            >= least_step(box.right - box.left, crowd_on(at, relations, page), foot_gap)
+      }
+    }
+  }
+}
+
+// How far apart any two of `count` ends have to be, on a token this wide.
+pub spec fn least_step(width: Int, count: Int, foot_gap: Int) -> Int {
+  if width >= (count - 1) * foot_gap { foot_gap } else if width >= count { 1 } else { 0 }
+}
+
+// The number of ends that are on the token, or on a tag that's centered over it.
+pub spec fn crowd_on(token: Int, relations: [Relation], page: Layout) -> Int {
+  relations.count(relation => is_centered_on(relation.from, token, page))
+    + relations.count(relation => is_centered_on(relation.to, token, page))
+}
+
+pub spec fn is_centered_on(anchor: Anchor, token: Int, page: Layout) -> Bool {
+  match anchor {
+    :token(at) => at == token
+    :span(at) => page.tokens.get(token) is some(box)
+      and page.brackets.get(at) is some(bracket)
+      and bracket.pieces.get(bracket.label_piece) is some(piece)
+      and has_token(page, piece.line, token)
+      and (box.left + box.right - (piece.left + piece.right) / 2 * 2).abs() <= 1
+  }
+}
+
 pub spec fn reaches_over(bracket: Mark, span: Span, page: Layout) -> Bool {
   is_whole(bracket, span.label)
     and has_token(page, bracket.pieces[0].line, span.first)

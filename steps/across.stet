@@ -21,6 +21,7 @@ pub fn place(
 ) -> Placed {
   claim result.is_placing_of(tokens, spans, relations, page_width)
   claim result.text.has_gaps_of(spacing.word_gap)
+  claim feet.are_fanned_out(result.arc_feet, relations, result.ground(tokens), spacing.foot_gap)
 
   tight = attempt(tokens, spans, relations, page_width, spacing, may_fans_merge: false)
   if labels_fit(relations, tight.arc_feet) { return tight }
@@ -37,6 +38,7 @@ fn attempt(
 ) -> Placed {
   claim result.is_placing_of(tokens, spans, relations, page_width)
   claim result.text.has_gaps_of(spacing.word_gap)
+  claim feet.are_fanned_out(result.arc_feet, relations, result.ground(tokens), spacing.foot_gap)
 
   columns = spread.columns(tokens, spans, relations, page_width, spacing, may_fans_merge)
   text = wrap.wrap(columns, page_width)

@@ -3,7 +3,10 @@
 // The arcs that land on one spot fan out from it, in an order that keeps them from crossing each
 // other there. So two arcs that only meet at a word don't share any horizontal space.
 
+part proofs/feet
+
 import ../arctags { Anchor, Extent, Gap, Relation }
+import ../rules { End }
 import ./runs { Place, Run, Stretch }
 import ./wrap { Cell }
 
@@ -51,8 +54,10 @@ fn Ground.landing_of(self, anchor: Anchor) -> Landing {
 }
 
 pub fn place(relations: [Relation], ground: Ground, foot_gap: Gap) -> List<Feet> {
+  proved require ground.is_sound()
   claim result.size == relations.size
   claim every at, relation in relations { result[at].are_on(relation, ground) }
+  claim are_fanned_out(result, relations, ground, foot_gap)
 
   aimed = aim(relations, ground)
   spec feet = aimed.feet
@@ -63,15 +68,22 @@ pub fn place(relations: [Relation], ground: Ground, foot_gap: Gap) -> List<Feet>
       and fanned[at].are_on(relation, ground)
   }
 
+  proof ends_follow_feet(fanned, feet, relations, ground, foot_gap)
   fanned.map(arc => arc.in_reading_order())
 }
 
 fn aim(relations: [Relation], ground: Ground) -> Aimed {
-  claim result.is_for(relations, ground)
+  claim are_feet_of(result.feet, result.arcs, relations, ground)
+  claim every middle: Place {
+    fan_size(result.feet, middle) == ground.ends_at(middle.pair(), relations)
+  }
 
   var aimed = Aimed { arcs: [], feet: [] }
   for arc, relation in relations {
-    invariant aimed.is_for(relations[..arc], ground)
+    invariant are_feet_of(aimed.feet, aimed.arcs, relations[..arc], ground)
+    invariant every middle: Place {
+      fan_size(aimed.feet, middle) == ground.ends_at(middle.pair(), relations[..arc])
+    }
 
     from = ground.landing_of(relation.from)
     to = ground.landing_of(relation.to)
@@ -87,6 +99,8 @@ fn aim(relations: [Relation], ground: Ground) -> Aimed {
 
 // The fans of two overlapping anchors can mingle, and so turn a short arc between them around.
 fn Feet.in_reading_order(self) -> Feet {
+  claim every is_from: Bool { result.foot(is_from) == @foot(is_from) }
+
   if @start <= @end {
     self
   } else {
@@ -108,12 +122,15 @@ fn Foot.rank(self) -> (Int, Int, Int, Int) {
 
 // Returns the arcs with each foot moved to its own spot.
 fn fan_out(take arcs: List<Feet>, take feet: List<Foot>, foot_gap: Gap) -> List<Feet> {
-  proved require are_distinct(feet)
+  proved require are_distinct(feet), tokens_are_narrowest(feet)
   claim only_moved_sideways(old arcs, result)
   claim every foot in old feet { foot.landing.room.has(foot.x_in(result)) }
+  claim are_spaced_in(result, old feet, foot_gap)
 
   feet.sort_by(foot => (foot.landing.middle, foot.rank()))
   prove are_distinct(feet)
+  prove tokens_are_narrowest(feet)
+  prove every middle: Place { fan_size(feet, middle) == fan_size(old feet, middle) }
   xs = spots(feet, foot_gap)
   for at, foot in feet {
     invariant only_moved_sideways(old arcs, arcs)
@@ -128,28 +145,71 @@ fn fan_out(take arcs: List<Feet>, take feet: List<Foot>, foot_gap: Gap) -> List<
 // Returns the x of each of the sorted feet. Those with the same middle are a fan, which spreads out
 // within the room that all of their anchors offer.
 fn spots(feet: [Foot], foot_gap: Gap) -> List<Int> {
-  claim result.size == feet.size and every at, x in result { feet[at].landing.room.has(x) }
+  proved require are_sorted_by_middle(feet), tokens_are_narrowest(feet)
+  claim result.size == feet.size and are_spots(result, feet, foot_gap)
 
   var xs = List<Int>()
   while xs.size < feet.size {
-    invariant xs.size <= feet.size and every at, x in xs { feet[at].landing.room.has(x) }
+    invariant are_spots(xs, feet, foot_gap) and is_between_fans(feet, xs.size)
 
-    fan = feet[xs.size..end_of_fan(feet, xs.size)]
-    landing = shared_landing(fan)
-    for at in 0..fan.size { xs.push(landing.spot(at, fan.size, foot_gap)) }
+    add_fan(edit xs, feet, foot_gap)
   }
 
   xs
 }
 
-// Returns the index of the next foot that has another middle, or else the number of feet.
-fn end_of_fan(feet: [Foot], start: Size) -> Size {
-  require start < feet.size
-  claim start < result <= feet.size
+// Adds the spots of the first fan that has none yet.
+fn add_fan(edit xs: List<Int>, feet: [Foot], foot_gap: Gap) {
+  proved require are_sorted_by_middle(feet), tokens_are_narrowest(feet)
+  proved require xs.size < feet.size, are_spots(xs, feet, foot_gap), is_between_fans(feet, xs.size)
+  claim xs.size > old xs.size and are_spots(xs, feet, foot_gap) and is_between_fans(feet, xs.size)
 
+  start = xs.size
+  count = size_of_fan(feet, start)
+  landing = shared_landing(feet[start..start + count])
+  prove every at in start..start + count {
+    if feet[at].landing.is_token { feet[at].landing == landing }
+  }
+
+  for at in 0..count {
+    invariant xs.size == start + at and are_spots(xs, feet, foot_gap)
+    invariant every done in start..xs.size {
+      xs[done] == landing.exact_spot(done - start, count, foot_gap)
+    }
+
+    prove every done in start..xs.size {
+      if landing.is_token {
+        landing.exact_spot(at, count, foot_gap) - xs[done]
+          >= rules.least_step(landing.room.width(), count, foot_gap)
+      }
+    } by {
+      spots_are_spaced(landing, done - start, at, count, foot_gap)
+    }
+
+    xs.push(landing.spot(at, count, foot_gap))
+  }
+}
+
+// Returns the number of feet in the fan that begins at `start`.
+fn size_of_fan(feet: [Foot], start: Size) -> Size {
+  require start < feet.size
+  proved require are_sorted_by_middle(feet), is_between_fans(feet, start)
+  claim start < start + result <= feet.size and is_between_fans(feet, start + result)
+  claim every at, foot in feet {
+    (foot.landing.middle == feet[start].landing.middle) == (start <= at < start + result)
+  }
+
+  claim result == fan_size(feet, feet[start].landing.middle)
+
+  middle = feet[start].landing.middle
   var end = start + 1
-  while end < feet.size and feet[end].landing.middle == feet[start].landing.middle { end += 1 }
-  end
+  while end < feet.size and feet[end].landing.middle == middle { end += 1 }
+  prove every at, foot in feet { (foot.landing.middle == middle) == (start <= at < end) }
+  prove every at in 0..feet.size + 1 {
+    fan_size(feet[..at], middle) == max(0, min(at, end) - start)
+  }
+
+  end - start
 }
 
 // Returns what the landings of a fan's feet have in common.
@@ -157,6 +217,11 @@ fn shared_landing(fan: [Foot]) -> Landing {
   claim every foot in fan {
     foot.landing.room.left <= result.room.left and result.room.right <= foot.landing.room.right
   }
+
+  claim any foot in fan { foot.landing.room.left == result.room.left }
+  claim any foot in fan { foot.landing.room.right == result.room.right }
+  claim result.middle == fan[0].landing.middle
+  claim result.is_token == any foot in fan { foot.landing.is_token }
 
   var room = fan[0].landing.room
   for foot in fan {
@@ -170,7 +235,7 @@ fn shared_landing(fan: [Foot]) -> Landing {
 // Returns the x of one of `count` feet. They're closer than foot_gap if there's no room for that.
 fn Landing.spot(self, at: Size, count: Size, foot_gap: Int) -> Int {
   require at < count, foot_gap > 0
-  claim @room.has(result)
+  claim @room.has(result) and result == @exact_spot(at, count, foot_gap)
 
   width = (count - 1) * foot_gap
 
@@ -186,7 +251,7 @@ fn Landing.spot(self, at: Size, count: Size, foot_gap: Int) -> Int {
   }
 }
 
-// The rest of this file defines the terms that the claims use.
+// The rest of this file defines the terms that other steps use in their claims.
 
 pub spec fn Feet.are_on(self, relation: Relation, ground: Ground) -> Bool {
   ground.has_foot(relation.from, @foot(true)) and ground.has_foot(relation.to, @foot(false))
@@ -211,10 +276,7 @@ pub spec fn Ground.has_foot(self, anchor: Anchor, foot: Place) -> Bool {
 // The line and the x that the arcs on an anchor fan out from.
 pub spec fn Ground.middle_of(self, anchor: Anchor) -> (Int, Int) {
   match anchor {
-    :token(at) => {
-      cell = @cells.get(at) else return (-1, 0)
-      (Int(cell.line), (cell.left + cell.right) / 2)
-    }
+    :token(at) => @middle_of_token(at)
     :span(at) => {
       run = @brackets.get(at) else return (-1, 0)
       stretch = run.stretches[run.label_at]
@@ -223,49 +285,62 @@ pub spec fn Ground.middle_of(self, anchor: Anchor) -> (Int, Int) {
   }
 }
 
-spec fn Ground.has_landing(self, anchor: Anchor, landing: Landing) -> Bool {
-  landing.middle.pair() == @middle_of(anchor) and match anchor {
-    :token(at) => landing.is_token
-      and @cells.get(at) is some(cell)
-      and @tokens.get(at) is some(token)
-      and landing.room.left == cell.left_of(token)
-      and landing.room.right == landing.room.left + token.width
-    :span(at) => not landing.is_token
-      and @brackets.get(at) is some(run)
-      and landing.room == run.stretches[run.label_at]
+pub spec fn Ground.middle_of_token(self, at: Int) -> (Int, Int) {
+  cell = @cells.get(at) else return (-1, 0)
+  (Int(cell.line), (cell.left + cell.right) / 2)
+}
+
+// The number of ends in the fan at this middle.
+pub spec fn Ground.ends_at(self, middle: (Int, Int), relations: [Relation]) -> Int {
+  relations.count(relation => @middle_of(relation.from) == middle)
+    + relations.count(relation => @middle_of(relation.to) == middle)
+}
+
+// The cells hold their tokens and don't touch, and no bracket's label is over just a part of one.
+pub spec fn Ground.is_sound(self) -> Bool {
+  @cells.size == @tokens.size and every at, cell in @cells {
+    cell.left + @tokens[at].width <= cell.right
+      and (every earlier in 0..at {
+        @cells[earlier].line != cell.line or @cells[earlier].right < cell.left
+      })
+      and every run in @brackets {
+        room = run.stretches[run.label_at]
+        run.first_line + run.label_at != cell.line
+          or (room.left <= cell.left and cell.right <= room.right)
+          or cell.right < room.left
+          or room.right < cell.left
+      }
   }
 }
 
-spec fn Aimed.is_for(self, relations: [Relation], ground: Ground) -> Bool {
-  @arcs.size == relations.size and @feet.size == 2 * relations.size and every at, foot in @feet {
-    foot.arc == at / 2 and foot.is_end_of(relations[foot.arc], at % 2 == 0, @arcs[foot.arc], ground)
+// The ends on each token are in the order of their ranks, and as far apart as it has room for.
+pub spec fn are_fanned_out(
+  arcs: [Feet],
+  relations: [Relation],
+  ground: Ground,
+  foot_gap: Int,
+) -> Bool {
+  arcs.size == relations.size and every a: End {
+    every b: End {
+      if a.token(relations) is some(at)
+          and b.token(relations) == at
+          and ground.rank_of(a, relations) < ground.rank_of(b, relations) {
+        count = ground.ends_at(ground.middle_of_token(at), relations)
+        ground.tokens.get(at) is some(token)
+          and arcs[b.arc].foot(b.is_from).x - arcs[a.arc].foot(a.is_from).x
+            >= rules.least_step(token.width, count, foot_gap)
+      }
+    }
   }
 }
 
-spec fn Foot.is_end_of(self, relation: Relation, is_from: Bool, arc: Feet, ground: Ground) -> Bool {
-  (own, other) = if is_from { (relation.from, relation.to) } else { (relation.to, relation.from) }
-  ground.has_landing(own, @landing)
-    and @other_end.pair() == ground.middle_of(other)
-    and arc.is_backward == (ground.middle_of(relation.to) < ground.middle_of(relation.from))
-    and @is_start == (is_from != arc.is_backward)
-    and arc.foot(is_from).line == @landing.middle.line
-}
-
-spec fn Foot.x_in(self, arcs: [Feet]) -> Int {
-  arc = arcs.get(@arc) else return -1
-  if @is_start { arc.start.x } else { arc.end.x }
-}
-
-spec fn are_distinct(feet: [Foot]) -> Bool {
-  every i, a in feet {
-    every j, b in feet { i == j or a.arc != b.arc or a.is_start != b.is_start }
-  }
-}
-
-spec fn only_moved_sideways(before: [Feet], after: [Feet]) -> Bool {
-  before.size == after.size and every at, arc in after {
-    arc.start.line == before[at].start.line
-      and arc.end.line == before[at].end.line
-      and arc.is_backward == before[at].is_backward
+pub spec fn Ground.rank_of(self, end: End, relations: [Relation]) -> (Int, Int, Int, Int) {
+  relation = relations.get(end.arc) else return (0, 0, 0, 0)
+  (from, to) = (@middle_of(relation.from), @middle_of(relation.to))
+  other = if end.is_from { to } else { from }
+  if end.is_from != (to < from) {
+    (if from == to { 1 } else { 3 }, -other.0, -other.1, -end.arc)
+  } else {
+    (if from == to { 2 } else { 0 }, -other.0, -other.1, end.arc)
   }
 }

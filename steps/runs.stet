@@ -3,12 +3,12 @@
 import ../arctags { Extent, Length }
 
 // A position along the wrapped text.
-pub data Place { line: Size, x: Int }
+pub data Place { line: Size, x: Length }
 
 pub Place is Ordered
 
 // A part of one line. Both of its ends belong to it.
-pub data Stretch { left: Int, right: Int } where 0 <= left <= right
+pub data Stretch { left: Length, right: Length } where left <= right
 
 // A bracket or an arc that has no level yet. It has a stretch for each line from first_line on, and
 // its label is over the one at label_at.

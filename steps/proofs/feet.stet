@@ -1,0 +1,149 @@
+// The terms and lemmas that only the proofs in feet.stet use.
+
+part of feet
+
+spec fn Ground.has_landing(self, anchor: Anchor, landing: Landing) -> Bool {
+  landing.middle.pair() == @middle_of(anchor) and match anchor {
+    :token(at) => landing.is_token
+      and @cells.get(at) is some(cell)
+      and @tokens.get(at) is some(token)
+      and landing.room.left == cell.left_of(token)
+      and landing.room.right == landing.room.left + token.width
+    :span(at) => not landing.is_token
+      and @brackets.get(at) is some(run)
+      and landing.room == run.stretches[run.label_at]
+  }
+}
+
+spec fn are_feet_of(feet: [Foot], arcs: [Feet], relations: [Relation], ground: Ground) -> Bool {
+  arcs.size == relations.size and feet.size == 2 * relations.size and every at, foot in feet {
+    foot.arc == at / 2 and foot.is_end_of(relations[foot.arc], at % 2 == 0, arcs[foot.arc], ground)
+  }
+}
+
+spec fn Foot.is_end_of(self, relation: Relation, is_from: Bool, arc: Feet, ground: Ground) -> Bool {
+  (own, other) = if is_from { (relation.from, relation.to) } else { (relation.to, relation.from) }
+  ground.has_landing(own, @landing)
+    and @other_end.pair() == ground.middle_of(other)
+    and arc.is_backward == (ground.middle_of(relation.to) < ground.middle_of(relation.from))
+    and @is_start == (is_from != arc.is_backward)
+    and arc.foot(is_from).line == @landing.middle.line
+}
+
+spec fn Foot.x_in(self, arcs: [Feet]) -> Int {
+  arc = arcs.get(@arc) else return -1
+  if @is_start { arc.start.x } else { arc.end.x }
+}
+
+spec fn are_distinct(feet: [Foot]) -> Bool {
+  every i, a in feet {
+    every j, b in feet { i == j or a.arc != b.arc or a.is_start != b.is_start }
+  }
+}
+
+spec fn only_moved_sideways(before: [Feet], after: [Feet]) -> Bool {
+  before.size == after.size and every at, arc in after {
+    arc.start.line == before[at].start.line
+      and arc.end.line == before[at].end.line
+      and arc.is_backward == before[at].is_backward
+  }
+}
+
+spec fn fan_size(feet: [Foot], middle: Place) -> Int {
+  feet.count(foot => foot.landing.middle == middle)
+}
+
+spec fn Foot.least_step(self, feet: [Foot], foot_gap: Int) -> Int {
+  rules.least_step(
+    @landing.room.right - @landing.room.left,
+    fan_size(feet, @landing.middle),
+    foot_gap,
+  )
+}
+
+// A token offers no more room than anything else that shares its fan.
+spec fn tokens_are_narrowest(feet: [Foot]) -> Bool {
+  every a in feet {
+    every b in feet {
+      if a.landing.is_token and a.landing.middle == b.landing.middle {
+        b.landing.room.left <= a.landing.room.left and a.landing.room.right <= b.landing.room.right
+      }
+    }
+  }
+}
+
+spec fn are_sorted_by_middle(feet: [Foot]) -> Bool {
+  every at, foot in feet {
+    every earlier in 0..at { feet[earlier].landing.middle <= foot.landing.middle }
+  }
+}
+
+spec fn is_between_fans(feet: [Foot], at: Int) -> Bool {
+  at <= 0 or at >= feet.size or feet[at - 1].landing.middle != feet[at].landing.middle
+}
+
+// The xs will do for the first of the feet.
+spec fn are_spots(xs: [Int], feet: [Foot], foot_gap: Int) -> Bool {
+  xs.size <= feet.size and every at, x in xs {
+    landing = feet[at].landing
+    landing.room.has(x) and every later in at + 1..xs.size {
+      if landing.is_token and feet[later].landing.middle == landing.middle {
+        xs[later] - x >= feet[at].least_step(feet, foot_gap)
+      }
+    }
+  }
+}
+
+spec fn Landing.exact_spot(self, at: Int, count: Int, foot_gap: Int) -> Int {
+  opaque
+  if count <= 0 { return 0 }
+  (width, room) = ((count - 1) * foot_gap, @room.right - @room.left)
+  if width + (if @is_token { 0 } else { foot_gap }) <= room {
+    min(max(@middle.x - (width + 1) / 2, @room.left), @room.right - width) + at * foot_gap
+  } else {
+    @room.left + (2 * at + 1) * room / (2 * count)
+  }
+}
+
+proof fn spots_are_spaced(landing: Landing, at: Int, later: Int, count: Int, foot_gap: Int) {
+  require 0 <= at < later < count, foot_gap > 0, landing.is_token
+  claim landing.exact_spot(later, count, foot_gap) - landing.exact_spot(at, count, foot_gap)
+    >= rules.least_step(landing.room.right - landing.room.left, count, foot_gap)
+}
+
+spec fn are_spaced_in(arcs: [Feet], feet: [Foot], foot_gap: Int) -> Bool {
+  every a in feet {
+    every b in feet {
+      if a.landing.is_token and a.landing.middle == b.landing.middle and a.rank() < b.rank() {
+        b.x_in(arcs) - a.x_in(arcs) >= a.least_step(feet, foot_gap)
+      }
+    }
+  }
+}
+
+proof fn ends_follow_feet(
+  arcs: [Feet],
+  feet: [Foot],
+  relations: [Relation],
+  ground: Ground,
+  foot_gap: Int,
+) {
+  require are_feet_of(feet, arcs, relations, ground), are_spaced_in(arcs, feet, foot_gap)
+  require every middle: Place {
+    fan_size(feet, middle) == ground.ends_at(middle.pair(), relations)
+  }
+
+  claim are_fanned_out(arcs, relations, ground, foot_gap)
+
+  prove every end: End {
+    if end.token(relations) is some(at) {
+      foot = feet[2 * end.arc + if end.is_from { 0 } else { 1 }]
+      foot.landing.is_token
+        and foot.landing.middle.pair() == ground.middle_of_token(at)
+        and ground.tokens.get(at) is some(token)
+        and foot.landing.room.right - foot.landing.room.left == token.width
+        and foot.rank() == ground.rank_of(end, relations)
+        and foot.x_in(arcs) == arcs[end.arc].foot(end.is_from).x
+    }
+  }
+}
