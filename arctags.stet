@@ -117,6 +117,7 @@ pub fn lay_out(
     rules.nested_are_below(result.brackets) and rules.nested_are_below(result.arcs)
   }
 
+  claim if succeeds { rules.nested_relations_are_below(result.arcs, relations) }
   claim if succeeds {
     rules.overlaps_are_stacked(result.brackets) and rules.overlaps_are_stacked(result.arcs)
   }
@@ -151,7 +152,8 @@ pub fn lay_out(
     }
   }
 
-  // The ends on a token are as far apart as it has room for.
+  // The ends on a token are in order, and as far apart as it has room for.
+  claim if succeeds { rules.ends_are_in_order(result.arcs, relations) }
   claim if succeeds { rules.ends_are_spaced(result, relations, spacing.foot_gap) }
 
   // Legs and a bracket's ends come straight down from the ends of the strokes, within their line.

@@ -92,6 +92,29 @@ pub spec fn nested_spans_are_below(brackets: [Mark], spans: [Span]) -> Bool {
   }
 }
 
+pub spec fn nested_relations_are_below(arcs: [Mark], relations: [Relation]) -> Bool {
+  arcs.size == relations.size and every i, inner in relations {
+    every j, outer in relations {
+      if is_nested(inner, outer) { is_below(arcs[i], arcs[j]) }
+    }
+  }
+}
+
+// Both relations join tokens, and the inner one is shorter and doesn't reach outside the outer one.
+// A loop on the word where another arc ends stands beside that arc, and not within it.
+pub spec fn is_nested(inner: Relation, outer: Relation) -> Bool {
+  (first, last) = token_range(inner) else return false
+  (outer_first, outer_last) = token_range(outer) else return false
+  if first == last { return outer_first < first < outer_last }
+  outer_first <= first and last <= outer_last and last - first < outer_last - outer_first
+}
+
+pub spec fn token_range(relation: Relation) -> (Int, Int)? {
+  :token(from) = relation.from else return none
+  :token(to) = relation.to else return none
+  (min(from, to), max(from, to))
+}
+
 // In reading order, the inner mark starts no sooner than the outer one and ends no later.
 pub spec fn is_within(inner: Mark, outer: Mark) -> Bool {
   inner.pieces.first() is some(start)
@@ -190,6 +213,29 @@ pub spec fn End.token(self, relations: [Relation]) -> Int? {
 pub spec fn End.x(self, arcs: [Mark]) -> Int {
   arc = arcs.get(@arc) else return -1
   if @is_from { arc.from.x } else { arc.to.x }
+}
+
+pub spec fn ends_are_in_order(arcs: [Mark], relations: [Relation]) -> Bool {
+  every a: End {
+    every b: End {
+      if a.rank(relations) is some(first)
+          and b.rank(relations) is some(second)
+          and a.token(relations) == b.token(relations)
+          and first < second {
+        a.x(arcs) <= b.x(arcs)
+      }
+    }
+  }
+}
+
+// From the left, a token has the arcs to earlier tokens, nearest first, then its loops, and then
+// the arcs to later tokens, farthest first. Of arcs with the same ends, the first is innermost.
+pub spec fn End.rank(self, relations: [Relation]) -> (Int, Int, Int)? {
+  own = try @token(relations)
+  other = try @other().token(relations)
+  if other < own { return (0, -other, @arc) }
+  if other > own { return (3, -other, -@arc) }
+  if @is_from { (1, 0, -@arc) } else { (2, 0, @arc) }
 }
 
 pub spec fn ends_are_spaced(page: Layout, relations: [Relation], foot_gap: Int) -> Bool {

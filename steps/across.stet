@@ -74,7 +74,9 @@ pub spec fn Placed.is_placing_of(
     and (every run in @bracket_runs { run.is_tidy(page_width) })
     and (every at, span in spans { marks.is_run_over(@bracket_runs[at], span, @text) })
     and @arc_feet.size == relations.size
-    and every at, pair in @arc_feet { pair.are_on(relations[at], @ground(tokens)) }
+    and every at, pair in @arc_feet {
+      pair.start <= pair.end and pair.are_on(relations[at], @ground(tokens))
+    }
 }
 
 pub spec fn Placed.ground(self, tokens: [Extent]) -> Ground {

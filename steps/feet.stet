@@ -57,6 +57,7 @@ pub fn place(relations: [Relation], ground: Ground, foot_gap: Gap) -> List<Feet>
   proved require ground.is_sound()
   claim result.size == relations.size
   claim every at, relation in relations { result[at].are_on(relation, ground) }
+  claim every pair in result { pair.start <= pair.end }
   claim are_fanned_out(result, relations, ground, foot_gap)
 
   aimed = aim(relations, ground)
@@ -296,12 +297,13 @@ pub spec fn Ground.ends_at(self, middle: (Int, Int), relations: [Relation]) -> I
     + relations.count(relation => @middle_of(relation.to) == middle)
 }
 
-// The cells hold their tokens and don't touch, and no bracket's label is over just a part of one.
+// The cells hold their tokens and are in order, and no bracket's label is over just a part of one.
 pub spec fn Ground.is_sound(self) -> Bool {
   @cells.size == @tokens.size and every at, cell in @cells {
     cell.left + @tokens[at].width <= cell.right
       and (every earlier in 0..at {
-        @cells[earlier].line != cell.line or @cells[earlier].right < cell.left
+        @cells[earlier].line < cell.line
+          or (@cells[earlier].line == cell.line and @cells[earlier].right < cell.left)
       })
       and every run in @brackets {
         room = run.stretches[run.label_at]

@@ -43,16 +43,96 @@ pub proof fn keep_the_rules(
 ) {
   require is_shown(page, ground, arc_feet), ground.is_sound(), foot_gap > 0
   require feet.are_fanned_out(arc_feet, relations, ground, foot_gap)
-  require every at, pair in arc_feet { pair.are_on(relations[at], ground) }
+  require every at, pair in arc_feet {
+    pair.start <= pair.end and pair.are_on(relations[at], ground)
+  }
+
+  require rules.nested_are_below(page.arcs)
+  claim rules.ends_are_in_order(page.arcs, relations)
+  claim rules.nested_relations_are_below(page.arcs, relations) by {
+    prove every i, inner in relations {
+      every j, outer in relations {
+        if rules.is_nested(inner, outer) {
+          rules.is_within(page.arcs[i], page.arcs[j])
+            and not rules.is_within(page.arcs[j], page.arcs[i])
+        }
+      }
+    } by {
+      nested_is_within(page, ground, arc_feet, relations, i, j)
+    }
+  }
+
+  claim rules.ends_are_spaced(page, relations, foot_gap) by {
+    are_spaced(page, ground, arc_feet, relations, foot_gap)
+  }
+}
+
+proof fn nested_is_within(
+  page: Layout,
+  ground: Ground,
+  arc_feet: [Feet],
+  relations: [Relation],
+  inner: Int,
+  outer: Int,
+) {
+  require is_shown(page, ground, arc_feet), ground.is_sound(), arc_feet.size == relations.size
+  require every at, pair in arc_feet {
+    pair.start <= pair.end and pair.are_on(relations[at], ground)
+  }
+
+  require rules.ends_are_in_order(page.arcs, relations)
+  require 0 <= inner < relations.size, 0 <= outer < relations.size
+  require rules.is_nested(relations[inner], relations[outer])
+  claim rules.is_within(page.arcs[inner], page.arcs[outer])
+  claim not rules.is_within(page.arcs[outer], page.arcs[inner])
+
+  (start, outer_start) = (first_end(inner, relations), first_end(outer, relations))
+  (end, outer_end) = (start.other(), outer_start.other())
+  prove if start.token(relations) == outer_start.token(relations) {
+    outer_start.x(page.arcs) <= start.x(page.arcs)
+  }
+
+  prove if end.token(relations) == outer_end.token(relations) {
+    end.x(page.arcs) <= outer_end.x(page.arcs)
+  }
+
+  prove arc_feet[outer].start <= arc_feet[inner].start
+  prove arc_feet[inner].end <= arc_feet[outer].end
+  prove arc_feet[outer].start < arc_feet[inner].start or arc_feet[inner].end < arc_feet[outer].end
+}
+
+// The end of an arc between tokens that's on the earlier one.
+spec fn first_end(arc: Int, relations: [Relation]) -> End {
+  from = End { arc, is_from: true }
+  if (from.token(relations) else 0) <= (from.other().token(relations) else 0) {
+    from
+  } else {
+    from.other()
+  }
+}
+
+proof fn are_spaced(
+  page: Layout,
+  ground: Ground,
+  arc_feet: [Feet],
+  relations: [Relation],
+  foot_gap: Int,
+) {
+  require is_shown(page, ground, arc_feet), ground.is_sound(), foot_gap > 0
+  require feet.are_fanned_out(arc_feet, relations, ground, foot_gap)
   claim rules.ends_are_spaced(page, relations, foot_gap)
 
-  prove every at in 0..page.tokens.size {
-    ground.ends_at(ground.middle_of_token(at), relations) <= rules.crowd_on(at, relations, page)
+  prove every at, token in ground.tokens {
+    rules.least_step(token.width, ground.ends_at(ground.middle_of_token(at), relations), foot_gap)
+      >= rules.least_step(token.width, rules.crowd_on(at, relations, page), foot_gap)
   } by {
     prove every anchor: Anchor {
       if ground.middle_of(anchor) == ground.middle_of_token(at) {
         rules.is_centered_on(anchor, at, page)
       }
     }
+
+    prove ground.ends_at(ground.middle_of_token(at), relations)
+      <= rules.crowd_on(at, relations, page)
   }
 }
