@@ -2,11 +2,11 @@
 //
 // Short things are given room first, since a longer one around them may then need no more.
 
-import ../arctags { Anchor, Extent, Relation, Spacing, Span }
+import ../arctags { Anchor, Extent, Gap, Relation, Spacing, Span }
 import ./wrap { Column }
 
 // The tokens from first to last, including both.
-type Phrase { first: Int, last: Int }
+type Phrase { first: Size, last: Size } where first <= last
 
 // The ends of the arcs that land on a phrase. The width includes half a foot_gap on each side.
 type Fan { width: Int = 0, is_on_token: Bool = false }
@@ -32,7 +32,9 @@ pub fn columns(
   claim every column in result { column.gap_before >= spacing.word_gap }
 
   var fans = fans_of(tokens, spans, relations, spacing.foot_gap)
-  if may_fans_merge { merge_fans(edit fans, tokens, spacing.foot_gap) }
+  if may_fans_merge {
+    merge_fans(edit fans, tokens, spans, relations, spacing.foot_gap)
+  }
 
   var row = tokens.map(token => Column { width: token.width, gap_before: spacing.word_gap })
   for need in needs_of(spans, relations, fans, page_width).sorted_by(turn) {
@@ -106,24 +108,66 @@ fn fans_of(
   fans
 }
 
-// Widens each token's fan by those of the longer phrases that it's in, as far as the token allows.
-fn merge_fans(edit fans: Map<Phrase, Fan>, tokens: [Extent], foot_gap: Int) {
-  // Each phrase is counted in at its first token and out after its last.
-  var changes = List.filled(tokens.size + 1, 0)
-  for phrase, fan in fans {
-    if phrase.first == phrase.last { continue }
-    changes[phrase.first] += fan.width
-    changes[phrase.last + 1] -= fan.width
-  }
-
-  var width_above = 0
-  for at, token in tokens {
-    width_above += changes[at]
-    edit fan = fans.get(Phrase { first: at, last: at }) else continue
-    if fan.is_on_token {
-      fan.width = min(fan.width + width_above, token.width + foot_gap)
+// Widens each token's fan to take all the ends on or over it, as far as the token allows.
+fn merge_fans(
+  edit fans: Map<Phrase, Fan>,
+  tokens: [Extent],
+  spans: [Span],
+  relations: [Relation],
+  foot_gap: Gap,
+) {
+  claim every at in 0..tokens.size {
+    word = Phrase { first: at, last: at }
+    if (old fans).get(word) is some(before) and before.is_on_token {
+      fans.get(word) is some(fan)
+        and fan.width == widest_fan(at, tokens, spans, relations, foot_gap)
     }
   }
+
+  counts = count_ends(tokens.size, spans, relations)
+  for at, token in tokens {
+    edit fan = fans.get(Phrase { first: at, last: at }) else continue
+    if fan.is_on_token {
+      fan.width = Int(min(i128(counts[at]) * foot_gap, token.width + foot_gap))
+    }
+  }
+}
+
+// Returns how many ends of arcs are on each token, or on a span over it.
+fn count_ends(token_count: Size, spans: [Span], relations: [Relation]) -> List<Int> {
+  claim result.size == token_count
+  claim every at, count in result { count == ends_over(at, spans, relations) }
+
+  // Each end is counted in at its phrase's first token and out after its last.
+  var changes = List.filled(token_count + 1, 0)
+  for done, relation in relations {
+    invariant every at in 0..token_count {
+      changes[..at + 1].sum() == ends_over(at, spans, relations[..done])
+    }
+
+    count_in(edit changes, phrase_of(relation.from, spans))
+    count_in(edit changes, phrase_of(relation.to, spans))
+  }
+
+  var counts = List<Int>(), count = 0
+  for at in 0..token_count {
+    invariant count == changes[..at].sum()
+
+    count += changes[at]
+    counts.push(count)
+  }
+
+  counts
+}
+
+fn count_in(edit changes: [Int], phrase: Phrase) {
+  claim every at in 0..changes.size {
+    changes[..at + 1].sum()
+      == (old changes)[..at + 1].sum() + Int(phrase.first <= at <= phrase.last)
+  }
+
+  changes[phrase.first] += 1
+  changes[phrase.last + 1] -= 1
 }
 
 fn phrase_of(anchor: Anchor, spans: [Span]) -> Phrase {
@@ -189,4 +233,30 @@ fn share(total: Int, count: Int, at: Int) -> Int {
   claim if total > 0 and 0 <= at < count { 0 <= result <= total }
 
   total / count + if at < total % count { 1 } else { 0 }
+}
+
+// The rest of this file defines the terms that the claims use.
+
+// The most room that a token's fan can take, wherever the lines break.
+pub spec fn widest_fan(
+  token: Int,
+  tokens: [Extent],
+  spans: [Span],
+  relations: [Relation],
+  foot_gap: Int,
+) -> Int {
+  size = tokens.get(token) else return 0
+  min(ends_over(token, spans, relations) * foot_gap, size.width + foot_gap)
+}
+
+pub spec fn ends_over(token: Int, spans: [Span], relations: [Relation]) -> Int {
+  relations.count(relation => includes(relation.from, token, spans))
+    + relations.count(relation => includes(relation.to, token, spans))
+}
+
+pub spec fn includes(anchor: Anchor, token: Int, spans: [Span]) -> Bool {
+  match anchor {
+    :token(at) => at == token
+    :span(at) => spans.get(at) is some(span) and span.first <= token <= span.last
+  }
 }
