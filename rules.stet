@@ -330,6 +330,14 @@ pub spec fn labels_are_over_pieces(marks: [Mark]) -> Bool {
   }
 }
 
+pub spec fn labels_fit_between_legs(arcs: [Mark], relations: [Relation]) -> Bool {
+  arcs.size == relations.size and every at, arc in arcs {
+    if arc.pieces.size == 1 and token_range(relations[at]) is some((first, last)) and first < last {
+      min(arc.from.x, arc.to.x) <= arc.label.left and arc.label.right <= max(arc.from.x, arc.to.x)
+    }
+  }
+}
+
 // At each line break, the arc runs off the right of the page and comes back at the left.
 pub spec fn runs_to_edges(arc: Mark, page_width: Int) -> Bool {
   every at in 1..arc.pieces.size {

@@ -58,6 +58,7 @@ pub fn place(relations: [Relation], ground: Ground, foot_gap: Gap) -> List<Feet>
   claim result.size == relations.size
   claim every at, relation in relations { result[at].are_on(relation, ground) }
   claim every pair in result { pair.start <= pair.end }
+  claim are_near_middles(result, relations, ground, foot_gap)
   claim are_fanned_out(result, relations, ground, foot_gap)
 
   aimed = aim(relations, ground)
@@ -125,7 +126,7 @@ fn Foot.rank(self) -> (Int, Int, Int, Int) {
 fn fan_out(take arcs: List<Feet>, take feet: List<Foot>, foot_gap: Gap) -> List<Feet> {
   proved require are_distinct(feet), tokens_are_narrowest(feet)
   claim only_moved_sideways(old arcs, result)
-  claim every foot in old feet { foot.landing.room.has(foot.x_in(result)) }
+  claim every foot in old feet { foot.may_stand_at(foot.x_in(result), old feet, foot_gap) }
   claim are_spaced_in(result, old feet, foot_gap)
 
   feet.sort_by(foot => (foot.landing.middle, foot.rank()))
@@ -237,6 +238,7 @@ fn shared_landing(fan: [Foot]) -> Landing {
 fn Landing.spot(self, at: Size, count: Size, foot_gap: Int) -> Int {
   require at < count, foot_gap > 0
   claim @room.has(result) and result == @exact_spot(at, count, foot_gap)
+  claim if @is_centered_token() { 2 * (result - @middle.x).abs() <= count * foot_gap }
 
   width = (count - 1) * foot_gap
 
@@ -332,6 +334,22 @@ pub spec fn are_fanned_out(
           and arcs[b.arc].foot(b.is_from).x - arcs[a.arc].foot(a.is_from).x
             >= rules.least_step(token.width, count, foot_gap)
       }
+    }
+  }
+}
+
+// No end is further from its token's middle than half a foot_gap for each end in the fan.
+pub spec fn are_near_middles(
+  arcs: [Feet],
+  relations: [Relation],
+  ground: Ground,
+  foot_gap: Int,
+) -> Bool {
+  arcs.size == relations.size and every end: End {
+    if end.token(relations) is some(at) {
+      middle = ground.middle_of_token(at)
+      2 * (arcs[end.arc].foot(end.is_from).x - middle.1).abs()
+        <= ground.ends_at(middle, relations) * foot_gap
     }
   }
 }

@@ -2,7 +2,10 @@
 //
 // Short things are given room first, since a longer one around them may then need no more.
 
+part proofs/spread
+
 import ../arctags { Anchor, Extent, Gap, Relation, Spacing, Span }
+import ../rules
 import ./wrap { Column }
 
 // The tokens from first to last, including both.
@@ -25,11 +28,13 @@ pub fn columns(
   spacing: Spacing,
   may_fans_merge: Bool,
 ) -> List<Column> {
-  require every token in tokens { token.width <= page_width }
-  require every span in spans { span.label.width <= page_width }
+  proved require rules.can_be_laid_out(tokens, spans, relations, page_width)
   claim result.size == tokens.size
   claim every at, column in result { tokens[at].width <= column.width <= page_width }
   claim every column in result { column.gap_before >= spacing.word_gap }
+  claim if may_fans_merge {
+    leave_room_for_labels(result, tokens, spans, relations, spacing.foot_gap)
+  }
 
   var fans = fans_of(tokens, spans, relations, spacing.foot_gap)
   if may_fans_merge {
@@ -37,14 +42,29 @@ pub fn columns(
   }
 
   var row = tokens.map(token => Column { width: token.width, gap_before: spacing.word_gap })
-  for need in needs_of(spans, relations, fans, page_width).sorted_by(turn) {
+  meet(edit row, needs_of(spans, relations, fans, page_width))
+  row
+}
+
+fn meet(edit row: [Column], needs: [Need]) {
+  claim only_grew(old row, row) and every need in needs { is_met(need, row) }
+  claim every at, column in row {
+    column.width == (old row)[at].width
+      or any need in needs { need is :width(_, width) and column.width <= width }
+  }
+
+  in_turn = needs.sorted_by(turn)
+  for done, need in in_turn {
+    invariant only_grew(old row, row) and every earlier in in_turn[..done] { is_met(earlier, row) }
+
+    spec before = row
     match need {
       :width(phrase, width) => widen_columns(edit row[phrase.first..phrase.last + 1], width)
       :distance(left, right, distance) => widen_gaps(edit row, left, right, distance)
     }
-  }
 
-  row
+    proof needs_stay_met(before, row)
+  }
 }
 
 fn needs_of(
@@ -56,6 +76,12 @@ fn needs_of(
   require every span in spans { span.label.width <= page_width }
   claim every need in result {
     if need is :width(_, width) { width <= page_width }
+  }
+
+  claim every relation in relations {
+    if rules.token_range(relation) is some((first, last)) and first < last {
+      any need in result { is_for_label(need, first, last, relation.label.width, fans) }
+    }
   }
 
   var needs = List<Need>()
@@ -92,20 +118,38 @@ fn fans_of(
   relations: [Relation],
   foot_gap: Int,
 ) -> Map<Phrase, Fan> {
+  claim have_fans(relations, result, spans)
+
   var fans = Map<Phrase, Fan>()
-  for relation in relations {
-    for anchor in [relation.from, relation.to] {
-      phrase = phrase_of(anchor, spans)
-      edit fan = fans.get_or_insert(phrase, Fan {})
-      fan.width += foot_gap
-      if anchor is :token(_) { fan.is_on_token = true }
-      if fan.is_on_token {
-        fan.width = min(fan.width, tokens[phrase.first].width + foot_gap)
-      }
-    }
+  for done, relation in relations {
+    invariant have_fans(relations[..done], fans, spans)
+
+    add_end(edit fans, relation.from, tokens, spans, foot_gap)
+    add_end(edit fans, relation.to, tokens, spans, foot_gap)
   }
 
   fans
+}
+
+fn add_end(
+  edit fans: Map<Phrase, Fan>,
+  anchor: Anchor,
+  tokens: [Extent],
+  spans: [Span],
+  foot_gap: Int,
+) {
+  claim has_fan(fans, anchor, spans)
+  claim every other: Anchor {
+    if has_fan(old fans, other, spans) { has_fan(fans, other, spans) }
+  }
+
+  phrase = phrase_of(anchor, spans)
+  edit fan = fans.get_or_insert(phrase, Fan {})
+  fan.width += foot_gap
+  if anchor is :token(_) { fan.is_on_token = true }
+  if fan.is_on_token {
+    fan.width = min(fan.width, tokens[phrase.first].width + foot_gap)
+  }
 }
 
 // Widens each token's fan to take all the ends on or over it, as far as the token allows.
@@ -188,8 +232,10 @@ fn turn(need: Need) -> (Int, Int) {
 
 // Widens the gaps between two phrases evenly, until their middles are `needed` apart.
 fn widen_gaps(edit row: [Column], left: Phrase, right: Phrase, needed: Int) {
+  require left.last < right.first
   claim every at, column in old row { row[at].width == column.width }
   claim every at, column in old row { row[at].gap_before >= column.gap_before }
+  claim is_met(:distance(left, right, needed), row)
 
   left_half = width_up_to(row[left.first..left.last + 1], 2 * needed).ceil_div(2)
   right_half = width_up_to(row[right.first..right.last + 1], 2 * needed) / 2
@@ -200,6 +246,11 @@ fn widen_gaps(edit row: [Column], left: Phrase, right: Phrase, needed: Int) {
 
   gap_count = right.first - left.last
   for at in 0..gap_count {
+    invariant wrap.distance(left.last, right.first, row)
+      == wrap.distance(left.last, right.first, old row)
+        + at * (missing / gap_count)
+        + min(at, missing % gap_count)
+
     row[left.last + 1 + at].gap_before += share(missing, gap_count, at)
   }
 }
@@ -236,6 +287,23 @@ fn share(total: Int, count: Int, at: Int) -> Int {
 }
 
 // The rest of this file defines the terms that the claims use.
+
+// Between any two tokens that an arc joins, there's room for its label and half of each fan.
+pub spec fn leave_room_for_labels(
+  row: [Column],
+  tokens: [Extent],
+  spans: [Span],
+  relations: [Relation],
+  foot_gap: Int,
+) -> Bool {
+  every relation in relations {
+    if rules.token_range(relation) is some((first, last)) and first < last {
+      2 * (wrap.distance(first, last, row) - relation.label.width)
+        >= widest_fan(first, tokens, spans, relations, foot_gap)
+          + widest_fan(last, tokens, spans, relations, foot_gap)
+    }
+  }
+}
 
 // The most room that a token's fan can take, wherever the lines break.
 pub spec fn widest_fan(

@@ -34,13 +34,8 @@ pub type Wrapped { pub readonly cells: List<Cell>, pub readonly rows: List<Row> 
 
 // Fills each line with as many columns as fit. The gap at a line break is dropped.
 pub fn wrap(columns: [Column], page_width: Int) -> Wrapped {
-  claim result.cells.size == columns.size
-  claim every at, cell in result.cells {
-    cell.left >= 0
-      and cell.right - cell.left == columns[at].width
-      and (cell.left == 0 or cell.right <= page_width)
-  }
-
+  claim result.is_made_of(columns)
+  claim every cell in result.cells { cell.left == 0 or cell.right <= page_width }
   claim every at in 1..columns.size {
     if result.cells[at - 1].line == result.cells[at].line {
       result.cells[at].left == result.cells[at - 1].right + columns[at].gap_before
@@ -69,6 +64,33 @@ pub fn Cell.left_of(self, token: Extent) -> Int { @left + (@right - @left - toke
 pub fn Cell.hold(self, token: Extent, bottom: Int) -> Rect {
   left = @left_of(token)
   Rect { left, top: bottom - token.height, right: left + token.width, bottom }
+}
+
+// Where a column would begin on one endless line.
+pub spec fn start_of(at: Int, columns: [Column]) -> Int {
+  column = columns.get(at) else return 0
+  length_of(columns[..at]) + column.gap_before
+}
+
+pub spec fn length_of(columns: [Column]) -> Int {
+  columns.sum(column => column.gap_before + column.width)
+}
+
+// How far it would be on that line from the middle of one column to the middle of a later one.
+pub spec fn distance(left: Int, right: Int, columns: [Column]) -> Int {
+  if not (0 <= left < right < columns.size) { return 0 }
+  start_of(right, columns)
+    + columns[right].width / 2
+    - start_of(left, columns)
+    - columns[left].width / 2
+}
+
+// Each line is a part of the endless one, moved over to the page's left edge.
+pub spec fn Wrapped.is_made_of(self, columns: [Column]) -> Bool {
+  @cells.size == columns.size and every at, cell in @cells {
+    cell.left == start_of(at, columns) - start_of(@rows[cell.line].first, columns)
+      and cell.right - cell.left == columns[at].width
+  }
 }
 
 // Each token has a cell that's wide enough for it, and is on the page.

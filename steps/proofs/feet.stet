@@ -82,11 +82,22 @@ spec fn is_between_fans(feet: [Foot], at: Int) -> Bool {
   at <= 0 or at >= feet.size or feet[at - 1].landing.middle != feet[at].landing.middle
 }
 
+spec fn Foot.may_stand_at(self, x: Int, feet: [Foot], foot_gap: Int) -> Bool {
+  @landing.room.has(x)
+    and if @landing.is_centered_token() {
+      2 * (x - @landing.middle.x).abs() <= fan_size(feet, @landing.middle) * foot_gap
+    }
+}
+
+spec fn Landing.is_centered_token(self) -> Bool {
+  @is_token and (@room.left + @room.right - 2 * @middle.x).abs() <= 1
+}
+
 // The xs will do for the first of the feet.
 spec fn are_spots(xs: [Int], feet: [Foot], foot_gap: Int) -> Bool {
   xs.size <= feet.size and every at, x in xs {
     landing = feet[at].landing
-    landing.room.has(x) and every later in at + 1..xs.size {
+    feet[at].may_stand_at(x, feet, foot_gap) and every later in at + 1..xs.size {
       if landing.is_token and feet[later].landing.middle == landing.middle {
         xs[later] - x >= feet[at].least_step(feet, foot_gap)
       }
@@ -128,17 +139,20 @@ proof fn ends_follow_feet(
   ground: Ground,
   foot_gap: Int,
 ) {
+  require ground.is_sound()
   require are_feet_of(feet, arcs, relations, ground), are_spaced_in(arcs, feet, foot_gap)
   require every middle: Place {
     fan_size(feet, middle) == ground.ends_at(middle.pair(), relations)
   }
 
+  require every foot in feet { foot.may_stand_at(foot.x_in(arcs), feet, foot_gap) }
+  claim are_near_middles(arcs, relations, ground, foot_gap)
   claim are_fanned_out(arcs, relations, ground, foot_gap)
 
   prove every end: End {
     if end.token(relations) is some(at) {
       foot = feet[2 * end.arc + if end.is_from { 0 } else { 1 }]
-      foot.landing.is_token
+      foot.landing.is_centered_token()
         and foot.landing.middle.pair() == ground.middle_of_token(at)
         and ground.tokens.get(at) is some(token)
         and foot.landing.room.right - foot.landing.room.left == token.width

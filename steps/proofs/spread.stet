@@ -1,0 +1,74 @@
+// The terms and lemmas that only the proofs in spread.stet use.
+
+part of spread
+
+spec fn have_fans(relations: [Relation], fans: Map<Phrase, Fan>, spans: [Span]) -> Bool {
+  every relation in relations {
+    has_fan(fans, relation.from, spans) and has_fan(fans, relation.to, spans)
+  }
+}
+
+spec fn has_fan(fans: Map<Phrase, Fan>, anchor: Anchor, spans: [Span]) -> Bool {
+  match anchor {
+    :token(at) => fan_on(at, at, fans) is some(fan) and fan.is_on_token
+    :span(at) => spans.get(at) is some(span) and fan_on(span.first, span.last, fans) is not none
+  }
+}
+
+spec fn fan_on(first: Int, last: Int, fans: Map<Phrase, Fan>) -> Fan? {
+  if 0 <= first <= last <= 1 << 56 { fans.get(Phrase { first, last }) } else { none }
+}
+
+spec fn is_for_label(
+  need: Need,
+  first: Int,
+  last: Int,
+  label_width: Int,
+  fans: Map<Phrase, Fan>,
+) -> Bool {
+  need is :distance(left, right, distance)
+    and left.first == first
+    and left.last == first
+    and right.first == last
+    and right.last == last
+    and fans.get(left) is some(left_fan)
+    and fans.get(right) is some(right_fan)
+    and 2 * (distance - label_width) >= left_fan.width + right_fan.width
+}
+
+// This only looks at distances between single tokens.
+spec fn is_met(need: Need, row: [Column]) -> Bool {
+  if need is :distance(left, right, distance)
+      and left.first == left.last
+      and right.first == right.last {
+    wrap.distance(left.first, right.first, row) >= distance
+  }
+}
+
+spec fn only_grew(before: [Column], after: [Column]) -> Bool {
+  before.size == after.size and every at, column in before {
+    column.width <= after[at].width and column.gap_before <= after[at].gap_before
+  }
+}
+
+proof fn needs_stay_met(before: [Column], after: [Column]) {
+  require only_grew(before, after)
+  claim every need: Need {
+    if is_met(need, before) { is_met(need, after) }
+  }
+
+  prove every left in 0..before.size {
+    every right in left + 1..before.size {
+      wrap.distance(left, right, before) <= wrap.distance(left, right, after)
+    }
+  } by {
+    distance_grows(before, after, left, right)
+  }
+}
+
+proof fn distance_grows(before: [Column], after: [Column], left: Int, right: Int) {
+  require only_grew(before, after), 0 <= left < right < before.size
+  claim wrap.distance(left, right, before) <= wrap.distance(left, right, after)
+
+  if left + 1 < right { distance_grows(before, after, left, right - 1) }
+}
