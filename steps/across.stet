@@ -2,12 +2,13 @@
 
 part proofs/across
 
-import ../arctags { Anchor, Extent, Relation, Spacing, Span }
+import ../arctags { Anchor, Extent, Length, Relation, Spacing, Span }
 import ../rules { End }
 import ./feet { Feet, Ground }
 import ./marks
 import ./runs { Run }
 import ./spread
+import ./totals
 import ./wrap { Column, Wrapped }
 
 pub data Placed { text: Wrapped, bracket_runs: List<Run>, arc_feet: List<Feet> }
@@ -19,7 +20,7 @@ pub fn place(
   tokens: [Extent],
   spans: [Span],
   relations: [Relation],
-  page_width: Int,
+  page_width: Length,
   spacing: Spacing,
 ) -> Placed {
   proved require rules.can_be_laid_out(tokens, spans, relations, page_width)
@@ -27,6 +28,7 @@ pub fn place(
   claim result.text.has_gaps_of(spacing.word_gap)
   claim feet.are_fanned_out(result.arc_feet, relations, result.ground(tokens), spacing.foot_gap)
   claim have_room_for_labels(result.arc_feet, relations)
+  claim never panics except [totals.add]
 
   tight = attempt(tokens, spans, relations, page_width, spacing, may_fans_merge: false)
   if labels_fit(relations, tight.arc_feet) { return tight }
@@ -37,7 +39,7 @@ fn attempt(
   tokens: [Extent],
   spans: [Span],
   relations: [Relation],
-  page_width: Int,
+  page_width: Length,
   spacing: Spacing,
   may_fans_merge: Bool,
 ) -> Placed {
@@ -63,6 +65,7 @@ fn attempt(
 // Returns whether each arc that joins two tokens on one line has room for its label between its
 // legs.
 fn labels_fit(relations: [Relation], arcs: [Feet]) -> Bool {
+  require arcs.size == relations.size
   claim result == have_room_for_labels(arcs, relations)
 
   for at, relation in relations {

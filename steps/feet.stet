@@ -5,7 +5,7 @@
 
 part proofs/feet
 
-import ../arctags { Anchor, Extent, Gap, Relation }
+import ../arctags { Anchor, Extent, Gap, Length, Relation }
 import ../rules { End }
 import ./runs { Place, Run, Stretch }
 import ./wrap { Cell }
@@ -31,6 +31,7 @@ type Aimed { arcs: List<Feet>, feet: List<Foot> }
 
 // An arc lands on a token's own box, or on the part of a bracket that has the label.
 fn Ground.landing_of(self, anchor: Anchor) -> Landing {
+  proved require @is_sound(), rules.is_given(anchor, @cells.size, @brackets.size)
   claim @has_landing(anchor, result)
 
   match anchor {
@@ -54,7 +55,7 @@ fn Ground.landing_of(self, anchor: Anchor) -> Landing {
 }
 
 pub fn place(relations: [Relation], ground: Ground, foot_gap: Gap) -> List<Feet> {
-  proved require ground.is_sound()
+  proved require ground.is_sound(), ground.has_anchors_of(relations)
   claim result.size == relations.size
   claim every at, relation in relations { result[at].are_on(relation, ground) }
   claim every pair in result { pair.start <= pair.end }
@@ -75,6 +76,7 @@ pub fn place(relations: [Relation], ground: Ground, foot_gap: Gap) -> List<Feet>
 }
 
 fn aim(relations: [Relation], ground: Ground) -> Aimed {
+  proved require ground.is_sound(), ground.has_anchors_of(relations)
   claim are_feet_of(result.feet, result.arcs, relations, ground)
   claim every middle: Place {
     fan_size(result.feet, middle) == ground.ends_at(middle.pair(), relations)
@@ -125,6 +127,7 @@ fn Foot.rank(self) -> (Int, Int, Int, Int) {
 // Returns the arcs with each foot moved to its own spot.
 fn fan_out(take arcs: List<Feet>, take feet: List<Foot>, foot_gap: Gap) -> List<Feet> {
   proved require are_distinct(feet), tokens_are_narrowest(feet)
+  proved require every foot in feet { foot.arc < arcs.size }
   claim only_moved_sideways(old arcs, result)
   claim every foot in old feet { foot.may_stand_at(foot.x_in(result), old feet, foot_gap) }
   claim are_spaced_in(result, old feet, foot_gap)
@@ -146,11 +149,11 @@ fn fan_out(take arcs: List<Feet>, take feet: List<Foot>, foot_gap: Gap) -> List<
 
 // Returns the x of each of the sorted feet. Those with the same middle are a fan, which spreads out
 // within the room that all of their anchors offer.
-fn spots(feet: [Foot], foot_gap: Gap) -> List<Int> {
+fn spots(feet: [Foot], foot_gap: Gap) -> List<Length> {
   proved require are_sorted_by_middle(feet), tokens_are_narrowest(feet)
   claim result.size == feet.size and are_spots(result, feet, foot_gap)
 
-  var xs = List<Int>()
+  var xs = List<Length>()
   while xs.size < feet.size {
     invariant are_spots(xs, feet, foot_gap) and is_between_fans(feet, xs.size)
 
@@ -161,7 +164,7 @@ fn spots(feet: [Foot], foot_gap: Gap) -> List<Int> {
 }
 
 // Adds the spots of the first fan that has none yet.
-fn add_fan(edit xs: List<Int>, feet: [Foot], foot_gap: Gap) {
+fn add_fan(edit xs: List<Length>, feet: [Foot], foot_gap: Gap) {
   proved require are_sorted_by_middle(feet), tokens_are_narrowest(feet)
   proved require xs.size < feet.size, are_spots(xs, feet, foot_gap), is_between_fans(feet, xs.size)
   claim xs.size > old xs.size and are_spots(xs, feet, foot_gap) and is_between_fans(feet, xs.size)
@@ -216,6 +219,8 @@ fn size_of_fan(feet: [Foot], start: Size) -> Size {
 
 // Returns what the landings of a fan's feet have in common.
 fn shared_landing(fan: [Foot]) -> Landing {
+  require fan.size > 0
+  proved require every foot in fan { foot.landing.middle == fan[0].landing.middle }
   claim every foot in fan {
     foot.landing.room.left <= result.room.left and result.room.right <= foot.landing.room.right
   }
@@ -235,16 +240,16 @@ fn shared_landing(fan: [Foot]) -> Landing {
 }
 
 // Returns the x of one of `count` feet. They're closer than foot_gap if there's no room for that.
-fn Landing.spot(self, at: Size, count: Size, foot_gap: Int) -> Int {
-  require at < count, foot_gap > 0
+fn Landing.spot(self, at: Size, count: Size, foot_gap: Gap) -> Length {
+  require at < count
   claim @room.has(result) and result == @exact_spot(at, count, foot_gap)
   claim if @is_centered_token() { 2 * (result - @middle.x).abs() <= count * foot_gap }
 
-  width = (count - 1) * foot_gap
-
   // Feet may stand on a token's corners, but they keep back from a bracket's ends.
   margins = if @is_token { 0 } else { foot_gap }
-  if width + margins <= @room.width() {
+  if i128(count - 1) * foot_gap + margins <= @room.width() {
+    width = (count - 1) * foot_gap
+
     // The middle was rounded, so a fan that only just fits may have to move over by one.
     left = (@middle.x - width.ceil_div(2)).clamp(@room.left, @room.right - width)
     left + at * foot_gap
@@ -262,6 +267,13 @@ pub spec fn Feet.are_on(self, relation: Relation, ground: Ground) -> Bool {
 
 pub spec fn Feet.foot(self, is_from: Bool) -> Place {
   if is_from == @is_backward { @end } else { @start }
+}
+
+pub spec fn Ground.has_anchors_of(self, relations: [Relation]) -> Bool {
+  every relation in relations {
+    rules.is_given(relation.from, @cells.size, @brackets.size)
+      and rules.is_given(relation.to, @cells.size, @brackets.size)
+  }
 }
 
 pub spec fn Ground.has_foot(self, anchor: Anchor, foot: Place) -> Bool {

@@ -1,6 +1,6 @@
 // Turns spans and relations into runs, and stacked runs into the marks that the caller draws.
 
-import ../arctags { Anchor, Extent, Mark, Piece, Point, Rect, Relation, Span }
+import ../arctags { Anchor, Extent, Length, Mark, Piece, Point, Rect, Relation, Span }
 import ../rules
 import ./feet { Feet }
 import ./runs { Place, Run, Stretch }
@@ -8,7 +8,11 @@ import ./stack { Band, Tier }
 import ./wrap { Cell, Wrapped }
 
 // A bracket covers its tokens' cells. If it's cut, it stops where the line's text does.
-pub fn bracket_runs(spans: [Span], text: Wrapped, page_width: Int) -> List<Run> {
+pub fn bracket_runs(spans: [Span], text: Wrapped, page_width: Length) -> List<Run> {
+  proved require every span in spans {
+    0 <= span.first <= span.last < text.cells.size and span.label.width <= page_width
+  }
+
   proved require every cell in text.cells { cell.right <= page_width }
   claim result.size == spans.size and every run in result { run.is_tidy(page_width) }
   claim every at, span in spans { is_run_over(result[at], span, text) }
@@ -26,9 +30,16 @@ pub fn arc_runs(
   relations: [Relation],
   feet: [Feet],
   line_count: Size,
-  page_width: Int,
+  page_width: Length,
 ) -> List<Run> {
-  proved require every pair in feet { pair.end.x <= page_width }
+  require feet.size == relations.size
+  proved require every relation in relations { relation.label.width <= page_width }
+  proved require every pair in feet {
+    pair.start <= pair.end
+      and pair.end.line < line_count
+      and max(pair.start.x, pair.end.x) <= page_width
+  }
+
   claim result.size == relations.size and every run in result { run.is_tidy(page_width) }
   claim every at, run in result {
     is_run_between(run, feet[at], relations[at].label, page_width)

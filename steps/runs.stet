@@ -17,10 +17,11 @@ pub data Run {
   stretches: List<Stretch>,
   label: Extent,
   label_at: Size,
-  label_left: Int,
+  label_left: Length,
 }
   where label_at < stretches.size
-    and label_left >= 0
+    and Size.of(first_line + label_at) is not none
+    and label_left + label.width <= arctags.max_length
     and every at in 1..stretches.size { stretches[at].left == 0 }
 
 pub fn Stretch.width(self) -> Int { @right - @left }
@@ -28,7 +29,15 @@ pub fn Stretch.middle(self) -> Int { @left + @width() / 2 }
 
 // Returns the run from start to end. On a line that it runs off, it stops at that line's entry in
 // line_ends.
-pub fn cut(start: Place, end: Place, label: Extent, line_ends: [Int], page_width: Int) -> Run {
+pub fn cut(
+  start: Place,
+  end: Place,
+  label: Extent,
+  line_ends: [Length],
+  page_width: Length,
+) -> Run {
+  require label.width <= page_width, end.line < line_ends.size
+  proved require start <= end, start.x <= line_ends[start.line]
   proved require end.x <= page_width, every x in line_ends { x <= page_width }
   claim result.goes_between(start.line, end.line) and result.label == label
   claim every at in 0..result.stretches.size - 1 {
@@ -58,12 +67,13 @@ pub fn cut(start: Place, end: Place, label: Extent, line_ends: [Int], page_width
 // The earlier the label comes, the sooner a reader knows what they're following. But on a sliver at
 // the end of a line, it would seem to belong to just the word below.
 fn stretch_for_label(stretches: [Stretch], label_width: Int) -> Size {
+  require stretches.size > 0
   claim result < stretches.size
   claim every stretch in stretches {
     if stretch.width() >= label_width { stretches[result].width() >= label_width }
   }
 
-  widest = stretches.find_max_by(stretch => stretch.width()) else panic("a run has a stretch")
+  widest = stretches.find_max_by(stretch => stretch.width()) else never
   enough = max(label_width, stretches[widest].width() / 2)
   stretches.find_where(stretch => stretch.width() >= enough) else widest
 }
@@ -72,6 +82,7 @@ pub fn Run.last_line(self) -> Int { @first_line + @stretches.size - 1 }
 
 // Returns the space that a stretch takes on its level, including any label that overhangs it.
 pub fn Run.footprint(self, at: Size) -> Stretch {
+  require at < @stretches.size
   claim result.left == @leftmost(at) and result.right == @rightmost(at)
 
   stretch = @stretches[at]

@@ -4,19 +4,20 @@
 
 part proofs/spread
 
-import ../arctags { Anchor, Extent, Gap, Relation, Spacing, Span }
+import ../arctags { Anchor, Extent, Gap, Length, Relation, Spacing, Span }
 import ../rules
+import ./totals { Total }
 import ./wrap { Column }
 
 // The tokens from first to last, including both.
 type Phrase { first: Size, last: Size } where first <= last
 
 // The ends of the arcs that land on a phrase. The width includes half a foot_gap on each side.
-type Fan { width: Int = 0, is_on_token: Bool = false }
+type Fan { width: Total = 0, is_on_token: Bool = false }
 
 type Need =
-  | width(Phrase, Int)             // The phrase has to be this wide.
-  | distance(Phrase, Phrase, Int)  // The middles of two phrases have to be this far apart.
+  | width(Phrase, Length)            // The phrase has to be this wide.
+  | distance(Phrase, Phrase, Total)  // The middles of two phrases have to be this far apart.
 
 // With may_fans_merge, labels have room even if a token's fan takes in those of all the phrases
 // over it.
@@ -24,7 +25,7 @@ pub fn columns(
   tokens: [Extent],
   spans: [Span],
   relations: [Relation],
-  page_width: Int,
+  page_width: Length,
   spacing: Spacing,
   may_fans_merge: Bool,
 ) -> List<Column> {
@@ -47,6 +48,7 @@ pub fn columns(
 }
 
 fn meet(edit row: [Column], needs: [Need]) {
+  proved require every need in needs { is_among(need, row.size) }
   claim only_grew(old row, row) and every need in needs { is_met(need, row) }
   claim every at, column in row {
     column.width == (old row)[at].width
@@ -71,9 +73,16 @@ fn needs_of(
   spans: [Span],
   relations: [Relation],
   fans: Map<Phrase, Fan>,
-  page_width: Int,
+  page_width: Length,
 ) -> List<Need> {
-  require every span in spans { span.label.width <= page_width }
+  proved require every span in spans { span.label.width <= page_width }
+  proved require are_given(1 << 56, spans, relations), have_fans(relations, fans, spans)
+  claim every count: Size {
+    if are_given(count, spans, relations) and are_among(fans, count) {
+      every need in result { is_among(need, count) }
+    }
+  }
+
   claim every need in result {
     if need is :width(_, width) { width <= page_width }
   }
@@ -105,7 +114,7 @@ fn needs_of(
 
     // This leaves half a foot_gap on each side of the label, even if the arc is outermost in both
     // of its fans.
-    distance = relation.label.width + (fans[left].width + fans[right].width).ceil_div(2)
+    distance = totals.add((fans[left].width + fans[right].width).ceil_div(2), relation.label.width)
     needs.push(:distance(left, right, distance))
   }
 
@@ -116,13 +125,14 @@ fn fans_of(
   tokens: [Extent],
   spans: [Span],
   relations: [Relation],
-  foot_gap: Int,
+  foot_gap: Gap,
 ) -> Map<Phrase, Fan> {
-  claim have_fans(relations, result, spans)
+  proved require are_given(tokens.size, spans, relations)
+  claim have_fans(relations, result, spans) and are_among(result, tokens.size)
 
   var fans = Map<Phrase, Fan>()
   for done, relation in relations {
-    invariant have_fans(relations[..done], fans, spans)
+    invariant have_fans(relations[..done], fans, spans) and are_among(fans, tokens.size)
 
     add_end(edit fans, relation.from, tokens, spans, foot_gap)
     add_end(edit fans, relation.to, tokens, spans, foot_gap)
@@ -136,16 +146,17 @@ fn add_end(
   anchor: Anchor,
   tokens: [Extent],
   spans: [Span],
-  foot_gap: Int,
+  foot_gap: Gap,
 ) {
-  claim has_fan(fans, anchor, spans)
+  proved require is_given(anchor, tokens.size, spans), are_among(fans, tokens.size)
+  claim has_fan(fans, anchor, spans) and are_among(fans, tokens.size)
   claim every other: Anchor {
     if has_fan(old fans, other, spans) { has_fan(fans, other, spans) }
   }
 
   phrase = phrase_of(anchor, spans)
   edit fan = fans.get_or_insert(phrase, Fan {})
-  fan.width += foot_gap
+  fan.width = totals.add(fan.width, foot_gap)
   if anchor is :token(_) { fan.is_on_token = true }
   if fan.is_on_token {
     fan.width = min(fan.width, tokens[phrase.first].width + foot_gap)
@@ -160,6 +171,10 @@ fn merge_fans(
   relations: [Relation],
   foot_gap: Gap,
 ) {
+  proved require are_given(tokens.size, spans, relations),
+    are_among(fans, tokens.size),
+    have_fans(relations, fans, spans)
+  claim are_among(fans, tokens.size) and have_fans(relations, fans, spans)
   claim every at in 0..tokens.size {
     word = Phrase { first: at, last: at }
     if (old fans).get(word) is some(before) and before.is_on_token {
@@ -179,12 +194,14 @@ fn merge_fans(
 
 // Returns how many ends of arcs are on each token, or on a span over it.
 fn count_ends(token_count: Size, spans: [Span], relations: [Relation]) -> List<Int> {
+  proved require are_given(token_count, spans, relations)
   claim result.size == token_count
   claim every at, count in result { count == ends_over(at, spans, relations) }
 
   // Each end is counted in at its phrase's first token and out after its last.
   var changes = List.filled(token_count + 1, 0)
   for done, relation in relations {
+    invariant every change in changes { -2 * done <= change <= 2 * done }
     invariant every at in 0..token_count {
       changes[..at + 1].sum() == ends_over(at, spans, relations[..done])
     }
@@ -205,6 +222,9 @@ fn count_ends(token_count: Size, spans: [Span], relations: [Relation]) -> List<I
 }
 
 fn count_in(edit changes: [Int], phrase: Phrase) {
+  require phrase.last + 1 < changes.size
+  proved require every change in changes { change.abs() < Int.max_value() }
+  claim every at, change in changes { (change - (old changes)[at]).abs() <= 1 }
   claim every at in 0..changes.size {
     changes[..at + 1].sum()
       == (old changes)[..at + 1].sum() + Int(phrase.first <= at <= phrase.last)
@@ -215,6 +235,8 @@ fn count_in(edit changes: [Int], phrase: Phrase) {
 }
 
 fn phrase_of(anchor: Anchor, spans: [Span]) -> Phrase {
+  proved require is_given(anchor, 1 << 56, spans)
+
   match anchor {
     :token(at) => Phrase { first: at, last: at }
     :span(at) => Phrase { first: spans[at].first, last: spans[at].last }
@@ -231,8 +253,8 @@ fn turn(need: Need) -> (Int, Int) {
 }
 
 // Widens the gaps between two phrases evenly, until their middles are `needed` apart.
-fn widen_gaps(edit row: [Column], left: Phrase, right: Phrase, needed: Int) {
-  require left.last < right.first
+fn widen_gaps(edit row: [Column], left: Phrase, right: Phrase, needed: Total) {
+  require left.last < right.first, right.last < row.size
   claim every at, column in old row { row[at].width == column.width }
   claim every at, column in old row { row[at].gap_before >= column.gap_before }
   claim is_met(:distance(left, right, needed), row)
@@ -256,7 +278,8 @@ fn widen_gaps(edit row: [Column], left: Phrase, right: Phrase, needed: Int) {
 }
 
 // Widens the columns evenly, until they and the gaps between them add up to `needed`.
-fn widen_columns(edit row: [Column], needed: Int) {
+fn widen_columns(edit row: [Column], needed: Length) {
+  require row.size > 0
   claim every at, column in old row { column.width <= row[at].width <= max(column.width, needed) }
   claim every at, column in old row { row[at].gap_before == column.gap_before }
 
@@ -268,6 +291,12 @@ fn widen_columns(edit row: [Column], needed: Int) {
 // Returns the width of the columns and the gaps between them. It stops counting at `enough`, so
 // that a span over a whole book costs no more than one over a phrase.
 fn width_up_to(row: [Column], enough: Int) -> Int {
+  require row.size > 0, 0 <= enough <= 2 * totals.max_total
+  claim 0 <= result <= enough + totals.max_total + arctags.max_length
+  claim result >= enough or every at in 1..row.size {
+    row[0].width + row[at].gap_before + row[row.size - 1].width <= result
+  }
+
   claim result >= enough or every column in row { column.width <= result }
 
   var width = row[0].width
@@ -280,8 +309,9 @@ fn width_up_to(row: [Column], enough: Int) -> Int {
 }
 
 // Returns one of `count` shares that add up to `total`, and differ by at most 1.
-fn share(total: Int, count: Int, at: Int) -> Int {
-  claim if total > 0 and 0 <= at < count { 0 <= result <= total }
+fn share(total: Total, count: Size, at: Size) -> Total {
+  require at < count
+  claim result <= total
 
   total / count + if at < total % count { 1 } else { 0 }
 }

@@ -1,9 +1,10 @@
 // Breaks the tokens into lines.
 
 import ../arctags { Extent, Length, Rect }
+import ./totals { Total }
 
 // The room that a token takes, which may be more than its own width.
-pub data Column { width: Int, gap_before: Int } where width >= 0 and gap_before > 0
+pub data Column { width: Length, gap_before: Total } where gap_before > 0
 
 // Where a column ended up.
 pub data Cell { line: Size, left: Length, right: Length } where left <= right
@@ -33,7 +34,7 @@ pub type Wrapped { pub readonly cells: List<Cell>, pub readonly rows: List<Row> 
   claim @cells.size == if @rows.last() is some(row) { row.last + 1 } else { 0 }
 
 // Fills each line with as many columns as fit. The gap at a line break is dropped.
-pub fn wrap(columns: [Column], page_width: Int) -> Wrapped {
+pub fn wrap(columns: [Column], page_width: Length) -> Wrapped {
   claim result.is_made_of(columns)
   claim every cell in result.cells { cell.left == 0 or cell.right <= page_width }
   claim every at in 1..columns.size {

@@ -2,6 +2,31 @@
 
 part of spread
 
+spec fn are_given(token_count: Int, spans: [Span], relations: [Relation]) -> Bool {
+  (every span in spans { 0 <= span.first <= span.last < token_count })
+    and every relation in relations {
+      is_given(relation.from, token_count, spans) and is_given(relation.to, token_count, spans)
+    }
+}
+
+spec fn is_given(anchor: Anchor, token_count: Int, spans: [Span]) -> Bool {
+  match anchor {
+    :token(at) => 0 <= at < token_count
+    :span(at) => spans.get(at) is some(span) and 0 <= span.first <= span.last < token_count
+  }
+}
+
+spec fn are_among(fans: Map<Phrase, Fan>, token_count: Int) -> Bool {
+  every phrase, _ in fans { phrase.last < token_count }
+}
+
+spec fn is_among(need: Need, token_count: Int) -> Bool {
+  match need {
+    :width(phrase, _) => phrase.last < token_count
+    :distance(left, right, _) => left.last < right.first and right.last < token_count
+  }
+}
+
 spec fn have_fans(relations: [Relation], fans: Map<Phrase, Fan>, spans: [Span]) -> Bool {
   every relation in relations {
     has_fan(fans, relation.from, spans) and has_fan(fans, relation.to, spans)
