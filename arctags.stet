@@ -5,6 +5,8 @@
 
 pub module
 
+must only panic explicitly
+
 import ./rules
 import ./steps/across { Placed }
 import ./steps/checks
@@ -14,8 +16,9 @@ import ./steps/floors
 import ./steps/marks
 import ./steps/proofs/ends
 import ./steps/stack
+import ./steps/totals
 
-// With this limit, no page that fits in memory can overflow a coordinate.
+// With this limit, it takes hundreds of millions of sizes to add up to more than a page can hold.
 pub const max_length = 2_147_483_647
 
 // A distance, in any unit that the caller likes.
@@ -205,6 +208,10 @@ pub fn lay_out(
   // Nothing is refused without cause.
   claim succeeds == rules.can_be_laid_out(tokens, spans, relations, page_width)
 
+  // It always finishes, and only panics if its sizes add up to more than 2^60.
+  claim terminates
+  claim never panics except [totals.too_large]
+
   checks.check_input(tokens, spans, relations, page_width)
 
   // First everything gets its x.
@@ -260,11 +267,17 @@ pub fn lay_out(
   layout
 }
 
-pub fn Line.bottom(self) -> Int { @top + @height }
+pub fn Line.bottom(self) -> Int {
+  require @top.checked_add(@height) is not none
+
+  @top + @height
+}
 
 // Returns the points to join, as one path for each line. The first path starts at `from`, and the
 // last one ends at `to`, which is where an arrowhead goes.
 pub fn Mark.paths(self) -> List<List<Point>> {
+  require @pieces.size > 0
+  claim never panics
   claim result.size == @pieces.size and every at, path in result { path == rules.path_of(self, at) }
 
   // lay_out's marks meet this condition, so nothing that's drawn from them is slanted.

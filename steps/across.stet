@@ -8,7 +8,6 @@ import ./feet { Feet, Ground }
 import ./marks
 import ./runs { Run }
 import ./spread
-import ./totals
 import ./wrap { Column, Wrapped }
 
 pub data Placed { text: Wrapped, bracket_runs: List<Run>, arc_feet: List<Feet> }
@@ -28,7 +27,6 @@ pub fn place(
   claim result.text.has_gaps_of(spacing.word_gap)
   claim feet.are_fanned_out(result.arc_feet, relations, result.ground(tokens), spacing.foot_gap)
   claim have_room_for_labels(result.arc_feet, relations)
-  claim never panics except [totals.add]
 
   tight = attempt(tokens, spans, relations, page_width, spacing, may_fans_merge: false)
   if labels_fit(relations, tight.arc_feet) { return tight }

@@ -2,10 +2,10 @@
 //
 // A label stays at its height and within its piece, so it can't run into another label.
 
-import ../arctags { Mark, Piece, Point, Rect, Relation }
+import ../arctags { Length, Mark, Piece, Point, Rect, Relation }
 
 // A vertical stroke of an arc.
-type Leg { x: Int, top: Int, bottom: Int }
+type Leg { x: Length, top: Int, bottom: Int }
 
 // Moves each label that it can to at least `margin` from every leg.
 pub fn move_labels(
@@ -13,8 +13,15 @@ pub fn move_labels(
   edit arcs: [Mark],
   relations: [Relation],
   line_count: Size,
-  margin: Int,
+  margin: Length,
 ) {
+  proved require every mark in brackets { is_on_page(mark, line_count) }
+  proved require every mark in arcs { is_on_page(mark, line_count) }
+  proved require every relation in relations {
+    (if relation.from is :span(from) { 0 <= from < brackets.size })
+      and (if relation.to is :span(to) { 0 <= to < brackets.size })
+  }
+
   claim only_labels_slid(old brackets, brackets) and only_labels_slid(old arcs, arcs)
   claim every at, before in old brackets {
     every relation in relations {
@@ -45,6 +52,9 @@ pub fn move_labels(
 
 // Returns each line's legs, from left to right.
 fn legs_by_line(arcs: [Mark], line_count: Size) -> List<List<Leg>> {
+  proved require every arc in arcs { is_on_page(arc, line_count) }
+  claim result.size == line_count
+
   var lines = List.filled(line_count, List<Leg>())
   for arc in arcs {
     (start, end) = if arc.is_backward { (arc.to, arc.from) } else { (arc.from, arc.to) }
@@ -57,11 +67,14 @@ fn legs_by_line(arcs: [Mark], line_count: Size) -> List<List<Leg>> {
 }
 
 fn add_leg(edit lines: [List<Leg>], foot: Point, piece: Piece) {
+  require piece.line < lines.size, 0 <= foot.x <= arctags.max_length
+
   lines[piece.line].push(Leg { x: foot.x, top: piece.y, bottom: foot.y })
 }
 
 // Moves a mark's label to the nearest spot that's at least `margin` from each leg, if there is one.
-fn move_label(edit mark: Mark, lines: [List<Leg>], margin: Int) {
+fn move_label(edit mark: Mark, lines: [List<Leg>], margin: Length) {
+  proved require is_on_page(mark, lines.size)
   claim only_label_slid(old mark, mark)
 
   piece = mark.pieces[mark.label_piece]
@@ -82,8 +95,9 @@ fn move_label(edit mark: Mark, lines: [List<Leg>], margin: Int) {
 }
 
 // Returns the least that a label can move to the left to be clear, or none if that's over `room`.
-fn shift_left(label: Rect, legs: [Leg], margin: Int, room: Int) -> Int? {
-  claim if result is some(shift) and room >= 0 { 0 <= shift <= room }
+fn shift_left(label: Rect, legs: [Leg], margin: Length, room: Length) -> Int? {
+  require 0 <= label.left <= label.right <= arctags.max_length
+  claim if result is some(shift) { 0 <= shift <= room }
 
   var shift = 0
   for leg in reverse legs[..legs.partition_point(leg => leg.x < label.right + margin)] {
@@ -95,8 +109,9 @@ fn shift_left(label: Rect, legs: [Leg], margin: Int, room: Int) -> Int? {
   shift
 }
 
-fn shift_right(label: Rect, legs: [Leg], margin: Int, room: Int) -> Int? {
-  claim if result is some(shift) and room >= 0 { 0 <= shift <= room }
+fn shift_right(label: Rect, legs: [Leg], margin: Length, room: Length) -> Int? {
+  require 0 <= label.left <= label.right <= arctags.max_length
+  claim if result is some(shift) { 0 <= shift <= room }
 
   var shift = 0
   for leg in legs[legs.partition_point(leg => leg.x <= label.left - margin)..] {
@@ -109,6 +124,17 @@ fn shift_right(label: Rect, legs: [Leg], margin: Int, room: Int) -> Int? {
 }
 
 fn Leg.passes_height_of(self, label: Rect) -> Bool { @top < label.bottom and label.top < @bottom }
+
+// The mark's indexes are good, and each x is a Length.
+pub spec fn is_on_page(mark: Mark, line_count: Int) -> Bool {
+  mark.label_piece < mark.pieces.size
+    and mark.label.left <= mark.label.right
+    and 0 <= mark.from.x <= arctags.max_length
+    and 0 <= mark.to.x <= arctags.max_length
+    and every piece in mark.pieces {
+      piece.line < line_count and 0 <= piece.left and piece.right <= arctags.max_length
+    }
+}
 
 spec fn names_span(relation: Relation, span: Int) -> Bool {
   (relation.from is :span(from) and from == span) or (relation.to is :span(to) and to == span)

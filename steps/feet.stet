@@ -155,6 +155,7 @@ fn spots(feet: [Foot], foot_gap: Gap) -> List<Length> {
 
   var xs = List<Length>()
   while xs.size < feet.size {
+    decreases feet.size - xs.size
     invariant are_spots(xs, feet, foot_gap) and is_between_fans(feet, xs.size)
 
     add_fan(edit xs, feet, foot_gap)
@@ -165,9 +166,11 @@ fn spots(feet: [Foot], foot_gap: Gap) -> List<Length> {
 
 // Adds the spots of the first fan that has none yet.
 fn add_fan(edit xs: List<Length>, feet: [Foot], foot_gap: Gap) {
+  require xs.size < feet.size
   proved require are_sorted_by_middle(feet), tokens_are_narrowest(feet)
-  proved require xs.size < feet.size, are_spots(xs, feet, foot_gap), is_between_fans(feet, xs.size)
-  claim xs.size > old xs.size and are_spots(xs, feet, foot_gap) and is_between_fans(feet, xs.size)
+  proved require are_spots(xs, feet, foot_gap), is_between_fans(feet, xs.size)
+  claim xs.size > old xs.size
+  claim are_spots(xs, feet, foot_gap) and is_between_fans(feet, xs.size)
 
   start = xs.size
   count = size_of_fan(feet, start)

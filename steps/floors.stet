@@ -1,25 +1,26 @@
 // Works out how tall each line is, and where it goes on the page.
 
-import ../arctags { Extent, Line, Mark, Rect }
+import ../arctags { Extent, Gap, Length, Line, Mark, Rect }
 import ../rules
 import ./marks
 import ./stack { Band }
+import ./totals { Total }
 import ./wrap { Cell, Row }
 
 // From the top, a line has a band of arcs, a band of brackets, and then its tokens. A floor is the
 // y of a band's bottom, and there's one for each line.
-pub data Page { lines: List<Line>, arc_floors: List<Int>, bracket_floors: List<Int> }
+pub data Page { lines: List<Line>, arc_floors: List<Total>, bracket_floors: List<Total> }
 
 pub fn of_page(
   tokens: [Extent],
   rows: [Row],
   bracket_bands: [Band],
   arc_bands: [Band],
-  line_gap: Int,
+  line_gap: Gap,
 ) -> Page {
-  require line_gap > 0, every row in rows { row.last < tokens.size }
-  require every band in bracket_bands { band.height >= 0 }
-  require every band in arc_bands { band.height >= 0 }
+  require bracket_bands.size == rows.size, arc_bands.size == rows.size
+  proved require every row in rows { row.last < tokens.size }
+  claim every line in result.lines { 0 <= line.top + line.height <= totals.max_total }
   claim result.has_room_for(bracket_bands, arc_bands) and result.lines.size == rows.size
   claim every at, row in rows {
     result.lines[at].first_token == row.first and result.lines[at].last_token == row.last
@@ -33,24 +34,26 @@ pub fn of_page(
     }
   }
 
-  var lines = List<Line>(), arc_floors = List<Int>(), bracket_floors = List<Int>(), top = 0
+  var lines = List<Line>(), arc_floors = List<Total>(), bracket_floors = List<Total>()
+  var top: Total = 0
   for at, row in rows {
-    arc_floor = top + arc_bands[at].height
-    bracket_floor = arc_floor + bracket_bands[at].height
-    bottom = bracket_floor + tallest(tokens, row)
+    arc_floor = totals.add(top, arc_bands[at].height)
+    bracket_floor = totals.add(arc_floor, bracket_bands[at].height)
+    bottom = totals.add(bracket_floor, tallest(tokens, row))
     lines.push(Line { first_token: row.first, last_token: row.last, top, height: bottom - top })
     arc_floors.push(arc_floor)
     bracket_floors.push(bracket_floor)
-    top = bottom + line_gap
+    top = totals.add(bottom, line_gap)
   }
 
   Page { lines, arc_floors, bracket_floors }
 }
 
-fn tallest(tokens: [Extent], row: Row) -> Int {
-  claim result >= 0 and every at in row.first..row.last + 1 { tokens[at].height <= result }
+fn tallest(tokens: [Extent], row: Row) -> Length {
+  require row.last < tokens.size
+  claim every at in row.first..row.last + 1 { tokens[at].height <= result }
 
-  var height = 0
+  var height: Length = 0
   for at in row.first..row.last + 1 { height = max(height, tokens[at].height) }
   height
 }
@@ -82,8 +85,6 @@ pub proof fn kinds_keep_apart(
   page_width: Int,
 ) {
   require page.has_room_for(bracket_bands, arc_bands)
-  require every band in bracket_bands { band.height >= 0 }
-  require every band in arc_bands { band.height >= 0 }
   require marks.labels_are_in_bands(brackets, bracket_bands, page.bracket_floors)
   require marks.labels_are_in_bands(arcs, arc_bands, page.arc_floors)
   require every mark in brackets {

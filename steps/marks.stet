@@ -5,6 +5,7 @@ import ../rules
 import ./feet { Feet }
 import ./runs { Place, Run, Stretch }
 import ./stack { Band, Tier }
+import ./totals { Total }
 import ./wrap { Cell, Wrapped }
 
 // A bracket covers its tokens' cells. If it's cut, it stops where the line's text does.
@@ -51,7 +52,10 @@ pub fn arc_runs(
   })
 }
 
-pub fn pieces_of(stacked: [Run], index: Size, tier: Tier, floors: [Int]) -> List<Piece> {
+pub fn pieces_of(stacked: [Run], index: Size, tier: Tier, floors: [Total]) -> List<Piece> {
+  require index < stacked.size, floors.size == tier.bands.size
+  proved require tier.stacks(stacked)
+  claim are_in_range(result)
   claim follow(result, stacked[index], tier.levels[index], tier.bands, floors)
 
   run = stacked[index]
@@ -63,7 +67,14 @@ pub fn pieces_of(stacked: [Run], index: Size, tier: Tier, floors: [Int]) -> List
   })
 }
 
-pub fn bracket(run: Run, take pieces: List<Piece>, tick: Int) -> Mark {
+pub fn bracket(run: Run, take pieces: List<Piece>, tick: Length) -> Mark {
+  require pieces.size == run.stretches.size
+  proved require are_in_range(pieces)
+  claim result.pieces == old pieces and has_label_of(result, run)
+  claim not result.is_backward and rules.has_upright_ends(result)
+  claim result.from.y == result.pieces[0].y + tick
+    and result.to.y == result.pieces[result.pieces.size - 1].y + tick
+
   first = pieces[0]
   last = pieces[pieces.size - 1]
   Mark {
@@ -84,6 +95,16 @@ pub fn arc(
   tokens: [Rect],
   brackets: [Mark],
 ) -> Mark {
+  require pieces.size == run.stretches.size
+  proved require are_in_range(pieces)
+  proved require rules.is_given(relation.from, tokens.size, brackets.size)
+  proved require rules.is_given(relation.to, tokens.size, brackets.size)
+  claim result.pieces == old pieces and has_label_of(result, run)
+  claim result.is_backward == feet.is_backward
+  claim result.from.x == feet.foot(true).x
+    and is_at_height(result.from, relation.from, tokens, brackets)
+  claim result.to.x == feet.foot(false).x and is_at_height(result.to, relation.to, tokens, brackets)
+
   (from, to) = if feet.is_backward { (feet.end, feet.start) } else { (feet.start, feet.end) }
   Mark {
     from: touch(relation.from, from.x, tokens, brackets),
@@ -98,6 +119,9 @@ pub fn arc(
 // Returns where a leg at x comes down on its anchor. One that misses a span's label goes on down to
 // the bracket.
 fn touch(anchor: Anchor, x: Int, tokens: [Rect], brackets: [Mark]) -> Point {
+  proved require rules.is_given(anchor, tokens.size, brackets.size)
+  claim result.x == x and is_at_height(result, anchor, tokens, brackets)
+
   match anchor {
     :token(at) => Point { x, y: tokens[at].top }
     :span(at) => {
@@ -108,12 +132,27 @@ fn touch(anchor: Anchor, x: Int, tokens: [Rect], brackets: [Mark]) -> Point {
 }
 
 fn label_box(run: Run, bottom: Int) -> Rect {
+  require bottom >= -totals.max_total
+
   Rect {
     left: run.label_left,
     top: bottom - run.label.height,
     right: run.label_left + run.label.width,
     bottom,
   }
+}
+
+pub spec fn is_at_height(end: Point, anchor: Anchor, tokens: [Rect], brackets: [Mark]) -> Bool {
+  match anchor {
+    :token(at) => tokens.get(at) is some(box) and end.y == box.top
+    :span(at) => brackets.get(at)?.label is some(label)
+      and end.y == if label.left <= end.x <= label.right { label.top } else { label.bottom }
+  }
+}
+
+// A Length can be added to each y, or taken from it, without overflow.
+pub spec fn are_in_range(pieces: [Piece]) -> Bool {
+  every piece in pieces { piece.y.abs() <= totals.max_total }
 }
 
 pub spec fn is_run_over(run: Run, span: Span, text: Wrapped) -> Bool {
@@ -156,7 +195,7 @@ pub spec fn follow(
   run: Run,
   levels: [Size],
   bands: [Band],
-  floors: [Int],
+  floors: [Total],
 ) -> Bool {
   pieces.size == run.stretches.size and pieces.size <= levels.size and every at, piece in pieces {
     piece.line == run.first_line + at
@@ -181,14 +220,14 @@ pub spec fn has_label_of(mark: Mark, run: Run) -> Bool {
     and mark.label.right <= run.rightmost(run.label_at)
 }
 
-pub spec fn show_all(marks: [Mark], stacked: [Run], tier: Tier, floors: [Int]) -> Bool {
+pub spec fn show_all(marks: [Mark], stacked: [Run], tier: Tier, floors: [Total]) -> Bool {
   marks.size == stacked.size and marks.size <= tier.levels.size and every at, mark in marks {
     follow(mark.pieces, stacked[at], tier.levels[at], tier.bands, floors)
       and has_label_of(mark, stacked[at])
   }
 }
 
-pub spec fn labels_are_in_bands(marks: [Mark], bands: [Band], floors: [Int]) -> Bool {
+pub spec fn labels_are_in_bands(marks: [Mark], bands: [Band], floors: [Total]) -> Bool {
   floors.size == bands.size and every mark in marks {
     mark.pieces.get(mark.label_piece) is some(piece)
       and piece.line < floors.size
@@ -198,7 +237,7 @@ pub spec fn labels_are_in_bands(marks: [Mark], bands: [Band], floors: [Int]) -> 
 }
 
 // The mark is on the page from left to right, and each of its pieces is in its line's band.
-pub spec fn is_in_bands(mark: Mark, bands: [Band], floors: [Int], page_width: Int) -> Bool {
+pub spec fn is_in_bands(mark: Mark, bands: [Band], floors: [Total], page_width: Int) -> Bool {
   0 <= mark.label.left and mark.label.right <= page_width and every piece in mark.pieces {
     0 <= piece.left <= piece.right <= page_width
       and piece.line < floors.size
@@ -211,7 +250,7 @@ pub proof fn keep_the_rules(
   marks: [Mark],
   stacked: [Run],
   tier: Tier,
-  floors: [Int],
+  floors: [Total],
   page_width: Int,
 ) {
   require every run in stacked { run.is_tidy(page_width) }

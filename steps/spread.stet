@@ -223,7 +223,7 @@ fn count_ends(token_count: Size, spans: [Span], relations: [Relation]) -> List<I
 
 fn count_in(edit changes: [Int], phrase: Phrase) {
   require phrase.last + 1 < changes.size
-  proved require every change in changes { change.abs() < Int.max_value() }
+  require changes[phrase.first] < Int.max_value(), changes[phrase.last + 1] > Int.min_value()
   claim every at, change in changes { (change - (old changes)[at]).abs() <= 1 }
   claim every at in 0..changes.size {
     changes[..at + 1].sum()

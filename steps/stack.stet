@@ -3,8 +3,9 @@
 // Runs are taken in the order that they end, so a run comes after all that are nested within it.
 // Each level then only has to remember its last stretch, and no two runs are ever compared.
 
-import ../arctags { Length }
+import ../arctags { Gap, Length }
 import ./runs { Run }
+import ./totals { Total }
 
 // One level of one line.
 type Shelf {
@@ -14,16 +15,16 @@ type Shelf {
 }
 
 // The levels of one line. A level's rise is how far it is above the bottom of the band.
-pub data Band { rises: List<Int>, height: Int }
+pub data Band { rises: List<Total>, height: Total }
 
 // A set of runs that have been stacked. `levels` has an entry for each stretch of each run, and
 // `bands` has one for each line.
 pub data Tier { levels: List<List<Size>>, bands: List<Band> }
 
-pub fn stack(runs: [Run], line_count: Size, level_gap: Int) -> Tier {
-  require level_gap > 0
+pub fn stack(runs: [Run], line_count: Size, level_gap: Gap) -> Tier {
+  proved require every run in runs { run.last_line() < line_count }
   claim result.bands.size == line_count and result.stacks(runs)
-  claim every band in result.bands { band.height >= 0 and band.is_raised_by(level_gap) }
+  claim every band in result.bands { band.is_raised_by(level_gap) }
 
   var levels = List.filled(runs.size, List<Size>())
   var shelves = List.filled(line_count, List<Shelf>())
@@ -50,6 +51,7 @@ fn turn(run: Run) -> (Int, Int, Int, Int) {
 
 // Adds a run to the shelves of each line that it's on, and returns its levels.
 fn shelve(edit shelves: [List<Shelf>], run: Run) -> List<Size> {
+  require run.last_line() < shelves.size
   claim is_shelved(run, result, shelves)
   claim every line in 0..shelves.size { only_grew((old shelves)[line], shelves[line]) }
   claim every at in 0..run.stretches.size {
@@ -65,6 +67,7 @@ fn shelve(edit shelves: [List<Shelf>], run: Run) -> List<Size> {
 }
 
 fn shelve_stretch(edit shelves: List<Shelf>, run: Run, at: Size) -> Size {
+  require at < run.stretches.size
   claim is_open(old shelves, result, run, at) and has_stretch(shelves, result, run, at)
   claim only_grew(old shelves, shelves)
 
@@ -101,15 +104,15 @@ fn lowest_level(shelves: [Shelf], left: Int, footprint_left: Int) -> Size {
   lowest
 }
 
-fn band_of(shelves: [Shelf], level_gap: Int) -> Band {
-  require level_gap > 0
-  claim result.rises.size == shelves.size and result.height >= 0 and result.is_raised_by(level_gap)
+fn band_of(shelves: [Shelf], level_gap: Gap) -> Band {
+  claim result.rises.size == shelves.size and result.is_raised_by(level_gap)
   claim every level, shelf in shelves { result.has_room(level, shelf.headroom) }
 
-  var rises = List<Int>(), height = 0
+  var rises = List<Total>(), height: Total = 0
   for shelf in shelves {
-    rises.push(height + level_gap)
-    height += level_gap + shelf.headroom
+    rise = totals.add(height, level_gap)
+    rises.push(rise)
+    height = totals.add(rise, shelf.headroom)
   }
 
   Band { rises, height }

@@ -62,7 +62,7 @@ pub fn wrap(columns: [Column], page_width: Length) -> Wrapped {
 pub fn Cell.left_of(self, token: Extent) -> Int { @left + (@right - @left - token.width) / 2 }
 
 // Returns the box of a token that's centered in this cell, and stands on `bottom`.
-pub fn Cell.hold(self, token: Extent, bottom: Int) -> Rect {
+pub fn Cell.hold(self, token: Extent, bottom: Total) -> Rect {
   left = @left_of(token)
   Rect { left, top: bottom - token.height, right: left + token.width, bottom }
 }
