@@ -205,8 +205,9 @@ pub fn lay_out(
   // The label of an uncut arc between two different tokens fits between its legs.
   claim if succeeds { rules.labels_fit_between_legs(result.arcs, relations) }
 
-  // Nothing is refused without cause.
+  // Nothing is refused without cause, and the cause that it gives is true.
   claim succeeds == rules.can_be_laid_out(tokens, spans, relations, page_width)
+  claim if fails problem { rules.is_cause(problem, tokens, spans, relations) }
 
   // It always finishes, and only panics if its sizes add up to more than 2^60.
   claim terminates

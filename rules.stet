@@ -1,7 +1,7 @@
 // The terms that lay_out's claims are written in. They look only at the input and the finished
 // layout, and are never compiled.
 
-import ./arctags { Anchor, Extent, Layout, Line, Mark, Piece, Point, Rect, Relation, Span }
+import ./arctags { Anchor, Extent, Layout, Line, Mark, Piece, Point, Problem, Rect, Relation, Span }
 
 pub spec fn are_apart(a: Rect, b: Rect) -> Bool {
   a.right < b.left or b.right < a.left or a.bottom < b.top or b.bottom < a.top
@@ -391,6 +391,23 @@ pub spec fn can_be_laid_out(
         and is_given(relation.to, tokens.size, spans.size)
         and relation.label.width <= page_width
     }
+}
+
+pub spec fn is_cause(
+  problem: Problem,
+  tokens: [Extent],
+  spans: [Span],
+  relations: [Relation],
+) -> Bool {
+  match problem {
+    :bad_span(at) =>
+      spans.get(at) is some(span) and not (0 <= span.first <= span.last < tokens.size)
+    :bad_relation(at) => relations.get(at) is some(relation)
+      and not (is_given(relation.from, tokens.size, spans.size)
+        and is_given(relation.to, tokens.size, spans.size))
+    :page_too_narrow(needed) => can_be_laid_out(tokens, spans, relations, needed)
+      and not can_be_laid_out(tokens, spans, relations, needed - 1)
+  }
 }
 
 pub spec fn is_given(anchor: Anchor, token_count: Int, span_count: Int) -> Bool {

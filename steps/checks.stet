@@ -6,6 +6,7 @@ import ../rules
 pub fn check_input(tokens: [Extent], spans: [Span], relations: [Relation], page_width: Length)
     fails Problem {
   claim succeeds == rules.can_be_laid_out(tokens, spans, relations, page_width)
+  claim if fails problem { rules.is_cause(problem, tokens, spans, relations) }
 
   for index, span in spans {
     if not (0 <= span.first <= span.last < tokens.size) { fail :bad_span(index) }
