@@ -202,6 +202,66 @@ fn expect_rules(document: Document) {
   }
 
   for token in 0..page.tokens.size { expect_fanned_out(token, page, document) }
+  for line in 0..page.lines.size { expect_no_spare_height(line, page, document.spacing) }
+  expect_labels_dodge(page, document)
+}
+
+// A line is as tall as its tallest token, with a gap and the tallest label for each level.
+fn expect_no_spare_height(at: Int, page: Layout, spacing: Spacing) {
+  line = page.lines[at]
+  tops = page.tokens[line.first_token..=line.last_token].map(token => token.top)
+  top_of_words = tops.min() else panic("no tokens")
+  top_of_brackets = expect_levels(page.brackets, at, top_of_words, spacing.bracket_gap)
+  expect line.top == expect_levels(page.arcs, at, top_of_brackets, spacing.arc_gap)
+}
+
+// Returns the top of the marks' highest level on this line.
+fn expect_levels(marks: [Mark], line: Int, floor: Int, gap: Int) -> Int {
+  var levels = List<List<(Int, Int)>>()
+  for mark in marks {
+    at = mark.pieces.find_where(piece => piece.line == line) else continue
+    piece = mark.pieces[at]
+    levels.grow_to(piece.level + 1, [])
+    levels[piece.level].push(
+      (piece.y, if at == mark.label_piece { mark.label.top } else { piece.y })
+    )
+  }
+
+  var top = floor
+  for level in levels {
+    expect level.all(((y, _)) => y == top - gap)
+    top = level.map(((_, reach)) => reach).min() else panic("an empty level")
+  }
+
+  top
+}
+
+fn expect_labels_dodge(page: Layout, document: Document) {
+  legs = legs_of(page, margin: (document.spacing.foot_gap + 1) / 2)
+  for arc in page.arcs {
+    expect arc.label.left == best_spot(arc, legs, document.page_width)
+  }
+
+  for at, bracket in page.brackets {
+    is_landed_on = document.relations.any(each => each.from == :span(at) or each.to == :span(at))
+    in_the_way = if is_landed_on { legs[..0] } else { legs[..] }
+    expect bracket.label.left == best_spot(bracket, in_the_way, document.page_width)
+  }
+}
+
+// Returns the left edge of the clear spot that's nearest to the middle of the label's piece, or
+// else of the middle. A tie goes to the left.
+fn best_spot(mark: Mark, legs: [Rect], page_width: Int) -> Int {
+  piece = mark.pieces[mark.label_piece]
+  width = size_of(mark.label).width
+  centered = (piece.left + (piece.right - piece.left - width) / 2).clamp(0, page_width - width)
+  spots = [centered] + legs.map(leg => leg.left - width) + legs.map(leg => leg.right)
+  clear = spots.filter(left => {
+    box = Rect { ..mark.label, left, right: left + width }
+    piece.left <= box.left and box.right <= piece.right and not legs.any(leg => overlap(box, leg))
+  })
+
+  clear.min_by(left => ((left - centered).abs(), left)) else centered
 }
 
 fn expect_reading_order(page: Layout, document: Document) {
@@ -426,10 +486,15 @@ fn ends(mark: Mark) -> ((Int, Int), (Int, Int)) {
 
 // With the default spacing, a label is to be 4 from each leg.
 fn is_clear_of_legs(label: Rect, page: Layout) -> Bool {
-  page.arcs.all(arc => {
+  not legs_of(page, margin: 4).any(leg => overlap(label, leg))
+}
+
+// Returns a box around each leg, with a margin on both sides.
+fn legs_of(page: Layout, margin: Int) -> List<Rect> {
+  page.arcs.flat_map(arc => {
     (start, end) = if arc.is_backward { (arc.to, arc.from) } else { (arc.from, arc.to) }
-    [(start, arc.pieces[0].y), (end, arc.pieces[arc.pieces.size - 1].y)].all(((foot, top)) => {
-      not overlap(label, Rect { left: foot.x - 4, top, right: foot.x + 4, bottom: foot.y })
+    [(start, arc.pieces[0].y), (end, arc.pieces[arc.pieces.size - 1].y)].map(((foot, top)) => {
+      Rect { left: foot.x - margin, top, right: foot.x + margin, bottom: foot.y }
     })
   })
 }
