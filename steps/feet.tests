@@ -74,3 +74,14 @@ test "an arc that fanning turns around still starts on the left" {
   arc = place(relations, Ground { tokens, cells, brackets: [bracket] }, 8)[0]
   expect (arc.start.x, arc.end.x, arc.is_backward) == (121, 124, true)
 }
+
+test "a fan that can't be centered exactly leans to the left" {
+  expect xs([(0, 0)], foot_gap: 5) == [(17, 22)]
+}
+
+test "a bracket's fan is squeezed unless it leaves half a gap at each end" {
+  bracket = runs.cut(Place { line: 0, x: 0 }, Place { line: 0, x: 40 }, no_label, [240], 240)
+  on_span = Relation { from: :span(0), to: :span(0), label: no_label }
+  arc = place([on_span], Ground { tokens, cells, brackets: [bracket] }, each(20, 22, 38))[0]
+  expect (arc.start.x, arc.end.x) == (10, 30)
+}

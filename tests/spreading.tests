@@ -71,3 +71,33 @@ test "a label fits between its legs when a phrase's arcs share its word's fan" {
     expect arc.pieces[0].left <= arc.label.left and arc.label.right <= arc.pieces[0].right
   }
 }
+
+test "an arc is given room before a bracket over the same words" {
+  expect lefts(lay_out(words([10, 10]), [tag(0, 1, 68)], [link(0, 1, 50)], 500)) == [0, 58]
+}
+
+test "an arc between a phrase and a word gets just the room that it needs" {
+  (phrase, word) = each((tag(0, 1, 5), 2), (tag(1, 2, 5), 0))
+  relation = Relation { from: :span(0), to: :token(word), label: Extent { width: 100, height: 10 } }
+  arc = lay_out(words([10, each(140, 141), 10]), [phrase], [relation], 500).arcs[0]
+  expect (arc.to.x - arc.from.x).abs() == 108
+}
+
+test "all of a long phrase counts toward the room for its arc" {
+  relation = Relation { from: :span(0), to: :span(1), label: Extent { width: 100, height: 10 } }
+  spans = each([tag(0, 5, 5), tag(6, 6, 5)], [tag(0, 0, 5), tag(1, 6, 5)])
+  arc = lay_out(words([20; 7]), spans, [relation], 500).arcs[0]
+  expect arc.to.x - arc.from.x == 108
+}
+
+test "a phrase of short words gets room for the arcs that land on it" {
+  relation = Relation { from: :span(0), to: :token(2), label: Extent { width: 0, height: 10 } }
+  page = lay_out(words([2, 2, 90]), [tag(0, 1, 4)], List.filled(3, relation), 500)
+  expect page.arcs.map(arc => arc.from.x) == [20, 12, 4]
+}
+
+test "words aren't spread for a phrase's arcs unless those pinch a label" {
+  from_phrase = Relation { from: :span(0), to: :token(2), label: Extent { width: 0, height: 10 } }
+  page = lay_out(words([40, 40, 40]), [tag(0, 1, 20)], [link(0, 1, 60), from_phrase], 640)
+  expect lefts(page) == [0, 68, 116]
+}

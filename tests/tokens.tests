@@ -1,4 +1,4 @@
-import arctags { Extent, Layout, Line, Rect, Spacing, lay_out }
+import arctags { Extent, Layout, Line, Problem, Rect, Spacing, lay_out }
 import ./samples { words }
 
 test "no tokens make an empty page" {
@@ -36,4 +36,10 @@ test "tokens wrap, and each line is as tall as its tallest token" {
 test "a token that's wider than the page is refused, with the width that would do" {
   expect lay_out(words([101, 130, 20]), [], [], 100) fails :page_too_narrow(130)
   expect lay_out(words([101, 130, 20]), [], [], 130).lines.size == 3
+}
+
+test "each problem has a message" {
+  expect "{Problem.bad_span(2)}" == "span 2 isn't a range of the tokens"
+  expect "{Problem.bad_relation(3)}" == "relation 3 names a token or a span that isn't there"
+  expect "{Problem.page_too_narrow(130)}" == "the page has to be at least 130 wide"
 }
