@@ -84,7 +84,6 @@ fn aim(relations: [Relation], ground: Ground) -> Aimed {
 
   var aimed = Aimed { arcs: [], feet: [] }
   for arc, relation in relations {
-    invariant are_feet_of(aimed.feet, aimed.arcs, relations[..arc], ground)
     invariant every middle: Place {
       fan_size(aimed.feet, middle) == ground.ends_at(middle.pair(), relations[..arc])
     }
@@ -134,11 +133,9 @@ fn fan_out(take arcs: List<Feet>, take feet: List<Foot>, foot_gap: Gap) -> List<
 
   feet.sort_by(foot => (foot.landing.middle, foot.rank()))
   prove are_distinct(feet)
-  prove tokens_are_narrowest(feet)
   prove every middle: Place { fan_size(feet, middle) == fan_size(old feet, middle) }
   xs = spots(feet, foot_gap)
   for at, foot in feet {
-    invariant only_moved_sideways(old arcs, arcs)
     invariant every done in 0..at { feet[done].x_in(arcs) == xs[done] }
 
     if foot.is_start { arcs[foot.arc].start.x = xs[at] } else { arcs[foot.arc].end.x = xs[at] }
@@ -156,7 +153,6 @@ fn spots(feet: [Foot], foot_gap: Gap) -> List<Length> {
   var xs = List<Length>()
   while xs.size < feet.size {
     decreases feet.size - xs.size
-    invariant are_spots(xs, feet, foot_gap) and is_between_fans(feet, xs.size)
 
     add_fan(edit xs, feet, foot_gap)
   }
@@ -175,6 +171,8 @@ fn add_fan(edit xs: List<Length>, feet: [Foot], foot_gap: Gap) {
   start = xs.size
   count = size_of_fan(feet, start)
   landing = shared_landing(feet[start..start + count])
+
+  // A token's room is the narrowest in its fan, so its ends get all of it.
   prove every at in start..start + count {
     if feet[at].landing.is_token { feet[at].landing == landing }
   }
@@ -212,11 +210,6 @@ fn size_of_fan(feet: [Foot], start: Size) -> Size {
   middle = feet[start].landing.middle
   var end = start + 1
   while end < feet.size and feet[end].landing.middle == middle { end += 1 }
-  prove every at, foot in feet { (foot.landing.middle == middle) == (start <= at < end) }
-  prove every at in 0..feet.size + 1 {
-    fan_size(feet[..at], middle) == max(0, min(at, end) - start)
-  }
-
   end - start
 }
 

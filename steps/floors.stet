@@ -73,7 +73,7 @@ pub spec fn Page.has_room_for(self, bracket_bands: [Band], arc_bands: [Band]) ->
 }
 
 // Arcs' labels, brackets' labels and tokens each keep to their own part of a line, so one of each
-// kind can't touch one of another.
+// kind can't touch one of another, and no mark leaves its line.
 pub proof fn kinds_keep_apart(
   page: Page,
   brackets: [Mark],

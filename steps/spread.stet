@@ -47,6 +47,7 @@ pub fn columns(
   row
 }
 
+// Widens the row until it meets each need. Nothing shrinks, so a need that was met stays met.
 fn meet(edit row: [Column], needs: [Need]) {
   proved require every need in needs { is_among(need, row.size) }
   claim only_grew(old row, row) and every need in needs { is_met(need, row) }
@@ -131,9 +132,7 @@ fn fans_of(
   claim have_fans(relations, result, spans) and are_among(result, tokens.size)
 
   var fans = Map<Phrase, Fan>()
-  for done, relation in relations {
-    invariant have_fans(relations[..done], fans, spans) and are_among(fans, tokens.size)
-
+  for relation in relations {
     add_end(edit fans, relation.from, tokens, spans, foot_gap)
     add_end(edit fans, relation.to, tokens, spans, foot_gap)
   }

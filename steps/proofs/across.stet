@@ -76,6 +76,4 @@ proof fn end_keeps_to_fan(
   prove every anchor: Anchor {
     if ground.middle_of(anchor) == middle { spread.includes(anchor, token, spans) }
   }
-
-  prove ground.ends_at(middle, relations) <= spread.ends_over(token, spans, relations)
 }

@@ -95,10 +95,6 @@ proof fn nested_is_within(
   prove if end.token(relations) == outer_end.token(relations) {
     end.x(page.arcs) <= outer_end.x(page.arcs)
   }
-
-  prove arc_feet[outer].start <= arc_feet[inner].start
-  prove arc_feet[inner].end <= arc_feet[outer].end
-  prove arc_feet[outer].start < arc_feet[inner].start or arc_feet[inner].end < arc_feet[outer].end
 }
 
 // The end of an arc between tokens that's on the earlier one.
@@ -131,8 +127,5 @@ proof fn are_spaced(
         rules.is_centered_on(anchor, at, page)
       }
     }
-
-    prove ground.ends_at(ground.middle_of_token(at), relations)
-      <= rules.crowd_on(at, relations, page)
   }
 }

@@ -105,6 +105,7 @@ spec fn are_spots(xs: [Int], feet: [Foot], foot_gap: Int) -> Bool {
   }
 }
 
+// Landing.spot with exact arithmetic, so that a lemma can compare two spots.
 spec fn Landing.exact_spot(self, at: Int, count: Int, foot_gap: Int) -> Int {
   opaque
   if count <= 0 { return 0 }

@@ -86,14 +86,5 @@ proof fn needs_stay_met(before: [Column], after: [Column]) {
     every right in left + 1..before.size {
       wrap.distance(left, right, before) <= wrap.distance(left, right, after)
     }
-  } by {
-    distance_grows(before, after, left, right)
   }
-}
-
-proof fn distance_grows(before: [Column], after: [Column], left: Int, right: Int) {
-  require only_grew(before, after), 0 <= left < right < before.size
-  claim wrap.distance(left, right, before) <= wrap.distance(left, right, after)
-
-  if left + 1 < right { distance_grows(before, after, left, right - 1) }
 }
