@@ -80,29 +80,64 @@ the number of pieces, and time also with how many levels a line has.
 
 ## What's proved
 
-These hold for every layout that `lay_out` returns. Its claims are in the terms of rules.stet.
+These hold for every layout that `lay_out` returns. Its claims are in the terms of rules.stet, and
+their proofs take the standard library's word for what it does, such as sorting.
 
+**Words and lines**
+- The tokens keep their sizes and their order, and are within the page's width. Each is in exactly
+  one line, where it stands on the bottom, doesn't rise above the top, and is at least `word_gap`
+  from the next.
+- No line is empty. The first is at 0, each other is `line_gap` below the one before, and the
+  page's `height` is the bottom of the last.
+- Labels and horizontal strokes are within the page's width, and within their line, above all of
+  its tokens. Legs stay within their line too.
+
+**Labels**
 - No label touches another label, or a token.
+- Each bracket and arc has one label, of the size that you gave, standing on one of its pieces. It's
+  within that piece's ends, unless it's wider than all of the pieces, and then it covers that one.
+- The label of an uncut arc between two different tokens fits between its legs.
+
+**Levels**
 - An arc whose pieces start and end within those of a longer arc is lower, on every line that they
   share. So is a bracket within a longer bracket.
+- That also holds by token numbers, for spans and for arcs between tokens. A loop on the word where
+  another arc ends doesn't count as within it.
 - Two arcs, or two brackets, that have any x in common on a line are on different levels there.
+
+**Brackets and arcs**
+- A bracket has a piece on each line of its span, which is over the whole of the span's tokens on
+  that line, and over no part of any other. Its ends come straight down, and stop above the words.
 - An arc has a piece on each line from one anchor's to the other's, and runs to the page's edge at
-  each break. A bracket has a piece on each line of its span. Each has one label, of the size that
-  you gave, standing at the height of one of its pieces.
+  each break.
 - Each end of an arc, `from` and `to`, is on the top edge of its token, or on its span's label or
-  bracket.
-- The tokens keep their sizes and their order, don't touch, and are within the page's width.
-- It fails only for a bad index or for something that's wider than the page, and always for those.
+  bracket. It's straight below that end of the arc's pieces, by at least `arc_gap`.
+- If a token has n ends, counting those on tags that are centered over it, its own are at least
+  `foot_gap` apart if it's (n − 1) × `foot_gap` wide, and none of them coincide if it's n wide.
+- From the left, a token has its arcs to earlier tokens, nearest first, then its loops, and then
+  its arcs to later tokens, farthest first. On a narrow token, neighbors in that order may coincide.
+- `paths()` goes from `from` along each piece to `to`, and no stroke in it is slanted.
+
+**Failures**
+- `lay_out` fails only for a bad index or for something that's wider than the page, and always for
+  those. The span or relation that it names is a bad one, and the width is the least that would do.
+- It always finishes, and has just one way to panic: a running total, such as the page's height,
+  passes 2^60. That takes hundreds of millions of sizes near `max_length`, though this figure isn't
+  part of the proof. Running out of memory isn't covered.
+- `paths()` only panics on a `Mark` with no pieces, which `lay_out` never returns.
 
 ## What's only tested
 
 Examples, generated pages and a script of large inputs test the rest:
 
-- An arc's feet are under its pieces' ends, and a bracket covers just its own words. So it's only
-  tested that nesting by token numbers gives the nesting that's proved above.
-- The ends that share a word are in order, and are spaced as described above.
-- Words are spread enough for the labels, so that the label of an uncut arc between two different
-  tokens fits between its legs. Labels sit over their pieces, and slide clear of legs.
-- Labels and strokes stay on the page and within their line's height, and `paths()` is right.
-- `lay_out` finishes without a panic. Some of its indexes, sums and inner conditions are checked
-  as it runs.
+- No room is wasted: lines are filled, words are spread only for what needs the room, marks take
+  low levels, and a line is no taller than what it holds.
+- Words are spread for a span's label, and for the label of an arc that ends on a span. The second
+  can fall short if that span shares its fan (see NOTES.md).
+- A label takes the nearest spot to the middle of its piece that's clear of legs, and a cut mark's
+  label is on the piece that NOTES.md gives.
+- No horizontal stroke passes through a label.
+- The spacing of the ends on a span, and that the ends on a token stay around its middle.
+- Marks with the same ends are stacked in the order given, and cut marks keep their order across a
+  break.
+- The text of each problem, and the demo. The script prints its times, but sets no limit on them.
