@@ -1,7 +1,12 @@
-import arctags { Extent, Layout, Relation, lay_out }
+import arctags { Extent, Layout, Mark, Relation, lay_out }
 import ./samples { link, tag, words }
 
 fn lefts(page: Layout) -> List<Int> { page.tokens.map(token => token.left) }
+
+fn expect_label_between_legs(arc: Mark) {
+  expect arc.pieces.size == 1
+  expect arc.pieces[0].left <= arc.label.left and arc.label.right <= arc.pieces[0].right
+}
 
 test "words aren't moved for a label that fits" {
   expect lefts(lay_out(words([20, 20, 20]), [tag(0, 1, 48), tag(2, 2, 20)], [], 500)) == [0, 28, 56]
@@ -67,9 +72,7 @@ test "a label fits between its legs when a phrase's arcs share its word's fan" {
   from_phrase = Relation { from: :span(0), to: :token(3), label: Extent { width: 0, height: 10 } }
   relations = [link(1, 0, 60), link(1, 2, 60), from_phrase, from_phrase, from_phrase]
   page = lay_out(words([40, 40, 40, 40]), [tag(0, 2, 20)], relations, 640)
-  for arc in page.arcs[..2] {
-    expect arc.pieces[0].left <= arc.label.left and arc.label.right <= arc.pieces[0].right
-  }
+  for arc in page.arcs[..2] { expect_label_between_legs(arc) }
 }
 
 test "an arc is given room before a bracket over the same words" {
@@ -100,4 +103,24 @@ test "words aren't spread for a phrase's arcs unless those pinch a label" {
   from_phrase = Relation { from: :span(0), to: :token(2), label: Extent { width: 0, height: 10 } }
   page = lay_out(words([40, 40, 40]), [tag(0, 1, 20)], [link(0, 1, 60), from_phrase], 640)
   expect lefts(page) == [0, 68, 116]
+}
+
+test "a label fits between its legs when its phrase runs on to the next line" {
+  relation = Relation { from: :token(0), to: :span(0), label: Extent { width: 100, height: 10 } }
+  page = lay_out(words([40, 60, 60, 40]), [tag(1, 3, 20)], [relation], each(180, 200))
+  expect page.brackets[0].pieces.size == 2
+  expect_label_between_legs(page.arcs[0])
+}
+
+test "a label fits between its legs when its phrase began on the line before" {
+  relation = Relation { from: :span(0), to: :span(1), label: Extent { width: 100, height: 10 } }
+  page = lay_out(words([150, 40, 60, 60, 40]), [tag(1, 3, 20), tag(4, 4, 20)], [relation], 200)
+  expect page.brackets[0].label_piece == 1
+  expect_label_between_legs(page.arcs[0])
+}
+
+test "a label fits between its legs when a word's arcs push its phrase's end in" {
+  relation = Relation { from: :span(0), to: :token(3), label: Extent { width: 120, height: 10 } }
+  relations = [relation] + List.filled(3, link(0, 1, 0))
+  expect_label_between_legs(lay_out(words([40; 4]), [tag(0, 2, 20)], relations, 640).arcs[0])
 }
