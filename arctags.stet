@@ -202,8 +202,8 @@ pub fn lay_out(
     rules.labels_are_over_pieces(result.brackets) and rules.labels_are_over_pieces(result.arcs)
   }
 
-  // The label of an uncut arc between two different tokens fits between its legs.
-  claim if succeeds { rules.labels_fit_between_legs(result.arcs, relations) }
+  // The label of an uncut arc fits between its legs, unless its anchors share a token.
+  claim if succeeds { rules.labels_fit_between_legs(result.arcs, relations, spans) }
 
   // Nothing is refused without cause, and the cause that it gives is true.
   claim succeeds == rules.can_be_laid_out(tokens, spans, relations, page_width)

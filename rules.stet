@@ -330,10 +330,28 @@ pub spec fn labels_are_over_pieces(marks: [Mark]) -> Bool {
   }
 }
 
-pub spec fn labels_fit_between_legs(arcs: [Mark], relations: [Relation]) -> Bool {
+pub spec fn labels_fit_between_legs(arcs: [Mark], relations: [Relation], spans: [Span]) -> Bool {
   arcs.size == relations.size and every at, arc in arcs {
-    if arc.pieces.size == 1 and token_range(relations[at]) is some((first, last)) and first < last {
+    if arc.pieces.size == 1 and crosses_a_gap(relations[at], spans) {
       min(arc.from.x, arc.to.x) <= arc.label.left and arc.label.right <= max(arc.from.x, arc.to.x)
+    }
+  }
+}
+
+// The relation's anchors have no token in common.
+pub spec fn crosses_a_gap(relation: Relation, spans: [Span]) -> Bool {
+  (from_first, from_last) = tokens_of(relation.from, spans) else return false
+  (to_first, to_last) = tokens_of(relation.to, spans) else return false
+  from_last < to_first or to_last < from_first
+}
+
+// The anchor's first and last tokens. This is none for a span that isn't there.
+pub spec fn tokens_of(anchor: Anchor, spans: [Span]) -> (Int, Int)? {
+  match anchor {
+    :token(at) => (at, at)
+    :span(at) => {
+      span = try spans.get(at)
+      (span.first, span.last)
     }
   }
 }

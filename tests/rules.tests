@@ -71,6 +71,10 @@ test "the rules hold where phrases are centered over words" {
   expect_rules(even_phrases(each(0..100), page_width: each(200, 330, 5000)))
 }
 
+test "the rules hold where arcs join phrases that line breaks cut" {
+  expect_rules(linked_phrases(each(0..100), page_width: each(200, 330, 640)))
+}
+
 test "on one line, a label fits between its legs and over its bracket" {
   seed = each(0..40)
   page = paragraph(seed, page_width: 100_000, span_count: 15).laid_out()
@@ -181,6 +185,26 @@ fn even_phrases(seed: Int, page_width: arctags.Length) -> Document {
   Document { tokens, spans, relations, page_width, spacing: Spacing {} }
 }
 
+// Returns 15 phrases of up to 4 tokens, each with an arc to or from the next.
+fn linked_phrases(seed: Int, page_width: arctags.Length) -> Document {
+  var rng = random.new(u64(seed))
+  var tokens = List<Extent>(), spans = List<Span>()
+  for _ in 0..15 {
+    first = tokens.size
+    for _ in 0..=rng.below(4) { tokens.push(Extent { width: 4 + rng.below(70), height: 20 }) }
+    label = Extent { width: rng.below(90), height: 14 }
+    spans.push(Span { first, last: tokens.size - 1, label })
+  }
+
+  relations = List.filled_by(14, at => {
+    (from, to) = if rng.below(2) == 0 { (at, at + 1) } else { (at + 1, at) }
+    label = Extent { width: rng.below(120), height: 14 }
+    Relation { from: :span(from), to: :span(to), label }
+  })
+
+  Document { tokens, spans, relations, page_width, spacing: Spacing {} }
+}
+
 fn Document.laid_out(self) -> Layout { lay_out(@tokens, @spans, @relations, @page_width, @spacing) }
 
 fn expect_rules(document: Document) {
@@ -198,7 +222,7 @@ fn expect_rules(document: Document) {
   for at, span in document.spans { expect_bracket_covers(page.brackets[at], span, page) }
   for at, relation in document.relations {
     expect_arc_joins(page.arcs[at], relation, page, document)
-    expect_label_between_legs(page.arcs[at], relation)
+    expect_label_between_legs(page.arcs[at], relation, document)
   }
 
   for token in 0..page.tokens.size { expect_fanned_out(token, page, document) }
@@ -401,10 +425,18 @@ fn expect_arc_joins(arc: Mark, relation: Relation, page: Layout, document: Docum
   expect from_line == to_line or arc.is_backward == (to_line < from_line)
 }
 
-// This is promised of an arc that joins two different tokens on one line.
-fn expect_label_between_legs(arc: Mark, relation: Relation) {
-  (first, last) = token_range(relation) else return
-  if first < last and arc.pieces.size == 1 { expect is_label_within_piece(arc) }
+// This is promised of an arc on one line, if its anchors share no token.
+fn expect_label_between_legs(arc: Mark, relation: Relation, document: Document) {
+  (from, to) = (document.tokens_of(relation.from), document.tokens_of(relation.to))
+  if (from.1 < to.0 or to.1 < from.0) and arc.pieces.size == 1 { expect is_label_within_piece(arc) }
+}
+
+// Returns the anchor's first and last tokens.
+fn Document.tokens_of(self, anchor: Anchor) -> (Int, Int) {
+  match anchor {
+    :token(at) => (at, at)
+    :span(at) => (@spans[at].first, @spans[at].last)
+  }
 }
 
 // Returns the line that the anchor is on.
