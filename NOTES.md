@@ -2,7 +2,6 @@
 
 ## Open questions about the spec
 - **Should a narrow word also crowd the ends on its tag?** Here it does, if an arc ends on the word and the tag is centered over it. They share one fan, which keeps its order and stays within the word's width. The other choice was to spread the tag's ends over its label, where their arcs would cross the word's.
-- **Should the label of an arc that ends on a span always fit between its legs?** Here that's only promised between two tokens. If the span is centered over a word, that word's arcs can push its end in. With four words 40 wide, a span over the first three and three arcs from word 0 to word 1, a label of 120 from the span to word 3 gets 116. It still touches no other label. Making it fit would spread such pages further.
 
 ## Rules that must always hold
 1. No label covers another label, or a word.
@@ -13,7 +12,7 @@
 6. Every arc touches the word or the tag at each of its ends: a token on the top edge of its box, corners included, and a span on its bracket or its label.
 7. A bracket covers just its own words.
 8. Legs are vertical, and `paths()` joins them to the ends of a mark's pieces.
-9. The label of an uncut arc between two different tokens fits between its legs.
+9. The label of an uncut arc fits between its legs, unless its anchors share a token.
 10. No two ends coincide on a token that's wide enough for them.
 11. No input makes `lay_out` hang, or panic unless its sizes add up to more than 2^60.
 
@@ -21,8 +20,8 @@
 - Lines are filled greedily and aligned to the left. A break may fall inside a span, and a gap that was widened for an arc stays wide even if that arc is then cut.
 - Tokens of different heights stand on the bottom of their line.
 - Extra room is shared evenly: among a span's words for its label, and among the gaps between an arc's anchors for its label.
-- If a phrase's arcs would push a word's ends in under the label of an arc to another word, then all the words on that page are spread as if each shared its fan with every phrase over it.
-- A label can overhang its stroke if there's no gap to widen (a loop, or anchors that share a token), if its arc ends on a span whose fan is shared with another anchor, or if line breaks leave no piece that's wide enough. It never overhangs the page.
+- If a line break or another anchor's arcs push an end in under an uncut arc's label, that arc gets the room that it lacks, and the lines are broken again. If some label is still pinched after 15 such rounds, every arc on the page gets room for its whole label between its anchors.
+- A label can overhang its stroke if there's no gap to widen (a loop, or anchors that share a token), or if line breaks cut its own mark and leave no piece that's wide enough. It never overhangs the page.
 - A cut mark's label is on the first piece that can hold it and is at least half as wide as the widest, or else on the widest. Arcs land on that piece of a bracket.
 - Arcs that land on the same middle fan out by `foot_gap`, or by less if there's no room. A token has room if the ends fit from corner to corner, while a bracket needs half a gap more at each end.
 - Ends that coincide share horizontal space, so their arcs take different levels.

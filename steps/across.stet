@@ -2,79 +2,118 @@
 
 part proofs/across
 
-import ../arctags { Anchor, Extent, Length, Relation, Spacing, Span }
-import ../rules { End }
+import ../arctags { Anchor, Extent, Gap, Length, Relation, Spacing, Span }
+import ../rules
 import ./feet { Feet, Ground }
 import ./marks
-import ./runs { Run }
-import ./spread
-import ./wrap { Column, Wrapped }
+import ./runs { Place, Run }
+import ./spread { Clearance }
+import ./wrap { Cell, Column, Wrapped }
 
 pub data Placed { text: Wrapped, bracket_runs: List<Run>, arc_feet: List<Feet> }
 
-// A phrase's arcs join the fan of a word that it's centered over, and can push that word's feet in
-// under their labels. That's rare, and isn't known until the lines are broken, so the words are
-// only spread for it on a page where it happens.
+// Each try is a pass over the whole page, so they're limited. A book takes about six.
+const max_tries = 16
+
+// Words are spread for arcs that land near the middles of their anchors. But a foot is further in
+// if a line break cuts its phrase, or if another anchor's arcs join its fan, and neither is known
+// until the lines are broken. So an arc that's too narrow for its label gets what it lacks, and the
+// lines are broken again, which can pinch other arcs.
 pub fn place(
   tokens: [Extent],
   spans: [Span],
   relations: [Relation],
   page_width: Length,
   spacing: Spacing,
+  tries: Size = max_tries,
 ) -> Placed {
   proved require rules.can_be_laid_out(tokens, spans, relations, page_width)
   claim result.is_placing_of(tokens, spans, relations, page_width)
   claim result.text.has_gaps_of(spacing.word_gap)
   claim feet.are_fanned_out(result.arc_feet, relations, result.ground(tokens), spacing.foot_gap)
-  claim have_room_for_labels(result.arc_feet, relations)
+  claim have_room_for_labels(result.arc_feet, relations, spans)
 
-  tight = attempt(tokens, spans, relations, page_width, spacing, may_fans_merge: false)
-  if labels_fit(relations, tight.arc_feet) { return tight }
-  attempt(tokens, spans, relations, page_width, spacing, may_fans_merge: true)
+  var columns = spread.columns(tokens, spans, relations, page_width, spacing)
+  for _ in 0..tries {
+    placed = attempt(columns, tokens, spans, relations, page_width, spacing)
+    lacking = lacking_clearances(placed, spans, relations, spacing.foot_gap)
+    if lacking.is_empty() { return placed }
+    spread.make_room(edit columns, lacking)
+  }
+
+  // This spreads the words further than they may need, but it can't pinch anything.
+  ample = ample_clearances(tokens.size, spans, relations)
+  spread.make_room(edit columns, ample)
+  placed = attempt(columns, tokens, spans, relations, page_width, spacing)
+  proof ample_is_enough(placed, columns, ample, tokens, spans, relations, page_width)
+  placed
 }
 
 fn attempt(
+  columns: [Column],
   tokens: [Extent],
   spans: [Span],
   relations: [Relation],
   page_width: Length,
   spacing: Spacing,
-  may_fans_merge: Bool,
 ) -> Placed {
   proved require rules.can_be_laid_out(tokens, spans, relations, page_width)
+  proved require spread.are_columns_for(columns, tokens, page_width, spacing.word_gap)
   claim result.is_placing_of(tokens, spans, relations, page_width)
-  claim result.text.has_gaps_of(spacing.word_gap)
+  claim result.text.has_gaps_of(spacing.word_gap) and result.text.is_made_of(columns)
   claim feet.are_fanned_out(result.arc_feet, relations, result.ground(tokens), spacing.foot_gap)
-  claim if may_fans_merge { have_room_for_labels(result.arc_feet, relations) }
 
-  columns = spread.columns(tokens, spans, relations, page_width, spacing, may_fans_merge)
   text = wrap.wrap(columns, page_width)
   bracket_runs = marks.bracket_runs(spans, text, page_width)
   ground = Ground { tokens, cells: text.cells, brackets: bracket_runs }
   arc_feet = feet.place(relations, ground, spacing.foot_gap)
-  placed = Placed { text, bracket_runs, arc_feet }
-  prove if may_fans_merge { have_room_for_labels(placed.arc_feet, relations) } by {
-    spreading_is_enough(placed, columns, tokens, spans, relations, page_width, spacing.foot_gap)
-  }
-
-  placed
+  Placed { text, bracket_runs, arc_feet }
 }
 
-// Returns whether each arc that joins two tokens on one line has room for its label between its
-// legs.
-fn labels_fit(relations: [Relation], arcs: [Feet]) -> Bool {
-  require arcs.size == relations.size
-  claim result == have_room_for_labels(arcs, relations)
-
-  for at, relation in relations {
-    :token(from) = relation.from else continue
-    :token(to) = relation.to else continue
-    (start, end) = (arcs[at].start, arcs[at].end)
-    if from == to or start.line != end.line { continue }
-    if end.x - start.x < relation.label.width { return false }
+// For each uncut arc that's narrower than its label, returns the clearance that would leave half a
+// foot_gap on each side of the label.
+fn lacking_clearances(
+  placed: Placed,
+  spans: [Span],
+  relations: [Relation],
+  foot_gap: Gap,
+) -> List<Clearance> {
+  require placed.arc_feet.size == relations.size
+  proved require spread.are_given(placed.text.cells.size, spans, relations)
+  proved require every at, relation in relations {
+    is_on_lines_of(placed.arc_feet[at].foot(true), relation.from, spans, placed.text.cells)
+      and is_on_lines_of(placed.arc_feet[at].foot(false), relation.to, spans, placed.text.cells)
   }
 
-  true
+  claim result.is_empty() == have_room_for_labels(placed.arc_feet, relations, spans)
+  claim every clearance in result { clearance.right < placed.text.cells.size }
+
+  var lacking = List<Clearance>()
+  for at, relation in relations {
+    (start, end) = (placed.arc_feet[at].start, placed.arc_feet[at].end)
+    overhang = relation.label.width - (end.x - start.x)
+    if start.line != end.line or overhang <= 0 { continue }
+    (left, right) = spread.facing_tokens(relation, spans) else continue
+    space = placed.text.cells[right].left - placed.text.cells[left].right
+    lacking.push(Clearance { left, right, width: space + overhang + foot_gap })
+  }
+
+  lacking
+}
+
+// Returns clearances that have room for each label, wherever on its anchors the arc lands.
+fn ample_clearances(token_count: Size, spans: [Span], relations: [Relation]) -> List<Clearance> {
+  proved require spread.are_given(token_count, spans, relations)
+  claim every clearance in result { clearance.right < token_count }
+  claim are_ample(result, spans, relations)
+
+  var ample = List<Clearance>()
+  for relation in relations {
+    (left, right) = spread.facing_tokens(relation, spans) else continue
+    ample.push(Clearance { left, right, width: relation.label.width })
+  }
+
+  ample
 }
 
 pub spec fn Placed.is_placing_of(
@@ -98,9 +137,9 @@ pub spec fn Placed.ground(self, tokens: [Extent]) -> Ground {
   Ground { tokens, cells: @text.cells, brackets: @bracket_runs }
 }
 
-pub spec fn have_room_for_labels(arcs: [Feet], relations: [Relation]) -> Bool {
+pub spec fn have_room_for_labels(arcs: [Feet], relations: [Relation], spans: [Span]) -> Bool {
   every at, relation in relations {
-    if rules.token_range(relation) is some((first, last)) and first < last {
+    if rules.crosses_a_gap(relation, spans) {
       arcs.get(at) is some(arc)
         and (arc.start.line != arc.end.line or arc.end.x - arc.start.x >= relation.label.width)
     }

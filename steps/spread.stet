@@ -19,54 +19,65 @@ type Need =
   | width(Phrase, Length)            // The phrase has to be this wide.
   | distance(Phrase, Phrase, Total)  // The middles of two phrases have to be this far apart.
 
-// With may_fans_merge, labels have room even if a token's fan takes in those of all the phrases
-// over it.
+// The space that there has to be between two tokens' columns, from edge to edge.
+pub data Clearance { left: Size, right: Size, width: Total } where left < right
+
 pub fn columns(
   tokens: [Extent],
   spans: [Span],
   relations: [Relation],
   page_width: Length,
   spacing: Spacing,
-  may_fans_merge: Bool,
 ) -> List<Column> {
   proved require rules.can_be_laid_out(tokens, spans, relations, page_width)
-  claim result.size == tokens.size
-  claim every at, column in result { tokens[at].width <= column.width <= page_width }
-  claim every column in result { column.gap_before >= spacing.word_gap }
-  claim if may_fans_merge {
-    leave_room_for_labels(result, tokens, spans, relations, spacing.foot_gap)
-  }
+  claim are_columns_for(result, tokens, page_width, spacing.word_gap)
 
-  var fans = fans_of(tokens, spans, relations, spacing.foot_gap)
-  if may_fans_merge {
-    merge_fans(edit fans, tokens, spans, relations, spacing.foot_gap)
-  }
-
+  fans = fans_of(tokens, spans, relations, spacing.foot_gap)
   var row = tokens.map(token => Column { width: token.width, gap_before: spacing.word_gap })
   meet(edit row, needs_of(spans, relations, fans, page_width))
   row
 }
 
+// Widens the row's gaps until it has each of the clearances.
+pub fn make_room(edit row: [Column], clearances: [Clearance]) {
+  proved require every clearance in clearances { clearance.right < row.size }
+  claim only_gaps_grew(old row, row) and every clearance in clearances { clearance.is_met(row) }
+
+  in_turn = clearances.sorted_by(clearance => clearance.right - clearance.left)
+  for done, clearance in in_turn {
+    invariant only_gaps_grew(old row, row)
+    invariant every earlier in in_turn[..done] { earlier.is_met(row) }
+
+    spec before = row
+    widen_gaps(edit row, clearance)
+    proof clearances_stay_met(before, row)
+  }
+}
+
+// Returns the last token of a relation's earlier anchor and the first of its later one, or none if
+// the anchors share a token.
+pub fn facing_tokens(relation: Relation, spans: [Span]) -> (Size, Size)? {
+  proved require is_given(relation.from, 1 << 56, spans), is_given(relation.to, 1 << 56, spans)
+  claim (result is not none) == rules.crosses_a_gap(relation, spans)
+
+  (left, right) = try phrases_apart(relation, spans)
+  (left.last, right.first)
+}
+
 // Widens the row until it meets each need. Nothing shrinks, so a need that was met stays met.
 fn meet(edit row: [Column], needs: [Need]) {
   proved require every need in needs { is_among(need, row.size) }
-  claim only_grew(old row, row) and every need in needs { is_met(need, row) }
+  claim only_grew(old row, row)
   claim every at, column in row {
     column.width == (old row)[at].width
       or any need in needs { need is :width(_, width) and column.width <= width }
   }
 
-  in_turn = needs.sorted_by(turn)
-  for done, need in in_turn {
-    invariant only_grew(old row, row) and every earlier in in_turn[..done] { is_met(earlier, row) }
-
-    spec before = row
+  for need in needs.sorted_by(turn) {
     match need {
       :width(phrase, width) => widen_columns(edit row[phrase.first..phrase.last + 1], width)
-      :distance(left, right, distance) => widen_gaps(edit row, left, right, distance)
+      :distance(left, right, distance) => move_apart(edit row, left, right, distance)
     }
-
-    proof needs_stay_met(before, row)
   }
 }
 
@@ -88,12 +99,6 @@ fn needs_of(
     if need is :width(_, width) { width <= page_width }
   }
 
-  claim every relation in relations {
-    if rules.token_range(relation) is some((first, last)) and first < last {
-      any need in result { is_for_label(need, first, last, relation.label.width, fans) }
-    }
-  }
-
   var needs = List<Need>()
   for span in spans {
     needs.push(:width(Phrase { first: span.first, last: span.last }, span.label.width))
@@ -106,12 +111,8 @@ fn needs_of(
   }
 
   for relation in relations {
-    from = phrase_of(relation.from, spans)
-    to = phrase_of(relation.to, spans)
-    (left, right) = if from.first <= to.first { (from, to) } else { (to, from) }
-
     // Anchors that share a token have no gap between them to widen, so their label may overhang.
-    if left.last >= right.first { continue }
+    (left, right) = phrases_apart(relation, spans) else continue
 
     // This leaves half a foot_gap on each side of the label, even if the arc is outermost in both
     // of its fans.
@@ -162,75 +163,14 @@ fn add_end(
   }
 }
 
-// Widens each token's fan to take all the ends on or over it, as far as the token allows.
-fn merge_fans(
-  edit fans: Map<Phrase, Fan>,
-  tokens: [Extent],
-  spans: [Span],
-  relations: [Relation],
-  foot_gap: Gap,
-) {
-  proved require are_given(tokens.size, spans, relations),
-    are_among(fans, tokens.size),
-    have_fans(relations, fans, spans)
-  claim are_among(fans, tokens.size) and have_fans(relations, fans, spans)
-  claim every at in 0..tokens.size {
-    word = Phrase { first: at, last: at }
-    if (old fans).get(word) is some(before) and before.is_on_token {
-      fans.get(word) is some(fan)
-        and fan.width == widest_fan(at, tokens, spans, relations, foot_gap)
-    }
-  }
+// Returns a relation's anchors in reading order, or none if they share a token.
+fn phrases_apart(relation: Relation, spans: [Span]) -> (Phrase, Phrase)? {
+  proved require is_given(relation.from, 1 << 56, spans), is_given(relation.to, 1 << 56, spans)
 
-  counts = count_ends(tokens.size, spans, relations)
-  for at, token in tokens {
-    edit fan = fans.get(Phrase { first: at, last: at }) else continue
-    if fan.is_on_token {
-      fan.width = Int(min(i128(counts[at]) * foot_gap, token.width + foot_gap))
-    }
-  }
-}
-
-// Returns how many ends of arcs are on each token, or on a span over it.
-fn count_ends(token_count: Size, spans: [Span], relations: [Relation]) -> List<Int> {
-  proved require are_given(token_count, spans, relations)
-  claim result.size == token_count
-  claim every at, count in result { count == ends_over(at, spans, relations) }
-
-  // Each end is counted in at its phrase's first token and out after its last.
-  var changes = List.filled(token_count + 1, 0)
-  for done, relation in relations {
-    invariant every change in changes { -2 * done <= change <= 2 * done }
-    invariant every at in 0..token_count {
-      changes[..at + 1].sum() == ends_over(at, spans, relations[..done])
-    }
-
-    count_in(edit changes, phrase_of(relation.from, spans))
-    count_in(edit changes, phrase_of(relation.to, spans))
-  }
-
-  var counts = List<Int>(), count = 0
-  for at in 0..token_count {
-    invariant count == changes[..at].sum()
-
-    count += changes[at]
-    counts.push(count)
-  }
-
-  counts
-}
-
-fn count_in(edit changes: [Int], phrase: Phrase) {
-  require phrase.last + 1 < changes.size
-  require changes[phrase.first] < Int.max_value(), changes[phrase.last + 1] > Int.min_value()
-  claim every at, change in changes { (change - (old changes)[at]).abs() <= 1 }
-  claim every at in 0..changes.size {
-    changes[..at + 1].sum()
-      == (old changes)[..at + 1].sum() + Int(phrase.first <= at <= phrase.last)
-  }
-
-  changes[phrase.first] += 1
-  changes[phrase.last + 1] -= 1
+  from = phrase_of(relation.from, spans)
+  to = phrase_of(relation.to, spans)
+  (left, right) = if from.first <= to.first { (from, to) } else { (to, from) }
+  if left.last < right.first { (left, right) } else { none }
 }
 
 fn phrase_of(anchor: Anchor, spans: [Span]) -> Phrase {
@@ -251,28 +191,37 @@ fn turn(need: Need) -> (Int, Int) {
   }
 }
 
-// Widens the gaps between two phrases evenly, until their middles are `needed` apart.
-fn widen_gaps(edit row: [Column], left: Phrase, right: Phrase, needed: Total) {
+// Widens the gaps between two phrases, until their middles are `needed` apart.
+fn move_apart(edit row: [Column], left: Phrase, right: Phrase, needed: Total) {
   require left.last < right.first, right.last < row.size
-  claim every at, column in old row { row[at].width == column.width }
-  claim every at, column in old row { row[at].gap_before >= column.gap_before }
-  claim is_met(:distance(left, right, needed), row)
+  claim only_gaps_grew(old row, row)
 
   left_half = width_up_to(row[left.first..left.last + 1], 2 * needed).ceil_div(2)
   right_half = width_up_to(row[right.first..right.last + 1], 2 * needed) / 2
-  ends = row[left.last].width + row[right.first].width
-  between = width_up_to(row[left.last..right.first + 1], ends + needed) - ends
-  missing = needed - (left_half + between + right_half)
+  width = needed - left_half - right_half
+  if width > 0 {
+    widen_gaps(edit row, Clearance { left: left.last, right: right.first, width })
+  }
+}
+
+// Widens the gaps between two tokens evenly, until they have the clearance.
+fn widen_gaps(edit row: [Column], clearance: Clearance) {
+  require clearance.right < row.size
+  claim only_gaps_grew(old row, row) and clearance.is_met(row)
+
+  Clearance { left, right, width } = clearance
+  ends = row[left].width + row[right].width
+  missing = ends + width - width_up_to(row[left..right + 1], ends + width)
   if missing <= 0 { return }
 
-  gap_count = right.first - left.last
+  gap_count = right - left
   for at in 0..gap_count {
-    invariant wrap.distance(left.last, right.first, row)
-      == wrap.distance(left.last, right.first, old row)
+    invariant wrap.space_between(left, right, row)
+      == wrap.space_between(left, right, old row)
         + at * (missing / gap_count)
         + min(at, missing % gap_count)
 
-    row[left.last + 1 + at].gap_before += share(missing, gap_count, at)
+    row[left + 1 + at].gap_before += share(missing, gap_count, at)
   }
 }
 
@@ -317,43 +266,23 @@ fn share(total: Total, count: Size, at: Size) -> Total {
 
 // The rest of this file defines the terms that the claims use.
 
-// Between any two tokens that an arc joins, there's room for its label and half of each fan.
-pub spec fn leave_room_for_labels(
+pub spec fn are_columns_for(
   row: [Column],
   tokens: [Extent],
-  spans: [Span],
-  relations: [Relation],
-  foot_gap: Int,
+  page_width: Int,
+  word_gap: Int,
 ) -> Bool {
-  every relation in relations {
-    if rules.token_range(relation) is some((first, last)) and first < last {
-      2 * (wrap.distance(first, last, row) - relation.label.width)
-        >= widest_fan(first, tokens, spans, relations, foot_gap)
-          + widest_fan(last, tokens, spans, relations, foot_gap)
-    }
+  row.size == tokens.size and every at, column in row {
+    tokens[at].width <= column.width <= page_width and column.gap_before >= word_gap
   }
 }
 
-// The most room that a token's fan can take, wherever the lines break.
-pub spec fn widest_fan(
-  token: Int,
-  tokens: [Extent],
-  spans: [Span],
-  relations: [Relation],
-  foot_gap: Int,
-) -> Int {
-  size = tokens.get(token) else return 0
-  min(ends_over(token, spans, relations) * foot_gap, size.width + foot_gap)
+pub spec fn Clearance.is_met(self, row: [Column]) -> Bool {
+  wrap.space_between(@left, @right, row) >= @width
 }
 
-pub spec fn ends_over(token: Int, spans: [Span], relations: [Relation]) -> Int {
-  relations.count(relation => includes(relation.from, token, spans))
-    + relations.count(relation => includes(relation.to, token, spans))
-}
-
-pub spec fn includes(anchor: Anchor, token: Int, spans: [Span]) -> Bool {
-  match anchor {
-    :token(at) => at == token
-    :span(at) => spans.get(at) is some(span) and span.first <= token <= span.last
+pub spec fn only_gaps_grew(before: [Column], after: [Column]) -> Bool {
+  before.size == after.size and every at, column in before {
+    column.width == after[at].width and column.gap_before <= after[at].gap_before
   }
 }

@@ -77,13 +77,10 @@ pub spec fn length_of(columns: [Column]) -> Int {
   columns.sum(column => column.gap_before + column.width)
 }
 
-// How far it would be on that line from the middle of one column to the middle of a later one.
-pub spec fn distance(left: Int, right: Int, columns: [Column]) -> Int {
+// How far it would be on that line from the end of one column to the start of a later one.
+pub spec fn space_between(left: Int, right: Int, columns: [Column]) -> Int {
   if not (0 <= left < right < columns.size) { return 0 }
-  start_of(right, columns)
-    + columns[right].width / 2
-    - start_of(left, columns)
-    - columns[left].width / 2
+  start_of(right, columns) - start_of(left, columns) - columns[left].width
 }
 
 // Each line is a part of the endless one, moved over to the page's left edge.

@@ -24,7 +24,9 @@ fn top_level(page: Layout) -> Int {
 }
 
 fn labels_fit(arcs: [Mark]) -> Bool {
-  arcs.all(arc => arc.pieces.size > 1 or (arc.to.x - arc.from.x).abs() >= label.width)
+  arcs.all(arc => {
+    arc.pieces.size > 1 or (arc.to.x - arc.from.x).abs() >= arc.label.right - arc.label.left
+  })
 }
 
 fn ensure(holds: Bool, what: Str) {
@@ -50,6 +52,15 @@ fn main() {
     labels_fit(timed("phrases", even, phrases, chain + loops, 900).arcs[..chain.size]),
     "labels to fit",
   )
+
+  // Line breaks cut many of these phrases, and making room for their arcs moves the later breaks.
+  wide = Extent { width: 120, height: 14 }
+  pairs = List.filled_by(count / 2, at => Span { first: 2 * at, last: 2 * at + 1, label })
+  between = List.filled_by(pairs.size - 1, at => {
+    Relation { from: :span(at), to: :span(at + 1), label: wide }
+  })
+
+  ensure(labels_fit(timed("cut phrases", book, pairs, between, 900).arcs), "labels to fit")
 
   chapter = words(20_000)
   nested = List.filled_by(10_000, at => link(at, 19_999 - at))

@@ -124,3 +124,11 @@ test "a label fits between its legs when a word's arcs push its phrase's end in"
   relations = [relation] + List.filled(3, link(0, 1, 0))
   expect_label_between_legs(lay_out(words([40; 4]), [tag(0, 2, 20)], relations, 640).arcs[0])
 }
+
+test "a pinched label gets what it lacks, and no other gap is widened" {
+  relation = Relation { from: :span(0), to: :token(3), label: Extent { width: 120, height: 10 } }
+  relations = [relation, link(4, 5, 60)] + List.filled(3, link(0, 1, 0))
+  page = lay_out(words([40; 6]), [tag(0, 2, 20)], relations, 640)
+  expect page.arcs[0].to.x - page.arcs[0].from.x == 128
+  expect lefts(page) == [0, 48, 96, 188, 236, 304]
+}

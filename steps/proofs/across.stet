@@ -1,79 +1,44 @@
-// Shows that a page never has to be placed a third time.
+// The terms and lemmas that only the proofs in across.stet use.
 
 part of across
 
-proof fn spreading_is_enough(
-  placed: Placed,
-  columns: [Column],
-  tokens: [Extent],
-  spans: [Span],
-  relations: [Relation],
-  page_width: Int,
-  foot_gap: Int,
-) {
-  require placed.is_placing_of(tokens, spans, relations, page_width), foot_gap > 0
-  require placed.text.is_made_of(columns)
-  require spread.leave_room_for_labels(columns, tokens, spans, relations, foot_gap)
-  require feet.are_near_middles(placed.arc_feet, relations, placed.ground(tokens), foot_gap)
-  claim have_room_for_labels(placed.arc_feet, relations)
+spec fn is_on_lines_of(foot: Place, anchor: Anchor, spans: [Span], cells: [Cell]) -> Bool {
+  rules.tokens_of(anchor, spans) is some((first, last))
+    and cells.get(first) is some(first_cell)
+    and cells.get(last) is some(last_cell)
+    and first_cell.line <= foot.line <= last_cell.line
+}
 
-  ground = placed.ground(tokens)
-  prove every arc, relation in relations {
-    if relation.from is :token(from) and relation.to is :token(to) {
-      pair = placed.arc_feet[arc]
-      2 * (pair.foot(true).x - ground.middle_of_token(from).1).abs()
-          <= spread.widest_fan(from, tokens, spans, relations, foot_gap)
-        and 2 * (pair.foot(false).x - ground.middle_of_token(to).1).abs()
-          <= spread.widest_fan(to, tokens, spans, relations, foot_gap)
-    }
-  } by {
-    if relation.from is :token(from) and relation.to is :token(to) {
-      end_keeps_to_fan(
-        End { arc, is_from: true },
-        from,
-        placed,
-        tokens,
-        spans,
-        relations,
-        page_width,
-        foot_gap,
-      )
-      end_keeps_to_fan(
-        End { arc, is_from: false },
-        to,
-        placed,
-        tokens,
-        spans,
-        relations,
-        page_width,
-        foot_gap,
-      )
+spec fn are_ample(clearances: [Clearance], spans: [Span], relations: [Relation]) -> Bool {
+  every relation in relations {
+    if rules.crosses_a_gap(relation, spans) {
+      any clearance in clearances { is_ample(clearance, relation, spans) }
     }
   }
 }
 
-// A fan only has ends that are on or over its token, so it keeps to the room that was left for it.
-proof fn end_keeps_to_fan(
-  end: End,
-  token: Int,
+// The clearance is from one of the relation's anchors to the other, and can hold all of its label.
+spec fn is_ample(clearance: Clearance, relation: Relation, spans: [Span]) -> Bool {
+  (from_first, from_last) = rules.tokens_of(relation.from, spans) else return false
+  (to_first, to_last) = rules.tokens_of(relation.to, spans) else return false
+  clearance.left == min(from_last, to_last)
+    and clearance.right == max(from_first, to_first)
+    and clearance.width >= relation.label.width
+}
+
+// A foot is over its own anchor, so an arc's feet are at least as far apart as its anchors are.
+proof fn ample_is_enough(
   placed: Placed,
+  columns: [Column],
+  clearances: [Clearance],
   tokens: [Extent],
   spans: [Span],
   relations: [Relation],
   page_width: Int,
-  foot_gap: Int,
 ) {
-  spec ground = placed.ground(tokens)
-  spec middle = ground.middle_of_token(token)
-
-  require placed.is_placing_of(tokens, spans, relations, page_width), foot_gap > 0
-  require feet.are_near_middles(placed.arc_feet, relations, placed.ground(tokens), foot_gap)
-  require end.token(relations) == token
-
-  claim 2 * (placed.arc_feet[end.arc].foot(end.is_from).x - middle.1).abs()
-    <= spread.widest_fan(token, tokens, spans, relations, foot_gap)
-
-  prove every anchor: Anchor {
-    if ground.middle_of(anchor) == middle { spread.includes(anchor, token, spans) }
-  }
+  require rules.can_be_laid_out(tokens, spans, relations, page_width)
+  require placed.is_placing_of(tokens, spans, relations, page_width)
+  require placed.text.is_made_of(columns), are_ample(clearances, spans, relations)
+  require every clearance in clearances { clearance.is_met(columns) }
+  claim have_room_for_labels(placed.arc_feet, relations, spans)
 }

@@ -2,14 +2,14 @@
 
 part of spread
 
-spec fn are_given(token_count: Int, spans: [Span], relations: [Relation]) -> Bool {
+pub spec fn are_given(token_count: Int, spans: [Span], relations: [Relation]) -> Bool {
   (every span in spans { 0 <= span.first <= span.last < token_count })
     and every relation in relations {
       is_given(relation.from, token_count, spans) and is_given(relation.to, token_count, spans)
     }
 }
 
-spec fn is_given(anchor: Anchor, token_count: Int, spans: [Span]) -> Bool {
+pub spec fn is_given(anchor: Anchor, token_count: Int, spans: [Span]) -> Bool {
   match anchor {
     :token(at) => 0 <= at < token_count
     :span(at) => spans.get(at) is some(span) and 0 <= span.first <= span.last < token_count
@@ -44,47 +44,21 @@ spec fn fan_on(first: Int, last: Int, fans: Map<Phrase, Fan>) -> Fan? {
   if 0 <= first <= last <= 1 << 56 { fans.get(Phrase { first, last }) } else { none }
 }
 
-spec fn is_for_label(
-  need: Need,
-  first: Int,
-  last: Int,
-  label_width: Int,
-  fans: Map<Phrase, Fan>,
-) -> Bool {
-  need is :distance(left, right, distance)
-    and left.first == first
-    and left.last == first
-    and right.first == last
-    and right.last == last
-    and fans.get(left) is some(left_fan)
-    and fans.get(right) is some(right_fan)
-    and 2 * (distance - label_width) >= left_fan.width + right_fan.width
-}
-
-// This only looks at distances between single tokens.
-spec fn is_met(need: Need, row: [Column]) -> Bool {
-  if need is :distance(left, right, distance)
-      and left.first == left.last
-      and right.first == right.last {
-    wrap.distance(left.first, right.first, row) >= distance
-  }
-}
-
 spec fn only_grew(before: [Column], after: [Column]) -> Bool {
   before.size == after.size and every at, column in before {
     column.width <= after[at].width and column.gap_before <= after[at].gap_before
   }
 }
 
-proof fn needs_stay_met(before: [Column], after: [Column]) {
-  require only_grew(before, after)
-  claim every need: Need {
-    if is_met(need, before) { is_met(need, after) }
+proof fn clearances_stay_met(before: [Column], after: [Column]) {
+  require only_gaps_grew(before, after)
+  claim every clearance: Clearance {
+    if clearance.is_met(before) { clearance.is_met(after) }
   }
 
   prove every left in 0..before.size {
     every right in left + 1..before.size {
-      wrap.distance(left, right, before) <= wrap.distance(left, right, after)
+      wrap.space_between(left, right, before) <= wrap.space_between(left, right, after)
     }
   }
 }

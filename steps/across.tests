@@ -1,0 +1,20 @@
+// Places an arc with a label of 100, from a word to a phrase that runs on to the next line. Making
+// room pushes another of the phrase's words off the line, which pinches the arc again. Returns the
+// distance between its legs.
+fn width_after(tries: Size) -> Int {
+  widths: List<Length> = [20, 60, 80, 30]
+  tokens = widths.map(width => Extent { width, height: 20 })
+  phrase = Span { first: 1, last: 3, label: Extent { width: 20, height: 10 } }
+  relation = Relation { from: :token(0), to: :span(0), label: Extent { width: 100, height: 10 } }
+  arc = place(tokens, [phrase], [relation], 180, Spacing {}, tries).arc_feet[0]
+  expect arc.start.line == arc.end.line
+  arc.end.x - arc.start.x
+}
+
+test "an arc that's pinched twice still gets just the room that it needs" {
+  expect width_after(each(3, max_tries)) == 108
+}
+
+test "when the tries run out, the whole label fits between the anchors" {
+  expect width_after(each(0..3)) == 10 + 100 + 30
+}
