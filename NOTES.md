@@ -12,7 +12,7 @@
 6. Every arc touches the word or the tag at each of its ends: a token on the top edge of its box, corners included, and a span on its bracket or its label.
 7. A bracket covers just its own words.
 8. Legs are vertical, and `paths()` joins them to the ends of a mark's pieces.
-9. The label of an uncut arc fits between its legs, unless its anchors share a token.
+9. The label of an uncut bracket fits between its ends. That of an uncut arc fits between its legs, unless its anchors share a token.
 10. No two ends coincide on a token that's wide enough for them.
 11. No input makes `lay_out` hang, or panic unless its sizes add up to more than 2^60.
 

@@ -96,6 +96,7 @@ their proofs take the standard library's word for what it does, such as sorting.
 - No label touches another label, or a token.
 - Each bracket and arc has one label, of the size that you gave, standing on one of its pieces. It's
   within that piece's ends, unless it's wider than all of the pieces, and then it covers that one.
+- The label of an uncut bracket fits between its ends.
 - The label of an uncut arc fits between its legs, whether it joins tokens or spans, unless those
   have a token in common.
 
@@ -133,7 +134,6 @@ Examples, generated pages and a script of large inputs test the rest:
 
 - No room is wasted: lines are filled, words are spread only for what needs the room, marks take
   low levels, and a line is no taller than what it holds.
-- Words are spread for a span's label.
 - A label takes the nearest spot to the middle of its piece that's clear of legs, and a cut mark's
   label is on the piece that NOTES.md gives.
 - No horizontal stroke passes through a label.

@@ -202,6 +202,9 @@ pub fn lay_out(
     rules.labels_are_over_pieces(result.brackets) and rules.labels_are_over_pieces(result.arcs)
   }
 
+  // The label of an uncut bracket fits between its ends.
+  claim if succeeds { rules.labels_fit_on_brackets(result.brackets) }
+
   // The label of an uncut arc fits between its legs, unless its anchors share a token.
   claim if succeeds { rules.labels_fit_between_legs(result.arcs, relations, spans) }
 

@@ -330,6 +330,14 @@ pub spec fn labels_are_over_pieces(marks: [Mark]) -> Bool {
   }
 }
 
+pub spec fn labels_fit_on_brackets(brackets: [Mark]) -> Bool {
+  every bracket in brackets {
+    if bracket.pieces.size == 1 {
+      bracket.from.x <= bracket.label.left and bracket.label.right <= bracket.to.x
+    }
+  }
+}
+
 pub spec fn labels_fit_between_legs(arcs: [Mark], relations: [Relation], spans: [Span]) -> Bool {
   arcs.size == relations.size and every at, arc in arcs {
     if arc.pieces.size == 1 and crosses_a_gap(relations[at], spans) {

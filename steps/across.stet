@@ -32,9 +32,14 @@ pub fn place(
   claim result.text.has_gaps_of(spacing.word_gap)
   claim feet.are_fanned_out(result.arc_feet, relations, result.ground(tokens), spacing.foot_gap)
   claim have_room_for_labels(result.arc_feet, relations, spans)
+  claim every run in result.bracket_runs {
+    if run.stretches.size == 1 { run.stretches[0].width() >= run.label.width }
+  }
 
   var columns = spread.columns(tokens, spans, relations, page_width, spacing)
   for _ in 0..tries {
+    invariant spread.have_room_for_tags(columns, spans)
+
     placed = attempt(columns, tokens, spans, relations, page_width, spacing)
     lacking = lacking_clearances(placed, spans, relations, spacing.foot_gap)
     if lacking.is_empty() { return placed }

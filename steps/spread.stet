@@ -31,6 +31,7 @@ pub fn columns(
 ) -> List<Column> {
   proved require rules.can_be_laid_out(tokens, spans, relations, page_width)
   claim are_columns_for(result, tokens, page_width, spacing.word_gap)
+  claim have_room_for_tags(result, spans)
 
   fans = fans_of(tokens, spans, relations, spacing.foot_gap)
   var row = tokens.map(token => Column { width: token.width, gap_before: spacing.word_gap })
@@ -42,6 +43,7 @@ pub fn columns(
 pub fn make_room(edit row: [Column], clearances: [Clearance]) {
   proved require every clearance in clearances { clearance.right < row.size }
   claim only_gaps_grew(old row, row) and every clearance in clearances { clearance.is_met(row) }
+  claim no_phrase_shrank(old row, row) by { phrases_grow(old row, row) }
 
   in_turn = clearances.sorted_by(clearance => clearance.right - clearance.left)
   for done, clearance in in_turn {
@@ -67,17 +69,23 @@ pub fn facing_tokens(relation: Relation, spans: [Span]) -> (Size, Size)? {
 // Widens the row until it meets each need. Nothing shrinks, so a need that was met stays met.
 fn meet(edit row: [Column], needs: [Need]) {
   proved require every need in needs { is_among(need, row.size) }
-  claim only_grew(old row, row)
+  claim only_grew(old row, row) and every need in needs { is_met(need, row) }
   claim every at, column in row {
     column.width == (old row)[at].width
       or any need in needs { need is :width(_, width) and column.width <= width }
   }
 
-  for need in needs.sorted_by(turn) {
+  in_turn = needs.sorted_by(turn)
+  for done, need in in_turn {
+    invariant only_grew(old row, row) and every earlier in in_turn[..done] { is_met(earlier, row) }
+
+    spec before = row
     match need {
-      :width(phrase, width) => widen_columns(edit row[phrase.first..phrase.last + 1], width)
+      :width(phrase, width) => widen_columns(edit row, phrase, width)
       :distance(left, right, distance) => move_apart(edit row, left, right, distance)
     }
+
+    proof phrases_grow(before, row)
   }
 }
 
@@ -98,6 +106,8 @@ fn needs_of(
   claim every need in result {
     if need is :width(_, width) { width <= page_width }
   }
+
+  claim spans.size <= result.size and every at, span in spans { is_for_tag(result[at], span) }
 
   var needs = List<Need>()
   for span in spans {
@@ -225,15 +235,24 @@ fn widen_gaps(edit row: [Column], clearance: Clearance) {
   }
 }
 
-// Widens the columns evenly, until they and the gaps between them add up to `needed`.
-fn widen_columns(edit row: [Column], needed: Length) {
-  require row.size > 0
+// Widens a phrase's columns evenly, until they and the gaps between them add up to `needed`.
+fn widen_columns(edit row: [Column], phrase: Phrase, needed: Length) {
+  require phrase.last < row.size
   claim every at, column in old row { column.width <= row[at].width <= max(column.width, needed) }
   claim every at, column in old row { row[at].gap_before == column.gap_before }
+  claim wrap.width_across(phrase.first, phrase.last, row) >= needed
 
-  missing = needed - width_up_to(row, needed)
+  Phrase { first, last } = phrase
+  missing = needed - width_up_to(row[first..last + 1], needed)
   if missing <= 0 { return }
-  for at in 0..row.size { row[at].width += share(missing, row.size, at) }
+
+  count = last - first + 1
+  for at in 0..count {
+    invariant wrap.width_across(first, last, row)
+      == wrap.width_across(first, last, old row) + at * (missing / count) + min(at, missing % count)
+
+    row[first + at].width += share(missing, count, at)
+  }
 }
 
 // Returns the width of the columns and the gaps between them. It stops counting at `enough`, so
@@ -274,6 +293,20 @@ pub spec fn are_columns_for(
 ) -> Bool {
   row.size == tokens.size and every at, column in row {
     tokens[at].width <= column.width <= page_width and column.gap_before >= word_gap
+  }
+}
+
+pub spec fn have_room_for_tags(row: [Column], spans: [Span]) -> Bool {
+  every span in spans {
+    wrap.width_across(span.first, span.last, row) >= span.label.width
+  }
+}
+
+pub spec fn no_phrase_shrank(before: [Column], after: [Column]) -> Bool {
+  every first in 0..before.size {
+    every last in first..before.size {
+      wrap.width_across(first, last, before) <= wrap.width_across(first, last, after)
+    }
   }
 }
 

@@ -83,6 +83,12 @@ pub spec fn space_between(left: Int, right: Int, columns: [Column]) -> Int {
   start_of(right, columns) - start_of(left, columns) - columns[left].width
 }
 
+// How wide the columns from first to last would be on that line, with the gaps between them.
+pub spec fn width_across(first: Int, last: Int, columns: [Column]) -> Int {
+  if not (0 <= first <= last < columns.size) { return 0 }
+  start_of(last, columns) + columns[last].width - start_of(first, columns)
+}
+
 // Each line is a part of the endless one, moved over to the page's left edge.
 pub spec fn Wrapped.is_made_of(self, columns: [Column]) -> Bool {
   @cells.size == columns.size and every at, cell in @cells {

@@ -414,6 +414,7 @@ fn expect_bracket_covers(bracket: Mark, span: Span, page: Layout) {
   }
 
   expect bracket.pieces.size == line_of(span.last, page) - line_of(span.first, page) + 1
+  expect bracket.pieces.size > 1 or is_label_within_piece(bracket)
 }
 
 fn expect_arc_joins(arc: Mark, relation: Relation, page: Layout, document: Document) {

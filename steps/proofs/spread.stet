@@ -44,10 +44,27 @@ spec fn fan_on(first: Int, last: Int, fans: Map<Phrase, Fan>) -> Fan? {
   if 0 <= first <= last <= 1 << 56 { fans.get(Phrase { first, last }) } else { none }
 }
 
+spec fn is_for_tag(need: Need, span: Span) -> Bool {
+  need is :width(phrase, width)
+    and phrase.first == span.first
+    and phrase.last == span.last
+    and width == span.label.width
+}
+
+// This only looks at widths, since a distance is just an estimate of what an arc needs.
+spec fn is_met(need: Need, row: [Column]) -> Bool {
+  if need is :width(phrase, width) { wrap.width_across(phrase.first, phrase.last, row) >= width }
+}
+
 spec fn only_grew(before: [Column], after: [Column]) -> Bool {
   before.size == after.size and every at, column in before {
     column.width <= after[at].width and column.gap_before <= after[at].gap_before
   }
+}
+
+proof fn phrases_grow(before: [Column], after: [Column]) {
+  require only_grew(before, after)
+  claim no_phrase_shrank(before, after)
 }
 
 proof fn clearances_stay_met(before: [Column], after: [Column]) {
