@@ -105,6 +105,8 @@ their proofs take the standard library's word for what it does, such as sorting.
   share. So is a bracket within a longer bracket.
 - That also holds by token numbers, for spans and for arcs between tokens. A loop on the word where
   another arc ends doesn't count as within it.
+- It holds by anchors too, whether they're tokens or spans. An arc whose anchors share no token is
+  within a longer one that has, on each side, the same anchor or one that's wholly further out.
 - Two arcs, or two brackets, that have any x in common on a line are on different levels there.
 
 **Brackets and arcs**

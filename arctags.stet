@@ -122,6 +122,10 @@ pub fn lay_out(
 
   claim if succeeds { rules.nested_relations_are_below(result.arcs, relations) }
   claim if succeeds {
+    rules.enclosed_relations_are_below(result.arcs, relations, spans)
+  }
+
+  claim if succeeds {
     rules.overlaps_are_stacked(result.brackets) and rules.overlaps_are_stacked(result.arcs)
   }
 
@@ -268,6 +272,7 @@ pub fn lay_out(
   layout = Layout { tokens: boxes, brackets, arcs, lines: page.lines, height }
   spec ground = Ground { tokens, cells: text.cells, brackets: bracket_runs }
   proof ends.keep_the_rules(layout, ground, arc_feet, relations, spacing.foot_gap)
+  proof ends.enclosed_are_below(layout, ground, arc_feet, relations, spans)
   layout
 }
 

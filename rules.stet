@@ -115,6 +115,34 @@ pub spec fn token_range(relation: Relation) -> (Int, Int)? {
   (min(from, to), max(from, to))
 }
 
+pub spec fn enclosed_relations_are_below(
+  arcs: [Mark],
+  relations: [Relation],
+  spans: [Span],
+) -> Bool {
+  arcs.size == relations.size and every i, inner in relations {
+    every j, outer in relations {
+      if is_enclosed(inner, outer, spans) { is_below(arcs[i], arcs[j]) }
+    }
+  }
+}
+
+// The inner relation's anchors share no token. On each side, the outer one has the same anchor or
+// one that's wholly further out, and they don't have both anchors in common.
+pub spec fn is_enclosed(inner: Relation, outer: Relation, spans: [Span]) -> Bool {
+  (left, right) = anchors_in_order(inner, spans)
+  (outer_left, outer_right) = anchors_in_order(outer, spans)
+  is_before(left, right, spans)
+    and (outer_left == left or is_before(outer_left, left, spans))
+    and (outer_right == right or is_before(right, outer_right, spans))
+    and (outer_left != left or outer_right != right)
+}
+
+pub spec fn anchors_in_order(relation: Relation, spans: [Span]) -> (Anchor, Anchor) {
+  (from, to) = (relation.from, relation.to)
+  if is_before(from, to, spans) { (from, to) } else { (to, from) }
+}
+
 // In reading order, the inner mark starts no sooner than the outer one and ends no later.
 pub spec fn is_within(inner: Mark, outer: Mark) -> Bool {
   inner.pieces.first() is some(start)
@@ -202,6 +230,11 @@ pub spec fn is_tick(end: Point, piece: Piece, lines: [Line], tokens: [Rect], len
 pub spec data End { arc: Int, is_from: Bool }
 
 pub spec fn End.other(self) -> End { End { arc: @arc, is_from: not @is_from } }
+
+pub spec fn End.anchor(self, relations: [Relation]) -> Anchor? {
+  relation = try relations.get(@arc)
+  if @is_from { relation.from } else { relation.to }
+}
 
 // This is none for an end on a span, or of an arc that isn't there.
 pub spec fn End.token(self, relations: [Relation]) -> Int? {
@@ -348,9 +381,14 @@ pub spec fn labels_fit_between_legs(arcs: [Mark], relations: [Relation], spans: 
 
 // The relation's anchors have no token in common.
 pub spec fn crosses_a_gap(relation: Relation, spans: [Span]) -> Bool {
-  (from_first, from_last) = tokens_of(relation.from, spans) else return false
-  (to_first, to_last) = tokens_of(relation.to, spans) else return false
-  from_last < to_first or to_last < from_first
+  is_before(relation.from, relation.to, spans) or is_before(relation.to, relation.from, spans)
+}
+
+// All of one anchor's tokens come before all of the other's.
+pub spec fn is_before(earlier: Anchor, later: Anchor, spans: [Span]) -> Bool {
+  tokens_of(earlier, spans) is some((_, last))
+    and tokens_of(later, spans) is some((first, _))
+    and last < first
 }
 
 // The anchor's first and last tokens. This is none for a span that isn't there.

@@ -31,6 +31,7 @@ pub fn place(
   claim result.is_placing_of(tokens, spans, relations, page_width)
   claim result.text.has_gaps_of(spacing.word_gap)
   claim feet.are_fanned_out(result.arc_feet, relations, result.ground(tokens), spacing.foot_gap)
+  claim feet.are_in_rank_order(result.arc_feet, relations, result.ground(tokens))
   claim have_room_for_labels(result.arc_feet, relations, spans)
   claim every run in result.bracket_runs {
     if run.stretches.size == 1 { run.stretches[0].width() >= run.label.width }
@@ -67,6 +68,7 @@ fn attempt(
   claim result.is_placing_of(tokens, spans, relations, page_width)
   claim result.text.has_gaps_of(spacing.word_gap) and result.text.is_made_of(columns)
   claim feet.are_fanned_out(result.arc_feet, relations, result.ground(tokens), spacing.foot_gap)
+  claim feet.are_in_rank_order(result.arc_feet, relations, result.ground(tokens))
 
   text = wrap.wrap(columns, page_width)
   bracket_runs = marks.bracket_runs(spans, text, page_width)

@@ -61,6 +61,7 @@ pub fn place(relations: [Relation], ground: Ground, foot_gap: Gap) -> List<Feet>
   claim every pair in result { pair.start <= pair.end }
   claim are_near_middles(result, relations, ground, foot_gap)
   claim are_fanned_out(result, relations, ground, foot_gap)
+  claim are_in_rank_order(result, relations, ground)
 
   aimed = aim(relations, ground)
   spec feet = aimed.feet
@@ -184,10 +185,7 @@ fn add_fan(edit xs: List<Length>, feet: [Foot], foot_gap: Gap) {
     }
 
     prove every done in start..xs.size {
-      if landing.is_token {
-        landing.exact_spot(at, count, foot_gap) - xs[done]
-          >= rules.least_step(landing.room.width(), count, foot_gap)
-      }
+      landing.exact_spot(at, count, foot_gap) - xs[done] >= landing.least_step(count, foot_gap)
     } by {
       spots_are_spaced(landing, done - start, at, count, foot_gap)
     }
@@ -341,6 +339,19 @@ pub spec fn are_fanned_out(
         ground.tokens.get(at) is some(token)
           and arcs[b.arc].foot(b.is_from).x - arcs[a.arc].foot(a.is_from).x
             >= rules.least_step(token.width, count, foot_gap)
+      }
+    }
+  }
+}
+
+// The ends on each token or span are in the order of their ranks.
+pub spec fn are_in_rank_order(arcs: [Feet], relations: [Relation], ground: Ground) -> Bool {
+  arcs.size == relations.size and every a: End {
+    every b: End {
+      if a.anchor(relations) is some(anchor)
+          and b.anchor(relations) == anchor
+          and ground.rank_of(a, relations) < ground.rank_of(b, relations) {
+        arcs[a.arc].foot(a.is_from).x <= arcs[b.arc].foot(b.is_from).x
       }
     }
   }

@@ -218,6 +218,7 @@ fn expect_rules(document: Document) {
   expect_stacked(page.brackets)
   expect_stacked(page.arcs)
   expect_nested_by_tokens(page, document)
+  expect_nested_by_anchors(page, document)
   for mark in page.brackets + page.arcs { expect_on_its_lines(mark, page, document.page_width) }
   for at, span in document.spans { expect_bracket_covers(page.brackets[at], span, page) }
   for at, relation in document.relations {
@@ -361,6 +362,25 @@ fn expect_nested_by_tokens(page: Layout, document: Document) {
   }
 }
 
+// On each side, the outer arc has the same anchor as the inner one, or one that's further out.
+fn expect_nested_by_anchors(page: Layout, document: Document) {
+  anchors = document.relations.map(relation => {
+    (from, to) = (relation.from, relation.to)
+    if document.is_before(from, to) { (from, to) } else { (to, from) }
+  })
+
+  for i, inner in anchors {
+    if not document.is_before(inner.0, inner.1) { continue }
+    for j, outer in anchors {
+      if inner != outer
+          and (outer.0 == inner.0 or document.is_before(outer.0, inner.0))
+          and (outer.1 == inner.1 or document.is_before(inner.1, outer.1)) {
+        expect_below(page.arcs[i], page.arcs[j])
+      }
+    }
+  }
+}
+
 fn token_range(relation: Relation) -> (Int, Int)? {
   :token(from) = relation.from else return none
   :token(to) = relation.to else return none
@@ -428,8 +448,14 @@ fn expect_arc_joins(arc: Mark, relation: Relation, page: Layout, document: Docum
 
 // This is promised of an arc on one line, if its anchors share no token.
 fn expect_label_between_legs(arc: Mark, relation: Relation, document: Document) {
-  (from, to) = (document.tokens_of(relation.from), document.tokens_of(relation.to))
-  if (from.1 < to.0 or to.1 < from.0) and arc.pieces.size == 1 { expect is_label_within_piece(arc) }
+  (from, to) = (relation.from, relation.to)
+  if arc.pieces.size == 1 and (document.is_before(from, to) or document.is_before(to, from)) {
+    expect is_label_within_piece(arc)
+  }
+}
+
+fn Document.is_before(self, earlier: Anchor, later: Anchor) -> Bool {
+  @tokens_of(earlier).1 < @tokens_of(later).0
 }
 
 // Returns the anchor's first and last tokens.

@@ -1,6 +1,6 @@
 // Carries what's proved of the feet over to the ends of the finished arcs.
 
-import ../../arctags { Anchor, Layout, Relation }
+import ../../arctags { Anchor, Layout, Relation, Span }
 import ../../rules { End }
 import ../feet { Feet, Ground }
 
@@ -104,6 +104,83 @@ spec fn first_end(arc: Int, relations: [Relation]) -> End {
     from
   } else {
     from.other()
+  }
+}
+
+pub proof fn enclosed_are_below(
+  page: Layout,
+  ground: Ground,
+  arc_feet: [Feet],
+  relations: [Relation],
+  spans: [Span],
+) {
+  require is_shown(page, ground, arc_feet), ground.is_sound(), has_brackets_of(ground, spans)
+  require feet.are_in_rank_order(arc_feet, relations, ground)
+  require every at, pair in arc_feet {
+    pair.start <= pair.end and pair.are_on(relations[at], ground)
+  }
+
+  require rules.nested_are_below(page.arcs)
+  claim rules.enclosed_relations_are_below(page.arcs, relations, spans)
+
+  prove every i, inner in relations {
+    every j, outer in relations {
+      if rules.is_enclosed(inner, outer, spans) {
+        rules.is_within(page.arcs[i], page.arcs[j])
+          and not rules.is_within(page.arcs[j], page.arcs[i])
+      }
+    }
+  } by {
+    enclosed_is_within(ground, arc_feet, relations, spans, i, j)
+  }
+}
+
+proof fn enclosed_is_within(
+  ground: Ground,
+  arc_feet: [Feet],
+  relations: [Relation],
+  spans: [Span],
+  inner: Int,
+  outer: Int,
+) {
+  require ground.is_sound(), has_brackets_of(ground, spans)
+  require feet.are_in_rank_order(arc_feet, relations, ground)
+  require every at, pair in arc_feet {
+    pair.start <= pair.end and pair.are_on(relations[at], ground)
+  }
+
+  require 0 <= inner < relations.size, 0 <= outer < relations.size
+  require rules.is_enclosed(relations[inner], relations[outer], spans)
+  claim arc_feet[outer].start <= arc_feet[inner].start
+    and arc_feet[inner].end <= arc_feet[outer].end
+  claim arc_feet[outer].start < arc_feet[inner].start or arc_feet[inner].end < arc_feet[outer].end
+
+  (start, outer_start) = (left_end(inner, relations, spans), left_end(outer, relations, spans))
+  (end, outer_end) = (start.other(), outer_start.other())
+  prove if start.anchor(relations) == outer_start.anchor(relations) {
+    ground.rank_of(outer_start, relations) < ground.rank_of(start, relations)
+  }
+
+  prove if end.anchor(relations) == outer_end.anchor(relations) {
+    ground.rank_of(end, relations) < ground.rank_of(outer_end, relations)
+  }
+}
+
+spec fn left_end(arc: Int, relations: [Relation], spans: [Span]) -> End {
+  is_from =
+    relations.get(arc) is some(relation) and rules.is_before(relation.from, relation.to, spans)
+  End { arc, is_from }
+}
+
+// The part of each bracket that arcs land on is between the ends of its span.
+pub spec fn has_brackets_of(ground: Ground, spans: [Span]) -> Bool {
+  ground.brackets.size == spans.size and every at, span in spans {
+    run = ground.brackets[at]
+    (line, room) = (run.first_line + run.label_at, run.stretches[run.label_at])
+    ground.cells.get(span.first) is some(first)
+      and ground.cells.get(span.last) is some(last)
+      and (Int(first.line), first.left) <= (line, room.left)
+      and (line, room.right) <= (Int(last.line), last.right)
   }
 }
 

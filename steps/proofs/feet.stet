@@ -54,11 +54,12 @@ spec fn fan_size(feet: [Foot], middle: Place) -> Int {
 }
 
 spec fn Foot.least_step(self, feet: [Foot], foot_gap: Int) -> Int {
-  rules.least_step(
-    @landing.room.right - @landing.room.left,
-    fan_size(feet, @landing.middle),
-    foot_gap,
-  )
+  @landing.least_step(fan_size(feet, @landing.middle), foot_gap)
+}
+
+// The feet on a span only have to keep their order.
+spec fn Landing.least_step(self, count: Int, foot_gap: Int) -> Int {
+  if @is_token { rules.least_step(@room.right - @room.left, count, foot_gap) } else { 0 }
 }
 
 // A token offers no more room than anything else that shares its fan.
@@ -98,7 +99,7 @@ spec fn are_spots(xs: [Int], feet: [Foot], foot_gap: Int) -> Bool {
   xs.size <= feet.size and every at, x in xs {
     landing = feet[at].landing
     feet[at].may_stand_at(x, feet, foot_gap) and every later in at + 1..xs.size {
-      if landing.is_token and feet[later].landing.middle == landing.middle {
+      if feet[later].landing.middle == landing.middle {
         xs[later] - x >= feet[at].least_step(feet, foot_gap)
       }
     }
@@ -118,15 +119,15 @@ spec fn Landing.exact_spot(self, at: Int, count: Int, foot_gap: Int) -> Int {
 }
 
 proof fn spots_are_spaced(landing: Landing, at: Int, later: Int, count: Int, foot_gap: Int) {
-  require 0 <= at < later < count, foot_gap > 0, landing.is_token
+  require 0 <= at < later < count, foot_gap > 0
   claim landing.exact_spot(later, count, foot_gap) - landing.exact_spot(at, count, foot_gap)
-    >= rules.least_step(landing.room.right - landing.room.left, count, foot_gap)
+    >= landing.least_step(count, foot_gap)
 }
 
 spec fn are_spaced_in(arcs: [Feet], feet: [Foot], foot_gap: Int) -> Bool {
   every a in feet {
     every b in feet {
-      if a.landing.is_token and a.landing.middle == b.landing.middle and a.rank() < b.rank() {
+      if a.landing.middle == b.landing.middle and a.rank() < b.rank() {
         b.x_in(arcs) - a.x_in(arcs) >= a.least_step(feet, foot_gap)
       }
     }
@@ -140,7 +141,7 @@ proof fn ends_follow_feet(
   ground: Ground,
   foot_gap: Int,
 ) {
-  require ground.is_sound()
+  require ground.is_sound(), foot_gap > 0
   require are_feet_of(feet, arcs, relations, ground), are_spaced_in(arcs, feet, foot_gap)
   require every middle: Place {
     fan_size(feet, middle) == ground.ends_at(middle.pair(), relations)
@@ -149,6 +150,16 @@ proof fn ends_follow_feet(
   require every foot in feet { foot.may_stand_at(foot.x_in(arcs), feet, foot_gap) }
   claim are_near_middles(arcs, relations, ground, foot_gap)
   claim are_fanned_out(arcs, relations, ground, foot_gap)
+  claim are_in_rank_order(arcs, relations, ground)
+
+  prove every end: End {
+    if end.anchor(relations) is some(anchor) {
+      foot = feet[2 * end.arc + if end.is_from { 0 } else { 1 }]
+      foot.landing.middle.pair() == ground.middle_of(anchor)
+        and foot.rank() == ground.rank_of(end, relations)
+        and foot.x_in(arcs) == arcs[end.arc].foot(end.is_from).x
+    }
+  }
 
   prove every end: End {
     if end.token(relations) is some(at) {
