@@ -108,6 +108,7 @@ their proofs take the standard library's word for what it does, such as sorting.
 - It holds by anchors too, whether they're tokens or spans. An arc whose anchors share no token is
   within a longer one that has, on each side, the same anchor or one that's wholly further out.
 - Two arcs, or two brackets, that have any x in common on a line are on different levels there.
+- Two arcs, or two brackets, that a line break cuts are in the same order on both sides of it.
 
 **Brackets and arcs**
 - A bracket has a piece on each line of its span, which is over the whole of the span's tokens on
@@ -140,6 +141,5 @@ Examples, generated pages and a script of large inputs test the rest:
   label is on the piece that NOTES.md gives.
 - No horizontal stroke passes through a label.
 - The spacing of the ends on a span, and that the ends on a token stay around its middle.
-- Marks with the same ends are stacked in the order given, and cut marks keep their order across a
-  break.
+- Marks with the same ends are stacked in the order given.
 - The text of each problem, and the demo. The script prints its times, but sets no limit on them.

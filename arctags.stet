@@ -142,6 +142,11 @@ pub fn lay_out(
       and every at, span in spans { rules.reaches_over(result.brackets[at], span, result) }
   }
 
+  // Cut marks keep their order, so that a reader can tell which is which on the next line.
+  claim if succeeds {
+    rules.keep_order_at_breaks(result.brackets) and rules.keep_order_at_breaks(result.arcs)
+  }
+
   // A bracket covers just its own words, and is below the bracket of any longer span around it.
   claim if succeeds {
     result.brackets.size == spans.size and every at, span in spans {

@@ -72,6 +72,21 @@ pub spec fn overlaps_are_stacked(marks: [Mark]) -> Bool {
   }
 }
 
+// Of two marks that a line break cuts, the one that's lower before it is lower after it.
+pub spec fn keep_order_at_breaks(marks: [Mark]) -> Bool {
+  every a in marks {
+    every b in marks {
+      every p in 1..a.pieces.size {
+        every q in 1..b.pieces.size {
+          if a.pieces[p].line == b.pieces[q].line and a.pieces[p - 1].y > b.pieces[q - 1].y {
+            a.pieces[p].y > b.pieces[q].y
+          }
+        }
+      }
+    }
+  }
+}
+
 pub spec fn nested_are_below(marks: [Mark]) -> Bool {
   every inner in marks {
     every outer in marks {

@@ -267,4 +267,5 @@ pub proof fn keep_the_rules(
   claim rules.labels_are_apart(marks)
   claim rules.overlaps_are_stacked(marks)
   claim rules.nested_are_below(marks)
+  claim rules.keep_order_at_breaks(marks)
 }

@@ -149,7 +149,8 @@ pub spec fn Band.has_room(self, level: Int, headroom: Int) -> Bool {
 }
 
 // On each line that two runs share, they're apart if they have the same level, and the first is
-// lower if it ends sooner and the second starts no later on that line.
+// lower if it ends sooner and the second starts no later on that line. Their order is the same as
+// on the line before.
 pub spec fn are_in_order(a: Run, a_levels: [Size], b: Run, b_levels: [Size]) -> Bool {
   a_levels.size == a.stretches.size
     and b_levels.size == b.stretches.size
@@ -161,6 +162,9 @@ pub spec fn are_in_order(a: Run, a_levels: [Size], b: Run, b_levels: [Size]) -> 
           })
             and (if turn(a) < turn(b) and b.stretches[q].left <= a.stretches[p].left {
               a_levels[p] < b_levels[q]
+            })
+            and (if p > 0 and q > 0 {
+              (a_levels[p - 1] < b_levels[q - 1]) == (a_levels[p] < b_levels[q])
             })
         }
       }
@@ -179,6 +183,7 @@ spec fn has_stretch(shelves: [Shelf], level: Int, run: Run, at: Int) -> Bool {
     and 0 <= at < run.stretches.size
     and shelves[level].taken_to >= run.rightmost(at)
     and shelves[level].covered_from >= run.stretches[at].left
+    and (at + 1 == run.stretches.size or shelves[level].covered_from >= arctags.max_length)
     and shelves[level].headroom >= run.headroom(at)
 }
 

@@ -330,11 +330,16 @@ fn expect_stacked(marks: [Mark]) {
         expect_below(a, b)
       }
 
+      var orders = List<Bool>()
       for p in a.pieces {
         q = b.pieces.first_where(piece => piece.line == p.line) else continue
         expect (p.level < q.level) == (p.y > q.y)
         if p.left <= q.right and q.left <= p.right { expect p.level != q.level }
+        orders.push_unique(p.level < q.level)
       }
+
+      // Two marks are in the same order on all of the lines that they share.
+      expect orders.size <= 1
     }
   }
 }
