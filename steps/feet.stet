@@ -180,6 +180,8 @@ fn add_fan(edit xs: List<Length>, feet: [Foot], foot_gap: Gap) {
 
   for at in 0..count {
     invariant xs.size == start + at and are_spots(xs, feet, foot_gap)
+
+    // The step below compares the new spot with the fan's earlier ones by their formula.
     invariant every done in start..xs.size {
       xs[done] == landing.exact_spot(done - start, count, foot_gap)
     }

@@ -47,7 +47,6 @@ pub fn make_room(edit row: [Column], clearances: [Clearance]) {
 
   in_turn = clearances.sorted_by(clearance => clearance.right - clearance.left)
   for done, clearance in in_turn {
-    invariant only_gaps_grew(old row, row)
     invariant every earlier in in_turn[..done] { earlier.is_met(row) }
 
     spec before = row

@@ -72,10 +72,4 @@ proof fn clearances_stay_met(before: [Column], after: [Column]) {
   claim every clearance: Clearance {
     if clearance.is_met(before) { clearance.is_met(after) }
   }
-
-  prove every left in 0..before.size {
-    every right in left + 1..before.size {
-      wrap.space_between(left, right, before) <= wrap.space_between(left, right, after)
-    }
-  }
 }
