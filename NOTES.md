@@ -1,7 +1,10 @@
 # Notes
 
 ## Open questions about the spec
-- **Should a narrow word also crowd the ends on its tag?** Here it does, if an arc ends on the word and the tag is centered over it. They share one fan, which keeps its order and stays within the word's width. The other choice was to spread the tag's ends over its label, where their arcs would cross the word's.
+- **Should a narrow word also crowd the ends on its tag?** Here it does, if an arc ends on the word and the tag is centered over it. They share one fan, which keeps its order and stays within the word's width. The other choice was to spread the tag's ends over its label, where their arcs would cross the word's. On a word 2 wide with one arc, two arcs to its tag of 60 end at the same point.
+- **Should fans with nearly the same middle be merged?** Here they aren't, so a word's legs and its phrase's can be close, or coincide. With words 40, 40 and 48 wide, a span over all three, and arcs from word 0 to word 1 and from word 1 to the span, the second arc is drawn as one vertical line. Merging the fans would part the legs, but move ends away from their anchors' middles.
+- **Should a cut arc always have a stroke that can be seen on each line?** Here lines start at the page's edge and an end may be on a word's corner, so a piece can have no length. If a word 8 wide with two ends begins a line, the arc from the line before resumes as just a leg. The other choice is a margin inside the page, which would move every word. For now, a renderer can extend cut pieces into a margin of its own.
+- **Should a line break move to keep a label on its stroke?** Here lines are filled greedily, and a cut mark's label may overhang. With words 130, 30 and 30 wide on a page of 200, a tag of 100 on the last two is cut into pieces of 46, and its label reaches over the first word. Breaking earlier would avoid that, and leave shorter lines.
 
 ## Rules that must always hold
 1. No label covers another label, or a word.
@@ -25,8 +28,7 @@
 - A cut mark's label is on the first piece that can hold it and is at least half as wide as the widest, or else on the widest. Arcs land on that piece of a bracket.
 - Arcs that land on the same middle fan out by `foot_gap`, or by less if there's no room. A token has room if the ends fit from corner to corner, while a bracket needs half a gap more at each end.
 - Ends that coincide share horizontal space, so their arcs take different levels.
-- The fans of overlapping anchors with slightly different middles aren't merged, so their legs can be closer, or coincide.
 - Nesting goes by where arcs land: an arc is nested when both of its feet lie between the other arc's feet, in reading order. For arcs between tokens that's nesting by token numbers, except that a loop on the word where another arc ends stands beside that arc, unless their ends coincide.
-- Of marks with the same ends, the one that was given first is lowest.
+- Of brackets over the same words, or arcs between the same anchors, the one that was given first is lowest. But if two anchors overlap and their fans mingle, a later arc can land within an earlier one, and then it's lower.
 - A mark's level can change from line to line, but marks that are cut by the same break keep their order across it.
 - A span's label stays in the middle if an arc lands on it.

@@ -64,7 +64,8 @@ and run it with `stet run demo/main.stet -- 640 > page.svg`.
 - Spans may nest, cross or coincide. A relation joins tokens, spans or one of each, and may point
   backward or loop.
 - A last argument, such as `Spacing { word_gap: 12 }`, changes the gaps. Include any padding in a
-  label's size. Sizes go up to `max_length` (2^31 − 1), which as a page width turns wrapping off.
+  label's size. Sizes go up to `max_length` (2^31 − 1), which as a page width turns wrapping off
+  for any text that's no longer than that.
 - `lay_out` fails with `:bad_span(i)` or `:bad_relation(i)` for a bad index, and with
   `:page_too_narrow(needed)` if a token or a label is wider than the page.
 - Draw the labels last, on a solid background. A label slides aside for another arc's leg where it
@@ -76,7 +77,8 @@ and run it with `stet run demo/main.stet -- 640 > page.svg`.
 - Text runs from left to right. For the other direction, mirror each x.
 
 Half a million words, each with a tag and an arc, take about 1.3 seconds. Time and memory grow with
-the number of pieces, and time also with how many levels a line has.
+the number of pieces, and time also with each line's pieces times its levels. One line of 200,000
+arcs on 100,000 levels takes about 3 seconds.
 
 ## What's proved
 
@@ -114,7 +116,7 @@ their proofs take the standard library's word for what it does, such as sorting.
 - A bracket has a piece on each line of its span, which is over the whole of the span's tokens on
   that line, and over no part of any other. Its ends come straight down, and stop above the words.
 - An arc has a piece on each line from one anchor's to the other's, and runs to the page's edge at
-  each break.
+  each break. A piece has no length if its end is right at that edge.
 - Each end of an arc, `from` and `to`, is on the top edge of its token, or on its span's label or
   bracket. It's straight below that end of the arc's pieces, by at least `arc_gap`.
 - If a token has n ends, counting those on tags that are centered over it, its own are at least
@@ -135,11 +137,12 @@ their proofs take the standard library's word for what it does, such as sorting.
 
 Examples, generated pages and a script of large inputs test the rest:
 
-- No room is wasted: lines are filled, words are spread only for what needs the room, marks take
-  low levels, and a line is no taller than what it holds.
+- Little room is wasted: lines are filled, words are spread only for what needs the room, marks take
+  low levels, and a line is no taller than what it holds. NOTES.md says when a gap can be wider.
 - A label takes the nearest spot to the middle of its piece that's clear of legs, and a cut mark's
   label is on the piece that NOTES.md gives.
 - No horizontal stroke passes through a label.
 - The spacing of the ends on a span, and that the ends on a token stay around its middle.
-- Marks with the same ends are stacked in the order given.
+- Marks with the same ends are stacked in the order given. NOTES.md has an exception, for arcs
+  between anchors that overlap.
 - The text of each problem, and the demo. The script prints its times, but sets no limit on them.
