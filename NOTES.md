@@ -1,10 +1,7 @@
 # Notes
 
 ## Open questions about the spec
-- **Should a narrow word also crowd the ends on its tag?** Here it does, if an arc ends on the word and the tag is centered over it. They share one fan, which keeps its order and stays within the word's width. The other choice was to spread the tag's ends over its label, where their arcs would cross the word's. On a word 2 wide with one arc, two arcs to its tag of 60 end at the same point.
-- **Should fans with nearly the same middle be merged?** Here they aren't, so a word's legs and its phrase's can be close, or coincide. With words 40, 40 and 48 wide, a span over all three, and arcs from word 0 to word 1 and from word 1 to the span, the second arc is drawn as one vertical line. Merging the fans would part the legs, but move ends away from their anchors' middles.
-- **Should a cut arc always have a stroke that can be seen on each line?** Here lines start at the page's edge and an end may be on a word's corner, so a piece can have no length. If a word 8 wide with two ends begins a line, the arc from the line before resumes as just a leg. The other choice is a margin inside the page, which would move every word. For now, a renderer can extend cut pieces into a margin of its own.
-- **Should a line break move to keep a label on its stroke?** Here lines are filled greedily, and a cut mark's label may overhang. With words 130, 30 and 30 wide on a page of 200, a tag of 100 on the last two is cut into pieces of 46, and its label reaches over the first word. Breaking earlier would avoid that, and leave shorter lines.
+- **Should a span with a forced break inside it still get room for its label?** Here it does, as at any other break, since only arcs were named as getting none. With two words 30 wide, a tag of 100 over both and a new line at the second, each word is centered in a piece of 46, and the label overhangs all the same. The other choice is to leave those words unspread, in pieces of 30.
 
 ## Rules that must always hold
 1. No label covers another label, or a word.
@@ -18,12 +15,20 @@
 9. The label of an uncut bracket fits between its ends. That of an uncut arc fits between its legs, unless its anchors share a token.
 10. No two ends coincide on a token that's wide enough for them.
 11. No input makes `lay_out` hang, or panic unless its sizes add up to more than 2^60.
+12. A token with a forced break (a new line or a new paragraph) always begins a line.
+13. Tied tokens, or those of a mark that's kept whole, are parted only if their group would hold a forced break or be wider than the page.
 
 ## Other rules that a user would notice
-- Lines are filled greedily and aligned to the left. A break may fall inside a span, and a gap that was widened for an arc stays wide even if that arc is then cut.
+- Lines are filled greedily with whole groups, and aligned to the left. A line break moves for a mark only if it asks to be kept whole.
+- Of the breaks that name one token, a paragraph beats a line, which beats a tie. One on the first token does nothing. The space above a new paragraph is `paragraph_gap`, even if that's less than `line_gap`.
+- The first break that names no token is refused, after bad spans and relations and before a page that's too narrow.
+- Ties and marks to be kept whole are wishes, which never cause a refusal. A relation's wish covers both of its anchors and the tokens between. Ties are weighed first, in reading order, and then marks: fewest tokens first, then spans before relations, then in the order given.
+- A granted wish joins its tokens, and each group that shares one of them, into one group. It's denied, and joins nothing, if that group would hold a forced break or be wider than the page. A group's width is its final one, with the room for labels and arc ends, and without the gap before it.
+- A tie doesn't change the gap before its token, which is widened for an arc like any other.
+- No gap is widened for an arc with a forced break between its anchors. A forced break inside an anchor doesn't count. Any other gap that was widened for an arc stays wide, even if that arc is then cut.
 - Tokens of different heights stand on the bottom of their line.
 - Extra room is shared evenly: among a span's words for its label, and among the gaps between an arc's anchors for its label.
-- If a line break or another anchor's arcs push an end in under an uncut arc's label, that arc gets the room that it lacks, and the lines are broken again. If some label is still pinched after 15 such rounds, every arc on the page gets room for its whole label between its anchors.
+- If a line break or another anchor's arcs push an end in under an uncut arc's label, that arc gets the room that it lacks, and the lines are broken again. If some label is still pinched after 15 such rounds, every arc on the page gets room for its whole label between its anchors, unless a forced break is between them.
 - A label can overhang its stroke if there's no gap to widen (a loop, or anchors that share a token), or if line breaks cut its own mark and leave no piece that's wide enough. It never overhangs the page.
 - A cut mark's label is on the first piece that can hold it and is at least half as wide as the widest, or else on the widest. Arcs land on that piece of a bracket.
 - Arcs that land on the same middle fan out by `foot_gap`, or by less if there's no room. A token has room if the ends fit from corner to corner, while a bracket needs half a gap more at each end.

@@ -80,6 +80,16 @@ Half a million words, each with a tag and an arc, take about 1.3 seconds. Time a
 the number of pieces, and time also with each line's pieces times its levels. One line of 200,000
 arcs on 100,000 levels takes about 3 seconds.
 
+## Limits
+
+- A narrow word also crowds the ends on a tag that's centered over it, if an arc ends on the word
+  itself. On a word 2 wide with one arc, two arcs to its tag of 60 end at the same point.
+- Ends only fan out together if their anchors have just the same middle. So a word's legs and its
+  phrase's can be close or coincide, and an arc from a word to its own phrase can be one vertical
+  line.
+- Lines start at the page's edge and an end may be on a word's corner, so a cut arc can resume as
+  just a leg. To show a stroke there, extend cut pieces into a margin of your own.
+
 ## What's proved
 
 These hold for every layout that `lay_out` returns. Its claims are in the terms of rules.stet, and
