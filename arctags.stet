@@ -13,6 +13,7 @@ import ./steps/checks
 import ./steps/dodge
 import ./steps/feet { Ground }
 import ./steps/floors
+import ./steps/joints
 import ./steps/marks
 import ./steps/proofs/ends
 import ./steps/stack
@@ -39,13 +40,21 @@ pub type Anchor = token(Int) | span(Int)
 // An arc to draw. It may point either way, or loop back to where it starts.
 pub data Relation { from: Anchor, to: Anchor, label: Extent }
 
+// Says how the token at an index follows the one before it. Where several name one token, a
+// paragraph beats a line, which beats a tie. One on the first token does nothing.
+pub type Break =
+  | line(Int)       // The token begins a line.
+  | paragraph(Int)  // It begins a line that has paragraph_gap above it.
+  | tie(Int)        // It stays on the line of the token before, if it can.
+
 // The defaults suit text that's about 16 units tall.
 pub data Spacing {
-  word_gap: Gap = 8,     // The least space between two tokens.
-  line_gap: Gap = 16,    // The space between two lines.
+  word_gap: Gap = 8,  // The least space between two tokens.
+  line_gap: Gap = 16,  // The space between two lines.
   bracket_gap: Gap = 6,  // The space under each level of brackets. Their ends reach halfway down.
-  arc_gap: Gap = 10,     // The space under each level of arcs, which has to hold an arrowhead.
-  foot_gap: Gap = 8,     // The space between arcs that land on the same thing.
+  arc_gap: Gap = 10,  // The space under each level of arcs, which has to hold an arrowhead.
+  foot_gap: Gap = 8,  // The space between arcs that land on the same thing.
+  paragraph_gap: Gap = 32,  // The space above a new paragraph, in place of line_gap.
 }
 
 pub data Point { x: Int, y: Int }
@@ -81,6 +90,7 @@ pub type Problem =
   | bad_span(Size)        // The span at this index runs backward, or past the tokens.
   | bad_relation(Size)    // The relation at this index names a token or a span that isn't there.
   | page_too_narrow(Int)  // A token or a label doesn't fit. This is the least width that would do.
+  | bad_break(Size)       // The break at this index is the first that names no token.
 
 Problem is Shown {
   fn text(self) -> Text {
@@ -88,6 +98,7 @@ Problem is Shown {
       :bad_span(index) => "span {index} isn't a range of the tokens"
       :bad_relation(index) => "relation {index} names a token or a span that isn't there"
       :page_too_narrow(needed) => "the page has to be at least {needed} wide"
+      :bad_break(index) => "break {index} names a token that isn't there"
     }
   }
 }
@@ -98,6 +109,7 @@ pub fn lay_out(
   relations: [Relation],
   page_width: Length,
   spacing: Spacing = Spacing {},
+  breaks: [Break] = [],
 ) -> Layout fails Problem {
   // No label touches another, or a token.
   claim if succeeds {
@@ -197,8 +209,11 @@ pub fn lay_out(
   }
 
   claim if succeeds {
-    rules.lines_are_spaced(result.lines, spacing.line_gap) and rules.ends_with_last_line(result)
+    rules.lines_are_spaced(result.lines, breaks, spacing) and rules.ends_with_last_line(result)
   }
+
+  // A token with a forced break begins a line.
+  claim if succeeds { rules.forced_breaks_begin_lines(result.lines, breaks) }
 
   // Labels and strokes stay on the page, in their line and above its words.
   claim if succeeds {
@@ -218,24 +233,28 @@ pub fn lay_out(
   claim if succeeds { rules.labels_fit_between_legs(result.arcs, relations, spans) }
 
   // Nothing is refused without cause, and the cause that it gives is true.
-  claim succeeds == rules.can_be_laid_out(tokens, spans, relations, page_width)
-  claim if fails problem { rules.is_cause(problem, tokens, spans, relations) }
+  claim succeeds
+    == (rules.can_be_laid_out(tokens, spans, relations, page_width)
+      and rules.name_tokens(breaks, tokens.size))
+  claim if fails problem { rules.is_cause(problem, tokens, spans, relations, breaks) }
 
   // It always finishes, and only panics if its sizes add up to more than 2^60.
   claim terminates
   claim never panics except [totals.too_large]
 
-  checks.check_input(tokens, spans, relations, page_width)
+  checks.check_input(tokens, spans, relations, breaks, page_width)
+  token_joints = joints.of_tokens(tokens.size, breaks)
 
   // First everything gets its x.
   Placed { text, bracket_runs, arc_feet } =
-    across.place(tokens, spans, relations, page_width, spacing)
+    across.place(tokens, spans, relations, token_joints, page_width, spacing)
   arc_runs = marks.arc_runs(relations, arc_feet, text.rows.size, page_width)
 
   // Then the levels decide how tall each line is, and so everything's y.
   bracket_tier = stack.stack(bracket_runs, text.rows.size, spacing.bracket_gap)
   arc_tier = stack.stack(arc_runs, text.rows.size, spacing.arc_gap)
-  page = floors.of_page(tokens, text.rows, bracket_tier.bands, arc_tier.bands, spacing.line_gap)
+  page =
+    floors.of_page(tokens, token_joints, text.rows, bracket_tier.bands, arc_tier.bands, spacing)
 
   prove every at, cell in text.cells {
     page.lines[cell.line].first_token <= at <= page.lines[cell.line].last_token

@@ -1,7 +1,9 @@
 // The terms that lay_out's claims are written in. They look only at the input and the finished
 // layout, and are never compiled.
 
-import ./arctags { Anchor, Extent, Layout, Line, Mark, Piece, Point, Problem, Rect, Relation, Span }
+import ./arctags {
+  Anchor, Break, Extent, Layout, Line, Mark, Piece, Point, Problem, Rect, Relation, Spacing, Span,
+}
 
 pub spec fn are_apart(a: Rect, b: Rect) -> Bool {
   a.right < b.left or b.right < a.left or a.bottom < b.top or b.bottom < a.top
@@ -47,10 +49,31 @@ pub spec fn holds_its_tokens(line: Line, tokens: [Rect], word_gap: Int) -> Bool 
   }
 }
 
-pub spec fn lines_are_spaced(lines: [Line], line_gap: Int) -> Bool {
+pub spec fn lines_are_spaced(lines: [Line], breaks: [Break], spacing: Spacing) -> Bool {
   every at, line in lines {
-    line.top == if at == 0 { 0 } else { lines[at - 1].top + lines[at - 1].height + line_gap }
+    gap = if begins_paragraph(line.first_token, breaks) {
+      spacing.paragraph_gap
+    } else {
+      spacing.line_gap
+    }
+
+    line.top == if at == 0 { 0 } else { lines[at - 1].top + lines[at - 1].height + gap }
   }
+}
+
+// Of a line's tokens, only the first may have a forced break.
+pub spec fn forced_breaks_begin_lines(lines: [Line], breaks: [Break]) -> Bool {
+  every line in lines {
+    every token in line.first_token + 1..line.last_token + 1 { not is_forced(token, breaks) }
+  }
+}
+
+pub spec fn is_forced(token: Int, breaks: [Break]) -> Bool {
+  begins_paragraph(token, breaks) or any entry in breaks { entry is :line(at) and at == token }
+}
+
+pub spec fn begins_paragraph(token: Int, breaks: [Break]) -> Bool {
+  any entry in breaks { entry is :paragraph(at) and at == token }
 }
 
 pub spec fn ends_with_last_line(page: Layout) -> Bool {
@@ -477,6 +500,7 @@ pub spec fn is_cause(
   tokens: [Extent],
   spans: [Span],
   relations: [Relation],
+  breaks: [Break],
 ) -> Bool {
   match problem {
     :bad_span(at) =>
@@ -486,6 +510,21 @@ pub spec fn is_cause(
         and is_given(relation.to, tokens.size, spans.size))
     :page_too_narrow(needed) => can_be_laid_out(tokens, spans, relations, needed)
       and not can_be_laid_out(tokens, spans, relations, needed - 1)
+      and name_tokens(breaks, tokens.size)
+    :bad_break(at) => at < breaks.size
+      and not names_token(breaks[at], tokens.size)
+      and name_tokens(breaks[..at], tokens.size)
+      and can_be_laid_out(tokens, spans, relations, arctags.max_length)
+  }
+}
+
+pub spec fn name_tokens(breaks: [Break], token_count: Int) -> Bool {
+  every entry in breaks { names_token(entry, token_count) }
+}
+
+pub spec fn names_token(entry: Break, token_count: Int) -> Bool {
+  match entry {
+    :line(at) | :paragraph(at) | :tie(at) => 0 <= at < token_count
   }
 }
 

@@ -5,6 +5,7 @@ part proofs/across
 import ../arctags { Anchor, Extent, Gap, Length, Relation, Spacing, Span }
 import ../rules
 import ./feet { Feet, Ground }
+import ./joints { Joint }
 import ./marks
 import ./runs { Place, Run }
 import ./spread { Clearance }
@@ -23,13 +24,16 @@ pub fn place(
   tokens: [Extent],
   spans: [Span],
   relations: [Relation],
+  joints: [Joint],
   page_width: Length,
   spacing: Spacing,
   tries: Size = max_tries,
 ) -> Placed {
+  require joints.size == tokens.size
   proved require rules.can_be_laid_out(tokens, spans, relations, page_width)
   claim result.is_placing_of(tokens, spans, relations, page_width)
   claim result.text.has_gaps_of(spacing.word_gap)
+  claim result.text.breaks_at(joints)
   claim feet.are_fanned_out(result.arc_feet, relations, result.ground(tokens), spacing.foot_gap)
   claim feet.are_in_rank_order(result.arc_feet, relations, result.ground(tokens))
   claim have_room_for_labels(result.arc_feet, relations, spans)
@@ -41,7 +45,7 @@ pub fn place(
   for _ in 0..tries {
     invariant spread.have_room_for_tags(columns, spans)
 
-    placed = attempt(columns, tokens, spans, relations, page_width, spacing)
+    placed = attempt(columns, tokens, spans, relations, joints, page_width, spacing)
     lacking = lacking_clearances(placed, spans, relations, spacing.foot_gap)
     if lacking.is_empty() { return placed }
     spread.make_room(edit columns, lacking)
@@ -50,7 +54,7 @@ pub fn place(
   // This spreads the words further than they may need, but it can't pinch anything.
   ample = ample_clearances(tokens.size, spans, relations)
   spread.make_room(edit columns, ample)
-  placed = attempt(columns, tokens, spans, relations, page_width, spacing)
+  placed = attempt(columns, tokens, spans, relations, joints, page_width, spacing)
   proof ample_is_enough(placed, columns, ample, tokens, spans, relations, page_width)
   placed
 }
@@ -60,17 +64,20 @@ fn attempt(
   tokens: [Extent],
   spans: [Span],
   relations: [Relation],
+  joints: [Joint],
   page_width: Length,
   spacing: Spacing,
 ) -> Placed {
+  require joints.size == tokens.size
   proved require rules.can_be_laid_out(tokens, spans, relations, page_width)
   proved require spread.are_columns_for(columns, tokens, page_width, spacing.word_gap)
   claim result.is_placing_of(tokens, spans, relations, page_width)
   claim result.text.has_gaps_of(spacing.word_gap) and result.text.is_made_of(columns)
+  claim result.text.breaks_at(joints)
   claim feet.are_fanned_out(result.arc_feet, relations, result.ground(tokens), spacing.foot_gap)
   claim feet.are_in_rank_order(result.arc_feet, relations, result.ground(tokens))
 
-  text = wrap.wrap(columns, page_width)
+  text = wrap.wrap(columns, joints, page_width)
   bracket_runs = marks.bracket_runs(spans, text, page_width)
   ground = Ground { tokens, cells: text.cells, brackets: bracket_runs }
   arc_feet = feet.place(relations, ground, spacing.foot_gap)

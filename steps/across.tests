@@ -6,7 +6,7 @@ fn width_after(tries: Size) -> Int {
   tokens = widths.map(width => Extent { width, height: 20 })
   phrase = Span { first: 1, last: 3, label: Extent { width: 20, height: 10 } }
   relation = Relation { from: :token(0), to: :span(0), label: Extent { width: 100, height: 10 } }
-  arc = place(tokens, [phrase], [relation], 180, Spacing {}, tries).arc_feet[0]
+  arc = place(tokens, [phrase], [relation], [Joint.free; 4], 180, Spacing {}, tries).arc_feet[0]
   expect arc.start.line == arc.end.line
   arc.end.x - arc.start.x
 }

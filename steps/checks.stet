@@ -1,12 +1,20 @@
 // Refuses input that has no layout. The other steps rely on these checks.
 
-import ../arctags { Anchor, Extent, Length, Problem, Relation, Span }
+import ../arctags { Anchor, Break, Extent, Length, Problem, Relation, Span }
 import ../rules
+import ./joints
 
-pub fn check_input(tokens: [Extent], spans: [Span], relations: [Relation], page_width: Length)
-    fails Problem {
-  claim succeeds == rules.can_be_laid_out(tokens, spans, relations, page_width)
-  claim if fails problem { rules.is_cause(problem, tokens, spans, relations) }
+pub fn check_input(
+  tokens: [Extent],
+  spans: [Span],
+  relations: [Relation],
+  breaks: [Break],
+  page_width: Length,
+) fails Problem {
+  claim succeeds
+    == (rules.can_be_laid_out(tokens, spans, relations, page_width)
+      and rules.name_tokens(breaks, tokens.size))
+  claim if fails problem { rules.is_cause(problem, tokens, spans, relations, breaks) }
 
   for index, span in spans {
     if not (0 <= span.first <= span.last < tokens.size) { fail :bad_span(index) }
@@ -16,6 +24,10 @@ pub fn check_input(tokens: [Extent], spans: [Span], relations: [Relation], page_
     if not (exists(relation.from, tokens, spans) and exists(relation.to, tokens, spans)) {
       fail :bad_relation(index)
     }
+  }
+
+  for index, entry in breaks {
+    if not (0 <= joints.token_of(entry) < tokens.size) { fail :bad_break(index) }
   }
 
   var needed = 0

@@ -1,6 +1,7 @@
 // Breaks the tokens into lines.
 
 import ../arctags { Extent, Length, Rect }
+import ./joints { Joint }
 import ./totals { Total }
 
 // The room that a token takes, which may be more than its own width.
@@ -33,9 +34,11 @@ pub type Wrapped { pub readonly cells: List<Cell>, pub readonly rows: List<Row> 
   }
   claim @cells.size == if @rows.last() is some(row) { row.last + 1 } else { 0 }
 
-// Fills each line with as many columns as fit. The gap at a line break is dropped.
-pub fn wrap(columns: [Column], page_width: Length) -> Wrapped {
-  claim result.is_made_of(columns)
+// Fills each line with as many columns as fit, up to a forced break. The gap at a line break is
+// dropped.
+pub fn wrap(columns: [Column], joints: [Joint], page_width: Length) -> Wrapped {
+  require joints.size == columns.size
+  claim result.is_made_of(columns) and result.breaks_at(joints)
   claim every cell in result.cells { cell.left == 0 or cell.right <= page_width }
   claim every at in 1..columns.size {
     if result.cells[at - 1].line == result.cells[at].line {
@@ -45,7 +48,9 @@ pub fn wrap(columns: [Column], page_width: Length) -> Wrapped {
 
   var cells = List<Cell>(), rows = List<Row>()
   for at, column in columns {
-    if at > 0 and cells[at - 1].right + column.gap_before + column.width <= page_width {
+    if at > 0
+        and not joints[at].is_forced()
+        and cells[at - 1].right + column.gap_before + column.width <= page_width {
       left = cells[at - 1].right + column.gap_before
       cells.push(Cell { line: rows.size - 1, left, right: left + column.width })
       rows[rows.size - 1].last = at
@@ -101,6 +106,12 @@ pub spec fn Wrapped.is_made_of(self, columns: [Column]) -> Bool {
 pub spec fn Wrapped.holds(self, tokens: [Extent], page_width: Int) -> Bool {
   @cells.size == tokens.size and every at, cell in @cells {
     0 <= cell.left and cell.left + tokens[at].width <= cell.right <= page_width
+  }
+}
+
+pub spec fn Wrapped.breaks_at(self, joints: [Joint]) -> Bool {
+  @cells.size == joints.size and every at in 1..joints.size {
+    if joints[at].is_forced() { @cells[at - 1].line != @cells[at].line }
   }
 }
 

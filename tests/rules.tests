@@ -1,7 +1,9 @@
 // Tries the rules in NOTES.md on generated pages. The checks look only at the input and the
 // finished layout, and compare every pair of things.
 
-import arctags { Anchor, Extent, Layout, Mark, Point, Rect, Relation, Spacing, Span, lay_out }
+import arctags {
+  Anchor, Break, Extent, Layout, Mark, Point, Rect, Relation, Spacing, Span, lay_out,
+}
 import random
 
 // Sizes are small, so that things often touch, tie or just fit.
@@ -13,6 +15,7 @@ type Measure { width: Small, height: Small }
 type DrawnSpan { one_end: u8, other_end: u8, label: Measure }
 type DrawnAnchor { is_span: Bool, at: u8 }
 type DrawnRelation { from: DrawnAnchor, to: DrawnAnchor, label: Measure }
+type DrawnBreak { kind: u8, at: u8 }
 
 type Document {
   tokens: List<Extent>,
@@ -20,6 +23,7 @@ type Document {
   relations: List<Relation>,
   page_width: arctags.Length,
   spacing: Spacing,
+  breaks: List<Break> = [],
 }
 
 fn Measure.extent(self) -> Extent { Extent { width: @width, height: @height } }
@@ -28,16 +32,26 @@ fn DrawnAnchor.among(self, token_count: Size, span_count: Size) -> Anchor {
   if @is_span and span_count > 0 { :span(@at % span_count) } else { :token(@at % token_count) }
 }
 
+fn DrawnBreak.among(self, token_count: Size) -> Break {
+  at = @at % token_count
+  match @kind % 4 {
+    0 => :line(at)
+    1 => :paragraph(at)
+    else => :tie(at)
+  }
+}
+
 test "the rules hold on small pages" (
   first: Measure,
   rest: List<Measure>,
   spans: List<DrawnSpan>,
   relations: List<DrawnRelation>,
   spare_width: u8,
-  gaps: [SmallGap; 5],
+  gaps: [SmallGap; 6],
+  breaks: List<DrawnBreak>,
 ) {
   count = rest.size + 1
-  expect_rules(Document {
+  document = Document {
     tokens: [first.extent()] + rest.map(token => token.extent()),
     spans: spans.map(span => {
       (a, b) = (span.one_end % count, span.other_end % count)
@@ -55,8 +69,12 @@ test "the rules hold on small pages" (
       bracket_gap: gaps[2],
       arc_gap: gaps[3],
       foot_gap: gaps[4],
+      paragraph_gap: gaps[5],
     },
-  })
+  }
+
+  expect_rules(document)
+  expect_rules(Document { ..document, breaks: breaks.map(entry => entry.among(count)) })
 }
 
 test "the rules hold on pages like real ones" {
@@ -73,6 +91,18 @@ test "the rules hold where phrases are centered over words" {
 
 test "the rules hold where arcs join phrases that line breaks cut" {
   expect_rules(linked_phrases(each(0..100), page_width: each(200, 330, 640)))
+}
+
+test "the rules hold whatever the breaks" {
+  seed = each(0..40)
+  page_width: arctags.Length = each(200, 640)
+  document = each(
+    paragraph(seed, page_width, span_count: 15),
+    even_phrases(seed, page_width),
+    linked_phrases(seed, page_width),
+  )
+
+  expect_rules(document.with_breaks(seed))
 }
 
 test "on one line, a label fits between its legs and over its bracket" {
@@ -117,7 +147,9 @@ test "the rules hold at the largest sizes" {
       bracket_gap: most,
       arc_gap: most,
       foot_gap: most,
+      paragraph_gap: most,
     },
+    breaks: if each(false, true) { [:tie(1), :paragraph(2)] } else { [] },
   })
 }
 
@@ -205,7 +237,19 @@ fn linked_phrases(seed: Int, page_width: arctags.Length) -> Document {
   Document { tokens, spans, relations, page_width, spacing: Spacing {} }
 }
 
-fn Document.laid_out(self) -> Layout { lay_out(@tokens, @spans, @relations, @page_width, @spacing) }
+fn Document.with_breaks(self, seed: Int) -> Document {
+  var rng = random.new(u64(seed))
+  count = rng.below(@tokens.size / 2)
+  breaks = List.filled_by(count, _ => {
+    DrawnBreak { kind: u8(rng.below(4)), at: u8(rng.below(256)) }.among(@tokens.size)
+  })
+
+  Document { ..self, breaks }
+}
+
+fn Document.laid_out(self) -> Layout {
+  lay_out(@tokens, @spans, @relations, @page_width, @spacing, @breaks)
+}
 
 fn expect_rules(document: Document) {
   page = document.laid_out()
@@ -290,10 +334,14 @@ fn best_spot(mark: Mark, legs: [Rect], page_width: Int) -> Int {
 }
 
 fn expect_reading_order(page: Layout, document: Document) {
-  var next_token = 0, next_top = 0
+  var next_token = 0, bottom = 0
   for line in page.lines {
     expect line.first_token == next_token and line.first_token <= line.last_token
-    expect line.top == next_top
+    is_paragraph = document.breaks.has(:paragraph(line.first_token))
+    gap = if is_paragraph { document.spacing.paragraph_gap } else { document.spacing.line_gap }
+    expect line.top == if line.first_token == 0 { 0 } else { bottom + gap }
+    for token in line.first_token + 1..=line.last_token { expect not document.is_forced(token) }
+
     var next_left = 0
     for token in page.tokens[line.first_token..=line.last_token] {
       expect token.left >= next_left and token.right <= document.page_width
@@ -302,10 +350,14 @@ fn expect_reading_order(page: Layout, document: Document) {
     }
 
     next_token = line.last_token + 1
-    next_top = line.bottom() + document.spacing.line_gap
+    bottom = line.bottom()
   }
 
-  expect next_token == page.tokens.size and page.height == next_top - document.spacing.line_gap
+  expect next_token == page.tokens.size and page.height == bottom
+}
+
+fn Document.is_forced(self, token: Int) -> Bool {
+  @breaks.has(:line(token)) or @breaks.has(:paragraph(token))
 }
 
 // No label or token covers another, and no horizontal stroke passes through one.

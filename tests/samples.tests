@@ -1,6 +1,6 @@
-// Short ways to write a test's input.
+// Short ways to write a test's input, and to read its layout.
 
-import arctags { Extent, Length, Relation, Span }
+import arctags { Extent, Layout, Length, Relation, Span }
 
 // Returns tokens of these widths, each 20 tall.
 pub fn words(widths: [Length]) -> List<Extent> { widths.map(width => Extent { width, height: 20 }) }
@@ -13,4 +13,9 @@ pub fn tag(first: Int, last: Int, width: Length) -> Span {
 // Returns a relation between two tokens, whose label is 10 tall.
 pub fn link(from: Int, to: Int, width: Length) -> Relation {
   Relation { from: :token(from), to: :token(to), label: Extent { width, height: 10 } }
+}
+
+// Returns the first and last tokens of each line.
+pub fn lines_of(page: Layout) -> List<(Int, Int)> {
+  page.lines.map(line => (Int(line.first_token), Int(line.last_token)))
 }

@@ -42,4 +42,5 @@ test "each problem has a message" {
   expect "{Problem.bad_span(2)}" == "span 2 isn't a range of the tokens"
   expect "{Problem.bad_relation(3)}" == "relation 3 names a token or a span that isn't there"
   expect "{Problem.page_too_narrow(130)}" == "the page has to be at least 130 wide"
+  expect "{Problem.bad_break(4)}" == "break 4 names a token that isn't there"
 }
