@@ -13,7 +13,7 @@ import ./steps/checks
 import ./steps/dodge
 import ./steps/feet { Ground }
 import ./steps/floors
-import ./steps/joints
+import ./steps/joints { Joints }
 import ./steps/marks
 import ./steps/proofs/ends
 import ./steps/stack
@@ -243,18 +243,18 @@ pub fn lay_out(
   claim never panics except [totals.too_large]
 
   checks.check_input(tokens, spans, relations, breaks, page_width)
-  token_joints = joints.of_tokens(tokens.size, breaks)
+  joints = Joints(tokens.size, breaks)
 
   // First everything gets its x.
   Placed { text, bracket_runs, arc_feet } =
-    across.place(tokens, spans, relations, token_joints, page_width, spacing)
+    across.place(tokens, spans, relations, joints, page_width, spacing)
   arc_runs = marks.arc_runs(relations, arc_feet, text.rows.size, page_width)
 
   // Then the levels decide how tall each line is, and so everything's y.
   bracket_tier = stack.stack(bracket_runs, text.rows.size, spacing.bracket_gap)
   arc_tier = stack.stack(arc_runs, text.rows.size, spacing.arc_gap)
   page =
-    floors.of_page(tokens, token_joints, text.rows, bracket_tier.bands, arc_tier.bands, spacing)
+    floors.of_page(tokens, joints.by_token, text.rows, bracket_tier.bands, arc_tier.bands, spacing)
 
   prove every at, cell in text.cells {
     page.lines[cell.line].first_token <= at <= page.lines[cell.line].last_token

@@ -5,7 +5,7 @@ part proofs/across
 import ../arctags { Anchor, Extent, Gap, Length, Relation, Spacing, Span }
 import ../rules
 import ./feet { Feet, Ground }
-import ./joints { Joint }
+import ./joints { Joints }
 import ./marks
 import ./runs { Place, Run }
 import ./spread { Clearance }
@@ -24,16 +24,16 @@ pub fn place(
   tokens: [Extent],
   spans: [Span],
   relations: [Relation],
-  joints: [Joint],
+  joints: Joints,
   page_width: Length,
   spacing: Spacing,
   tries: Size = max_tries,
 ) -> Placed {
-  require joints.size == tokens.size
+  require joints.by_token.size == tokens.size
   proved require rules.can_be_laid_out(tokens, spans, relations, page_width)
   claim result.is_placing_of(tokens, spans, relations, page_width)
   claim result.text.has_gaps_of(spacing.word_gap)
-  claim result.text.breaks_at(joints)
+  claim result.text.breaks_at(joints.by_token)
   claim feet.are_fanned_out(result.arc_feet, relations, result.ground(tokens), spacing.foot_gap)
   claim feet.are_in_rank_order(result.arc_feet, relations, result.ground(tokens))
   claim have_room_for_labels(result.arc_feet, relations, spans)
@@ -41,7 +41,7 @@ pub fn place(
     if run.stretches.size == 1 { run.stretches[0].width() >= run.label.width }
   }
 
-  var columns = spread.columns(tokens, spans, relations, page_width, spacing)
+  var columns = spread.columns(tokens, spans, relations, joints, page_width, spacing)
   for _ in 0..tries {
     invariant spread.have_room_for_tags(columns, spans)
 
@@ -52,10 +52,10 @@ pub fn place(
   }
 
   // This spreads the words further than they may need, but it can't pinch anything.
-  ample = ample_clearances(tokens.size, spans, relations)
+  ample = ample_clearances(tokens.size, spans, relations, joints)
   spread.make_room(edit columns, ample)
   placed = attempt(columns, tokens, spans, relations, joints, page_width, spacing)
-  proof ample_is_enough(placed, columns, ample, tokens, spans, relations, page_width)
+  proof ample_is_enough(placed, columns, ample, tokens, spans, relations, joints, page_width)
   placed
 }
 
@@ -64,20 +64,20 @@ fn attempt(
   tokens: [Extent],
   spans: [Span],
   relations: [Relation],
-  joints: [Joint],
+  joints: Joints,
   page_width: Length,
   spacing: Spacing,
 ) -> Placed {
-  require joints.size == tokens.size
+  require joints.by_token.size == tokens.size
   proved require rules.can_be_laid_out(tokens, spans, relations, page_width)
   proved require spread.are_columns_for(columns, tokens, page_width, spacing.word_gap)
   claim result.is_placing_of(tokens, spans, relations, page_width)
   claim result.text.has_gaps_of(spacing.word_gap) and result.text.is_made_of(columns)
-  claim result.text.breaks_at(joints)
+  claim result.text.breaks_at(joints.by_token)
   claim feet.are_fanned_out(result.arc_feet, relations, result.ground(tokens), spacing.foot_gap)
   claim feet.are_in_rank_order(result.arc_feet, relations, result.ground(tokens))
 
-  text = wrap.wrap(columns, joints, page_width)
+  text = wrap.wrap(columns, joints.by_token, page_width)
   bracket_runs = marks.bracket_runs(spans, text, page_width)
   ground = Ground { tokens, cells: text.cells, brackets: bracket_runs }
   arc_feet = feet.place(relations, ground, spacing.foot_gap)
@@ -115,15 +115,22 @@ fn lacking_clearances(
   lacking
 }
 
-// Returns clearances that have room for each label, wherever on its anchors the arc lands.
-fn ample_clearances(token_count: Size, spans: [Span], relations: [Relation]) -> List<Clearance> {
+// Returns clearances that have room for each label, wherever on its anchors the arc lands. An arc
+// that's sure to be cut needs none.
+fn ample_clearances(
+  token_count: Size,
+  spans: [Span],
+  relations: [Relation],
+  joints: Joints,
+) -> List<Clearance> {
   proved require spread.are_given(token_count, spans, relations)
   claim every clearance in result { clearance.right < token_count }
-  claim are_ample(result, spans, relations)
+  claim are_ample(result, spans, relations, joints)
 
   var ample = List<Clearance>()
   for relation in relations {
     (left, right) = spread.facing_tokens(relation, spans) else continue
+    if joints.force_apart(left, right) { continue }
     ample.push(Clearance { left, right, width: relation.label.width })
   }
 

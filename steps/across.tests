@@ -6,7 +6,7 @@ fn width_after(tries: Size) -> Int {
   tokens = widths.map(width => Extent { width, height: 20 })
   phrase = Span { first: 1, last: 3, label: Extent { width: 20, height: 10 } }
   relation = Relation { from: :token(0), to: :span(0), label: Extent { width: 100, height: 10 } }
-  arc = place(tokens, [phrase], [relation], [Joint.free; 4], 180, Spacing {}, tries).arc_feet[0]
+  arc = place(tokens, [phrase], [relation], Joints(4, []), 180, Spacing {}, tries).arc_feet[0]
   expect arc.start.line == arc.end.line
   arc.end.x - arc.start.x
 }
@@ -17,4 +17,11 @@ test "an arc that's pinched twice still gets just the room that it needs" {
 
 test "when the tries run out, the whole label fits between the anchors" {
   expect width_after(each(0..3)) == 10 + 100 + 30
+}
+
+test "when the tries run out, an arc across a forced break still gets no room" {
+  tokens = List.filled(4, Extent { width: 40, height: 20 })
+  relation = Relation { from: :token(0), to: :token(3), label: Extent { width: 300, height: 10 } }
+  placed = place(tokens, [], [relation], Joints(4, [:line(2)]), 640, Spacing {}, tries: 0)
+  expect placed.text.cells.map(cell => cell.left) == [0, 48, 0, 48]
 }

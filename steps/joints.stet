@@ -8,18 +8,36 @@ pub type Joint = free | tie | line | paragraph
 
 pub fn Joint.is_forced(self) -> Bool { self is :line | :paragraph }
 
-// Returns each token's joint. The first token follows nothing, so its joint is always free.
-pub fn of_tokens(token_count: Size, breaks: [Break]) -> List<Joint> {
-  proved require rules.name_tokens(breaks, token_count)
-  claim result.size == token_count and follow(result, breaks)
-
-  var joints = List.filled(token_count, Joint.free)
-  for entry in breaks {
-    (at, joint) = (token_of(entry), joint_of(entry))
-    if at > 0 and Int(joint) > Int(joints[at]) { joints[at] = joint }
+// Each token's joint, and a sorted list of the tokens whose joints are forced.
+pub type Joints { pub readonly by_token: List<Joint>, forced: List<Size> }
+  claim @forced.is_sorted()
+  claim every at in @forced { at < @by_token.size and @by_token[at].is_forced() }
+  claim every at, joint in @by_token {
+    if joint.is_forced() { @forced.has(at) }
   }
 
-  joints
+// The first token follows nothing, so its joint is always free.
+pub fn Joints.new(token_count: Size, breaks: [Break]) -> Joints {
+  proved require rules.name_tokens(breaks, token_count)
+  claim result.by_token.size == token_count and result.follow(breaks)
+
+  var by_token = List.filled(token_count, Joint.free), forced = List<Size>()
+  for entry in breaks {
+    (at, joint) = (token_of(entry), joint_of(entry))
+    if at == 0 or Int(joint) <= Int(by_token[at]) { continue }
+    by_token[at] = joint
+    if joint.is_forced() { forced.push(at) }
+  }
+
+  Joints { by_token, forced: forced.sorted() }
+}
+
+// Returns whether a forced break comes between two tokens, so that they can't share a line.
+pub fn Joints.force_apart(self, left: Size, right: Size) -> Bool {
+  claim result == @have_forced_between(left, right)
+
+  next = @forced.partition_point(at => at <= left)
+  next < @forced.size and @forced[next] <= right
 }
 
 pub fn token_of(entry: Break) -> Int {
@@ -36,9 +54,13 @@ fn joint_of(entry: Break) -> Joint {
   }
 }
 
-pub spec fn follow(joints: [Joint], breaks: [Break]) -> Bool {
-  every at in 1..joints.size {
-    joints[at].is_forced() == rules.is_forced(at, breaks)
-      and (joints[at] is :paragraph) == rules.begins_paragraph(at, breaks)
+pub spec fn Joints.have_forced_between(self, left: Int, right: Int) -> Bool {
+  any at, joint in @by_token { left < at <= right and joint.is_forced() }
+}
+
+pub spec fn Joints.follow(self, breaks: [Break]) -> Bool {
+  every at in 1..@by_token.size {
+    @by_token[at].is_forced() == rules.is_forced(at, breaks)
+      and (@by_token[at] is :paragraph) == rules.begins_paragraph(at, breaks)
   }
 }

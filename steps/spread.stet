@@ -6,6 +6,7 @@ part proofs/spread
 
 import ../arctags { Anchor, Extent, Gap, Length, Relation, Spacing, Span }
 import ../rules
+import ./joints { Joints }
 import ./totals { Total }
 import ./wrap { Column }
 
@@ -26,6 +27,7 @@ pub fn columns(
   tokens: [Extent],
   spans: [Span],
   relations: [Relation],
+  joints: Joints,
   page_width: Length,
   spacing: Spacing,
 ) -> List<Column> {
@@ -35,7 +37,7 @@ pub fn columns(
 
   fans = fans_of(tokens, spans, relations, spacing.foot_gap)
   var row = tokens.map(token => Column { width: token.width, gap_before: spacing.word_gap })
-  meet(edit row, needs_of(spans, relations, fans, page_width))
+  meet(edit row, needs_of(spans, relations, joints, fans, page_width))
   row
 }
 
@@ -91,6 +93,7 @@ fn meet(edit row: [Column], needs: [Need]) {
 fn needs_of(
   spans: [Span],
   relations: [Relation],
+  joints: Joints,
   fans: Map<Phrase, Fan>,
   page_width: Length,
 ) -> List<Need> {
@@ -122,6 +125,9 @@ fn needs_of(
   for relation in relations {
     // Anchors that share a token have no gap between them to widen, so their label may overhang.
     (left, right) = phrases_apart(relation, spans) else continue
+
+    // An arc that's sure to be cut runs to the page's edge, and gets no room between its anchors.
+    if joints.force_apart(left.last, right.first) { continue }
 
     // This leaves half a foot_gap on each side of the label, even if the arc is outermost in both
     // of its fans.

@@ -1,4 +1,4 @@
-import arctags { Break, Spacing, lay_out }
+import arctags { Break, Extent, Relation, Spacing, lay_out }
 import ./samples { lines_of, link, tag, words }
 
 test "the strongest break on a token counts, and one on the first token does nothing" {
@@ -33,4 +33,31 @@ test "the first break that names no token is refused, after bad marks and before
 
 test "with no tokens, there's no first token for a break to name" {
   expect lay_out([], [], [], 640, breaks: [:paragraph(0)]) fails :bad_break(0)
+}
+
+test "an arc across a forced break runs to the page's edge, and no gap is widened for it" {
+  (from, to) = each((0, 3), (3, 0))
+  label = Extent { width: 300, height: 12 }
+  relation = Relation { from: :token(from), to: :token(to), label }
+  page = lay_out(words([40; 4]), [], [relation], 640, breaks: [each(:paragraph(2), :line(2))])
+  expect page.tokens.map(token => token.left) == [0, 48, 0, 48]
+
+  arc = page.arcs[0]
+  expect arc.pieces.map(piece => (piece.line, piece.left, piece.right))
+    == [(0, 20, 640), (1, 0, 68)]
+  expect arc.label_piece == 0
+}
+
+test "a forced break is between an arc's anchors if it's on the later one, but not the earlier" {
+  before = lay_out(words([40; 4]), [], [link(1, 3, 300)], 640, breaks: [:line(1)])
+  expect before.tokens.map(token => token.left) == [0, 0, 154, 308]
+
+  between = lay_out(words([40; 4]), [], [link(1, 3, 300)], 640, breaks: [:line(3), :line(1)])
+  expect between.tokens.map(token => token.left) == [0, 0, 48, 0]
+}
+
+test "an arc still gets room if a forced break only cuts its phrase" {
+  relation = Relation { from: :token(0), to: :span(0), label: Extent { width: 300, height: 12 } }
+  arc = lay_out(words([40; 3]), [tag(1, 2, 30)], [relation], 640, breaks: [:line(2)]).arcs[0]
+  expect arc.pieces.size == 1 and arc.to.x - arc.from.x == 308
 }
