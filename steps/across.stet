@@ -9,6 +9,7 @@ import ./joints { Joints }
 import ./marks
 import ./runs { Place, Run }
 import ./spread { Clearance }
+import ./wishes { Wish }
 import ./wrap { Cell, Column, Wrapped }
 
 pub data Placed { text: Wrapped, bracket_runs: List<Run>, arc_feet: List<Feet> }
@@ -19,7 +20,8 @@ const max_tries = 16
 // Words are spread for arcs that land near the middles of their anchors. But a foot is further in
 // if a line break cuts its phrase, or if another anchor's arcs join its fan, and neither is known
 // until the lines are broken. So an arc that's too narrow for its label gets what it lacks, and the
-// lines are broken again, which can pinch other arcs.
+// lines are broken again, which can pinch other arcs. Each try weighs the wishes afresh, since a
+// group may no longer fit.
 pub fn place(
   tokens: [Extent],
   spans: [Span],
@@ -41,11 +43,12 @@ pub fn place(
     if run.stretches.size == 1 { run.stretches[0].width() >= run.label.width }
   }
 
+  wish_list = wishes.in_turn(joints)
   var columns = spread.columns(tokens, spans, relations, joints, page_width, spacing)
   for _ in 0..tries {
     invariant spread.have_room_for_tags(columns, spans)
 
-    placed = attempt(columns, tokens, spans, relations, joints, page_width, spacing)
+    placed = attempt(columns, wish_list, tokens, spans, relations, joints, page_width, spacing)
     lacking = lacking_clearances(placed, spans, relations, spacing.foot_gap)
     if lacking.is_empty() { return placed }
     spread.make_room(edit columns, lacking)
@@ -54,13 +57,14 @@ pub fn place(
   // This spreads the words further than they may need, but it can't pinch anything.
   ample = ample_clearances(tokens.size, spans, relations, joints)
   spread.make_room(edit columns, ample)
-  placed = attempt(columns, tokens, spans, relations, joints, page_width, spacing)
+  placed = attempt(columns, wish_list, tokens, spans, relations, joints, page_width, spacing)
   proof ample_is_enough(placed, columns, ample, tokens, spans, relations, joints, page_width)
   placed
 }
 
 fn attempt(
   columns: [Column],
+  wish_list: [Wish],
   tokens: [Extent],
   spans: [Span],
   relations: [Relation],
@@ -77,7 +81,8 @@ fn attempt(
   claim feet.are_fanned_out(result.arc_feet, relations, result.ground(tokens), spacing.foot_gap)
   claim feet.are_in_rank_order(result.arc_feet, relations, result.ground(tokens))
 
-  text = wrap.wrap(columns, joints.by_token, page_width)
+  is_joined = wishes.grant(wish_list, columns, joints, page_width)
+  text = wrap.wrap(columns, joints.by_token, is_joined, page_width)
   bracket_runs = marks.bracket_runs(spans, text, page_width)
   ground = Ground { tokens, cells: text.cells, brackets: bracket_runs }
   arc_feet = feet.place(relations, ground, spacing.foot_gap)

@@ -34,10 +34,10 @@ pub type Wrapped { pub readonly cells: List<Cell>, pub readonly rows: List<Row> 
   }
   claim @cells.size == if @rows.last() is some(row) { row.last + 1 } else { 0 }
 
-// Fills each line with as many columns as fit, up to a forced break. The gap at a line break is
-// dropped.
-pub fn wrap(columns: [Column], joints: [Joint], page_width: Length) -> Wrapped {
-  require joints.size == columns.size
+// Fills each line with as many groups of columns as fit, up to a forced break. The gap at a line
+// break is dropped.
+pub fn wrap(columns: [Column], joints: [Joint], is_joined: [Bool], page_width: Length) -> Wrapped {
+  require joints.size == columns.size, is_joined.size == columns.size
   claim result.is_made_of(columns) and result.breaks_at(joints)
   claim every cell in result.cells { cell.left == 0 or cell.right <= page_width }
   claim every at in 1..columns.size {
@@ -48,9 +48,13 @@ pub fn wrap(columns: [Column], joints: [Joint], page_width: Length) -> Wrapped {
 
   var cells = List<Cell>(), rows = List<Row>()
   for at, column in columns {
-    if at > 0
-        and not joints[at].is_forced()
-        and cells[at - 1].right + column.gap_before + column.width <= page_width {
+    // A group's first token only stays on the line if there's room for the rest too.
+    stays = at > 0
+      and (is_joined[at]
+        or (not joints[at].is_forced()
+          and cells[at - 1].right + column.gap_before + group_width(at, columns, is_joined)
+            <= page_width))
+    if stays {
       left = cells[at - 1].right + column.gap_before
       cells.push(Cell { line: rows.size - 1, left, right: left + column.width })
       rows[rows.size - 1].last = at
@@ -61,6 +65,19 @@ pub fn wrap(columns: [Column], joints: [Joint], page_width: Length) -> Wrapped {
   }
 
   Wrapped { cells, rows }
+}
+
+// Returns the width of the group that begins at `first`.
+fn group_width(first: Size, columns: [Column], is_joined: [Bool]) -> Length {
+  require first < columns.size, is_joined.size == columns.size
+
+  var width: Int = columns[first].width
+  for at in first + 1..columns.size {
+    if not is_joined[at] { break }
+    width += columns[at].gap_before + columns[at].width
+  }
+
+  width
 }
 
 // Returns the left edge of a token that's centered in this cell.
