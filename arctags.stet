@@ -32,13 +32,15 @@ pub type Gap = Int where 1 <= it <= max_length
 pub data Extent { width: Length, height: Length }
 
 // A tag over the tokens from first to last, including both. Spans may nest, cross or coincide.
-pub data Span { first: Int, last: Int, label: Extent }
+// keep_whole asks for its tokens to share a line, if they can.
+pub data Span { first: Int, last: Int, label: Extent, keep_whole: Bool = false }
 
 // What an arc lands on, by its index among the tokens or the spans.
 pub type Anchor = token(Int) | span(Int)
 
-// An arc to draw. It may point either way, or loop back to where it starts.
-pub data Relation { from: Anchor, to: Anchor, label: Extent }
+// An arc to draw. It may point either way, or loop back to where it starts. keep_whole asks for
+// the tokens of both anchors, and those between, to share a line if they can.
+pub data Relation { from: Anchor, to: Anchor, label: Extent, keep_whole: Bool = false }
 
 // Says how the token at an index follows the one before it. Where several name one token, a
 // paragraph beats a line, which beats a tie. One on the first token does nothing.

@@ -43,7 +43,7 @@ pub fn place(
     if run.stretches.size == 1 { run.stretches[0].width() >= run.label.width }
   }
 
-  wish_list = wishes.in_turn(joints)
+  wish_list = wishes.in_turn(spans, relations, joints)
   var columns = spread.columns(tokens, spans, relations, joints, page_width, spacing)
   for _ in 0..tries {
     invariant spread.have_room_for_tags(columns, spans)

@@ -67,6 +67,14 @@ pub fn facing_tokens(relation: Relation, spans: [Span]) -> (Size, Size)? {
   (left.last, right.first)
 }
 
+// Returns the first and last tokens of a relation's two anchors together.
+pub fn outer_tokens(relation: Relation, spans: [Span]) -> (Size, Size) {
+  proved require is_given(relation.from, 1 << 56, spans), is_given(relation.to, 1 << 56, spans)
+
+  (from, to) = (phrase_of(relation.from, spans), phrase_of(relation.to, spans))
+  (min(from.first, to.first), max(from.last, to.last))
+}
+
 // Widens the row until it meets each need. Nothing shrinks, so a need that was met stays met.
 fn meet(edit row: [Column], needs: [Need]) {
   proved require every need in needs { is_among(need, row.size) }

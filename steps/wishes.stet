@@ -1,8 +1,9 @@
 // Decides which of the tokens that ask to share a line will do so.
 
-import ../arctags { Length }
+import ../arctags { Length, Relation, Span }
 import ./groups { Groups }
 import ./joints { Joints }
+import ./spread
 import ./totals { Total }
 import ./wrap { Column }
 
@@ -10,15 +11,40 @@ import ./wrap { Column }
 pub data Wish { first: Size, last: Size } where first <= last
 
 // Returns the wishes in the order that they're weighed.
-pub fn in_turn(joints: Joints) -> List<Wish> {
+pub fn in_turn(spans: [Span], relations: [Relation], joints: Joints) -> List<Wish> {
+  proved require spread.are_given(joints.by_token.size, spans, relations)
   claim every wish in result { wish.last < joints.by_token.size }
 
+  // The sort is stable, so among marks of one length, spans stay before relations.
+  var marks = of_marks(spans, relations)
+  marks.sort_by_int(wish => wish.last - wish.first)
+  of_ties(joints) + marks
+}
+
+fn of_ties(joints: Joints) -> List<Wish> {
   var ties = List<Wish>()
   for at in 1..joints.by_token.size {
     if joints.by_token[at] is :tie { ties.push(Wish { first: at - 1, last: at }) }
   }
 
   ties
+}
+
+fn of_marks(spans: [Span], relations: [Relation]) -> List<Wish> {
+  proved require spread.are_given(1 << 56, spans, relations)
+
+  var marks = List<Wish>()
+  for span in spans {
+    if span.keep_whole { marks.push(Wish { first: span.first, last: span.last }) }
+  }
+
+  for relation in relations {
+    if not relation.keep_whole { continue }
+    (first, last) = spread.outer_tokens(relation, spans)
+    marks.push(Wish { first, last })
+  }
+
+  marks
 }
 
 // Grants each wish whose group could be on one line. Returns whether each token is then joined to

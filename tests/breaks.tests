@@ -38,7 +38,7 @@ test "with no tokens, there's no first token for a break to name" {
 test "an arc across a forced break runs to the page's edge, and no gap is widened for it" {
   (from, to) = each((0, 3), (3, 0))
   label = Extent { width: 300, height: 12 }
-  relation = Relation { from: :token(from), to: :token(to), label }
+  relation = Relation { from: :token(from), to: :token(to), label, keep_whole: each(false, true) }
   page = lay_out(words([40; 4]), [], [relation], 640, breaks: [each(:paragraph(2), :line(2))])
   expect page.tokens.map(token => token.left) == [0, 48, 0, 48]
 

@@ -12,9 +12,9 @@ type SmallGap = Int where 1 <= it <= 9
 type Measure { width: Small, height: Small }
 
 // Positions are taken modulo the number of tokens or spans.
-type DrawnSpan { one_end: u8, other_end: u8, label: Measure }
+type DrawnSpan { one_end: u8, other_end: u8, label: Measure, keep_whole: Bool }
 type DrawnAnchor { is_span: Bool, at: u8 }
-type DrawnRelation { from: DrawnAnchor, to: DrawnAnchor, label: Measure }
+type DrawnRelation { from: DrawnAnchor, to: DrawnAnchor, label: Measure, keep_whole: Bool }
 type DrawnBreak { kind: u8, at: u8 }
 
 type Document {
@@ -51,7 +51,7 @@ test "the rules hold on small pages" (
   breaks: List<DrawnBreak>,
 ) {
   count = rest.size + 1
-  document = Document {
+  var document = Document {
     tokens: [first.extent()] + rest.map(token => token.extent()),
     spans: spans.map(span => {
       (a, b) = (span.one_end % count, span.other_end % count)
@@ -74,7 +74,11 @@ test "the rules hold on small pages" (
   }
 
   expect_rules(document)
-  expect_rules(Document { ..document, breaks: breaks.map(entry => entry.among(count)) })
+
+  document.breaks = breaks.map(entry => entry.among(count))
+  for at, span in spans { document.spans[at].keep_whole = span.keep_whole }
+  for at, relation in relations { document.relations[at].keep_whole = relation.keep_whole }
+  expect_rules(document)
 }
 
 test "the rules hold on pages like real ones" {
@@ -93,7 +97,7 @@ test "the rules hold where arcs join phrases that line breaks cut" {
   expect_rules(linked_phrases(each(0..100), page_width: each(200, 330, 640)))
 }
 
-test "the rules hold whatever the breaks" {
+test "the rules hold whatever the breaks and wishes" {
   seed = each(0..40)
   page_width: arctags.Length = each(200, 640)
   document = each(
@@ -102,7 +106,7 @@ test "the rules hold whatever the breaks" {
     linked_phrases(seed, page_width),
   )
 
-  expect_rules(document.with_breaks(seed))
+  expect_rules(document.with_breaks_and_wishes(seed))
 }
 
 test "on one line, a label fits between its legs and over its bracket" {
@@ -237,14 +241,16 @@ fn linked_phrases(seed: Int, page_width: arctags.Length) -> Document {
   Document { tokens, spans, relations, page_width, spacing: Spacing {} }
 }
 
-fn Document.with_breaks(self, seed: Int) -> Document {
+fn Document.with_breaks_and_wishes(self, seed: Int) -> Document {
   var rng = random.new(u64(seed))
   count = rng.below(@tokens.size / 2)
   breaks = List.filled_by(count, _ => {
     DrawnBreak { kind: u8(rng.below(4)), at: u8(rng.below(256)) }.among(@tokens.size)
   })
 
-  Document { ..self, breaks }
+  spans = @spans.map(span => Span { ..span, keep_whole: rng.below(2) == 0 })
+  relations = @relations.map(relation => Relation { ..relation, keep_whole: rng.below(2) == 0 })
+  Document { ..self, spans, relations, breaks }
 }
 
 fn Document.laid_out(self) -> Layout {
