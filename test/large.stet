@@ -1,6 +1,6 @@
 // Lays out a book's worth of text, and the shapes of input that are hardest to stack.
 
-import arctags { Extent, Layout, Length, Mark, Relation, Span }
+import arctags { Break, Extent, Layout, Length, Mark, Relation, Span }
 import random
 
 const label = Extent { width: 45, height: 14 }
@@ -12,9 +12,16 @@ fn words(count: Size) -> List<Extent> {
   List.filled_by(count, _ => Extent { width: 8 + rng.below(70), height: 20 })
 }
 
-fn timed(name: Str, tokens: [Extent], spans: [Span], links: [Relation], width: Length) -> Layout {
+fn timed(
+  name: Str,
+  tokens: [Extent],
+  spans: [Span],
+  links: [Relation],
+  width: Length,
+  breaks: [Break] = [],
+) -> Layout {
   started = Clock.monotonic()
-  page = arctags.lay_out(tokens, spans, links, width)
+  page = arctags.lay_out(tokens, spans, links, width, breaks: breaks)
   Console.print("{name}: {page.lines.size} lines in {(Clock.monotonic() - started).ms()} ms")
   page
 }
@@ -33,6 +40,31 @@ fn ensure(holds: Bool, what: Str) {
   if not holds { panic("expected {what}") }
 }
 
+fn whole_link(from: Int, to: Int) -> Relation { Relation { ..link(from, to), keep_whole: true } }
+
+// Each word has a tag and an arc that are kept whole, and many of the arcs are long.
+fn try_wishes(book: [Extent]) {
+  (count, last) = (book.size, book.size - 1)
+  tags = List.filled_by(count, at => Span { first: at, last: at, label, keep_whole: true })
+  parse =
+    List.filled_by(count, at => whole_link(at, min(at + if at % 20 == 0 { 500 } else { 2 }, last)))
+  breaks = List.filled_by(count / 10, at => {
+    if at % 20 == 0 { Break.paragraph(10 * at) } else { Break.tie(10 * at) }
+  })
+
+  lines = timed("paragraphs", book, tags, parse, 900, breaks).lines
+  ensure(lines.count(line => line.first_token % 200 == 0) == count / 200, "each paragraph")
+  ensure(lines.count(line => line.first_token % 10 == 0) == count / 200, "each tie to hold")
+
+  // One group grows from the middle until it fills the page, and the longer arcs are denied.
+  nested = List.filled_by(count, at => whole_link(at, last - at))
+  ensure(timed("whole nested", book, tags, nested, 20_000_000).lines.size == 3, "three lines")
+
+  ties = List.filled_by(count, at => Break.tie(last - at))
+  star = List.filled_by(count, at => whole_link(at, 0))
+  ensure(timed("whole star", book, tags, star, 20_000_000, ties).lines.size == 2, "two lines")
+}
+
 fn main() {
   // Each word has a tag, and an arc to a word nearby.
   count = 500_000
@@ -42,6 +74,7 @@ fn main() {
   parse = List.filled_by(count, at => link(at, min(at + 1 + rng.below(6), count - 1)))
   ensure(top_level(timed("book", book, tags, parse, 900)) < 20, "short arcs to stay low")
   ensure(timed("one line", book, tags, parse, arctags.max_length).lines.size == 1, "one line")
+  try_wishes(book)
 
   // Each phrase is centered over a word and crowds its fan, so the words are spread a second time.
   even = List.filled(150_000, Extent { width: 40, height: 20 })
