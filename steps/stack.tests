@@ -1,3 +1,4 @@
+import random
 import ../arctags { Extent }
 import ./runs { Place }
 
@@ -52,4 +53,23 @@ test "a level is as tall as its tallest label on that line" {
     Band { rises: [5], height: 5 },
     Band { rises: [], height: 0 },
   ]
+}
+
+test "skipping blocks finds the level that a search of every shelf would" {
+  var rng = random.new(u64(each(0..10)))
+  longest = each(500, 2000)
+  drawn = List.filled_by(1000, _ => {
+    left = rng.below(2000)
+    right = left + rng.below(if rng.below(3) == 0 { 10 } else { longest })
+    label = Extent { width: rng.below(40), height: 10 }
+    runs.cut(Place { line: 0, x: left }, Place { line: 0, x: right }, label, [4000], 4000)
+  })
+
+  var rack = Rack {}
+  for run in drawn.sorted_by(turn) {
+    expected = lowest_level(rack.shelves, run.stretches[0].left, run.footprint(0).left)
+    expect rack.shelve_stretch(run, 0) == expected
+  }
+
+  expect rack.blocks.size > 0
 }

@@ -63,6 +63,11 @@ fn try_wishes(book: [Extent]) {
   ties = List.filled_by(count, at => Break.tie(last - at))
   star = List.filled_by(count, at => whole_link(at, 0))
   ensure(timed("whole star", book, tags, star, 20_000_000, ties).lines.size == 2, "two lines")
+
+  // Each short arc goes under all of the long ones that came before it.
+  mixed = List.filled_by(count, at => whole_link(at, if at % 2 == 0 { 0 } else { at - 1 }))
+  page = timed("whole mixed", book, tags, mixed, arctags.max_length)
+  ensure(top_level(page) == count / 2 - 1, "a level for each long arc")
 }
 
 fn main() {
