@@ -1,11 +1,18 @@
 // Draws an annotated passage as an SVG picture, on standard output. It takes the page's width as
 // an argument.
 
-import arctags { Anchor, Extent, Layout, Length, Mark, Point, Rect, Relation, Span }
+import arctags { Anchor, Break, Extent, Layout, Length, Mark, Point, Rect, Relation, Span }
 import markup
 
-const passage =
-  "Ada Lovelace wrote a program for the Analytical Engine in 1843 , but she never saw it run ."
+const paragraphs: List<Text> = [
+  "Ada Lovelace wrote a program for the Analytical Engine in 1843 , but she never saw it run .",
+  "Its inventor , Charles Babbage , built only a part .",
+]
+
+const punctuation: List<Text> = [",", "."]
+
+// The tags that mark names, which are kept whole.
+const name_tags: List<Text> = ["Person", "Machine"]
 
 const tags: List<(Int, Int, Text)> = [
   (0, 1, "Person"),
@@ -16,6 +23,8 @@ const tags: List<(Int, Int, Text)> = [
   (3, 8, "noun phrase"),
   (5, 8, "prepositional phrase"),
   (13, 17, "clause"),
+  (19, 19, "Pronoun"),
+  (22, 23, "Person"),
 ]
 
 const links: List<(Anchor, Anchor, Text)> = [
@@ -30,6 +39,10 @@ const links: List<(Anchor, Anchor, Text)> = [
   (:token(17), :span(4), "subject"),
   (:span(3), :span(0), "refers to"),
   (:span(4), :token(4), "refers to"),
+  (:token(25), :token(20), "subject"),
+  (:token(20), :span(9), "named"),
+  (:token(25), :token(28), "object"),
+  (:span(8), :span(1), "refers to"),
 ]
 
 const margin = 16
@@ -49,12 +62,26 @@ fn main() -> u8 {
   0
 }
 
-fn annotated(page_width: Length) -> Html {
-  words = passage.words().list()
-  spans = tags.map(((first, last, name)) => Span { first, last, label: measure_label(name) })
+fn annotated(page_width: Length) -> Html { picture(laid_out(page_width), all_words(), page_width) }
+
+fn all_words() -> List<Str> { paragraphs.flat_map(paragraph => paragraph.words().list()) }
+
+fn laid_out(page_width: Length) -> Layout {
+  var tokens = List<Extent>(), breaks = List<Break>()
+  for paragraph in paragraphs {
+    breaks.push(:paragraph(tokens.size))
+    for word in paragraph.words() {
+      if punctuation.has(word) { breaks.push(:tie(tokens.size)) }
+      tokens.push(measure_word(word))
+    }
+  }
+
+  spans = tags.map(((first, last, name)) => {
+    Span { first, last, label: measure_label(name), keep_whole: name_tags.has(name) }
+  })
+
   relations = links.map(((from, to, name)) => Relation { from, to, label: measure_label(name) })
-  page = arctags.lay_out(words.map(measure_word), spans, relations, page_width)
-  picture(page, words, page_width)
+  arctags.lay_out(tokens, spans, relations, page_width, breaks: breaks)
 }
 
 fn picture(page: Layout, words: [Str], page_width: Int) -> Html {
