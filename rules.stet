@@ -72,6 +72,10 @@ pub spec fn is_forced(token: Int, breaks: [Break]) -> Bool {
   begins_paragraph(token, breaks) or any entry in breaks { entry is :line(at) and at == token }
 }
 
+pub spec fn is_tied(token: Int, breaks: [Break]) -> Bool {
+  not is_forced(token, breaks) and any entry in breaks { entry is :tie(at) and at == token }
+}
+
 pub spec fn begins_paragraph(token: Int, breaks: [Break]) -> Bool {
   any entry in breaks { entry is :paragraph(at) and at == token }
 }

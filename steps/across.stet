@@ -75,14 +75,21 @@ fn attempt(
   require joints.by_token.size == tokens.size
   proved require rules.can_be_laid_out(tokens, spans, relations, page_width)
   proved require spread.are_columns_for(columns, tokens, page_width, spacing.word_gap)
+  proved require wishes.are_asked_for(wish_list, spans, relations, joints)
   claim result.is_placing_of(tokens, spans, relations, page_width)
   claim result.text.has_gaps_of(spacing.word_gap) and result.text.is_made_of(columns)
   claim result.text.breaks_at(joints.by_token)
   claim feet.are_fanned_out(result.arc_feet, relations, result.ground(tokens), spacing.foot_gap)
   claim feet.are_in_rank_order(result.arc_feet, relations, result.ground(tokens))
 
+  // Tied tokens, or those of a mark that's kept whole, are parted only if their group would hold a
+  // forced break or be wider than the page. This is claimed here and not of lay_out, since a layout
+  // doesn't show the gaps that its line breaks took the place of.
+  claim wishes.are_kept(wish_list, result.text.cells, columns, joints, page_width)
+
   is_joined = wishes.grant(wish_list, columns, joints, page_width)
   text = wrap.wrap(columns, joints.by_token, is_joined, page_width)
+  proof wishes.whole_groups_keep_wishes(wish_list, text, columns, joints, page_width)
   bracket_runs = marks.bracket_runs(spans, text, page_width)
   ground = Ground { tokens, cells: text.cells, brackets: bracket_runs }
   arc_feet = feet.place(relations, ground, spacing.foot_gap)

@@ -62,5 +62,6 @@ pub spec fn Joints.follow(self, breaks: [Break]) -> Bool {
   every at in 1..@by_token.size {
     @by_token[at].is_forced() == rules.is_forced(at, breaks)
       and (@by_token[at] is :paragraph) == rules.begins_paragraph(at, breaks)
+      and (@by_token[at] is :tie) == rules.is_tied(at, breaks)
   }
 }

@@ -1,11 +1,14 @@
 // Decides which of the tokens that ask to share a line will do so.
 
+part proofs/wishes
+
 import ../arctags { Length, Relation, Span }
+import ../rules
 import ./groups { Groups }
 import ./joints { Joints }
 import ./spread
 import ./totals { Total }
-import ./wrap { Column }
+import ./wrap { Cell, Column, Wrapped }
 
 // Asks for the tokens from first to last to share a line.
 pub data Wish { first: Size, last: Size } where first <= last
@@ -13,7 +16,7 @@ pub data Wish { first: Size, last: Size } where first <= last
 // Returns the wishes in the order that they're weighed.
 pub fn in_turn(spans: [Span], relations: [Relation], joints: Joints) -> List<Wish> {
   proved require spread.are_given(joints.by_token.size, spans, relations)
-  claim every wish in result { wish.last < joints.by_token.size }
+  claim are_asked_for(result, spans, relations, joints)
 
   // The sort is stable, so among marks of one length, spans stay before relations.
   var marks = of_marks(spans, relations)
@@ -22,6 +25,8 @@ pub fn in_turn(spans: [Span], relations: [Relation], joints: Joints) -> List<Wis
 }
 
 fn of_ties(joints: Joints) -> List<Wish> {
+  claim every wish: Wish { result.has(wish) == wish.is_for_tie(joints) }
+
   var ties = List<Wish>()
   for at in 1..joints.by_token.size {
     if joints.by_token[at] is :tie { ties.push(Wish { first: at - 1, last: at }) }
@@ -32,6 +37,7 @@ fn of_ties(joints: Joints) -> List<Wish> {
 
 fn of_marks(spans: [Span], relations: [Relation]) -> List<Wish> {
   proved require spread.are_given(1 << 56, spans, relations)
+  claim every wish: Wish { result.has(wish) == wish.is_for_mark(spans, relations) }
 
   var marks = List<Wish>()
   for span in spans {
@@ -51,7 +57,13 @@ fn of_marks(spans: [Span], relations: [Relation]) -> List<Wish> {
 // the one before.
 pub fn grant(wishes: [Wish], columns: [Column], joints: Joints, page_width: Length) -> List<Bool> {
   proved require every wish in wishes { wish.last < columns.size }
+  proved require joints.by_token.size == columns.size
+  proved require every column in columns { column.width <= page_width }
   claim result == joins_after(wishes, columns, joints, page_width)
+
+  // Whatever is wished, no group sticks out of the page or swallows a forced break.
+  claim wrap.groups_fit(result, columns, page_width)
+  claim wrap.spare_forced_breaks(result, joints.by_token)
 
   // A page with no wishes doesn't pay for the lists below.
   if wishes.is_empty() { return List.filled(columns.size, false) }
@@ -60,11 +72,15 @@ pub fn grant(wishes: [Wish], columns: [Column], joints: Joints, page_width: Leng
   var joined = Groups(columns.size)
   for done, wish in wishes {
     invariant joined.is_joined == joins_after(wishes[..done], columns, joints, page_width)
+    invariant wrap.groups_fit(joined.is_joined, columns, page_width)
 
     first = joined.first_with(wish.first)
     last = joined.last_with(wish.last)
     width = starts[last] + columns[last].width - starts[first]
-    if width <= page_width and not joints.force_apart(first, last) { joined.join(first, last) }
+    if width <= page_width and not joints.force_apart(first, last) {
+      proof groups_still_fit(first, last, joined.is_joined, columns, page_width)
+      joined.join(first, last)
+    }
   }
 
   joined.is_joined
@@ -87,8 +103,48 @@ fn starts_of(columns: [Column]) -> List<Total> {
 
 // The rest of this file defines the terms that the claims use.
 
-// A wish's group is its own tokens, with each earlier group that has one of them. The wish joins
-// them all, unless they hold a forced break or are wider than the page, and then it joins nothing.
+// There's a wish for each tie and each mark that's kept whole, and for nothing else.
+pub spec fn are_asked_for(
+  wishes: [Wish],
+  spans: [Span],
+  relations: [Relation],
+  joints: Joints,
+) -> Bool {
+  every wish: Wish {
+    wishes.has(wish) == (wish.is_for_tie(joints) or wish.is_for_mark(spans, relations))
+  }
+}
+
+pub spec fn Wish.is_for_tie(self, joints: Joints) -> Bool {
+  @last == @first + 1 and joints.by_token.get(@last) is some(:tie)
+}
+
+pub spec fn Wish.is_for_mark(self, spans: [Span], relations: [Relation]) -> Bool {
+  (any span in spans {
+    span.keep_whole and @first == span.first and @last == span.last
+  }) or any relation in relations { relation.keep_whole and @reaches_over(relation, spans) }
+}
+
+pub spec fn Wish.reaches_over(self, relation: Relation, spans: [Span]) -> Bool {
+  (from_first, from_last) = rules.tokens_of(relation.from, spans) else return false
+  (to_first, to_last) = rules.tokens_of(relation.to, spans) else return false
+  @first == min(from_first, to_first) and @last == max(from_last, to_last)
+}
+
+// A wish's group is its own tokens, with each earlier group that has one of them. The wish is
+// denied if that holds a forced break, or is wider than the page.
+pub spec fn Wish.is_denied(
+  self,
+  is_joined: [Bool],
+  columns: [Column],
+  joints: Joints,
+  page_width: Int,
+) -> Bool {
+  (first, last) = (groups.first_of(@first, is_joined), groups.last_of(@last, is_joined))
+  joints.have_forced_between(first, last) or wrap.width_across(first, last, columns) > page_width
+}
+
+// Whether each token is joined to the one before, once these wishes have been weighed.
 pub spec fn joins_after(
   wishes: [Wish],
   columns: [Column],
@@ -99,11 +155,21 @@ pub spec fn joins_after(
 
   wish = wishes.last() else return columns.map(_ => false)
   before = joins_after(wishes[..wishes.size - 1], columns, joints, page_width)
-  (first, last) = (groups.first_of(wish.first, before), groups.last_of(wish.last, before))
-  if joints.have_forced_between(first, last)
-      or wrap.width_across(first, last, columns) > page_width {
-    return before
-  }
+  if wish.is_denied(before, columns, joints, page_width) { return before }
+  groups.with_joined(wish.first, wish.last, before)
+}
 
-  groups.with_joined(first, last, before)
+// Each wish's tokens share a line, unless it was denied in its turn.
+pub spec fn are_kept(
+  wishes: [Wish],
+  cells: [Cell],
+  columns: [Column],
+  joints: Joints,
+  page_width: Int,
+) -> Bool {
+  every turn, wish in wishes {
+    before = joins_after(wishes[..turn], columns, joints, page_width)
+    wish.is_denied(before, columns, joints, page_width)
+      or (wish.last < cells.size and cells[wish.first].line == cells[wish.last].line)
+  }
 }

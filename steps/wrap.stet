@@ -1,6 +1,7 @@
 // Breaks the tokens into lines.
 
 import ../arctags { Extent, Length, Rect }
+import ./groups
 import ./joints { Joint }
 import ./totals { Total }
 
@@ -38,7 +39,8 @@ pub type Wrapped { pub readonly cells: List<Cell>, pub readonly rows: List<Row> 
 // break is dropped.
 pub fn wrap(columns: [Column], joints: [Joint], is_joined: [Bool], page_width: Length) -> Wrapped {
   require joints.size == columns.size, is_joined.size == columns.size
-  claim result.is_made_of(columns) and result.breaks_at(joints)
+  proved require groups_fit(is_joined, columns, page_width), spare_forced_breaks(is_joined, joints)
+  claim result.is_made_of(columns) and result.breaks_at(joints) and result.keeps_groups(is_joined)
   claim every cell in result.cells { cell.left == 0 or cell.right <= page_width }
   claim every at in 1..columns.size {
     if result.cells[at - 1].line == result.cells[at].line {
@@ -46,8 +48,15 @@ pub fn wrap(columns: [Column], joints: [Joint], is_joined: [Bool], page_width: L
     }
   }
 
+  proof columns_are_in_order(columns)
   var cells = List<Cell>(), rows = List<Row>()
   for at, column in columns {
+    invariant every last in at..columns.size {
+      if at > 0 and groups.are_together(at - 1, last, is_joined) {
+        cells[at - 1].left + width_across(at - 1, last, columns) <= page_width
+      }
+    }
+
     // A group's first token only stays on the line if there's room for the rest too.
     stays = at > 0
       and (is_joined[at]
@@ -70,6 +79,8 @@ pub fn wrap(columns: [Column], joints: [Joint], is_joined: [Bool], page_width: L
 // Returns the width of the group that begins at `first`.
 fn group_width(first: Size, columns: [Column], is_joined: [Bool]) -> Length {
   require first < columns.size, is_joined.size == columns.size
+  proved require groups_fit(is_joined, columns, arctags.max_length)
+  claim result == width_across(first, groups.last_of(first, is_joined), columns)
 
   var width: Int = columns[first].width
   for at in first + 1..columns.size {
@@ -111,6 +122,14 @@ pub spec fn width_across(first: Int, last: Int, columns: [Column]) -> Int {
   start_of(last, columns) + columns[last].width - start_of(first, columns)
 }
 
+pub proof fn columns_are_in_order(columns: [Column]) {
+  claim every first in 0..columns.size {
+    every last in first + 1..columns.size {
+      start_of(first, columns) + columns[first].width <= start_of(last, columns)
+    }
+  }
+}
+
 // Each line is a part of the endless one, moved over to the page's left edge.
 pub spec fn Wrapped.is_made_of(self, columns: [Column]) -> Bool {
   @cells.size == columns.size and every at, cell in @cells {
@@ -130,6 +149,27 @@ pub spec fn Wrapped.breaks_at(self, joints: [Joint]) -> Bool {
   @cells.size == joints.size and every at in 1..joints.size {
     if joints[at].is_forced() { @cells[at - 1].line != @cells[at].line }
   }
+}
+
+pub spec fn Wrapped.keeps_groups(self, is_joined: [Bool]) -> Bool {
+  @cells.size == is_joined.size and every at in 1..is_joined.size {
+    if is_joined[at] { @cells[at - 1].line == @cells[at].line }
+  }
+}
+
+pub spec fn groups_fit(is_joined: [Bool], columns: [Column], page_width: Int) -> Bool {
+  every first in 0..columns.size {
+    every last in first..columns.size {
+      if groups.are_together(first, last, is_joined) {
+        width_across(first, last, columns) <= page_width
+      }
+    }
+  }
+}
+
+pub spec fn spare_forced_breaks(is_joined: [Bool], joints: [Joint]) -> Bool {
+  is_joined.size == joints.size
+    and every at, joint in joints { not (joint.is_forced() and is_joined[at]) }
 }
 
 pub spec fn Wrapped.has_gaps_of(self, least: Int) -> Bool {
