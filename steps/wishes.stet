@@ -72,7 +72,6 @@ pub fn grant(wishes: [Wish], columns: [Column], joints: Joints, page_width: Leng
   var joined = Groups(columns.size)
   for done, wish in wishes {
     invariant joined.is_joined == joins_after(wishes[..done], columns, joints, page_width)
-    invariant wrap.groups_fit(joined.is_joined, columns, page_width)
 
     first = joined.first_with(wish.first)
     last = joined.last_with(wish.last)

@@ -122,7 +122,7 @@ pub spec fn width_across(first: Int, last: Int, columns: [Column]) -> Int {
   start_of(last, columns) + columns[last].width - start_of(first, columns)
 }
 
-pub proof fn columns_are_in_order(columns: [Column]) {
+proof fn columns_are_in_order(columns: [Column]) {
   claim every first in 0..columns.size {
     every last in first + 1..columns.size {
       start_of(first, columns) + columns[first].width <= start_of(last, columns)

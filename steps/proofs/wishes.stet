@@ -15,7 +15,6 @@ proof fn groups_still_fit(
   require wrap.width_across(first, last, columns) <= page_width
   claim wrap.groups_fit(groups.with_joined(first, last, is_joined), columns, page_width)
 
-  wrap.columns_are_in_order(columns)
   after = groups.with_joined(first, last, is_joined)
   prove every left in 0..columns.size {
     every right in left..columns.size {
@@ -37,7 +36,6 @@ pub proof fn whole_groups_keep_wishes(
   require text.keeps_groups(joins_after(wishes, columns, joints, page_width))
   claim are_kept(wishes, text.cells, columns, joints, page_width)
 
-  is_joined = joins_after(wishes, columns, joints, page_width)
   prove every turn, wish in wishes {
     wish.is_denied(
       joins_after(wishes[..turn], columns, joints, page_width),
@@ -47,7 +45,6 @@ pub proof fn whole_groups_keep_wishes(
     ) or text.cells[wish.first].line == text.cells[wish.last].line
   } by {
     stays_joined(turn, wishes, columns, joints, page_width)
-    group_shares_line(wish.first, wish.last, is_joined, text)
   }
 }
 
@@ -73,18 +70,5 @@ proof fn stays_joined(
     )
 
   earlier = wishes[..wishes.size - 1]
-  if turn < earlier.size {
-    prove earlier[..turn] == wishes[..turn]
-    stays_joined(turn, earlier, columns, joints, page_width)
-  }
-}
-
-proof fn group_shares_line(first: Int, last: Int, is_joined: [Bool], text: Wrapped) {
-  require 0 <= first <= last < is_joined.size, text.keeps_groups(is_joined)
-  decreases last
-  claim if groups.are_together(first, last, is_joined) {
-    text.cells[first].line == text.cells[last].line
-  }
-
-  if first < last { group_shares_line(first, last - 1, is_joined, text) }
+  if turn < earlier.size { stays_joined(turn, earlier, columns, joints, page_width) }
 }
