@@ -63,11 +63,11 @@ and run it with `stet run demo/main.stet -- 640 > page.svg`.
 
 - Spans may nest, cross or coincide. A relation joins tokens, spans or one of each, and may point
   backward or loop.
-- A last argument, such as `Spacing { word_gap: 12 }`, changes the gaps. Include any padding in a
+- A fifth argument, such as `Spacing { word_gap: 12 }`, changes the gaps. Include any padding in a
   label's size. Sizes go up to `max_length` (2^31 − 1), which as a page width turns wrapping off
   for any text that's no longer than that.
-- `lay_out` fails with `:bad_span(i)` or `:bad_relation(i)` for a bad index, and with
-  `:page_too_narrow(needed)` if a token or a label is wider than the page.
+- `lay_out` fails with `:bad_span(i)`, `:bad_relation(i)` or `:bad_break(i)` for a bad index, and
+  with `:page_too_narrow(needed)` if a token or a label is wider than the page, in that order.
 - Draw the labels last, on a solid background. A label slides aside for another arc's leg where it
   can, but otherwise the leg passes behind it. To have an arc stop at a word's tag, aim it at that
   span and not at the token.
@@ -76,9 +76,55 @@ and run it with `stet run demo/main.stet -- 640 > page.svg`.
   than n wide, some may coincide. Ends on a tag that's centered over the word count toward n.
 - Text runs from left to right. For the other direction, mirror each x.
 
-Half a million words, each with a tag and an arc, take about 1.3 seconds. Time and memory grow with
-the number of pieces, and time also with each line's pieces times its levels. One line of 200,000
-arcs on 100,000 levels takes about 3 seconds.
+Half a million words, each with a tag and an arc, take about a second, whether or not those are kept
+whole. Time and memory grow with the number of pieces.
+
+## Saying where lines break
+
+```stet
+import me/arctags { Break, Extent, Length, Span }
+
+fn main() {
+  // These are "Yesterday came Ada Lovelace ." and "She stayed ."
+  widths: List<Length> = [90, 40, 30, 80, 5, 30, 60, 5]
+  tokens = widths.map(width => Extent { width, height: 20 })
+
+  name = Span { first: 2, last: 3, label: Extent { width: 48, height: 14 }, keep_whole: true }
+  breaks: List<Break> = [:tie(4), :paragraph(5), :tie(7)]
+
+  page = arctags.lay_out(tokens, [name], [], page_width: 200, breaks: breaks)
+  for line in page.lines {
+    Console.print("tokens {line.first_token} to {line.last_token} at {line.top}")
+  }
+}
+```
+
+"Ada" would fit on the first line, but goes with the rest of her name and its full stop:
+
+```text
+tokens 0 to 1 at 0
+tokens 2 to 4 at 36
+tokens 5 to 7 at 108
+```
+
+| You give | What it asks |
+|-|-|
+| `:line(i)` | Token i begins a line. |
+| `:paragraph(i)` | The same, with the spacing's `paragraph_gap` (32) above it in place of `line_gap`. |
+| `:tie(i)` | Token i stays on the line of the one before, at its usual distance. |
+| `keep_whole` on a span | Its tokens share a line. |
+| `keep_whole` on a relation | The tokens of both anchors, and those between, share a line. |
+
+- Breaks may come in any order. On one token, a paragraph beats a line, which beats a tie. A break
+  on the first token does nothing.
+- The first two are forced breaks. A mark across one is cut and resumes as at any other break, but
+  no gap is widened for an arc that has one between its anchors.
+- The others are wishes, and never cause a failure. Ties are weighed first, in reading order, and
+  then marks: fewest tokens first, then spans before relations, then in the order given.
+- A wish joins its tokens into a group, along with each earlier group that has one of them. If that
+  group would hold a forced break or be wider than the page, the wish is denied and joins nothing.
+  The width includes the room that's made for labels and arc ends. Lines are filled with whole
+  groups.
 
 ## Limits
 
@@ -89,6 +135,9 @@ arcs on 100,000 levels takes about 3 seconds.
   line.
 - Lines start at the page's edge and an end may be on a word's corner, so a cut arc can resume as
   just a leg. To show a stroke there, extend cut pieces into a margin of your own.
+- A label looks at each leg that it slides past, which is slow if many long arcs cross on one line
+  and their labels don't fit between the legs. On one line of half a million words, each with such
+  an arc, that's 3 seconds if the arcs are 5,000 words long, and 50 if they're 100,000.
 
 ## What's proved
 
@@ -99,8 +148,13 @@ their proofs take the standard library's word for what it does, such as sorting.
 - The tokens keep their sizes and their order, and are within the page's width. Each is in exactly
   one line, where it stands on the bottom, doesn't rise above the top, and is at least `word_gap`
   from the next.
-- No line is empty. The first is at 0, each other is `line_gap` below the one before, and the
-  page's `height` is the bottom of the last.
+- No line is empty. The first is at 0, each other is `line_gap` below the one before (or
+  `paragraph_gap`, if it begins a paragraph), and the page's `height` is the bottom of the last.
+- A token with a forced break begins a line.
+- Tied tokens, or those of a mark that's kept whole, are parted only if their group would hold a
+  forced break or be wider than the page. This is proved of each breaking of the lines, in
+  steps/across.stet, by the widths that the words have been spread to. The order that the wishes
+  are weighed in is only tested.
 - Labels and horizontal strokes are within the page's width, and within their line, above all of
   its tokens. Legs stay within their line too.
 
@@ -138,6 +192,8 @@ their proofs take the standard library's word for what it does, such as sorting.
 **Failures**
 - `lay_out` fails only for a bad index or for something that's wider than the page, and always for
   those. The span or relation that it names is a bad one, and the width is the least that would do.
+  The break that it names is the first bad one. That's reported after bad spans and relations, and
+  before a narrow page.
 - It always finishes, and has just one way to panic: a running total, such as the page's height,
   passes 2^60. That takes hundreds of millions of sizes near `max_length`, though this figure isn't
   part of the proof. Running out of memory isn't covered.
@@ -149,6 +205,8 @@ Examples, generated pages and a script of large inputs test the rest:
 
 - Little room is wasted: lines are filled, words are spread only for what needs the room, marks take
   low levels, and a line is no taller than what it holds. NOTES.md says when a gap can be wider.
+- The order that wishes are weighed in, that lines are filled greedily with whole groups, and that
+  no gap is widened for an arc across a forced break.
 - A label takes the nearest spot to the middle of its piece that's clear of legs, and a cut mark's
   label is on the piece that NOTES.md gives.
 - No horizontal stroke passes through a label.
