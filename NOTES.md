@@ -1,7 +1,7 @@
 # Notes
 
 ## Open questions about the spec
-- **Should a span with a forced break inside it still get room for its label?** Here it does, as at any other break, since only arcs were named as getting none. With two words 30 wide, a tag of 100 over both and a new line at the second, each word is centered in a piece of 46, and the label overhangs all the same. The other choice is to leave those words unspread, in pieces of 30.
+- **What should give if an arc's label doesn't fit, and every gap between its anchors is tight?** That's so for an arc from a word to its own comma. There's no ordinary gap to take the room, and rule 9 says that the label fits, so here the tight gaps are widened. With tokens of 40 and 5 and a label of 100, the comma starts at 106. With a label of 23 or less, which fits as it is, it stays at 41. The other choice is to keep the comma close and let the label overhang, as an exception to rule 9.
 
 ## Rules that must always hold
 1. No label covers another label, or a word.
@@ -17,17 +17,22 @@
 11. No input makes `lay_out` hang, or panic unless its sizes add up to more than 2^60.
 12. A token with a forced break (a new line or a new paragraph) always begins a line.
 13. Tied tokens, or those of a mark that's kept whole, are parted only if their group would hold a forced break or be wider than the page.
+14. Neighbors on a line are at least `word_gap` apart, or at least `tight_gap` if the later one has a tight tie.
+15. A call with no tight tie gives the layout that it did before there were tight ties, whatever its `tight_gap`.
 
 ## Other rules that a user would notice
 - Lines are filled greedily with whole groups, and aligned to the left. A line break moves for a mark only if it asks to be kept whole.
-- Of the breaks that name one token, a paragraph beats a line, which beats a tie. One on the first token does nothing. The space above a new paragraph is `paragraph_gap`, even if that's less than `line_gap`.
+- Of the breaks that name one token, a paragraph beats a line, which beats a tight tie, which beats a plain one. One on the first token does nothing. The space above a new paragraph is `paragraph_gap`, even if that's less than `line_gap`.
 - The first break that names no token is refused, after bad spans and relations and before a page that's too narrow.
-- Ties and marks to be kept whole are wishes, which never cause a refusal. A relation's wish covers both of its anchors and the tokens between. Ties are weighed first, in reading order, and then marks: fewest tokens first, then spans before relations, then in the order given.
+- Ties and marks to be kept whole are wishes, which never cause a refusal. A relation's wish covers both of its anchors and the tokens between. Tight ties are weighed first, then plain ties, each in reading order, and then marks: fewest tokens first, then spans before relations, then in the order given.
 - A granted wish joins its tokens, and each group that shares one of them, into one group. It's denied, and joins nothing, if that group would hold a forced break or be wider than the page. A group's width is its final one, with the room for labels and arc ends, and without the gap before it.
-- A tie doesn't change the gap before its token, which is widened for an arc like any other.
+- A plain tie doesn't change the gap before its token, which is widened for an arc like any other.
+- A tight tie's gap is `tight_gap`, even if that's more than `word_gap`, and comes after any room for tags. Every other gap is ordinary.
+- A span with a forced break inside it still gets room for its label.
 - No gap is widened for an arc with a forced break between its anchors. A forced break inside an anchor doesn't count. Any other gap that was widened for an arc stays wide, even if that arc is then cut.
 - Tokens of different heights stand on the bottom of their line.
-- Extra room is shared evenly: among a span's words for its label, and among the gaps between an arc's anchors for its label.
+- Extra room is shared evenly: among a span's words for its label, and among the ordinary gaps between an arc's anchors for its label.
+- An arc with only tight gaps between its anchors gets no room at first. If it's then uncut and narrower than its label, it counts as pinched, as below, and those gaps share the room.
 - If a line break or another anchor's arcs push an end in under an uncut arc's label, that arc gets the room that it lacks, and the lines are broken again. If some label is still pinched after 15 such rounds, every arc on the page gets room for its whole label between its anchors, unless a forced break is between them.
 - A label can overhang its stroke if there's no gap to widen (a loop, or anchors that share a token), or if line breaks cut its own mark and leave no piece that's wide enough. It never overhangs the page.
 - A cut mark's label is on the first piece that can hold it and is at least half as wide as the widest, or else on the widest. Arcs land on that piece of a bracket.
