@@ -43,20 +43,23 @@ pub type Anchor = token(Int) | span(Int)
 pub data Relation { from: Anchor, to: Anchor, label: Extent, keep_whole: Bool = false }
 
 // Says how the token at an index follows the one before it. Where several name one token, a
-// paragraph beats a line, which beats a tie. One on the first token does nothing.
+// paragraph beats a line, then comes a tight tie, and then a plain one. One on the first token does
+// nothing.
 pub type Break =
   | line(Int)       // The token begins a line.
   | paragraph(Int)  // It begins a line that has paragraph_gap above it.
   | tie(Int)        // It stays on the line of the token before, if it can.
+  | tight_tie(Int)  // The same, with tight_gap before it in place of word_gap, as for a comma.
 
 // The defaults suit text that's about 16 units tall.
 pub data Spacing {
-  word_gap: Gap = 8,  // The least space between two tokens.
+  word_gap: Gap = 8,  // The least space between two tokens that have no tight tie.
   line_gap: Gap = 16,  // The space between two lines.
   bracket_gap: Gap = 6,  // The space under each level of brackets. Their ends reach halfway down.
   arc_gap: Gap = 10,  // The space under each level of arcs, which has to hold an arrowhead.
   foot_gap: Gap = 8,  // The space between arcs that land on the same thing.
   paragraph_gap: Gap = 32,  // The space above a new paragraph, in place of line_gap.
+  tight_gap: Gap = 1,  // The space before a token with a tight tie, in place of word_gap.
 }
 
 pub data Point { x: Int, y: Int }
@@ -205,9 +208,7 @@ pub fn lay_out(
   // Each token is within its own line, and the lines add up to the page.
   claim if succeeds { rules.lines_share_out(result.lines, tokens.size) }
   claim if succeeds {
-    every line in result.lines {
-      rules.holds_its_tokens(line, result.tokens, spacing.word_gap)
-    }
+    every line in result.lines { rules.holds_its_tokens(line, result.tokens, breaks, spacing) }
   }
 
   claim if succeeds {

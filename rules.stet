@@ -40,13 +40,23 @@ pub spec fn lines_share_out(lines: [Line], token_count: Int) -> Bool {
     }
 }
 
-// The line's tokens stand on its bottom, at least word_gap apart, and don't rise above its top.
-pub spec fn holds_its_tokens(line: Line, tokens: [Rect], word_gap: Int) -> Bool {
+// The line's tokens stand on its bottom, keep their distance, and don't rise above its top.
+pub spec fn holds_its_tokens(
+  line: Line,
+  tokens: [Rect],
+  breaks: [Break],
+  spacing: Spacing,
+) -> Bool {
   line.last_token < tokens.size and every at in line.first_token..line.last_token + 1 {
     line.top <= tokens[at].top
       and tokens[at].bottom == line.top + line.height
-      and (at == line.first_token or tokens[at - 1].right + word_gap <= tokens[at].left)
+      and (at == line.first_token
+        or tokens[at - 1].right + least_gap(at, breaks, spacing) <= tokens[at].left)
   }
+}
+
+pub spec fn least_gap(token: Int, breaks: [Break], spacing: Spacing) -> Int {
+  if is_tightly_tied(token, breaks) { spacing.tight_gap } else { spacing.word_gap }
 }
 
 pub spec fn lines_are_spaced(lines: [Line], breaks: [Break], spacing: Spacing) -> Bool {
@@ -72,8 +82,14 @@ pub spec fn is_forced(token: Int, breaks: [Break]) -> Bool {
   begins_paragraph(token, breaks) or any entry in breaks { entry is :line(at) and at == token }
 }
 
-pub spec fn is_tied(token: Int, breaks: [Break]) -> Bool {
-  not is_forced(token, breaks) and any entry in breaks { entry is :tie(at) and at == token }
+pub spec fn is_tightly_tied(token: Int, breaks: [Break]) -> Bool {
+  not is_forced(token, breaks) and any entry in breaks { entry is :tight_tie(at) and at == token }
+}
+
+pub spec fn is_plainly_tied(token: Int, breaks: [Break]) -> Bool {
+  not is_forced(token, breaks)
+    and not is_tightly_tied(token, breaks)
+    and any entry in breaks { entry is :tie(at) and at == token }
 }
 
 pub spec fn begins_paragraph(token: Int, breaks: [Break]) -> Bool {
@@ -528,7 +544,7 @@ pub spec fn name_tokens(breaks: [Break], token_count: Int) -> Bool {
 
 pub spec fn names_token(entry: Break, token_count: Int) -> Bool {
   match entry {
-    :line(at) | :paragraph(at) | :tie(at) => 0 <= at < token_count
+    :line(at) | :paragraph(at) | :tie(at) | :tight_tie(at) => 0 <= at < token_count
   }
 }
 

@@ -34,7 +34,7 @@ pub fn place(
   require joints.by_token.size == tokens.size
   proved require rules.can_be_laid_out(tokens, spans, relations, page_width)
   claim result.is_placing_of(tokens, spans, relations, page_width)
-  claim result.text.has_gaps_of(spacing.word_gap)
+  claim result.text.has_gaps_of(joints.by_token, spacing)
   claim result.text.breaks_at(joints.by_token)
   claim feet.are_fanned_out(result.arc_feet, relations, result.ground(tokens), spacing.foot_gap)
   claim feet.are_in_rank_order(result.arc_feet, relations, result.ground(tokens))
@@ -74,10 +74,10 @@ fn attempt(
 ) -> Placed {
   require joints.by_token.size == tokens.size
   proved require rules.can_be_laid_out(tokens, spans, relations, page_width)
-  proved require spread.are_columns_for(columns, tokens, page_width, spacing.word_gap)
+  proved require spread.are_columns_for(columns, tokens, joints.by_token, page_width, spacing)
   proved require wishes.are_asked_for(wish_list, spans, relations, joints)
   claim result.is_placing_of(tokens, spans, relations, page_width)
-  claim result.text.has_gaps_of(spacing.word_gap) and result.text.is_made_of(columns)
+  claim result.text.has_gaps_of(joints.by_token, spacing) and result.text.is_made_of(columns)
   claim result.text.breaks_at(joints.by_token)
   claim feet.are_fanned_out(result.arc_feet, relations, result.ground(tokens), spacing.foot_gap)
   claim feet.are_in_rank_order(result.arc_feet, relations, result.ground(tokens))

@@ -1,12 +1,17 @@
 // Settles what the caller's breaks ask for at each token.
 
-import ../arctags { Break }
+import ../arctags { Break, Gap, Spacing }
 import ../rules
 
 // How a token follows the one before it. Each of these beats those that are listed before it.
-pub type Joint = free | tie | line | paragraph
+pub type Joint = free | tie | tight_tie | line | paragraph
 
 pub fn Joint.is_forced(self) -> Bool { self is :line | :paragraph }
+
+// Returns the space before a token with this joint, until it's widened for an arc.
+pub fn Joint.least_gap(self, spacing: Spacing) -> Gap {
+  if self is :tight_tie { spacing.tight_gap } else { spacing.word_gap }
+}
 
 // Each token's joint, and a sorted list of the tokens whose joints are forced.
 pub type Joints { pub readonly by_token: List<Joint>, forced: List<Size> }
@@ -42,7 +47,7 @@ pub fn Joints.force_apart(self, left: Size, right: Size) -> Bool {
 
 pub fn token_of(entry: Break) -> Int {
   match entry {
-    :line(at) | :paragraph(at) | :tie(at) => at
+    :line(at) | :paragraph(at) | :tie(at) | :tight_tie(at) => at
   }
 }
 
@@ -51,6 +56,7 @@ fn joint_of(entry: Break) -> Joint {
     :line(_) => :line
     :paragraph(_) => :paragraph
     :tie(_) => :tie
+    :tight_tie(_) => :tight_tie
   }
 }
 
@@ -62,6 +68,7 @@ pub spec fn Joints.follow(self, breaks: [Break]) -> Bool {
   every at in 1..@by_token.size {
     @by_token[at].is_forced() == rules.is_forced(at, breaks)
       and (@by_token[at] is :paragraph) == rules.begins_paragraph(at, breaks)
-      and (@by_token[at] is :tie) == rules.is_tied(at, breaks)
+      and (@by_token[at] is :tight_tie) == rules.is_tightly_tied(at, breaks)
+      and (@by_token[at] is :tie) == rules.is_plainly_tied(at, breaks)
   }
 }

@@ -6,7 +6,7 @@ part proofs/spread
 
 import ../arctags { Anchor, Extent, Gap, Length, Relation, Spacing, Span }
 import ../rules
-import ./joints { Joints }
+import ./joints { Joint, Joints }
 import ./totals { Total }
 import ./wrap { Column }
 
@@ -31,12 +31,16 @@ pub fn columns(
   page_width: Length,
   spacing: Spacing,
 ) -> List<Column> {
+  require joints.by_token.size == tokens.size
   proved require rules.can_be_laid_out(tokens, spans, relations, page_width)
-  claim are_columns_for(result, tokens, page_width, spacing.word_gap)
+  claim are_columns_for(result, tokens, joints.by_token, page_width, spacing)
   claim have_room_for_tags(result, spans)
 
   fans = fans_of(tokens, spans, relations, spacing.foot_gap)
-  var row = tokens.map(token => Column { width: token.width, gap_before: spacing.word_gap })
+  var row = List.filled_by(tokens.size, at => {
+    Column { width: tokens[at].width, gap_before: joints.by_token[at].least_gap(spacing) }
+  })
+
   meet(edit row, needs_of(spans, relations, joints, fans, page_width))
   row
 }
@@ -301,11 +305,13 @@ fn share(total: Total, count: Size, at: Size) -> Total {
 pub spec fn are_columns_for(
   row: [Column],
   tokens: [Extent],
+  joints: [Joint],
   page_width: Int,
-  word_gap: Int,
+  spacing: Spacing,
 ) -> Bool {
-  row.size == tokens.size and every at, column in row {
-    tokens[at].width <= column.width <= page_width and column.gap_before >= word_gap
+  row.size == tokens.size and joints.size == tokens.size and every at, column in row {
+    tokens[at].width <= column.width <= page_width
+      and column.gap_before >= joints[at].least_gap(spacing)
   }
 }
 

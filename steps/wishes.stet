@@ -5,7 +5,7 @@ part proofs/wishes
 import ../arctags { Length, Relation, Span }
 import ../rules
 import ./groups { Groups }
-import ./joints { Joints }
+import ./joints { Joint, Joints }
 import ./spread
 import ./totals { Total }
 import ./wrap { Cell, Column, Wrapped }
@@ -21,15 +21,15 @@ pub fn in_turn(spans: [Span], relations: [Relation], joints: Joints) -> List<Wis
   // The sort is stable, so among marks of one length, spans stay before relations.
   var marks = of_marks(spans, relations)
   marks.sort_by_int(wish => wish.last - wish.first)
-  of_ties(joints) + marks
+  of_ties(joints, :tight_tie) + of_ties(joints, :tie) + marks
 }
 
-fn of_ties(joints: Joints) -> List<Wish> {
-  claim every wish: Wish { result.has(wish) == wish.is_for_tie(joints) }
+fn of_ties(joints: Joints, kind: Joint) -> List<Wish> {
+  claim every wish: Wish { result.has(wish) == wish.is_for_tie(joints, kind) }
 
   var ties = List<Wish>()
   for at in 1..joints.by_token.size {
-    if joints.by_token[at] is :tie { ties.push(Wish { first: at - 1, last: at }) }
+    if joints.by_token[at] == kind { ties.push(Wish { first: at - 1, last: at }) }
   }
 
   ties
@@ -110,12 +110,15 @@ pub spec fn are_asked_for(
   joints: Joints,
 ) -> Bool {
   every wish: Wish {
-    wishes.has(wish) == (wish.is_for_tie(joints) or wish.is_for_mark(spans, relations))
+    wishes.has(wish)
+      == (wish.is_for_tie(joints, :tight_tie)
+        or wish.is_for_tie(joints, :tie)
+        or wish.is_for_mark(spans, relations))
   }
 }
 
-pub spec fn Wish.is_for_tie(self, joints: Joints) -> Bool {
-  @last == @first + 1 and joints.by_token.get(@last) is some(:tie)
+pub spec fn Wish.is_for_tie(self, joints: Joints, kind: Joint) -> Bool {
+  @last == @first + 1 and joints.by_token.get(@last) == kind
 }
 
 pub spec fn Wish.is_for_mark(self, spans: [Span], relations: [Relation]) -> Bool {

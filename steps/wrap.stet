@@ -1,6 +1,6 @@
 // Breaks the tokens into lines.
 
-import ../arctags { Extent, Length, Rect }
+import ../arctags { Extent, Length, Rect, Spacing }
 import ./groups
 import ./joints { Joint }
 import ./totals { Total }
@@ -172,8 +172,9 @@ pub spec fn spare_forced_breaks(is_joined: [Bool], joints: [Joint]) -> Bool {
     and every at, joint in joints { not (joint.is_forced() and is_joined[at]) }
 }
 
-pub spec fn Wrapped.has_gaps_of(self, least: Int) -> Bool {
-  every at in 1..@cells.size {
+pub spec fn Wrapped.has_gaps_of(self, joints: [Joint], spacing: Spacing) -> Bool {
+  @cells.size == joints.size and every at in 1..@cells.size {
+    least = joints[at].least_gap(spacing)
     if @cells[at - 1].line == @cells[at].line { @cells[at - 1].right + least <= @cells[at].left }
   }
 }

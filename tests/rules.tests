@@ -34,10 +34,11 @@ fn DrawnAnchor.among(self, token_count: Size, span_count: Size) -> Anchor {
 
 fn DrawnBreak.among(self, token_count: Size) -> Break {
   at = @at % token_count
-  match @kind % 4 {
+  match @kind % 6 {
     0 => :line(at)
     1 => :paragraph(at)
-    else => :tie(at)
+    2 | 3 => :tie(at)
+    else => :tight_tie(at)
   }
 }
 
@@ -47,7 +48,7 @@ test "the rules hold on small pages" (
   spans: List<DrawnSpan>,
   relations: List<DrawnRelation>,
   spare_width: u8,
-  gaps: [SmallGap; 6],
+  gaps: [SmallGap; 7],
   breaks: List<DrawnBreak>,
 ) {
   count = rest.size + 1
@@ -70,6 +71,7 @@ test "the rules hold on small pages" (
       arc_gap: gaps[3],
       foot_gap: gaps[4],
       paragraph_gap: gaps[5],
+      tight_gap: gaps[6],
     },
   }
 
@@ -152,8 +154,9 @@ test "the rules hold at the largest sizes" {
       arc_gap: most,
       foot_gap: most,
       paragraph_gap: most,
+      tight_gap: most,
     },
-    breaks: if each(false, true) { [:tie(1), :paragraph(2)] } else { [] },
+    breaks: if each(false, true) { [each(:tie(1), :tight_tie(1)), :paragraph(2)] } else { [] },
   })
 }
 
@@ -243,9 +246,9 @@ fn linked_phrases(seed: Int, page_width: arctags.Length) -> Document {
 
 fn Document.with_breaks_and_wishes(self, seed: Int) -> Document {
   var rng = random.new(u64(seed))
-  count = rng.below(@tokens.size / 2)
+  count = rng.below(@tokens.size * 3 / 4)
   breaks = List.filled_by(count, _ => {
-    DrawnBreak { kind: u8(rng.below(4)), at: u8(rng.below(256)) }.among(@tokens.size)
+    DrawnBreak { kind: u8(rng.below(6)), at: u8(rng.below(256)) }.among(@tokens.size)
   })
 
   spans = @spans.map(span => Span { ..span, keep_whole: rng.below(2) == 0 })
@@ -349,10 +352,11 @@ fn expect_reading_order(page: Layout, document: Document) {
     for token in line.first_token + 1..=line.last_token { expect not document.is_forced(token) }
 
     var next_left = 0
-    for token in page.tokens[line.first_token..=line.last_token] {
+    for at in line.first_token..=line.last_token {
+      token = page.tokens[at]
       expect token.left >= next_left and token.right <= document.page_width
       expect token.top >= line.top and token.bottom == line.bottom()
-      next_left = token.right + document.spacing.word_gap
+      next_left = token.right + document.least_gap(at + 1)
     }
 
     next_token = line.last_token + 1
@@ -364,6 +368,14 @@ fn expect_reading_order(page: Layout, document: Document) {
 
 fn Document.is_forced(self, token: Int) -> Bool {
   @breaks.has(:line(token)) or @breaks.has(:paragraph(token))
+}
+
+fn Document.is_tight(self, token: Int) -> Bool {
+  @breaks.has(:tight_tie(token)) and not @is_forced(token)
+}
+
+fn Document.least_gap(self, token: Int) -> Int {
+  if @is_tight(token) { @spacing.tight_gap } else { @spacing.word_gap }
 }
 
 // No label or token covers another, and no horizontal stroke passes through one.

@@ -15,6 +15,9 @@ pub fn link(from: Int, to: Int, width: Length) -> Relation {
   Relation { from: :token(from), to: :token(to), label: Extent { width, height: 10 } }
 }
 
+// Returns where each token starts.
+pub fn lefts(page: Layout) -> List<Int> { page.tokens.map(token => token.left) }
+
 // Returns the first and last tokens of each line.
 pub fn lines_of(page: Layout) -> List<(Int, Int)> {
   page.lines.map(line => (Int(line.first_token), Int(line.last_token)))

@@ -1,7 +1,5 @@
-import arctags { Extent, Layout, Mark, Relation, lay_out }
-import ./samples { link, tag, words }
-
-fn lefts(page: Layout) -> List<Int> { page.tokens.map(token => token.left) }
+import arctags { Extent, Mark, Relation, lay_out }
+import ./samples { lefts, link, tag, words }
 
 fn expect_label_between_legs(arc: Mark) {
   expect arc.pieces.size == 1

@@ -104,6 +104,7 @@ test "a wish goes by the final widths, when a pinched label has spread its words
 
 test "the lines are those of a plain model" {
   var rng = random.new(u64(each(0..400)))
+  has_tight_ties = each(false, true)
   count = 2 + rng.below(24)
   tokens = List.filled_by(count, _ => Extent { width: rng.below(8) * 8, height: 20 })
 
@@ -116,6 +117,7 @@ test "the lines are those of a plain model" {
     keep_whole = rng.below(4) > 0
     match rng.below(12) {
       0 => breaks.push(if rng.below(2) == 0 { :line(first) } else { :paragraph(first) })
+      1..=3 if has_tight_ties and rng.below(2) == 0 => breaks.push(:tight_tie(first))
       1..=3 => breaks.push(:tie(first))
       4..=7 => spans.push(Span { ..tag(first, last, rng.below(100)), keep_whole })
       8..=9 => relations.push(Relation { ..link(first, last, rng.below(100)), keep_whole })
@@ -134,7 +136,8 @@ test "the lines are those of a plain model" {
 fn plain_wishes(spans: [Span], relations: [Relation], breaks: [Break]) -> List<(Int, Int)> {
   var ranked = List<((Int, Int, Int), (Int, Int))>()
   for entry in breaks {
-    if entry is :tie(at) and at > 0 { ranked.push(((0, 0, at), (at - 1, at))) }
+    if entry is :tight_tie(at) and at > 0 { ranked.push(((0, 0, at), (at - 1, at))) }
+    if entry is :tie(at) and at > 0 { ranked.push(((0, 1, at), (at - 1, at))) }
   }
 
   for at, span in spans {
