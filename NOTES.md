@@ -1,7 +1,7 @@
 # Notes
 
 ## Open questions about the spec
-- **What should give if an arc's label doesn't fit, and every gap between its anchors is tight?** That's so for an arc from a word to its own comma. There's no ordinary gap to take the room, and rule 9 says that the label fits, so here the tight gaps are widened. With tokens of 40 and 5 and a label of 100, the comma starts at 106. With a label of 23 or less, which fits as it is, it stays at 41. The other choice is to keep the comma close and let the label overhang, as an exception to rule 9.
+- **What should give if an arc's label doesn't fit, and every gap between its anchors is tight?** That's so for an arc from a word to its own comma. There's no ordinary gap to take the room, and rule 9 says that the label fits, so here the tight gaps are widened. With tokens of 40 and 5 and a label of 100, the comma starts at 126. With a label of 23 or less, which fits as it is, it stays at 41. The other choice is to keep the comma close and let the label overhang, as an exception to rule 9.
 
 ## Rules that must always hold
 1. No label covers another label, or a word.

@@ -21,7 +21,8 @@ const max_tries = 16
 // if a line break cuts its phrase, or if another anchor's arcs join its fan, and neither is known
 // until the lines are broken. So an arc that's too narrow for its label gets what it lacks, and the
 // lines are broken again, which can pinch other arcs. Each try weighs the wishes afresh, since a
-// group may no longer fit.
+// group may no longer fit. An arc over only tight gaps gets all of its room this way, so that those
+// aren't widened for a label that fits as it is.
 pub fn place(
   tokens: [Extent],
   spans: [Span],
@@ -51,12 +52,12 @@ pub fn place(
     placed = attempt(columns, wish_list, tokens, spans, relations, joints, page_width, spacing)
     lacking = lacking_clearances(placed, spans, relations, spacing.foot_gap)
     if lacking.is_empty() { return placed }
-    spread.make_room(edit columns, lacking)
+    spread.make_room(edit columns, lacking, joints.by_token)
   }
 
   // This spreads the words further than they may need, but it can't pinch anything.
   ample = ample_clearances(tokens.size, spans, relations, joints)
-  spread.make_room(edit columns, ample)
+  spread.make_room(edit columns, ample, joints.by_token)
   placed = attempt(columns, wish_list, tokens, spans, relations, joints, page_width, spacing)
   proof ample_is_enough(placed, columns, ample, tokens, spans, relations, joints, page_width)
   placed

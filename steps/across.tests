@@ -25,3 +25,12 @@ test "when the tries run out, an arc across a forced break still gets no room" {
   placed = place(tokens, [], [relation], Joints(4, [:line(2)]), 640, Spacing {}, tries: 0)
   expect placed.text.cells.map(cell => cell.left) == [0, 48, 0, 48]
 }
+
+test "when the tries run out, a tight gap is still only widened if there's no other" {
+  tokens = List.filled(4, Extent { width: 40, height: 20 })
+  label = Extent { width: 100, height: 10 }
+  relations = [(0, 2), (2, 3)].map(((a, b)) => Relation { from: :token(a), to: :token(b), label })
+  tight = Joints(4, [:tight_tie(1), :tight_tie(3)])
+  placed = place(tokens, [], relations, tight, 640, Spacing {}, tries: 0)
+  expect placed.text.cells.map(cell => cell.left) == [0, 41, 140, 280]
+}

@@ -6,7 +6,7 @@ part proofs/spread
 
 import ../arctags { Anchor, Extent, Gap, Length, Relation, Spacing, Span }
 import ../rules
-import ./joints { Joint, Joints }
+import ./joints { GapKind, Joint, Joints }
 import ./totals { Total }
 import ./wrap { Column }
 
@@ -41,12 +41,14 @@ pub fn columns(
     Column { width: tokens[at].width, gap_before: joints.by_token[at].least_gap(spacing) }
   })
 
-  meet(edit row, needs_of(spans, relations, joints, fans, page_width))
+  meet(edit row, needs_of(spans, relations, joints, fans, page_width), joints.by_token)
   row
 }
 
-// Widens the row's gaps until it has each of the clearances.
-pub fn make_room(edit row: [Column], clearances: [Clearance]) {
+// Widens the row's gaps until it has each of the clearances. Tight gaps are only widened for one
+// that has no ordinary gap.
+pub fn make_room(edit row: [Column], clearances: [Clearance], joints: [Joint]) {
+  require joints.size == row.size
   proved require every clearance in clearances { clearance.right < row.size }
   claim only_gaps_grew(old row, row) and every clearance in clearances { clearance.is_met(row) }
   claim no_phrase_shrank(old row, row) by { phrases_grow(old row, row) }
@@ -56,7 +58,8 @@ pub fn make_room(edit row: [Column], clearances: [Clearance]) {
     invariant every earlier in in_turn[..done] { earlier.is_met(row) }
 
     spec before = row
-    widen_gaps(edit row, clearance)
+    widen_gaps(edit row, clearance, joints, :ordinary)
+    widen_gaps(edit row, clearance, joints, :tight)  // This does nothing if that was enough.
     proof clearances_stay_met(before, row)
   }
 }
@@ -80,7 +83,8 @@ pub fn outer_tokens(relation: Relation, spans: [Span]) -> (Size, Size) {
 }
 
 // Widens the row until it meets each need. Nothing shrinks, so a need that was met stays met.
-fn meet(edit row: [Column], needs: [Need]) {
+fn meet(edit row: [Column], needs: [Need], joints: [Joint]) {
+  require joints.size == row.size
   proved require every need in needs { is_among(need, row.size) }
   claim only_grew(old row, row) and every need in needs { is_met(need, row) }
   claim every at, column in row {
@@ -95,7 +99,7 @@ fn meet(edit row: [Column], needs: [Need]) {
     spec before = row
     match need {
       :width(phrase, width) => widen_columns(edit row, phrase, width)
-      :distance(left, right, distance) => move_apart(edit row, left, right, distance)
+      :distance(left, right, distance) => move_apart(edit row, left, right, distance, joints)
     }
 
     proof phrases_grow(before, row)
@@ -218,37 +222,50 @@ fn turn(need: Need) -> (Int, Int) {
   }
 }
 
-// Widens the gaps between two phrases, until their middles are `needed` apart.
-fn move_apart(edit row: [Column], left: Phrase, right: Phrase, needed: Total) {
-  require left.last < right.first, right.last < row.size
+// Widens any ordinary gaps between two phrases, until their middles are `needed` apart.
+fn move_apart(edit row: [Column], left: Phrase, right: Phrase, needed: Total, joints: [Joint]) {
+  require left.last < right.first, right.last < row.size, joints.size == row.size
   claim only_gaps_grew(old row, row)
 
   left_half = width_up_to(row[left.first..left.last + 1], 2 * needed).ceil_div(2)
   right_half = width_up_to(row[right.first..right.last + 1], 2 * needed) / 2
   width = needed - left_half - right_half
   if width > 0 {
-    widen_gaps(edit row, Clearance { left: left.last, right: right.first, width })
+    widen_gaps(
+      edit row,
+      Clearance { left: left.last, right: right.first, width },
+      joints,
+      :ordinary,
+    )
   }
 }
 
-// Widens the gaps between two tokens evenly, until they have the clearance.
-fn widen_gaps(edit row: [Column], clearance: Clearance) {
-  require clearance.right < row.size
-  claim only_gaps_grew(old row, row) and clearance.is_met(row)
+// Widens any gaps of this kind between two tokens evenly, until they have the clearance.
+fn widen_gaps(edit row: [Column], clearance: Clearance, joints: [Joint], kind: GapKind) {
+  require clearance.right < row.size, joints.size == row.size
+  claim only_gaps_grew(old row, row)
+  claim if clearance.has_gap_of(kind, joints) { clearance.is_met(row) }
 
   Clearance { left, right, width } = clearance
   ends = row[left].width + row[right].width
   missing = ends + width - width_up_to(row[left..right + 1], ends + width)
   if missing <= 0 { return }
 
-  gap_count = right - left
-  for at in 0..gap_count {
+  between = joints[left + 1..right + 1]
+  gap_count = between.count(joint => joint.gap_kind() == kind)
+  if gap_count == 0 { return }
+
+  var done = 0
+  for at, joint in between {
+    invariant done == between[..at].count(earlier => earlier.gap_kind() == kind)
     invariant wrap.space_between(left, right, row)
       == wrap.space_between(left, right, old row)
-        + at * (missing / gap_count)
-        + min(at, missing % gap_count)
+        + done * (missing / gap_count)
+        + min(done, missing % gap_count)
 
-    row[left + 1 + at].gap_before += share(missing, gap_count, at)
+    if joint.gap_kind() != kind { continue }
+    row[left + 1 + at].gap_before += share(missing, gap_count, done)
+    done += 1
   }
 }
 
@@ -331,6 +348,10 @@ pub spec fn no_phrase_shrank(before: [Column], after: [Column]) -> Bool {
 
 pub spec fn Clearance.is_met(self, row: [Column]) -> Bool {
   wrap.space_between(@left, @right, row) >= @width
+}
+
+pub spec fn Clearance.has_gap_of(self, kind: GapKind, joints: [Joint]) -> Bool {
+  any at, joint in joints { @left < at <= @right and joint.gap_kind() == kind }
 }
 
 pub spec fn only_gaps_grew(before: [Column], after: [Column]) -> Bool {

@@ -111,6 +111,14 @@ test "the rules hold whatever the breaks and wishes" {
   expect_rules(document.with_breaks_and_wishes(seed))
 }
 
+test "the tight gap changes nothing on a page with no tight tie" {
+  seed = each(0..40)
+  var document = linked_phrases(seed, page_width: 330).with_breaks_and_wishes(seed)
+  document.breaks.retain(entry => entry is not :tight_tie(_))
+  expect Document { ..document, spacing: Spacing { tight_gap: 30 } }.laid_out()
+    == document.laid_out()
+}
+
 test "on one line, a label fits between its legs and over its bracket" {
   seed = each(0..40)
   page = paragraph(seed, page_width: 100_000, span_count: 15).laid_out()
@@ -267,6 +275,7 @@ fn expect_rules(document: Document) {
   expect page.arcs.map(mark => size_of(mark.label)) == document.relations.map(each => each.label)
 
   expect_reading_order(page, document)
+  expect_tight_ties_close(page, document)
   expect_nothing_covered(page)
   expect_stacked(page.brackets)
   expect_stacked(page.arcs)
@@ -364,6 +373,27 @@ fn expect_reading_order(page: Layout, document: Document) {
   }
 
   expect next_token == page.tokens.size and page.height == bottom
+}
+
+// A tight gap is left as it is, but for a tag's room or an arc that has no other gap to widen.
+fn expect_tight_ties_close(page: Layout, document: Document) {
+  for at in 1..page.tokens.size {
+    if not document.is_tight(at) or line_of(at - 1, page) != line_of(at, page) { continue }
+    expect page.tokens[at].left == page.tokens[at - 1].right + document.spacing.tight_gap
+      or document.spans.any(span => span.first <= at and at - 1 <= span.last)
+      or document.relations.any(relation => document.may_widen(relation, at))
+  }
+}
+
+// The gap before this token is between the relation's anchors, and every gap there is tight.
+fn Document.may_widen(self, relation: Relation, token: Int) -> Bool {
+  (from, to) = (@tokens_of(relation.from), @tokens_of(relation.to))
+  (left, right) = (min(from.1, to.1), max(from.0, to.0))
+  for at in left + 1..=right {
+    if not @is_tight(at) { return false }
+  }
+
+  left < token <= right
 }
 
 fn Document.is_forced(self, token: Int) -> Bool {

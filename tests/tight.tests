@@ -1,5 +1,9 @@
-import arctags { Break, Extent, Spacing, Span, lay_out }
-import ./samples { lefts, lines_of, words }
+import arctags { Anchor, Break, Extent, Length, Relation, Spacing, Span, lay_out }
+import ./samples { lefts, lines_of, link, tag, words }
+
+fn arc(from: Anchor, to: Anchor, width: Length) -> Relation {
+  Relation { from, to, label: Extent { width, height: 12 } }
+}
 
 test "a tight tie has the tight gap before it, even if that's the larger one" {
   tokens = words([40, 5, 40])
@@ -41,4 +45,57 @@ test "a tight tie beats a plain one but not a forced break, and has to name a to
 
   stray = Break.tight_tie(each(4, -1))
   expect lay_out(words([40; 4]), [], [], 640, breaks: given + [stray]) fails :bad_break(5)
+}
+
+test "a comma under an arc stays by its word, unless its tie is a plain one" {
+  (tokens, relations) = (words([40, 5, 40]), [arc(:token(0), :token(2), 100)])
+  page = lay_out(tokens, [], relations, 640, breaks: [:tight_tie(1)])
+  expect lefts(page) == [0, 41, 108]
+  expect (page.arcs[0].from.x, page.arcs[0].to.x) == (20, 128)
+  expect lefts(lay_out(tokens, [], relations, 640, breaks: [:tie(1)])) == [0, 72, 108]
+}
+
+test "the ordinary gaps under an arc share its room evenly" {
+  tokens = words([40, 5, 20, 5, 40])
+  breaks: List<Break> = [:tight_tie(1), :tight_tie(3)]
+  expect lefts(lay_out(tokens, [], [arc(:token(0), :token(4), 100)], 640, breaks: breaks))
+    == [0, 41, 64, 85, 108]
+  expect lefts(lay_out(tokens, [], [arc(:token(4), :token(0), 101)], 640, breaks: breaks))
+    == [0, 41, 65, 86, 109]
+}
+
+test "a pinched label gets what it lacks from the ordinary gaps" {
+  relations = [arc(:span(0), :token(4), 120)] + List.filled(3, link(0, 1, 0))
+  tokens = words([40, 40, 40, 5, 40])
+  page = lay_out(tokens, [tag(0, 2, 20)], relations, 640, breaks: [:tight_tie(3)])
+  expect lefts(page) == [0, 48, 96, 137, 188]
+  expect page.arcs[0].to.x - page.arcs[0].from.x == 128
+}
+
+test "tight gaps are widened for a label that has no others between its anchors" {
+  one = lay_out(words([40, 5, 40]), [], [link(0, 1, 100)], 640, breaks: [:tight_tie(1)])
+  expect lefts(one) == [0, 126, 139]
+  expect (one.arcs[0].from.x, one.arcs[0].to.x) == (20, 128)
+
+  breaks: List<Break> = [:tight_tie(1), :tight_tie(2), :tight_tie(3)]
+  expect lefts(lay_out(words([40, 5, 5, 5]), [], [link(2, 0, 100)], 640, breaks: breaks))
+    == [0, 81, 126, 132]
+}
+
+test "no tight gap is widened for a label that fits as it is" {
+  tokens = words([40, 5])
+  breaks: List<Break> = [:tight_tie(1)]
+  expect lefts(lay_out(tokens, [], [link(0, 1, 23)], 640, breaks: breaks)) == [0, 41]
+  expect lefts(lay_out(tokens, [], [link(0, 1, 24)], 640, breaks: breaks)) == [0, 50]
+
+  // The tag's room is enough for the arc too.
+  spans = [tag(0, 1, 146)]
+  expect lefts(lay_out(tokens, spans, [link(0, 1, 70)], 640, breaks: breaks))
+    == lefts(lay_out(tokens, spans, [], 640, breaks: breaks))
+}
+
+test "a tight tie is denied if its arc's label makes its group too wide" {
+  (tokens, relations) = (words([40, 5]), [link(0, 1, 100)])
+  expect lines_of(lay_out(tokens, [], relations, 131, breaks: [:tight_tie(1)])) == [(0, 1)]
+  expect lines_of(lay_out(tokens, [], relations, 130, breaks: [:tight_tie(1)])) == [(0, 0), (1, 1)]
 }
