@@ -71,7 +71,7 @@ fn laid_out(page_width: Length) -> Layout {
   for paragraph in paragraphs {
     breaks.push(:paragraph(tokens.size))
     for word in paragraph.words() {
-      if punctuation.has(word) { breaks.push(:tie(tokens.size)) }
+      if punctuation.has(word) { breaks.push(:tight_tie(tokens.size)) }
       tokens.push(measure_word(word))
     }
   }

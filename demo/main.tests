@@ -16,3 +16,10 @@ test "the second paragraph begins a line, and no punctuation or second half of a
   expect firsts.has("Its")
   expect not firsts.any(word => word is "," | "." | "Lovelace" | "Engine" | "Babbage")
 }
+
+test "punctuation stands right by its word" {
+  boxes = laid_out(each(200..=900)).tokens
+  for at, word in all_words() {
+    if word is "," | "." { expect boxes[at].left == boxes[at - 1].right + 1 }
+  }
+}
