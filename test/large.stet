@@ -70,6 +70,30 @@ fn try_wishes(book: [Extent]) {
   ensure(top_level(page) == count / 2 - 1, "a level for each long arc")
 }
 
+fn try_tight_ties(book: [Extent], parse: [Relation]) {
+  // Every fifth token is a comma, and the word before it has an arc over it with a wide label.
+  wide = Extent { width: 200, height: 14 }
+  commas = List.filled_by(book.size / 5, at => Break.tight_tie(5 * at + 1))
+  over = List.filled_by(commas.size, at => Relation { ..link(5 * at, 5 * at + 2), label: wide })
+  boxes = timed("commas", book, [], over, 900, commas).tokens
+  for at in 1..book.size by 5 {
+    ensure(boxes[at].left == boxes[at - 1].right + 1, "a close comma")
+  }
+
+  // No arc has an ordinary gap to widen.
+  ties = List.filled_by(book.size, at => Break.tight_tie(at))
+  ensure(
+    labels_fit(timed("all tight", book, [], parse, 900, ties).arcs[..book.size - 1]),
+    "labels to fit",
+  )
+
+  star = List.filled_by(book.size - 1, at => Relation { ..link(0, at + 1), label: wide })
+  ensure(
+    labels_fit(timed("tight star", book, [], star, arctags.max_length, ties).arcs),
+    "labels to fit",
+  )
+}
+
 fn main() {
   // Each word has a tag, and an arc to a word nearby.
   count = 500_000
@@ -80,6 +104,7 @@ fn main() {
   ensure(top_level(timed("book", book, tags, parse, 900)) < 20, "short arcs to stay low")
   ensure(timed("one line", book, tags, parse, arctags.max_length).lines.size == 1, "one line")
   try_wishes(book)
+  try_tight_ties(book, parse)
 
   // Each phrase is centered over a word and crowds its fan, so the words are spread a second time.
   even = List.filled(150_000, Extent { width: 40, height: 20 })
