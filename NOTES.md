@@ -33,7 +33,7 @@
 - Tokens of different heights stand on the bottom of their line.
 - Extra room is shared evenly: among a span's words for its label, and among the ordinary gaps between an arc's anchors for its label.
 - An arc with only tight gaps between its anchors gets no room at first. If it's then uncut and narrower than its label, it counts as pinched, as below, and those gaps share the room.
-- If a line break or another anchor's arcs push an end in under an uncut arc's label, that arc gets the room that it lacks, and the lines are broken again. If some label is still pinched after 15 such rounds, every arc on the page gets room for its whole label between its anchors, unless a forced break is between them.
+- If a line break or another anchor's arcs push an end in under an uncut arc's label, that arc gets the room that it lacks, and the lines are broken again. If some label is still pinched after 15 such rounds, every arc on the page gets room for its whole label between its anchors, unless a forced break is between them. Arcs over only tight gaps are left out of that, unless one of them is still pinched after 15 more rounds.
 - A label can overhang its stroke if there's no gap to widen (a loop, or anchors that share a token), or if line breaks cut its own mark and leave no piece that's wide enough. It never overhangs the page.
 - A cut mark's label is on the first piece that can hold it and is at least half as wide as the widest, or else on the widest. Arcs land on that piece of a bracket.
 - Arcs that land on the same middle fan out by `foot_gap`, or by less if there's no room. A token has room if the ends fit from corner to corner, while a bracket needs half a gap more at each end.

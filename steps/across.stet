@@ -14,7 +14,8 @@ import ./wrap { Cell, Column, Wrapped }
 
 pub data Placed { text: Wrapped, bracket_runs: List<Run>, arc_feet: List<Feet> }
 
-// Each try is a pass over the whole page, so they're limited. A book takes about six.
+// Each try is a pass over the whole page, so they're limited. A book of cut phrases can use them
+// up.
 const max_tries = 16
 
 // Words are spread for arcs that land near the middles of their anchors. But a foot is further in
@@ -46,18 +47,24 @@ pub fn place(
 
   wish_list = wishes.in_turn(spans, relations, joints)
   var columns = spread.columns(tokens, spans, relations, joints, page_width, spacing)
-  for _ in 0..tries {
+  for tried in 0..2 * tries {
     invariant spread.have_room_for_tags(columns, spans)
+
+    // After this, only an arc with no ordinary gap can be pinched. Those get as many tries again.
+    if tried == tries {
+      roomy = ample_clearances(tokens.size, spans, relations, joints)
+      spread.make_room(edit columns, roomy, joints.by_token, may_widen_tight: false)
+    }
 
     placed = attempt(columns, wish_list, tokens, spans, relations, joints, page_width, spacing)
     lacking = lacking_clearances(placed, spans, relations, spacing.foot_gap)
     if lacking.is_empty() { return placed }
-    spread.make_room(edit columns, lacking, joints.by_token)
+    spread.make_room(edit columns, lacking, joints.by_token, may_widen_tight: true)
   }
 
   // This spreads the words further than they may need, but it can't pinch anything.
   ample = ample_clearances(tokens.size, spans, relations, joints)
-  spread.make_room(edit columns, ample, joints.by_token)
+  spread.make_room(edit columns, ample, joints.by_token, may_widen_tight: true)
   placed = attempt(columns, wish_list, tokens, spans, relations, joints, page_width, spacing)
   proof ample_is_enough(placed, columns, ample, tokens, spans, relations, joints, page_width)
   placed

@@ -34,3 +34,19 @@ test "when the tries run out, a tight gap is still only widened if there's no ot
   placed = place(tokens, [], relations, tight, 640, Spacing {}, tries: 0)
   expect placed.text.cells.map(cell => cell.left) == [0, 41, 140, 280]
 }
+
+test "a comma stays by its word when another arc uses up the tries" {
+  widths: List<Length> = [20, 60, 80, 30, 40, 5]
+  tokens = widths.map(width => Extent { width, height: 20 })
+  label = Extent { width: 20, height: 10 }
+  relations = [
+    Relation { from: :token(0), to: :span(0), label: Extent { width: 100, height: 10 } },
+    Relation { from: :token(4), to: :token(5), label },
+  ]
+
+  phrase = Span { first: 1, last: 3, label }
+  tight = Joints(6, [:tight_tie(5)])
+  placed = place(tokens, [phrase], relations, tight, 180, Spacing {}, tries: each(1, 2))
+  expect placed.arc_feet[0].end.x - placed.arc_feet[0].start.x == 10 + 100 + 30
+  expect placed.text.cells[5].left == placed.text.cells[4].right + 1
+}

@@ -45,21 +45,34 @@ pub fn columns(
   row
 }
 
-// Widens the row's gaps until it has each of the clearances. Tight gaps are only widened for one
-// that has no ordinary gap.
-pub fn make_room(edit row: [Column], clearances: [Clearance], joints: [Joint]) {
+// Widens the row's gaps until it has each of the clearances. One that has no ordinary gap gets
+// its room from the tight ones, if that's allowed, and otherwise goes without.
+pub fn make_room(
+  edit row: [Column],
+  clearances: [Clearance],
+  joints: [Joint],
+  may_widen_tight: Bool,
+) {
   require joints.size == row.size
   proved require every clearance in clearances { clearance.right < row.size }
-  claim only_gaps_grew(old row, row) and every clearance in clearances { clearance.is_met(row) }
+  claim only_gaps_grew(old row, row)
+  claim if may_widen_tight {
+    every clearance in clearances { clearance.is_met(row) }
+  }
+
   claim no_phrase_shrank(old row, row) by { phrases_grow(old row, row) }
 
   in_turn = clearances.sorted_by(clearance => clearance.right - clearance.left)
   for done, clearance in in_turn {
-    invariant every earlier in in_turn[..done] { earlier.is_met(row) }
+    invariant if may_widen_tight {
+      every earlier in in_turn[..done] { earlier.is_met(row) }
+    }
 
     spec before = row
     widen_gaps(edit row, clearance, joints, :ordinary)
-    widen_gaps(edit row, clearance, joints, :tight)  // This does nothing if that was enough.
+
+    // This does nothing if there was an ordinary gap.
+    if may_widen_tight { widen_gaps(edit row, clearance, joints, :tight) }
     proof clearances_stay_met(before, row)
   }
 }
