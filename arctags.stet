@@ -215,6 +215,13 @@ pub fn lay_out(
     rules.lines_are_spaced(result.lines, breaks, spacing) and rules.ends_with_last_line(result)
   }
 
+  // Nothing comes between a word and its comma, but a tag's room or an arc with no other gap.
+  claim if succeeds {
+    rules.tight_ties_are_close(
+      result.lines, result.tokens, spans, relations, breaks, spacing.tight_gap,
+    )
+  }
+
   // A token with a forced break begins a line.
   claim if succeeds { rules.forced_breaks_begin_lines(result.lines, breaks) }
 
@@ -267,6 +274,10 @@ pub fn lay_out(
     text.cells[at].hold(tokens[at], page.lines[text.cells[at].line].bottom())
   })
 
+  proof across.tight_gaps_show(
+    text.cells, boxes, page.lines, tokens, spans, relations, joints, breaks, spacing.tight_gap,
+  )
+
   var brackets = List.filled_by(spans.size, at => {
     pieces = marks.pieces_of(bracket_runs, at, bracket_tier, page.bracket_floors)
     marks.bracket(bracket_runs[at], pieces, tick: spacing.bracket_gap / 2)
@@ -294,6 +305,10 @@ pub fn lay_out(
   proof floors.kinds_keep_apart(
     page, brackets, bracket_tier.bands, arcs, arc_tier.bands, boxes, text.cells, page_width,
   )
+
+  // Each stroke is a whole gap above its floor, which leaves room for the legs and ticks under it.
+  prove marks.are_clear_of_floors(brackets, page.bracket_floors, spacing.bracket_gap)
+  prove marks.are_clear_of_floors(arcs, page.arc_floors, spacing.arc_gap)
 
   height = page.lines.last()?.bottom() else 0
   layout = Layout { tokens: boxes, brackets, arcs, lines: page.lines, height }

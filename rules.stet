@@ -59,6 +59,45 @@ pub spec fn least_gap(token: Int, breaks: [Break], spacing: Spacing) -> Int {
   if is_tightly_tied(token, breaks) { spacing.tight_gap } else { spacing.word_gap }
 }
 
+// A tightly tied token is just tight_gap from the one before it on its line, unless either is in a
+// span, or an arc has no ordinary gap to widen instead.
+pub spec fn tight_ties_are_close(
+  lines: [Line],
+  tokens: [Rect],
+  spans: [Span],
+  relations: [Relation],
+  breaks: [Break],
+  tight_gap: Int,
+) -> Bool {
+  every line in lines {
+    line.last_token < tokens.size and every at in line.first_token + 1..line.last_token + 1 {
+      if is_tightly_tied(at, breaks)
+          and not is_in_span(at - 1, spans)
+          and not is_in_span(at, spans) {
+        tokens[at].left == tokens[at - 1].right + tight_gap
+          or any relation in relations { may_widen(relation, at, spans, breaks) }
+      }
+    }
+  }
+}
+
+pub spec fn is_in_span(token: Int, spans: [Span]) -> Bool {
+  any span in spans { span.first <= token <= span.last }
+}
+
+// The gap before this token is between the relation's anchors, and every gap there is tight.
+pub spec fn may_widen(relation: Relation, token: Int, spans: [Span], breaks: [Break]) -> Bool {
+  (left, right) = inner_tokens(relation, spans) else return false
+  left < token <= right and every at in left + 1..right + 1 { is_tightly_tied(at, breaks) }
+}
+
+// The last token of the earlier anchor, and the first of the later one.
+pub spec fn inner_tokens(relation: Relation, spans: [Span]) -> (Int, Int)? {
+  (from_first, from_last) = try tokens_of(relation.from, spans)
+  (to_first, to_last) = try tokens_of(relation.to, spans)
+  (min(from_last, to_last), max(from_first, to_first))
+}
+
 pub spec fn lines_are_spaced(lines: [Line], breaks: [Break], spacing: Spacing) -> Bool {
   every at, line in lines {
     gap = if begins_paragraph(line.first_token, breaks) {

@@ -2,10 +2,10 @@
 
 part proofs/across
 
-import ../arctags { Anchor, Extent, Gap, Length, Relation, Spacing, Span }
+import ../arctags { Anchor, Break, Extent, Gap, Length, Line, Rect, Relation, Spacing, Span }
 import ../rules
 import ./feet { Feet, Ground }
-import ./joints { Joints }
+import ./joints { Joint, Joints }
 import ./marks
 import ./runs { Place, Run }
 import ./spread { Clearance }
@@ -40,6 +40,8 @@ pub fn place(
   claim result.text.breaks_at(joints.by_token)
   claim feet.are_fanned_out(result.arc_feet, relations, result.ground(tokens), spacing.foot_gap)
   claim feet.are_in_rank_order(result.arc_feet, relations, result.ground(tokens))
+  claim keeps_tight_gaps(result.text.cells, spans, relations, joints.by_token, spacing.tight_gap)
+  claim only_spans_have_room(result.text.cells, tokens, spans)
   claim have_room_for_labels(result.arc_feet, relations, spans)
   claim every run in result.bracket_runs {
     if run.stretches.size == 1 { run.stretches[0].width() >= run.label.width }
@@ -49,6 +51,8 @@ pub fn place(
   var columns = spread.columns(tokens, spans, relations, joints, page_width, spacing)
   for tried in 0..2 * tries {
     invariant spread.have_room_for_tags(columns, spans)
+    invariant spread.only_spans_are_wider(columns, tokens, spans)
+    invariant spare_tight_gaps(columns, spans, relations, joints.by_token, spacing.tight_gap)
 
     // After this, only an arc with no ordinary gap can be pinched. Those get as many tries again.
     if tried == tries {
@@ -121,6 +125,7 @@ fn lacking_clearances(
 
   claim result.is_empty() == have_room_for_labels(placed.arc_feet, relations, spans)
   claim every clearance in result { clearance.right < placed.text.cells.size }
+  claim are_for_arcs(result, spans, relations)
 
   var lacking = List<Clearance>()
   for at, relation in relations {
@@ -145,7 +150,7 @@ fn ample_clearances(
 ) -> List<Clearance> {
   proved require spread.are_given(token_count, spans, relations)
   claim every clearance in result { clearance.right < token_count }
-  claim are_ample(result, spans, relations, joints)
+  claim are_ample(result, spans, relations, joints) and are_for_arcs(result, spans, relations)
 
   var ample = List<Clearance>()
   for relation in relations {
@@ -176,6 +181,27 @@ pub spec fn Placed.is_placing_of(
 
 pub spec fn Placed.ground(self, tokens: [Extent]) -> Ground {
   Ground { tokens, cells: @text.cells, brackets: @bracket_runs }
+}
+
+pub spec fn keeps_tight_gaps(
+  cells: [Cell],
+  spans: [Span],
+  relations: [Relation],
+  joints: [Joint],
+  tight_gap: Int,
+) -> Bool {
+  cells.size == joints.size and every at in 1..cells.size {
+    if joints[at] is :tight_tie and cells[at - 1].line == cells[at].line {
+      cells[at].left == cells[at - 1].right + tight_gap
+        or is_under_tight_arc(at, spans, relations, joints)
+    }
+  }
+}
+
+pub spec fn only_spans_have_room(cells: [Cell], tokens: [Extent], spans: [Span]) -> Bool {
+  cells.size == tokens.size and every at, cell in cells {
+    cell.right - cell.left == tokens[at].width or rules.is_in_span(at, spans)
+  }
 }
 
 pub spec fn have_room_for_labels(arcs: [Feet], relations: [Relation], spans: [Span]) -> Bool {

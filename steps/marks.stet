@@ -236,6 +236,14 @@ pub spec fn labels_are_in_bands(marks: [Mark], bands: [Band], floors: [Total]) -
   }
 }
 
+pub spec fn are_clear_of_floors(marks: [Mark], floors: [Total], gap: Int) -> Bool {
+  every mark in marks {
+    every piece in mark.pieces {
+      piece.line < floors.size and piece.y + gap <= floors[piece.line]
+    }
+  }
+}
+
 // The mark is on the page from left to right, and each of its pieces is in its line's band.
 pub spec fn is_in_bands(mark: Mark, bands: [Band], floors: [Total], page_width: Int) -> Bool {
   0 <= mark.label.left and mark.label.right <= page_width and every piece in mark.pieces {

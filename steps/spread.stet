@@ -34,7 +34,10 @@ pub fn columns(
   require joints.by_token.size == tokens.size
   proved require rules.can_be_laid_out(tokens, spans, relations, page_width)
   claim are_columns_for(result, tokens, joints.by_token, page_width, spacing)
-  claim have_room_for_tags(result, spans)
+  claim have_room_for_tags(result, spans) and only_spans_are_wider(result, tokens, spans)
+  claim every at, joint in joints.by_token {
+    if joint is :tight_tie { result[at].gap_before == spacing.tight_gap }
+  }
 
   fans = fans_of(tokens, spans, relations, spacing.foot_gap)
   var row = List.filled_by(tokens.size, at => {
@@ -60,6 +63,12 @@ pub fn make_room(
     every clearance in clearances { clearance.is_met(row) }
   }
 
+  claim every at, joint in joints {
+    if joint is :tight_tie and row[at].gap_before != (old row)[at].gap_before {
+      any clearance in clearances { clearance.may_widen(at, joints) }
+    }
+  }
+
   claim no_phrase_shrank(old row, row) by { phrases_grow(old row, row) }
 
   in_turn = clearances.sorted_by(clearance => clearance.right - clearance.left)
@@ -69,6 +78,7 @@ pub fn make_room(
     }
 
     spec before = row
+    prove clearance.has_gap_of(joints[clearance.right].gap_kind(), joints)
     widen_gaps(edit row, clearance, joints, :ordinary)
 
     // This does nothing if there was an ordinary gap.
@@ -105,9 +115,20 @@ fn meet(edit row: [Column], needs: [Need], joints: [Joint]) {
       or any need in needs { need is :width(_, width) and column.width <= width }
   }
 
+  claim every at, column in row {
+    column.width == (old row)[at].width or any need in needs { is_width_over(need, at) }
+  }
+
+  claim every at, joint in joints {
+    if joint is :tight_tie { row[at].gap_before == (old row)[at].gap_before }
+  }
+
   in_turn = needs.sorted_by(turn)
   for done, need in in_turn {
     invariant only_grew(old row, row) and every earlier in in_turn[..done] { is_met(earlier, row) }
+    invariant every at, column in row {
+      column.width == (old row)[at].width or any other in needs { is_width_over(other, at) }
+    }
 
     spec before = row
     match need {
@@ -128,6 +149,7 @@ fn needs_of(
 ) -> List<Need> {
   proved require every span in spans { span.label.width <= page_width }
   proved require are_given(1 << 56, spans, relations), have_fans(relations, fans, spans)
+  proved require are_on_anchors(fans, spans)
   claim every count: Size {
     if are_given(count, spans, relations) and are_among(fans, count) {
       every need in result { is_among(need, count) }
@@ -135,7 +157,7 @@ fn needs_of(
   }
 
   claim every need in result {
-    if need is :width(_, width) { width <= page_width }
+    if need is :width(phrase, width) { width <= page_width and is_span(phrase, spans) }
   }
 
   claim spans.size <= result.size and every at, span in spans { is_for_tag(result[at], span) }
@@ -175,6 +197,7 @@ fn fans_of(
 ) -> Map<Phrase, Fan> {
   proved require are_given(tokens.size, spans, relations)
   claim have_fans(relations, result, spans) and are_among(result, tokens.size)
+  claim are_on_anchors(result, spans)
 
   var fans = Map<Phrase, Fan>()
   for relation in relations {
@@ -194,6 +217,7 @@ fn add_end(
 ) {
   proved require is_given(anchor, tokens.size, spans), are_among(fans, tokens.size)
   claim has_fan(fans, anchor, spans) and are_among(fans, tokens.size)
+  claim if are_on_anchors(old fans, spans) { are_on_anchors(fans, spans) }
   claim every other: Anchor {
     if has_fan(old fans, other, spans) { has_fan(fans, other, spans) }
   }
@@ -239,6 +263,9 @@ fn turn(need: Need) -> (Int, Int) {
 fn move_apart(edit row: [Column], left: Phrase, right: Phrase, needed: Total, joints: [Joint]) {
   require left.last < right.first, right.last < row.size, joints.size == row.size
   claim only_gaps_grew(old row, row)
+  claim every at, joint in joints {
+    if joint is :tight_tie { row[at].gap_before == (old row)[at].gap_before }
+  }
 
   left_half = width_up_to(row[left.first..left.last + 1], 2 * needed).ceil_div(2)
   right_half = width_up_to(row[right.first..right.last + 1], 2 * needed) / 2
@@ -258,6 +285,13 @@ fn widen_gaps(edit row: [Column], clearance: Clearance, joints: [Joint], kind: G
   require clearance.right < row.size, joints.size == row.size
   claim only_gaps_grew(old row, row)
   claim if clearance.has_gap_of(kind, joints) { clearance.is_met(row) }
+  claim every at, joint in joints {
+    if row[at].gap_before != (old row)[at].gap_before {
+      joint.gap_kind() == kind
+        and clearance.left < at <= clearance.right
+        and not clearance.is_met(old row)
+    }
+  }
 
   Clearance { left, right, width } = clearance
   ends = row[left].width + row[right].width
@@ -287,6 +321,10 @@ fn widen_columns(edit row: [Column], phrase: Phrase, needed: Length) {
   require phrase.last < row.size
   claim every at, column in old row { column.width <= row[at].width <= max(column.width, needed) }
   claim every at, column in old row { row[at].gap_before == column.gap_before }
+  claim every at, column in old row {
+    row[at].width == column.width or phrase.first <= at <= phrase.last
+  }
+
   claim wrap.width_across(phrase.first, phrase.last, row) >= needed
 
   Phrase { first, last } = phrase
@@ -351,6 +389,12 @@ pub spec fn have_room_for_tags(row: [Column], spans: [Span]) -> Bool {
   }
 }
 
+pub spec fn only_spans_are_wider(row: [Column], tokens: [Extent], spans: [Span]) -> Bool {
+  row.size == tokens.size and every at, column in row {
+    column.width == tokens[at].width or rules.is_in_span(at, spans)
+  }
+}
+
 pub spec fn no_phrase_shrank(before: [Column], after: [Column]) -> Bool {
   every first in 0..before.size {
     every last in first..before.size {
@@ -365,6 +409,10 @@ pub spec fn Clearance.is_met(self, row: [Column]) -> Bool {
 
 pub spec fn Clearance.has_gap_of(self, kind: GapKind, joints: [Joint]) -> Bool {
   any at, joint in joints { @left < at <= @right and joint.gap_kind() == kind }
+}
+
+pub spec fn Clearance.may_widen(self, token: Int, joints: [Joint]) -> Bool {
+  @left < token <= @right and not @has_gap_of(:ordinary, joints)
 }
 
 pub spec fn only_gaps_grew(before: [Column], after: [Column]) -> Bool {

@@ -9,6 +9,45 @@ spec fn is_on_lines_of(foot: Place, anchor: Anchor, spans: [Span], cells: [Cell]
     and first_cell.line <= foot.line <= last_cell.line
 }
 
+spec fn spare_tight_gaps(
+  columns: [Column],
+  spans: [Span],
+  relations: [Relation],
+  joints: [Joint],
+  tight_gap: Int,
+) -> Bool {
+  columns.size == joints.size and every at, joint in joints {
+    if joint is :tight_tie {
+      columns[at].gap_before == tight_gap or is_under_tight_arc(at, spans, relations, joints)
+    }
+  }
+}
+
+spec fn is_under_tight_arc(
+  token: Int,
+  spans: [Span],
+  relations: [Relation],
+  joints: [Joint],
+) -> Bool {
+  any relation in relations {
+    rules.inner_tokens(relation, spans) is some((left, right))
+      and left < token <= right
+      and every at, joint in joints {
+        if left < at <= right { joint is :tight_tie }
+      }
+  }
+}
+
+spec fn are_for_arcs(clearances: [Clearance], spans: [Span], relations: [Relation]) -> Bool {
+  every clearance in clearances {
+    any relation in relations {
+      rules.inner_tokens(relation, spans) is some((left, right))
+        and clearance.left == left
+        and clearance.right == right
+    }
+  }
+}
+
 spec fn are_ample(
   clearances: [Clearance],
   spans: [Span],
@@ -54,4 +93,32 @@ proof fn ample_is_enough(
   require placed.text.breaks_at(joints.by_token)
   require every clearance in clearances { clearance.is_met(columns) }
   claim have_room_for_labels(placed.arc_feet, relations, spans)
+}
+
+// A token that's in no span fills its cell, so the gaps between such cells show between the boxes.
+pub proof fn tight_gaps_show(
+  cells: [Cell],
+  boxes: [Rect],
+  lines: [Line],
+  tokens: [Extent],
+  spans: [Span],
+  relations: [Relation],
+  joints: Joints,
+  breaks: [Break],
+  tight_gap: Int,
+) {
+  require spread.are_given(cells.size, spans, relations)
+  require keeps_tight_gaps(cells, spans, relations, joints.by_token, tight_gap)
+  require only_spans_have_room(cells, tokens, spans), joints.follow(breaks)
+  require boxes.size == cells.size,
+    every at, box in boxes {
+      box.left == cells[at].left_of(tokens[at]) and box.right == box.left + tokens[at].width
+    }
+
+  require every at, line in lines {
+    line.last_token < cells.size
+      and every token in line.first_token..line.last_token + 1 { cells[token].line == at }
+  }
+
+  claim rules.tight_ties_are_close(lines, boxes, spans, relations, breaks, tight_gap)
 }

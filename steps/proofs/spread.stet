@@ -44,6 +44,18 @@ spec fn fan_on(first: Int, last: Int, fans: Map<Phrase, Fan>) -> Fan? {
   if 0 <= first <= last <= 1 << 56 { fans.get(Phrase { first, last }) } else { none }
 }
 
+spec fn are_on_anchors(fans: Map<Phrase, Fan>, spans: [Span]) -> Bool {
+  every phrase, fan in fans { fan.is_on_token or is_span(phrase, spans) }
+}
+
+spec fn is_span(phrase: Phrase, spans: [Span]) -> Bool {
+  any span in spans { span.first == phrase.first and span.last == phrase.last }
+}
+
+spec fn is_width_over(need: Need, token: Int) -> Bool {
+  need is :width(phrase, _) and phrase.first <= token <= phrase.last
+}
+
 spec fn is_for_tag(need: Need, span: Span) -> Bool {
   need is :width(phrase, width)
     and phrase.first == span.first
