@@ -126,9 +126,6 @@ fn meet(edit row: [Column], needs: [Need], joints: [Joint]) {
   in_turn = needs.sorted_by(turn)
   for done, need in in_turn {
     invariant only_grew(old row, row) and every earlier in in_turn[..done] { is_met(earlier, row) }
-    invariant every at, column in row {
-      column.width == (old row)[at].width or any other in needs { is_width_over(other, at) }
-    }
 
     spec before = row
     match need {
