@@ -112,19 +112,47 @@ tokens 5 to 7 at 108
 | `:line(i)` | Token i begins a line. |
 | `:paragraph(i)` | The same, with the spacing's `paragraph_gap` (32) above it in place of `line_gap`. |
 | `:tie(i)` | Token i stays on the line of the one before, at its usual distance. |
+| `:tight_tie(i)` | The same, with the spacing's `tight_gap` (1) before it in place of `word_gap`. |
 | `keep_whole` on a span | Its tokens share a line. |
 | `keep_whole` on a relation | The tokens of both anchors, and those between, share a line. |
 
-- Breaks may come in any order. On one token, a paragraph beats a line, which beats a tie. A break
-  on the first token does nothing.
+- Breaks may come in any order. On one token, a paragraph beats a line, which beats a tight tie,
+  which beats a plain one. A break on the first token does nothing.
 - The first two are forced breaks. A mark across one is cut and resumes as at any other break, but
   no gap is widened for an arc that has one between its anchors.
-- The others are wishes, and never cause a failure. Ties are weighed first, in reading order, and
-  then marks: fewest tokens first, then spans before relations, then in the order given.
+- The others are wishes, and never cause a failure. Tight ties are weighed first, then plain ties,
+  each in reading order, and then marks: fewest tokens first, then spans before relations, then in
+  the order given.
 - A wish joins its tokens into a group, along with each earlier group that has one of them. If that
   group would hold a forced break or be wider than the page, the wish is denied and joins nothing.
   The width includes the room that's made for labels and arc ends. Lines are filled with whole
   groups.
+
+## Setting punctuation close
+
+Give a comma a tight tie. For an opening quote or parenthesis, give one to the word after it.
+
+```stet
+import me/arctags { Extent, Length, Relation }
+
+fn main() {
+  // These are "Ada , too"
+  widths: List<Length> = [40, 5, 40]
+  tokens = widths.map(width => Extent { width, height: 20 })
+  arc = Relation { from: :token(0), to: :token(2), label: Extent { width: 100, height: 12 } }
+
+  page = arctags.lay_out(tokens, [], [arc], page_width: 640, breaks: [:tight_tie(1)])
+  Console.print(page.tokens.map(box => "{box.left}").join(" "))
+}
+```
+
+This prints `0 41 108`. With a plain tie, the comma would be at 72.
+
+- The room for an arc's label is shared evenly among the ordinary gaps between its anchors.
+- If all of those gaps are tight, as from a word to its own comma, they're widened after all when
+  the label wouldn't fit between the arc's legs. To keep that comma close, use a short label.
+- The tight gap comes after a tag's room, so a comma stands off from a word whose tag is wider than
+  it is.
 
 ## Limits
 
@@ -147,14 +175,16 @@ their proofs take the standard library's word for what it does, such as sorting.
 **Words and lines**
 - The tokens keep their sizes and their order, and are within the page's width. Each is in exactly
   one line, where it stands on the bottom, doesn't rise above the top, and is at least `word_gap`
-  from the next.
+  from the next, or `tight_gap` if that one has a tight tie.
+- A tightly tied token is exactly `tight_gap` from the one before it on its line, unless either is
+  in a span, or that gap is between the anchors of an arc that has only tight gaps there.
 - No line is empty. The first is at 0, each other is `line_gap` below the one before (or
   `paragraph_gap`, if it begins a paragraph), and the page's `height` is the bottom of the last.
 - A token with a forced break begins a line.
-- Tied tokens, or those of a mark that's kept whole, are parted only if their group would hold a
-  forced break or be wider than the page. This is proved of each breaking of the lines, in
-  steps/across.stet, by the widths that the words have been spread to. The order that the wishes
-  are weighed in is only tested.
+- Tokens with either kind of tie, or those of a mark that's kept whole, are parted only if their
+  group would hold a forced break or be wider than the page. This is proved of each breaking of the
+  lines, in steps/across.stet, by the widths that the words have been spread to. The order that the
+  wishes are weighed in is only tested.
 - Labels and horizontal strokes are within the page's width, and within their line, above all of
   its tokens. Legs stay within their line too.
 
@@ -207,6 +237,9 @@ Examples, generated pages and a script of large inputs test the rest:
   low levels, and a line is no taller than what it holds. NOTES.md says when a gap can be wider.
 - The order that wishes are weighed in, that lines are filled greedily with whole groups, and that
   no gap is widened for an arc across a forced break.
+- An arc's room is shared evenly among the ordinary gaps, and tight gaps are left alone under a label
+  that fits as it is. NOTES.md has an exception, for when the rounds of spreading run out.
+- The tight gap changes nothing on a page with no tight tie.
 - A label takes the nearest spot to the middle of its piece that's clear of legs, and a cut mark's
   label is on the piece that NOTES.md gives.
 - No horizontal stroke passes through a label.
