@@ -169,22 +169,22 @@ This prints `0 41 108`. With a plain tie, the comma would be at 72.
 
 ## What's proved
 
-These hold for every layout that `lay_out` returns. Its claims are in the terms of rules.stet, and
-their proofs take the standard library's word for what it does, such as sorting.
+These hold for every layout that `lay_out` returns. rules.stet defines the terms that its claims use.
+The proofs trust the standard library, such as its sorting.
 
 **Words and lines**
 - The tokens keep their sizes and their order, and are within the page's width. Each is in exactly
-  one line, where it stands on the bottom, doesn't rise above the top, and is at least `word_gap`
-  from the next, or `tight_gap` if that one has a tight tie.
-- A tightly tied token is exactly `tight_gap` from the one before it on its line, unless either is
-  in a span, or that gap is between the anchors of an arc that has only tight gaps there.
+  one line, stands on its bottom, and doesn't rise above its top.
+- Neighbors on a line are at least `word_gap` apart, or `tight_gap` if the later one has a tight tie.
+- With a tight tie, they're exactly `tight_gap` apart. That isn't proved if either is in a span,
+  however small its label, or if they're under an arc that has only tight gaps between its anchors.
 - No line is empty. The first is at 0, each other is `line_gap` below the one before (or
   `paragraph_gap`, if it begins a paragraph), and the page's `height` is the bottom of the last.
 - A token with a forced break begins a line.
 - Tokens with either kind of tie, or those of a mark that's kept whole, are parted only if their
-  group would hold a forced break or be wider than the page. This is proved of each breaking of the
-  lines, in steps/across.stet, by the widths that the words have been spread to. The order that the
-  wishes are weighed in is only tested.
+  group would hold a forced break or be wider than the page. That width includes the room that was
+  made for labels and arc ends, and nothing proves that all of this room is needed. The claim is on
+  the step that breaks the lines, in steps/across.stet.
 - Labels and horizontal strokes are within the page's width, and within their line, above all of
   its tokens. Legs stay within their line too.
 
@@ -201,8 +201,8 @@ their proofs take the standard library's word for what it does, such as sorting.
   share. So is a bracket within a longer bracket.
 - That also holds by token numbers, for spans and for arcs between tokens. A loop on the word where
   another arc ends doesn't count as within it.
-- It holds by anchors too, whether they're tokens or spans. An arc whose anchors share no token is
-  within a longer one that has, on each side, the same anchor or one that's wholly further out.
+- It holds for arcs to spans too, if the inner arc's two anchors share no token, and each end of the
+  longer arc is on the same anchor as the inner one's, or on one that's wholly further out.
 - Two arcs, or two brackets, that have any x in common on a line are on different levels there.
 - Two arcs, or two brackets, that a line break cuts are in the same order on both sides of it.
 
@@ -210,11 +210,13 @@ their proofs take the standard library's word for what it does, such as sorting.
 - A bracket has a piece on each line of its span, which is over the whole of the span's tokens on
   that line, and over no part of any other. Its ends come straight down, and stop above the words.
 - An arc has a piece on each line from one anchor's to the other's, and runs to the page's edge at
-  each break. A piece has no length if its end is right at that edge.
+  each break. A piece has no length if its end is right at that edge. A span that's cut counts as
+  being on the line that has its label.
 - Each end of an arc, `from` and `to`, is on the top edge of its token, or on its span's label or
   bracket. It's straight below that end of the arc's pieces, by at least `arc_gap`.
-- If a token has n ends, counting those on tags that are centered over it, its own are at least
-  `foot_gap` apart if it's (n − 1) × `foot_gap` wide, and none of them coincide if it's n wide.
+- The ends on one token are at least `foot_gap` apart if it's (n − 1) × `foot_gap` wide, and don't
+  coincide if it's n wide. Here n counts its own ends, and those on tags that are centered over it.
+  This doesn't keep them apart from the ends on a tag.
 - From the left, a token has its arcs to earlier tokens, nearest first, then its loops, and then
   its arcs to later tokens, farthest first. On a narrow token, neighbors in that order may coincide.
 - `paths()` goes from `from` along each piece to `to`, and no stroke in it is slanted.
@@ -239,6 +241,7 @@ Examples, generated pages and a script of large inputs test the rest:
   no gap is widened for an arc across a forced break.
 - An arc's room is shared evenly among the ordinary gaps, and tight gaps are left alone under a label
   that fits as it is. NOTES.md has an exception, for when the rounds of spreading run out.
+- A tightly tied token stays close if it or its word is in a span, apart from the tag's room.
 - The tight gap changes nothing on a page with no tight tie.
 - A label takes the nearest spot to the middle of its piece that's clear of legs, and a cut mark's
   label is on the piece that NOTES.md gives.
