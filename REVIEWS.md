@@ -66,3 +66,71 @@ All of it was through a caller that added the package as README.md says.
 - Books of half a million words took under a second, as did stars, repeated arcs, random long arcs
   and complete graphs, with 90,000 to 260,000 arcs. The one slow input isn't realistic: 100,000
   tightly tied tokens, with as many random arcs whose labels are 10 million wide, took 16 seconds.
+
+## 2027-01-08, at 801e6ee
+
+A second review of the same code, which looked where the first didn't. It found one more small bug.
+Inputs use the default spacing, tokens 20 high and labels 12 high, and a page of 640 unless said.
+
+### Bug: words are spread for a label that already fits, which can cut a kept-whole arc
+
+README.md says that "words are spread only for what needs the room", and that NOTES.md says when a
+gap can be wider. NOTES.md has no line for these. Unlike the bug above, they have no tight tie.
+
+1. Three tokens of 40. Arcs from 0 to 1 and from 1 to 2 have labels of 20, and an arc from 0 to 2 has
+   a label of 96.
+   - **Right:** the tokens start at 0, 48 and 96. That's what a long label of 80 gives, and its legs
+     are then at 16 and 120, which holds 96 with half a `foot_gap` on each side.
+   - **Got:** 0, 56 and 112, with the legs 120 apart.
+   - On a page of 136, with the long arc kept whole, there should be one line. The wish is denied,
+     the lines are 0–1 and 2, and two arcs are cut.
+2. Two tokens of 100, with four arcs from 0 to 1 whose labels are 20, 20, 20 and 120.
+   - **Right:** token 1 starts at 108, as it does if the last label is 20. That arc's legs are then
+     132 apart.
+   - **Got:** 152, so the gap is 52 and not 8.
+3. Three tokens of 30, a span over 1–2 with a label of 150, and an arc from token 0 to 1 with a label
+   of 50.
+   - **Right:** 0, 58 and 137, as with an arc label of 1. The legs are then 58 apart.
+   - **Got:** 0, 78 and 157.
+
+No claim is broken, and it's rare in plain parses. Of 10,781 small dependency trees whose labels all
+fit unspread, 6 were spread, by at most 6. The ticket says that a call with no tight tie keeps its
+layout (rule 15 in NOTES.md), so the owner has to choose between that and README.md's sentence.
+
+### For the owner to decide
+
+README.md or NOTES.md allows each of these, and each could hurt a user.
+
+- **With wrapping off, a label lands a billion units from the text.** README.md offers `max_length`
+  as the page width that turns wrapping off. Take four tokens of 40 on that page, with `:line(2)` and
+  an arc from 0 to 3 with a label of 50. The text is 88 wide, but the arc runs to x = 2,147,483,647
+  and its only label starts at 1,073,741,808. So a tool that shows one sentence to a line loses the
+  label of an arc between sentences, with no warning. The demo does it to a "refers to" at that
+  width. Laying the example out again on a page of 88 puts the label at 29.
+- **The rounds of spreading also run out on irregular text.** The first review saw that only on a
+  regular chain. Take one paragraph of random words (9 to 90 wide), in phrases of 1 to 4 words, with
+  an arc (label 50 to 130) from each phrase to the next. On a page of 1,200, a kept-whole arc in the
+  next paragraph was cut in 3 of 100 texts of 10,000 words, and in 4 of 6 of 30,000. It never was at
+  3,000 words, or on a page of 640.
+- **Arcs to a tag move its word's comma, even if the tag's label is narrower than the word.** Tokens
+  of 30 and 5 with a tight tie, and a span over the word with a label of 20. With 10 arcs to that
+  span, as to a name that's often referred to, the comma is 26 from its word. With 80, the word has a
+  line to itself, and the comma begins the next.
+- **A hyphen crowds the arcs to its compound.** Tokens of 40, 40, 4, 40 and 40, with tight ties at 2
+  and 3, and a span over 1–3 (label 60). Arcs (label 20) go from tokens 0 and 4 to the span, and from
+  token 3 to the hyphen. They end at x = 89, 91 and 92, though the bracket is 86 wide.
+
+### What was tried
+
+- 100,000 small pages, each laid out again with one thing changed. Reversing every arc moved no
+  token, stroke or label. Repeating the text as a second paragraph repeated its layout. Asking to keep
+  whole what was already whole never cut it, and keeping every mark whole never parted a tie. A wider
+  page, another order of arcs, or forced breaks at the line starts sometimes changed the lines, and
+  the smallest cases of each follow from the rules for wishes and room.
+- Books of half a million words, wrapped and not: chains of phrases, words in tightly tied parts, and
+  text with every gap tight each took under 1.5 seconds. Full phrase trees, with a million spans and
+  half a million arcs, took up to 8.
+- The tests pass as JavaScript. As Wasm, the test against a plain model ran out of time in the full
+  run and passed alone, and no other failed. A test of 50,000 words took under 3 seconds in each.
+- The demo's passage at 640, drawn as boxes and strokes from its layout, looks right. The SVG itself
+  and its lettering still haven't been seen.
