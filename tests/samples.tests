@@ -1,6 +1,6 @@
 // Short ways to write a test's input, and to read its layout.
 
-import arctags { Extent, Layout, Length, Relation, Span }
+import arctags { Anchor, Extent, Layout, Length, Relation, Span }
 
 // Returns tokens of these widths, each 20 tall.
 pub fn words(widths: [Length]) -> List<Extent> { widths.map(width => Extent { width, height: 20 }) }
@@ -13,6 +13,11 @@ pub fn tag(first: Int, last: Int, width: Length) -> Span {
 // Returns a relation between two tokens, whose label is 10 tall.
 pub fn link(from: Int, to: Int, width: Length) -> Relation {
   Relation { from: :token(from), to: :token(to), label: Extent { width, height: 10 } }
+}
+
+// Returns a relation between any two anchors, whose label is 12 tall.
+pub fn arc(from: Anchor, to: Anchor, width: Length) -> Relation {
+  Relation { from, to, label: Extent { width, height: 12 } }
 }
 
 // Returns where each token starts.

@@ -1,9 +1,5 @@
-import arctags { Anchor, Break, Extent, Length, Relation, Spacing, Span, lay_out }
-import ./samples { lefts, lines_of, link, tag, words }
-
-fn arc(from: Anchor, to: Anchor, width: Length) -> Relation {
-  Relation { from, to, label: Extent { width, height: 12 } }
-}
+import arctags { Break, Extent, Spacing, Span, lay_out }
+import ./samples { arc, lefts, lines_of, link, tag, words }
 
 test "a tight tie has the tight gap before it, even if that's the larger one" {
   tokens = words([40, 5, 40])
