@@ -150,7 +150,7 @@ pub fn lay_out(
   claim if succeeds {
     result.arcs.size == relations.size and every at, relation in relations {
       rules.joins(result.arcs[at], relation, result)
-        and rules.runs_to_edges(result.arcs[at], page_width)
+        and rules.runs_to_edges(result.arcs[at], result, page_width)
     }
   }
 
@@ -158,6 +158,9 @@ pub fn lay_out(
     result.brackets.size == spans.size
       and every at, span in spans { rules.reaches_over(result.brackets[at], span, result) }
   }
+
+  // With wrapping off, no cut arc or its label is beyond both the widest line and the widest label.
+  claim if succeeds and page_width == max_length { rules.cut_arcs_stay_by_the_text(result) }
 
   // Cut marks keep their order, so that a reader can tell which is which on the next line.
   claim if succeeds {

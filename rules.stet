@@ -500,9 +500,34 @@ pub spec fn tokens_of(anchor: Anchor, spans: [Span]) -> (Int, Int)? {
 }
 
 // At each line break, the arc runs off the right of the page and comes back at the left.
-pub spec fn runs_to_edges(arc: Mark, page_width: Int) -> Bool {
+pub spec fn runs_to_edges(arc: Mark, page: Layout, page_width: Int) -> Bool {
   every at in 1..arc.pieces.size {
-    arc.pieces[at - 1].right == page_width and arc.pieces[at].left == 0
+    is_right_edge(arc.pieces[at - 1].right, page, page_width) and arc.pieces[at].left == 0
+  }
+}
+
+// With wrapping off, the page ends where its contents do.
+pub spec fn is_right_edge(x: Int, page: Layout, page_width: Int) -> Bool {
+  if page_width < arctags.max_length { return x == page_width }
+  is_within_contents(x, page) and not is_within_contents(x + 1, page)
+}
+
+// Some line is at least x wide, counting its tags' room, or else some label is.
+pub spec fn is_within_contents(x: Int, page: Layout) -> Bool {
+  (any box in page.tokens { x <= box.right })
+    or (any bracket in page.brackets {
+      any piece in bracket.pieces { x <= piece.right }
+    })
+    or (any bracket in page.brackets { x <= bracket.label.right - bracket.label.left })
+    or any arc in page.arcs { x <= arc.label.right - arc.label.left }
+}
+
+pub spec fn cut_arcs_stay_by_the_text(page: Layout) -> Bool {
+  every arc in page.arcs {
+    if arc.pieces.size > 1 {
+      is_within_contents(arc.label.right, page)
+        and every piece in arc.pieces { is_within_contents(piece.right, page) }
+    }
   }
 }
 

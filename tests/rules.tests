@@ -101,7 +101,7 @@ test "the rules hold where arcs join phrases that line breaks cut" {
 
 test "the rules hold whatever the breaks and wishes" {
   seed = each(0..40)
-  page_width: arctags.Length = each(200, 640)
+  page_width: arctags.Length = each(200, 640, arctags.max_length)
   document = each(
     paragraph(seed, page_width, span_count: 15),
     even_phrases(seed, page_width),
@@ -326,7 +326,7 @@ fn expect_levels(marks: [Mark], line: Int, floor: Int, gap: Int) -> Int {
 fn expect_labels_dodge(page: Layout, document: Document) {
   legs = legs_of(page, margin: (document.spacing.foot_gap + 1) / 2)
   for arc in page.arcs {
-    expect arc.label.left == best_spot(arc, legs, document.page_width)
+    expect arc.label.left == best_spot(arc, legs, right_edge_for(arc, page, document.page_width))
   }
 
   for at, bracket in page.brackets {
@@ -547,8 +547,20 @@ fn expect_arc_joins(arc: Mark, relation: Relation, page: Layout, document: Docum
   to_line = expect_lands(arc.to, relation.to, page)
   expect arc.pieces[0].line == min(from_line, to_line)
   expect arc.pieces.size == (to_line - from_line).abs() + 1
-  expect arc.pieces[..arc.pieces.size - 1].all(piece => piece.right == document.page_width)
   expect from_line == to_line or arc.is_backward == (to_line < from_line)
+
+  edge = right_edge_for(arc, page, document.page_width)
+  expect arc.pieces[..arc.pieces.size - 1].all(piece => piece.right == edge)
+  expect arc.label.right <= edge
+}
+
+// With wrapping off, a cut arc's page is only as wide as the widest line or label.
+fn right_edge_for(arc: Mark, page: Layout, page_width: Int) -> Int {
+  if page_width < arctags.max_length or arc.pieces.size == 1 { return page_width }
+  widths = page.tokens.map(box => box.right)
+    + page.brackets.flat_map(bracket => bracket.pieces.map(piece => piece.right))
+    + (page.brackets + page.arcs).map(mark => mark.label.right - mark.label.left)
+  widths.max() else panic("no tokens")
 }
 
 // This is promised of an arc on one line, if its anchors share no token.
