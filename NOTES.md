@@ -19,6 +19,7 @@
 13. Tied tokens, or those of a mark that's kept whole, are parted only if their group would hold a forced break or be wider than the page.
 14. Neighbors on a line are at least `word_gap` apart, or at least `tight_gap` if the later one has a tight tie.
 15. A call with no tight tie gives the layout that it did before there were tight ties, whatever its `tight_gap`.
+16. With wrapping off, no cut arc or its label reaches beyond both the widest line and the widest label's width.
 
 ## Other rules that a user would notice
 - Lines are filled greedily with whole groups, and aligned to the left. A line break moves for a mark only if it asks to be kept whole.
@@ -35,6 +36,7 @@
 - An arc with only tight gaps between its anchors gets no room at first. If it's then uncut and narrower than its label, it counts as pinched, as below, and those gaps share the room.
 - If a line break or another anchor's arcs push an end in under an uncut arc's label, that arc gets the room that it lacks, and the lines are broken again. If some label is still pinched after 15 such rounds, every arc on the page gets room for its whole label between its anchors, unless a forced break is between them. Arcs over only tight gaps are left out of that, unless one of them is still pinched after 15 more rounds.
 - A label can overhang its stroke if there's no gap to widen (a loop, or anchors that share a token), or if line breaks cut its own mark and leave no piece that's wide enough. It never overhangs the page.
+- With wrapping off, the widest label is that of any span or arc on the page. Only cut arcs stop there, so a loop's label can still overhang the widest line.
 - A cut mark's label is on the first piece that can hold it and is at least half as wide as the widest, or else on the widest. Arcs land on that piece of a bracket.
 - Arcs that land on the same middle fan out by `foot_gap`, or by less if there's no room. A token has room if the ends fit from corner to corner, while a bracket needs half a gap more at each end.
 - Ends that coincide share horizontal space, so their arcs take different levels.

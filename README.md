@@ -66,6 +66,9 @@ and run it with `stet run demo/main.stet -- 640 > page.svg`.
 - A fifth argument, such as `Spacing { word_gap: 12 }`, changes the gaps. Include any padding in a
   label's size. Sizes go up to `max_length` (2^31 − 1), which as a page width turns wrapping off
   for any text that's no longer than that.
+- With wrapping off, an arc across a forced break runs only as far as the widest line, counting its
+  tags' room, or the width of the widest label if that's more. Its label is placed as on a page of
+  that width.
 - `lay_out` fails with `:bad_span(i)`, `:bad_relation(i)` or `:bad_break(i)` for a bad index, and
   with `:page_too_narrow(needed)` if a token or a label is wider than the page, in that order.
 - Draw the labels last, on a solid background. A label slides aside for another arc's leg where it
@@ -212,6 +215,8 @@ The proofs trust the standard library, such as its sorting.
 - An arc has a piece on each line from one anchor's to the other's, and runs to the page's edge at
   each break. A piece has no length if its end is right at that edge. A span that's cut counts as
   being on the line that has its label.
+- With wrapping off, that edge is the width of the widest line or label, and no cut arc or its label
+  reaches beyond it.
 - Each end of an arc, `from` and `to`, is on the top edge of its token, or on its span's label or
   bracket. It's straight below that end of the arc's pieces, by at least `arc_gap`.
 - The ends on one token are at least `foot_gap` apart if it's (n − 1) × `foot_gap` wide, and don't

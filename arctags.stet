@@ -15,6 +15,7 @@ import ./steps/feet { Ground }
 import ./steps/floors
 import ./steps/joints { Joints }
 import ./steps/marks
+import ./steps/proofs/edges
 import ./steps/proofs/ends
 import ./steps/stack
 import ./steps/totals
@@ -261,7 +262,8 @@ pub fn lay_out(
   // First everything gets its x.
   Placed { text, bracket_runs, arc_feet } =
     across.place(tokens, spans, relations, joints, page_width, spacing)
-  arc_runs = marks.arc_runs(relations, arc_feet, text.rows.size, page_width)
+  edge = marks.right_edge(text.cells, spans, relations, page_width)
+  arc_runs = marks.arc_runs(relations, arc_feet, text.rows.size, edge, page_width)
 
   // Then the levels decide how tall each line is, and so everything's y.
   bracket_tier = stack.stack(bracket_runs, text.rows.size, spacing.bracket_gap)
@@ -318,6 +320,8 @@ pub fn lay_out(
   spec ground = Ground { tokens, cells: text.cells, brackets: bracket_runs }
   proof ends.keep_the_rules(layout, ground, arc_feet, relations, spacing.foot_gap)
   proof ends.enclosed_are_below(layout, ground, arc_feet, relations, spans)
+  proof edges.contents_show(layout, edge, text, bracket_runs, spans, relations)
+  proof edges.contents_show(layout, edge + 1, text, bracket_runs, spans, relations)
   layout
 }
 

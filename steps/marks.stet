@@ -26,29 +26,50 @@ pub fn bracket_runs(spans: [Span], text: Wrapped, page_width: Length) -> List<Ru
   })
 }
 
-// An arc that's cut runs on to the edge of the page.
+// Returns how far to the right a cut arc runs. With wrapping off, the page's own edge is far out of
+// sight, so this is the width of the widest line or label.
+pub fn right_edge(
+  cells: [Cell],
+  spans: [Span],
+  relations: [Relation],
+  page_width: Length,
+) -> Length {
+  claim is_right_edge(result, cells, spans, relations, page_width)
+
+  if page_width < arctags.max_length { return page_width }
+
+  var widest: Length = 0
+  for cell in cells { widest = max(widest, cell.right) }
+  for span in spans { widest = max(widest, span.label.width) }
+  for relation in relations { widest = max(widest, relation.label.width) }
+  widest
+}
+
+// An arc that's cut runs on to `edge`, and its label stays within that.
 pub fn arc_runs(
   relations: [Relation],
   feet: [Feet],
   line_count: Size,
+  edge: Length,
   page_width: Length,
 ) -> List<Run> {
   require feet.size == relations.size
-  proved require every relation in relations { relation.label.width <= page_width }
+  proved require edge <= page_width, every relation in relations { relation.label.width <= edge }
   proved require every pair in feet {
-    pair.start <= pair.end
-      and pair.end.line < line_count
-      and max(pair.start.x, pair.end.x) <= page_width
+    pair.start <= pair.end and pair.end.line < line_count and max(pair.start.x, pair.end.x) <= edge
   }
 
   claim result.size == relations.size and every run in result { run.is_tidy(page_width) }
-  claim every at, run in result {
-    is_run_between(run, feet[at], relations[at].label, page_width)
+  claim every at, run in result { is_run_between(run, feet[at], relations[at].label, edge) }
+  claim every run in result {
+    if run.stretches.size > 1 { run.is_tidy(edge) }
   }
 
-  line_ends = List.filled(line_count, page_width)
+  line_ends = List.filled(line_count, edge)
   List.filled_by(relations.size, at => {
-    runs.cut(feet[at].start, feet[at].end, relations[at].label, line_ends, page_width)
+    (start, end) = (feet[at].start, feet[at].end)
+    width = if start.line == end.line { page_width } else { edge }
+    runs.cut(start, end, relations[at].label, line_ends, width)
   })
 }
 
@@ -164,6 +185,7 @@ pub spec fn is_run_over(run: Run, span: Span, text: Wrapped) -> Bool {
     and run.label == span.label
     and every at, stretch in run.stretches {
       covers_just(stretch, run.first_line + at, span, text.cells)
+        and any cell in text.cells { cell.right == stretch.right }
     }
 }
 
@@ -179,12 +201,30 @@ pub spec fn covers_just(stretch: Stretch, line: Int, span: Span, cells: [Cell]) 
   }
 }
 
-pub spec fn is_run_between(run: Run, feet: Feet, label: Extent, page_width: Int) -> Bool {
+pub spec fn is_run_between(run: Run, feet: Feet, label: Extent, edge: Int) -> Bool {
   run.goes_between(feet.start.line, feet.end.line)
     and run.stretches[0].left == feet.start.x
     and run.stretches[run.stretches.size - 1].right == feet.end.x
     and run.label == label
-    and every at in 0..run.stretches.size - 1 { run.stretches[at].right == page_width }
+    and every at in 0..run.stretches.size - 1 { run.stretches[at].right == edge }
+}
+
+pub spec fn is_right_edge(
+  x: Int,
+  cells: [Cell],
+  spans: [Span],
+  relations: [Relation],
+  page_width: Int,
+) -> Bool {
+  if page_width < arctags.max_length { return x == page_width }
+  (x == 0 or is_reached(x, cells, spans, relations))
+    and not is_reached(x + 1, cells, spans, relations)
+}
+
+pub spec fn is_reached(x: Int, cells: [Cell], spans: [Span], relations: [Relation]) -> Bool {
+  (any cell in cells { x <= cell.right })
+    or (any span in spans { x <= span.label.width })
+    or any relation in relations { x <= relation.label.width }
 }
 
 // The rest of this file carries what's proved of the stacked runs over to the marks.
