@@ -1,5 +1,5 @@
 import arctags { Break, Extent, Relation, Spacing, lay_out }
-import ./samples { lines_of, link, tag, words }
+import ./samples { arc, lefts, lines_of, link, long_chain, tag, words }
 
 test "the strongest break on a token counts, and one on the first token does nothing" {
   given: List<Break> = [:paragraph(4), :line(2), :tie(2), :line(4), :paragraph(0)]
@@ -60,4 +60,13 @@ test "an arc still gets room if a forced break only cuts its phrase" {
   relation = Relation { from: :token(0), to: :span(0), label: Extent { width: 300, height: 12 } }
   arc = lay_out(words([40; 3]), [tag(1, 2, 30)], [relation], 640, breaks: [:line(2)]).arcs[0]
   expect arc.pieces.size == 1 and arc.to.x - arc.from.x == 308
+}
+
+test "a long paragraph doesn't cut a kept-whole arc in the next" {
+  (tokens, spans, relations) = long_chain()
+  whole = Relation { ..arc(:token(2000), :token(2001), 120), keep_whole: true }
+  page =
+    lay_out(tokens + words([400, 400]), spans, relations + [whole], 900, breaks: [:paragraph(2000)])
+  expect lines_of(page).last() == (2000, 2001)
+  expect lefts(page)[2000..] == [0, 408]
 }

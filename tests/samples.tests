@@ -20,6 +20,15 @@ pub fn arc(from: Anchor, to: Anchor, width: Length) -> Relation {
   Relation { from, to, label: Extent { width, height: 12 } }
 }
 
+// Returns a paragraph that uses up the rounds of spreading on a page of 900. Each pair of its words
+// is a phrase, with an arc to the next.
+pub fn long_chain() -> (List<Extent>, List<Span>, List<Relation>) {
+  tokens = List.filled_by(2000, at => Extent { width: 8 + at * at % 66, height: 20 })
+  label = Extent { width: 45, height: 12 }
+  spans = List.filled_by(1000, at => Span { first: 2 * at, last: 2 * at + 1, label })
+  (tokens, spans, List.filled_by(999, at => arc(:span(at), :span(at + 1), 120)))
+}
+
 // Returns where each token starts.
 pub fn lefts(page: Layout) -> List<Int> { page.tokens.map(token => token.left) }
 
