@@ -5,6 +5,7 @@ import arctags {
   Anchor, Break, Extent, Layout, Mark, Point, Rect, Relation, Spacing, Span, lay_out,
 }
 import random
+import ./samples
 
 // Sizes are small, so that things often touch, tie or just fit.
 type Small = Int where 0 <= it <= 40
@@ -117,6 +118,28 @@ test "the tight gap changes nothing on a page with no tight tie" {
   document.breaks.retain(entry => entry is not :tight_tie(_))
   expect Document { ..document, spacing: Spacing { tight_gap: 30 } }.laid_out()
     == document.laid_out()
+}
+
+test "a passage is spread and wrapped as it is alone, whatever comes before or after it" {
+  seed = each(0..12)
+  (tokens, spans, relations) = samples.long_chain()
+  var passages: List<Document> = [
+    Document { tokens, spans, relations, page_width: 900, spacing: Spacing {} },
+    paragraph(seed, page_width: 900, span_count: 15),
+    even_phrases(seed, page_width: 900),
+    linked_phrases(seed, page_width: 900),
+  ]
+
+  passages += passages.map(passage => passage.with_breaks_and_wishes(seed))
+  var rng = random.new(u64(seed))
+  rng.shuffle(edit passages)
+
+  var whole = copy passages[0]
+  for passage in passages[1..] { whole.add_paragraph(passage) }
+
+  page = whole.laid_out()
+  expect places(page) == passages.flat_map(passage => places(passage.laid_out()))
+  for at, arc in page.arcs { expect_label_between_legs(arc, whole.relations[at], whole) }
 }
 
 test "on one line, a label fits between its legs and over its bracket" {
@@ -262,6 +285,44 @@ fn Document.with_breaks_and_wishes(self, seed: Int) -> Document {
   spans = @spans.map(span => Span { ..span, keep_whole: rng.below(2) == 0 })
   relations = @relations.map(relation => Relation { ..relation, keep_whole: rng.below(2) == 0 })
   Document { ..self, spans, relations, breaks }
+}
+
+fn Document.add_paragraph(edit self, next: Document) {
+  (tokens, spans) = (@tokens.size, @spans.size)
+  @tokens += next.tokens
+  @spans += next.spans.map(span => Span {
+    ..span,
+    first: span.first + tokens,
+    last: span.last + tokens,
+  })
+
+  @relations += next.relations.map(relation => Relation {
+    ..relation,
+    from: moved_past(relation.from, tokens, spans),
+    to: moved_past(relation.to, tokens, spans),
+  })
+
+  @breaks.push(:paragraph(tokens))
+  for entry in next.breaks {
+    @breaks.push(match entry {
+      :line(at) => :line(at + tokens)
+      :paragraph(at) => :paragraph(at + tokens)
+      :tie(at) => :tie(at + tokens)
+      :tight_tie(at) => :tight_tie(at + tokens)
+    })
+  }
+}
+
+fn moved_past(anchor: Anchor, token_count: Int, span_count: Int) -> Anchor {
+  match anchor {
+    :token(at) => :token(at + token_count)
+    :span(at) => :span(at + span_count)
+  }
+}
+
+// Returns the x of each token, line by line.
+fn places(page: Layout) -> List<List<Int>> {
+  page.lines.map(line => page.tokens[line.first_token..=line.last_token].map(box => box.left))
 }
 
 fn Document.laid_out(self) -> Layout {
