@@ -20,6 +20,7 @@
 14. Neighbors on a line are at least `word_gap` apart, or at least `tight_gap` if the later one has a tight tie.
 15. A call with no tight tie gives the layout that it did before there were tight ties, whatever its `tight_gap`.
 16. With wrapping off, no cut arc or its label reaches beyond both the widest line and the widest label's width.
+17. A passage between forced breaks, with no mark that reaches outside it, is spread and wrapped the same whatever comes before or after it.
 
 ## Other rules that a user would notice
 - Lines are filled greedily with whole groups, and aligned to the left. A line break moves for a mark only if it asks to be kept whole.
@@ -34,7 +35,7 @@
 - Tokens of different heights stand on the bottom of their line.
 - Extra room is shared evenly: among a span's words for its label, and among the ordinary gaps between an arc's anchors for its label.
 - An arc with only tight gaps between its anchors gets no room at first. If it's then uncut and narrower than its label, it counts as pinched, as below, and those gaps share the room.
-- If a line break or another anchor's arcs push an end in under an uncut arc's label, that arc gets the room that it lacks, and the lines are broken again. If some label is still pinched after 15 such rounds, every arc on the page gets room for its whole label between its anchors, unless a forced break is between them. Arcs over only tight gaps are left out of that, unless one of them is still pinched after 15 more rounds.
+- If a line break or another anchor's arcs push an end in under an uncut arc's label, that arc gets the room that it lacks, and the lines are broken again. If some label is still pinched after 15 such rounds, every arc between the same two forced breaks gets room for its whole label between its anchors, unless a forced break is between them. Arcs over only tight gaps are left out of that, unless one of them is still pinched after 15 more rounds.
 - A label can overhang its stroke if there's no gap to widen (a loop, or anchors that share a token), or if line breaks cut its own mark and leave no piece that's wide enough. It never overhangs the page.
 - With wrapping off, the widest label is that of any span or arc on the page. Only cut arcs stop there, so a loop's label can still overhang the widest line.
 - A cut mark's label is on the first piece that can hold it and is at least half as wide as the widest, or else on the widest. Arcs land on that piece of a bracket.

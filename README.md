@@ -123,6 +123,8 @@ tokens 5 to 7 at 108
   which beats a plain one. A break on the first token does nothing.
 - The first two are forced breaks. A mark across one is cut and resumes as at any other break, but
   no gap is widened for an arc that has one between its anchors.
+- A passage between forced breaks, with no span or arc that reaches outside it, has the same lines
+  and the same x for each token as it has alone.
 - The others are wishes, and never cause a failure. Tight ties are weighed first, then plain ties,
   each in reading order, and then marks: fewest tokens first, then spans before relations, then in
   the order given.
@@ -159,6 +161,11 @@ This prints `0 41 108`. With a plain tie, the comma would be at 72.
 
 ## Limits
 
+- A very long passage can be spread more than it needs. Making room for a label moves the line breaks
+  after it, which can pinch other labels. If that goes on for 16 rounds, each arc between the same
+  two forced breaks gets room for its whole label between its anchors, which can cut a mark that was
+  to be kept whole. That's been seen in a regular chain of phrases of 2,000 words, and in irregular
+  ones of 10,000. A forced break at each paragraph avoids it.
 - A narrow word also crowds the ends on a tag that's centered over it, if an arc ends on the word
   itself. On a word 2 wide with one arc, two arcs to its tag of 60 end at the same point.
 - Ends only fan out together if their anchors have just the same middle. So a word's legs and its
@@ -242,6 +249,7 @@ Examples, generated pages and a script of large inputs test the rest:
 
 - Little room is wasted: lines are filled, words are spread only for what needs the room, marks take
   low levels, and a line is no taller than what it holds. NOTES.md says when a gap can be wider.
+- A passage between forced breaks is spread and wrapped as it is alone.
 - The order that wishes are weighed in, that lines are filled greedily with whole groups, and that
   no gap is widened for an arc across a forced break.
 - An arc's room is shared evenly among the ordinary gaps, and tight gaps are left alone under a label

@@ -14,8 +14,8 @@ import ./wrap { Cell, Column, Wrapped }
 
 pub data Placed { text: Wrapped, bracket_runs: List<Run>, arc_feet: List<Feet> }
 
-// Each try is a pass over the whole page, so they're limited. A book of cut phrases can use them
-// up.
+// Each try is a pass over the whole page, so they're limited. A long passage of cut phrases can use
+// them up, but that doesn't affect any other.
 const max_tries = 16
 
 // Words are spread for arcs that land near the middles of their anchors. But a foot is further in
@@ -49,29 +49,37 @@ pub fn place(
 
   wish_list = wishes.in_turn(spans, relations, joints)
   var columns = spread.columns(tokens, spans, relations, joints, page_width, spacing)
-  for tried in 0..2 * tries {
+  var tried = 0
+  loop {
+    invariant tried <= 2 * tries
     invariant spread.have_room_for_tags(columns, spans)
     invariant spread.only_spans_are_wider(columns, tokens, spans)
     invariant spare_tight_gaps(columns, spans, relations, joints.by_token, spacing.tight_gap)
-
-    // After this, only an arc with no ordinary gap can be pinched. Those get as many tries again.
-    if tried == tries {
-      roomy = ample_clearances(tokens.size, spans, relations, joints)
-      spread.make_room(edit columns, roomy, joints.by_token, may_widen_tight: false)
-    }
+    decreases 2 * tries - tried + count_without_ample_room(columns, spans, relations)
 
     placed = attempt(columns, wish_list, tokens, spans, relations, joints, page_width, spacing)
     lacking = lacking_clearances(placed, spans, relations, spacing.foot_gap)
     if lacking.is_empty() { return placed }
-    spread.make_room(edit columns, lacking, joints.by_token, may_widen_tight: true)
-  }
 
-  // This spreads the words further than they may need, but it can't pinch anything.
-  ample = ample_clearances(tokens.size, spans, relations, joints)
-  spread.make_room(edit columns, ample, joints.by_token, may_widen_tight: true)
-  placed = attempt(columns, wish_list, tokens, spans, relations, joints, page_width, spacing)
-  proof ample_is_enough(placed, columns, ample, tokens, spans, relations, joints, page_width)
-  placed
+    spec before = columns
+    if tried == 2 * tries {
+      // This spreads the words further than they may need, but those arcs can't be pinched again.
+      ample = ample_clearances(lacking, spans, relations, joints)
+      spread.make_room(edit columns, ample, joints.by_token, may_widen_tight: true)
+      proof ample_is_enough(placed, before, tokens, spans, relations, joints, page_width)
+    } else {
+      spread.make_room(edit columns, lacking, joints.by_token, may_widen_tight: true)
+      tried += 1
+
+      // After this, only an arc with no ordinary gap can be pinched. Those get as many tries again.
+      if tried == tries {
+        ample = ample_clearances(lacking, spans, relations, joints)
+        spread.make_room(edit columns, ample, joints.by_token, may_widen_tight: false)
+      }
+    }
+
+    proof ample_room_stays(before, columns, spans, relations)
+  }
 }
 
 fn attempt(
@@ -126,6 +134,10 @@ fn lacking_clearances(
   claim result.is_empty() == have_room_for_labels(placed.arc_feet, relations, spans)
   claim every clearance in result { clearance.right < placed.text.cells.size }
   claim are_for_arcs(result, spans, relations)
+  claim every at, relation in relations {
+    has_room_for_label(placed.arc_feet[at], relation, spans)
+      or any clearance in result { is_for(clearance, relation, spans) }
+  }
 
   var lacking = List<Clearance>()
   for at, relation in relations {
@@ -140,22 +152,24 @@ fn lacking_clearances(
   lacking
 }
 
-// Returns clearances that have room for each label, wherever on its anchors the arc lands. An arc
-// that's sure to be cut needs none.
+// Returns clearances that have room for each label, wherever on its anchors the arc lands. They're
+// only for the passages where something is lacking, and an arc that's sure to be cut needs none.
 fn ample_clearances(
-  token_count: Size,
+  lacking: [Clearance],
   spans: [Span],
   relations: [Relation],
   joints: Joints,
 ) -> List<Clearance> {
-  proved require spread.are_given(token_count, spans, relations)
-  claim every clearance in result { clearance.right < token_count }
-  claim are_ample(result, spans, relations, joints) and are_for_arcs(result, spans, relations)
+  proved require spread.are_given(joints.by_token.size, spans, relations)
+  claim every clearance in result { clearance.right < joints.by_token.size }
+  claim are_ample(result, lacking, spans, relations, joints)
+  claim are_for_arcs(result, spans, relations)
 
+  unsettled = Set.of(lacking.map(clearance => joints.passage_of(clearance.left)))
   var ample = List<Clearance>()
   for relation in relations {
     (left, right) = spread.facing_tokens(relation, spans) else continue
-    if joints.force_apart(left, right) { continue }
+    if joints.force_apart(left, right) or not unsettled.has(joints.passage_of(left)) { continue }
     ample.push(Clearance { left, right, width: relation.label.width })
   }
 
@@ -206,9 +220,12 @@ pub spec fn only_spans_have_room(cells: [Cell], tokens: [Extent], spans: [Span])
 
 pub spec fn have_room_for_labels(arcs: [Feet], relations: [Relation], spans: [Span]) -> Bool {
   every at, relation in relations {
-    if rules.crosses_a_gap(relation, spans) {
-      arcs.get(at) is some(arc)
-        and (arc.start.line != arc.end.line or arc.end.x - arc.start.x >= relation.label.width)
-    }
+    arcs.get(at) is some(arc) and has_room_for_label(arc, relation, spans)
+  }
+}
+
+pub spec fn has_room_for_label(arc: Feet, relation: Relation, spans: [Span]) -> Bool {
+  if rules.crosses_a_gap(relation, spans) {
+    arc.start.line != arc.end.line or arc.end.x - arc.start.x >= relation.label.width
   }
 }

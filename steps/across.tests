@@ -24,6 +24,12 @@ test "when the tries run out, an arc across a forced break still gets no room" {
   relation = Relation { from: :token(0), to: :token(3), label: Extent { width: 300, height: 10 } }
   placed = place(tokens, [], [relation], Joints(4, [:line(2)]), 640, Spacing {}, tries: 0)
   expect placed.text.cells.map(cell => cell.left) == [0, 48, 0, 48]
+
+  // That's so even if another arc in its passage is pinched.
+  pinched = Relation { from: :token(0), to: :token(1), label: Extent { width: 50, height: 10 } }
+  tight = Joints(4, [:tight_tie(1), :line(2)])
+  beside = place(tokens, [], [relation, pinched], tight, 640, Spacing {}, tries: 0)
+  expect beside.text.cells.map(cell => cell.left) == [0, 90, 0, 48]
 }
 
 test "when the tries run out, a tight gap is still only widened if there's no other" {

@@ -51,6 +51,9 @@ pub fn Joints.force_apart(self, left: Size, right: Size) -> Bool {
   next < @forced.size and @forced[next] <= right
 }
 
+// Returns a number that two tokens share unless a forced break comes between them.
+pub fn Joints.passage_of(self, token: Size) -> Size { @forced.partition_point(at => at <= token) }
+
 pub fn token_of(entry: Break) -> Int {
   match entry {
     :line(at) | :paragraph(at) | :tie(at) | :tight_tie(at) => at

@@ -40,23 +40,30 @@ spec fn is_under_tight_arc(
 
 spec fn are_for_arcs(clearances: [Clearance], spans: [Span], relations: [Relation]) -> Bool {
   every clearance in clearances {
-    any relation in relations {
-      rules.inner_tokens(relation, spans) is some((left, right))
-        and clearance.left == left
-        and clearance.right == right
-    }
+    any relation in relations { is_for(clearance, relation, spans) }
   }
+}
+
+// The clearance is from one of the relation's anchors to the other.
+spec fn is_for(clearance: Clearance, relation: Relation, spans: [Span]) -> Bool {
+  rules.inner_tokens(relation, spans) is some((left, right))
+    and clearance.left == left
+    and clearance.right == right
 }
 
 spec fn are_ample(
   clearances: [Clearance],
+  lacking: [Clearance],
   spans: [Span],
   relations: [Relation],
   joints: Joints,
 ) -> Bool {
   every relation in relations {
-    if rules.crosses_a_gap(relation, spans) and not is_sure_to_be_cut(relation, spans, joints) {
-      any clearance in clearances { is_ample(clearance, relation, spans) }
+    if (any lack in lacking { is_for(lack, relation, spans) })
+        and not is_sure_to_be_cut(relation, spans, joints) {
+      any clearance in clearances {
+        is_for(clearance, relation, spans) and clearance.width >= relation.label.width
+      }
     }
   }
 }
@@ -67,20 +74,20 @@ spec fn is_sure_to_be_cut(relation: Relation, spans: [Span], joints: Joints) -> 
   joints.have_forced_between(min(from_last, to_last), max(from_first, to_first))
 }
 
-// The clearance is from one of the relation's anchors to the other, and can hold all of its label.
-spec fn is_ample(clearance: Clearance, relation: Relation, spans: [Span]) -> Bool {
-  (from_first, from_last) = rules.tokens_of(relation.from, spans) else return false
-  (to_first, to_last) = rules.tokens_of(relation.to, spans) else return false
-  clearance.left == min(from_last, to_last)
-    and clearance.right == max(from_first, to_first)
-    and clearance.width >= relation.label.width
+// The whole label fits between the relation's anchors.
+spec fn has_ample_room(relation: Relation, columns: [Column], spans: [Span]) -> Bool {
+  rules.inner_tokens(relation, spans) is some((left, right))
+    and wrap.space_between(left, right, columns) >= relation.label.width
+}
+
+spec fn count_without_ample_room(columns: [Column], spans: [Span], relations: [Relation]) -> Int {
+  relations.count(relation => not has_ample_room(relation, columns, spans))
 }
 
 // A foot is over its own anchor, so an arc's feet are at least as far apart as its anchors are.
 proof fn ample_is_enough(
   placed: Placed,
   columns: [Column],
-  clearances: [Clearance],
   tokens: [Extent],
   spans: [Span],
   relations: [Relation],
@@ -89,10 +96,30 @@ proof fn ample_is_enough(
 ) {
   require rules.can_be_laid_out(tokens, spans, relations, page_width)
   require placed.is_placing_of(tokens, spans, relations, page_width)
-  require placed.text.is_made_of(columns), are_ample(clearances, spans, relations, joints)
-  require placed.text.breaks_at(joints.by_token)
-  require every clearance in clearances { clearance.is_met(columns) }
-  claim have_room_for_labels(placed.arc_feet, relations, spans)
+  require placed.text.is_made_of(columns), placed.text.breaks_at(joints.by_token)
+  claim every at, relation in relations {
+    if has_ample_room(relation, columns, spans) or is_sure_to_be_cut(relation, spans, joints) {
+      has_room_for_label(placed.arc_feet[at], relation, spans)
+    }
+  }
+}
+
+// No arc loses its ample room, so there are only so many times that another can be given it.
+proof fn ample_room_stays(before: [Column], after: [Column], spans: [Span], relations: [Relation]) {
+  require spread.only_gaps_grew(before, after)
+
+  spec gained = count_without_ample_room(before, spans, relations)
+    - count_without_ample_room(after, spans, relations)
+  claim gained >= 0
+  claim every relation in relations {
+    if has_ample_room(relation, after, spans) and not has_ample_room(relation, before, spans) {
+      gained > 0
+    }
+  }
+
+  prove every relation in relations {
+    if has_ample_room(relation, before, spans) { has_ample_room(relation, after, spans) }
+  }
 }
 
 // A token that's in no span fills its cell, so the gaps between such cells show between the boxes.
