@@ -1,4 +1,4 @@
-import arctags { Break, Extent, Spacing, Span, lay_out }
+import arctags { Break, Extent, Relation, Spacing, Span, lay_out }
 import ./samples { arc, lefts, lines_of, link, tag, words }
 
 test "a tight tie has the tight gap before it, even if that's the larger one" {
@@ -88,6 +88,28 @@ test "no tight gap is widened for a label that fits as it is" {
   spans = [tag(0, 1, 146)]
   expect lefts(lay_out(tokens, spans, [link(0, 1, 70)], 640, breaks: breaks))
     == lefts(lay_out(tokens, spans, [], 640, breaks: breaks))
+}
+
+test "no tight gap is widened for a label that fits once a shorter arc has had its room" {
+  given: List<Relation> = [arc(:token(0), :token(1), 64), arc(:span(0), :token(2), 71)]
+  relations = each(given, given.reversed())
+  breaks: List<Break> = [:tight_tie(1), :tight_tie(2)]
+  page = lay_out(words([24, 48, 48]), [tag(0, 1, 36)], relations, each(640, 160), breaks: breaks)
+  expect lines_of(page) == [(0, 2)]
+  expect lefts(page) == [0, 60, 109]
+}
+
+test "no tight gap is widened for a label that fits once another arc has moved the line breaks" {
+  (tokens, spans) = (words([80, 60, 80, 20, 20, 80, 5]), [tag(4, 5, 20), tag(1, 3, 20)])
+  relations = [arc(:span(0), :token(6), 50), arc(:token(0), :span(1), 120)]
+  page = lay_out(tokens, spans, relations, 180, breaks: [:tight_tie(6)])
+  expect lines_of(page) == [(0, 0), (1, 3), (4, 6)]
+  expect page.tokens[6].left == 109
+}
+
+test "a full stop moves for the label of an arc from its own word" {
+  relations = [arc(:token(0), :token(1), 43)]
+  expect lefts(lay_out(words([36, 12]), [], relations, 640, breaks: [:tight_tie(1)])) == [0, 63]
 }
 
 test "a tight tie is denied if its arc's label makes its group too wide" {
