@@ -142,6 +142,17 @@ test "a passage is spread and wrapped as it is alone, whatever comes before or a
   for at, arc in page.arcs { expect_label_between_legs(arc, whole.relations[at], whole) }
 }
 
+test "no tight gap is widened for a label that fits once the other arcs have had their room" {
+  var tried = 0
+  for seed in 0..1500 {
+    document = punctuated(seed, page_width: 120 + seed % 200)
+    longest = document.longest_arc(relation => document.has_only_tight_gaps(relation)) else continue
+    if document.expect_no_room_for_fitting_label(longest, margins: 0) { tried += 1 }
+  }
+
+  expect tried > 400
+}
+
 test "on one line, a label fits between its legs and over its bracket" {
   seed = each(0..40)
   page = paragraph(seed, page_width: 100_000, span_count: 15).laid_out()
@@ -275,6 +286,19 @@ fn linked_phrases(seed: Int, page_width: arctags.Length) -> Document {
   Document { tokens, spans, relations, page_width, spacing: Spacing {} }
 }
 
+// Returns linked phrases in which half of the gaps are tight, with a few arcs between neighbors.
+fn punctuated(seed: Int, page_width: arctags.Length) -> Document {
+  var rng = random.new(u64(seed + 1)), document = linked_phrases(seed, page_width)
+  for at in 1..document.tokens.size {
+    if rng.below(2) == 0 { document.breaks.push(:tight_tie(at)) }
+    if rng.below(4) == 0 {
+      document.relations.push(samples.link(at - 1, at, rng.below(120)))
+    }
+  }
+
+  document
+}
+
 fn Document.with_breaks_and_wishes(self, seed: Int) -> Document {
   var rng = random.new(u64(seed))
   count = rng.below(@tokens.size * 3 / 4)
@@ -352,6 +376,31 @@ fn expect_rules(document: Document) {
   for token in 0..page.tokens.size { expect_fanned_out(token, page, document) }
   for line in 0..page.lines.size { expect_no_spare_height(line, page, document.spacing) }
   expect_labels_dodge(page, document)
+}
+
+// Returns the chosen arc that reaches over more tokens than any other that's chosen, if there's
+// one.
+fn Document.longest_arc(self, is_chosen: fn(Relation) -> Bool) -> Size? {
+  lengths = @relations.map(relation => {
+    (from, to) = (@tokens_of(relation.from), @tokens_of(relation.to))
+    if is_chosen(relation) { max(from.1, to.1) - min(from.0, to.0) } else { 0 }
+  })
+
+  at = try lengths.find_max_by(length => length)
+  if lengths[at] > 0 and lengths.count(length => length == lengths[at]) == 1 { at } else { none }
+}
+
+// Sees where an arc's legs are when its label has no width. The widest label that fits there, with
+// these margins, mustn't move a token. Returns false if no label would fit, or the arc is cut.
+fn Document.expect_no_room_for_fitting_label(self, at: Size, margins: Int) -> Bool {
+  var document = copy self
+  document.relations[at].label.width = 0
+  without = document.laid_out()
+  [piece] = without.arcs[at].pieces else return false
+  document.relations[at].label.width =
+    arctags.Length.of(piece.right - piece.left - margins) else return false
+  expect places(document.laid_out()) == places(without)
+  true
 }
 
 // A line is as tall as its tallest token, with a gap and the tallest label for each level.
@@ -455,6 +504,10 @@ fn Document.may_widen(self, relation: Relation, token: Int) -> Bool {
   }
 
   left < token <= right
+}
+
+fn Document.has_only_tight_gaps(self, relation: Relation) -> Bool {
+  @may_widen(relation, max(@tokens_of(relation.from).0, @tokens_of(relation.to).0))
 }
 
 fn Document.is_forced(self, token: Int) -> Bool {
