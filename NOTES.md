@@ -1,7 +1,7 @@
 # Notes
 
 ## Open questions about the spec
-- **What should give if an arc's label doesn't fit, and every gap between its anchors is tight?** That's so for an arc from a word to its own comma. There's no ordinary gap to take the room, and rule 9 says that the label fits, so here the tight gaps are widened. With tokens of 40 and 5 and a label of 100, the comma starts at 126. With a label of 23 or less, which fits as it is, it stays at 41. The other choice is to keep the comma close and let the label overhang, as an exception to rule 9.
+None.
 
 ## Rules that must always hold
 1. No label covers another label, or a word.
@@ -34,8 +34,9 @@
 - No gap is widened for an arc with a forced break between its anchors. A forced break inside an anchor doesn't count. Any other gap that was widened for an arc stays wide, even if that arc is then cut.
 - Tokens of different heights stand on the bottom of their line.
 - Extra room is shared evenly: among a span's words for its label, and among the ordinary gaps between an arc's anchors for its label.
-- An arc with only tight gaps between its anchors gets no room at first. If it's then uncut and narrower than its label, it counts as pinched, as below, and those gaps share the room.
-- If a line break or another anchor's arcs push an end in under an uncut arc's label, that arc gets the room that it lacks, and the lines are broken again. If some label is still pinched after 15 such rounds, every arc between the same two forced breaks gets room for its whole label between its anchors, unless a forced break is between them. Arcs over only tight gaps are left out of that, unless one of them is still pinched after 15 more rounds.
+- An arc with only tight gaps between its anchors gets no room at first. If it's then uncut and narrower than its label, it counts as pinched, as below, and those gaps share the room. It waits until no arc between the same two forced breaks is pinched that's shorter or has an ordinary gap. An arc's length counts the tokens of both anchors and those between.
+- If a line break or another anchor's arcs push an end in under an uncut arc's label, that arc gets the room that it lacks, and the lines are broken again. Shorter arcs get theirs first, and a longer one only what it lacks after that.
+- Those rounds are limited for each stretch of text between forced breaks. Arcs wait only in the first 16. If a label is still pinched in round 16, or in round 32 where an arc has waited, each arc there with an ordinary gap gets room for its whole label between its anchors. If one is pinched after round 48, arcs over only tight gaps get that too.
 - A label can overhang its stroke if there's no gap to widen (a loop, or anchors that share a token), or if line breaks cut its own mark and leave no piece that's wide enough. It never overhangs the page.
 - With wrapping off, the widest label is that of any span or arc on the page. Only cut arcs stop there, so a loop's label can still overhang the widest line.
 - A cut mark's label is on the first piece that can hold it and is at least half as wide as the widest, or else on the widest. Arcs land on that piece of a bracket.

@@ -155,7 +155,8 @@ This prints `0 41 108`. With a plain tie, the comma would be at 72.
 
 - The room for an arc's label is shared evenly among the ordinary gaps between its anchors.
 - If all of those gaps are tight, as from a word to its own comma, they're widened after all when
-  the label wouldn't fit between the arc's legs. To keep that comma close, use a short label.
+  the label doesn't fit between the arc's legs, once shorter arcs and those with ordinary gaps have
+  had their room. To keep that comma close, use a short label.
 - The tight gap comes after a tag's room, so a comma stands off from a word whose tag is wider than
   it is.
 

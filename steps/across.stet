@@ -2,12 +2,13 @@
 
 part proofs/across
 
-import ../arctags { Anchor, Break, Extent, Gap, Length, Line, Rect, Relation, Spacing, Span }
+import ../arctags { Break, Extent, Length, Line, Rect, Relation, Spacing, Span }
 import ../rules
 import ./feet { Feet, Ground }
 import ./joints { Joint, Joints }
 import ./marks
-import ./runs { Place, Run }
+import ./pinches { Pinch }
+import ./runs { Run }
 import ./spread { Clearance }
 import ./wishes { Wish }
 import ./wrap { Cell, Column, Wrapped }
@@ -22,8 +23,8 @@ const max_tries = 16
 // if a line break cuts its phrase, or if another anchor's arcs join its fan, and neither is known
 // until the lines are broken. So an arc that's too narrow for its label gets what it lacks, and the
 // lines are broken again, which can pinch other arcs. Each try weighs the wishes afresh, since a
-// group may no longer fit. An arc over only tight gaps gets all of its room this way, so that those
-// aren't widened for a label that fits as it is.
+// group may no longer fit. An arc over only tight gaps gets all of its room this way, and after the
+// others, so that those aren't widened for a label that fits as it is.
 pub fn place(
   tokens: [Extent],
   spans: [Span],
@@ -42,38 +43,48 @@ pub fn place(
   claim feet.are_in_rank_order(result.arc_feet, relations, result.ground(tokens))
   claim keeps_tight_gaps(result.text.cells, spans, relations, joints.by_token, spacing.tight_gap)
   claim only_spans_have_room(result.text.cells, tokens, spans)
-  claim have_room_for_labels(result.arc_feet, relations, spans)
+  claim pinches.have_room_for_labels(result.arc_feet, relations, spans)
   claim every run in result.bracket_runs {
     if run.stretches.size == 1 { run.stretches[0].width() >= run.label.width }
   }
 
   wish_list = wishes.in_turn(spans, relations, joints)
   var columns = spread.columns(tokens, spans, relations, joints, page_width, spacing)
-  var tried = 0
+  var tried = 0, delayed = Set<Size>()
   loop {
-    invariant tried <= 2 * tries
+    invariant tried <= 3 * tries
     invariant spread.have_room_for_tags(columns, spans)
     invariant spread.only_spans_are_wider(columns, tokens, spans)
     invariant spare_tight_gaps(columns, spans, relations, joints.by_token, spacing.tight_gap)
-    decreases 2 * tries - tried + count_without_ample_room(columns, spans, relations)
+    decreases 3 * tries - tried + count_without_ample_room(columns, spans, relations)
 
     placed = attempt(columns, wish_list, tokens, spans, relations, joints, page_width, spacing)
-    lacking = lacking_clearances(placed, spans, relations, spacing.foot_gap)
-    if lacking.is_empty() { return placed }
+    var pinched =
+      pinches.find(placed.text, placed.arc_feet, spans, relations, joints, spacing.foot_gap)
+    if pinched.is_empty() { return placed }
 
     spec before = columns
-    if tried == 2 * tries {
+    if tried == 3 * tries {
       // This spreads the words further than they may need, but those arcs can't be pinched again.
-      ample = ample_clearances(lacking, spans, relations, joints)
+      ample = ample_clearances(pinched, spans, relations, joints)
       spread.make_room(edit columns, ample, joints.by_token, may_widen_tight: true)
       proof ample_is_enough(placed, before, tokens, spans, relations, joints, page_width)
     } else {
-      spread.make_room(edit columns, lacking, joints.by_token, may_widen_tight: true)
+      if tried < tries {
+        pinched = pinches.first_in_turn(pinched, joints, edit delayed)
+      }
+
+      pinches.relieve(edit columns, pinched, joints)
       tried += 1
 
-      // After this, only an arc with no ordinary gap can be pinched. Those get as many tries again.
-      if tried == tries {
-        ample = ample_clearances(lacking, spans, relations, joints)
+      // Arcs only wait during the first tries, and a passage where any did gets as many again.
+      out_of_tries = pinched.filter(pinch => {
+        tried == if delayed.has(pinch.passage(joints)) { 2 * tries } else { tries }
+      })
+
+      // After this, only an arc with no ordinary gap can be pinched there. Those get further tries.
+      if not out_of_tries.is_empty() {
+        ample = ample_clearances(out_of_tries, spans, relations, joints)
         spread.make_room(edit columns, ample, joints.by_token, may_widen_tight: false)
       }
     }
@@ -116,56 +127,20 @@ fn attempt(
   Placed { text, bracket_runs, arc_feet }
 }
 
-// For each uncut arc that's narrower than its label, returns the clearance that would leave half a
-// foot_gap on each side of the label.
-fn lacking_clearances(
-  placed: Placed,
-  spans: [Span],
-  relations: [Relation],
-  foot_gap: Gap,
-) -> List<Clearance> {
-  require placed.arc_feet.size == relations.size
-  proved require spread.are_given(placed.text.cells.size, spans, relations)
-  proved require every at, relation in relations {
-    is_on_lines_of(placed.arc_feet[at].foot(true), relation.from, spans, placed.text.cells)
-      and is_on_lines_of(placed.arc_feet[at].foot(false), relation.to, spans, placed.text.cells)
-  }
-
-  claim result.is_empty() == have_room_for_labels(placed.arc_feet, relations, spans)
-  claim every clearance in result { clearance.right < placed.text.cells.size }
-  claim are_for_arcs(result, spans, relations)
-  claim every at, relation in relations {
-    has_room_for_label(placed.arc_feet[at], relation, spans)
-      or any clearance in result { is_for(clearance, relation, spans) }
-  }
-
-  var lacking = List<Clearance>()
-  for at, relation in relations {
-    (start, end) = (placed.arc_feet[at].start, placed.arc_feet[at].end)
-    overhang = relation.label.width - (end.x - start.x)
-    if start.line != end.line or overhang <= 0 { continue }
-    (left, right) = spread.facing_tokens(relation, spans) else continue
-    space = placed.text.cells[right].left - placed.text.cells[left].right
-    lacking.push(Clearance { left, right, width: space + overhang + foot_gap })
-  }
-
-  lacking
-}
-
 // Returns clearances that have room for each label, wherever on its anchors the arc lands. They're
-// only for the passages where something is lacking, and an arc that's sure to be cut needs none.
+// only for the passages where an arc is pinched, and an arc that's sure to be cut needs none.
 fn ample_clearances(
-  lacking: [Clearance],
+  pinched: [Pinch],
   spans: [Span],
   relations: [Relation],
   joints: Joints,
 ) -> List<Clearance> {
   proved require spread.are_given(joints.by_token.size, spans, relations)
   claim every clearance in result { clearance.right < joints.by_token.size }
-  claim are_ample(result, lacking, spans, relations, joints)
+  claim are_ample(result, pinched, spans, relations, joints)
   claim are_for_arcs(result, spans, relations)
 
-  unsettled = Set.of(lacking.map(clearance => joints.passage_of(clearance.left)))
+  unsettled = Set.of(pinched.map(pinch => pinch.passage(joints)))
   var ample = List<Clearance>()
   for relation in relations {
     (left, right) = spread.facing_tokens(relation, spans) else continue
@@ -215,17 +190,5 @@ pub spec fn keeps_tight_gaps(
 pub spec fn only_spans_have_room(cells: [Cell], tokens: [Extent], spans: [Span]) -> Bool {
   cells.size == tokens.size and every at, cell in cells {
     cell.right - cell.left == tokens[at].width or rules.is_in_span(at, spans)
-  }
-}
-
-pub spec fn have_room_for_labels(arcs: [Feet], relations: [Relation], spans: [Span]) -> Bool {
-  every at, relation in relations {
-    arcs.get(at) is some(arc) and has_room_for_label(arc, relation, spans)
-  }
-}
-
-pub spec fn has_room_for_label(arc: Feet, relation: Relation, spans: [Span]) -> Bool {
-  if rules.crosses_a_gap(relation, spans) {
-    arc.start.line != arc.end.line or arc.end.x - arc.start.x >= relation.label.width
   }
 }

@@ -11,14 +11,16 @@ import ./totals { Total }
 import ./wrap { Column }
 
 // The tokens from first to last, including both.
-type Phrase { first: Size, last: Size } where first <= last
+pub data Phrase { first: Size, last: Size } where first <= last
 
 // The ends of the arcs that land on a phrase. The width includes half a foot_gap on each side.
 type Fan { width: Total = 0, is_on_token: Bool = false }
 
-type Need =
-  | width(Phrase, Length)            // The phrase has to be this wide.
-  | distance(Phrase, Phrase, Total)  // The middles of two phrases have to be this far apart.
+// How far apart the middles of two phrases have to be.
+pub data Distance { left: Phrase, right: Phrase, width: Total } where left.last < right.first
+
+// A phrase has to be so wide, or two of them so far apart.
+type Need = width(Phrase, Length) | distance(Distance)
 
 // The space that there has to be between two tokens' columns, from edge to edge.
 pub data Clearance { left: Size, right: Size, width: Total } where left < right
@@ -130,7 +132,7 @@ fn meet(edit row: [Column], needs: [Need], joints: [Joint]) {
     spec before = row
     match need {
       :width(phrase, width) => widen_columns(edit row, phrase, width)
-      :distance(left, right, distance) => move_apart(edit row, left, right, distance, joints)
+      :distance(distance) => move_apart(edit row, distance, joints, :ordinary)
     }
 
     proof phrases_grow(before, row)
@@ -179,8 +181,8 @@ fn needs_of(
 
     // This leaves half a foot_gap on each side of the label, even if the arc is outermost in both
     // of its fans.
-    distance = totals.add((fans[left].width + fans[right].width).ceil_div(2), relation.label.width)
-    needs.push(:distance(left, right, distance))
+    width = totals.add((fans[left].width + fans[right].width).ceil_div(2), relation.label.width)
+    needs.push(:distance(Distance { left, right, width }))
   }
 
   needs
@@ -229,7 +231,7 @@ fn add_end(
 }
 
 // Returns a relation's anchors in reading order, or none if they share a token.
-fn phrases_apart(relation: Relation, spans: [Span]) -> (Phrase, Phrase)? {
+pub fn phrases_apart(relation: Relation, spans: [Span]) -> (Phrase, Phrase)? {
   proved require is_given(relation.from, 1 << 56, spans), is_given(relation.to, 1 << 56, spans)
 
   from = phrase_of(relation.from, spans)
@@ -251,29 +253,26 @@ fn phrase_of(anchor: Anchor, spans: [Span]) -> Phrase {
 // tokens, since the room that it makes is all of use to the bracket.
 fn turn(need: Need) -> (Int, Int) {
   match need {
-    :distance(left, right, _) => (right.last - left.first, 0)
+    :distance(distance) => (distance.right.last - distance.left.first, 0)
     :width(phrase, _) => (phrase.last - phrase.first, 1)
   }
 }
 
-// Widens any ordinary gaps between two phrases, until their middles are `needed` apart.
-fn move_apart(edit row: [Column], left: Phrase, right: Phrase, needed: Total, joints: [Joint]) {
-  require left.last < right.first, right.last < row.size, joints.size == row.size
+// Widens any gaps of this kind between two phrases, until their middles are far enough apart.
+pub fn move_apart(edit row: [Column], distance: Distance, joints: [Joint], kind: GapKind) {
+  require distance.right.last < row.size, joints.size == row.size
   claim only_gaps_grew(old row, row)
   claim every at, joint in joints {
-    if joint is :tight_tie { row[at].gap_before == (old row)[at].gap_before }
+    row[at].gap_before == (old row)[at].gap_before
+      or (joint.gap_kind() == kind and distance.has_gap(at))
   }
 
+  (left, right, needed) = (distance.left, distance.right, distance.width)
   left_half = width_up_to(row[left.first..left.last + 1], 2 * needed).ceil_div(2)
   right_half = width_up_to(row[right.first..right.last + 1], 2 * needed) / 2
   width = needed - left_half - right_half
   if width > 0 {
-    widen_gaps(
-      edit row,
-      Clearance { left: left.last, right: right.first, width },
-      joints,
-      :ordinary,
-    )
+    widen_gaps(edit row, Clearance { left: left.last, right: right.first, width }, joints, kind)
   }
 }
 
@@ -399,6 +398,9 @@ pub spec fn no_phrase_shrank(before: [Column], after: [Column]) -> Bool {
     }
   }
 }
+
+// The gap before this token is between the two phrases.
+pub spec fn Distance.has_gap(self, token: Int) -> Bool { @left.last < token <= @right.first }
 
 pub spec fn Clearance.is_met(self, row: [Column]) -> Bool {
   wrap.space_between(@left, @right, row) >= @width

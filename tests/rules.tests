@@ -144,7 +144,7 @@ test "a passage is spread and wrapped as it is alone, whatever comes before or a
 
 test "no tight gap is widened for a label that fits once the other arcs have had their room" {
   var tried = 0
-  for seed in 0..1500 {
+  for seed in 0..4500 {
     document = punctuated(seed, page_width: 120 + seed % 200)
     longest = document.longest_arc(relation => document.has_only_tight_gaps(relation)) else continue
     if document.expect_no_room_for_fitting_label(longest, margins: 0) { tried += 1 }

@@ -2,13 +2,6 @@
 
 part of across
 
-spec fn is_on_lines_of(foot: Place, anchor: Anchor, spans: [Span], cells: [Cell]) -> Bool {
-  rules.tokens_of(anchor, spans) is some((first, last))
-    and cells.get(first) is some(first_cell)
-    and cells.get(last) is some(last_cell)
-    and first_cell.line <= foot.line <= last_cell.line
-}
-
 spec fn spare_tight_gaps(
   columns: [Column],
   spans: [Span],
@@ -53,13 +46,13 @@ spec fn is_for(clearance: Clearance, relation: Relation, spans: [Span]) -> Bool 
 
 spec fn are_ample(
   clearances: [Clearance],
-  lacking: [Clearance],
+  pinched: [Pinch],
   spans: [Span],
   relations: [Relation],
   joints: Joints,
 ) -> Bool {
   every relation in relations {
-    if (any lack in lacking { is_for(lack, relation, spans) })
+    if (any pinch in pinched { pinch.is_of(relation, spans) })
         and not is_sure_to_be_cut(relation, spans, joints) {
       any clearance in clearances {
         is_for(clearance, relation, spans) and clearance.width >= relation.label.width
@@ -99,7 +92,7 @@ proof fn ample_is_enough(
   require placed.text.is_made_of(columns), placed.text.breaks_at(joints.by_token)
   claim every at, relation in relations {
     if has_ample_room(relation, columns, spans) or is_sure_to_be_cut(relation, spans, joints) {
-      has_room_for_label(placed.arc_feet[at], relation, spans)
+      pinches.has_room_for_label(placed.arc_feet[at], relation, spans)
     }
   }
 }

@@ -23,7 +23,7 @@ spec fn are_among(fans: Map<Phrase, Fan>, token_count: Int) -> Bool {
 spec fn is_among(need: Need, token_count: Int) -> Bool {
   match need {
     :width(phrase, _) => phrase.last < token_count
-    :distance(left, right, _) => left.last < right.first and right.last < token_count
+    :distance(distance) => distance.right.last < token_count
   }
 }
 
@@ -74,7 +74,7 @@ spec fn only_grew(before: [Column], after: [Column]) -> Bool {
   }
 }
 
-proof fn phrases_grow(before: [Column], after: [Column]) {
+pub proof fn phrases_grow(before: [Column], after: [Column]) {
   require only_grew(before, after)
   claim no_phrase_shrank(before, after)
 }

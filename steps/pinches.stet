@@ -1,0 +1,151 @@
+// Gives room to the arcs that are too narrow for their labels once the lines are broken.
+
+import ../arctags { Anchor, Gap, Relation, Span }
+import ../rules
+import ./feet { Feet }
+import ./joints { GapKind, Joints }
+import ./spread { Distance, Phrase }
+import ./wrap { Cell, Column, Wrapped }
+import ./runs { Place }
+
+// An uncut arc that's narrower than its label, with the kind of gap that's to be widened for it.
+// Its reach is the number of gaps from the start of one anchor to the end of the other.
+pub data Pinch { need: Distance, kind: GapKind, reach: Size }
+
+// Each pinch needs the distance that would leave half a foot_gap on each side of its label.
+pub fn find(
+  text: Wrapped,
+  arc_feet: [Feet],
+  spans: [Span],
+  relations: [Relation],
+  joints: Joints,
+  foot_gap: Gap,
+) -> List<Pinch> {
+  require arc_feet.size == relations.size, joints.by_token.size == text.cells.size
+  proved require spread.are_given(text.cells.size, spans, relations)
+  proved require every at, relation in relations {
+    is_on_lines_of(arc_feet[at].foot(true), relation.from, spans, text.cells)
+      and is_on_lines_of(arc_feet[at].foot(false), relation.to, spans, text.cells)
+  }
+
+  claim result.is_empty() == have_room_for_labels(arc_feet, relations, spans)
+  claim every pinch in result {
+    pinch.need.right.last < text.cells.size
+      and pinch.spares_tight_gaps(joints)
+      and any relation in relations { pinch.is_of(relation, spans) }
+  }
+
+  claim every at, relation in relations {
+    has_room_for_label(arc_feet[at], relation, spans)
+      or any pinch in result { pinch.is_of(relation, spans) }
+  }
+
+  var pinched = List<Pinch>()
+  for at, relation in relations {
+    (start, end) = (arc_feet[at].start, arc_feet[at].end)
+    overhang = relation.label.width - (end.x - start.x)
+    if start.line != end.line or overhang <= 0 { continue }
+    (earlier, later) = spread.phrases_apart(relation, spans) else continue
+
+    // The arc lands on the parts of its anchors that are on its own line.
+    row = text.rows[start.line]
+    left = Phrase { first: max(earlier.first, row.first), last: earlier.last }
+    right = Phrase { first: later.first, last: min(later.last, row.last) }
+    width = middle_of(right, text) - middle_of(left, text) + overhang + foot_gap
+    is_tight = joints.by_token[left.last + 1..right.first + 1].all(joint => joint is :tight_tie)
+    pinched.push(Pinch {
+      need: Distance { left, right, width },
+      kind: if is_tight { :tight } else { :ordinary },
+      reach: later.last - earlier.first,
+    })
+  }
+
+  pinched
+}
+
+// Returns the pinches that have their passage's earliest turn. The rest wait until the lines have
+// been broken again, since their labels may fit then, and their passages are added to `delayed`.
+pub fn first_in_turn(pinched: [Pinch], joints: Joints, edit delayed: Set<Size>) -> List<Pinch> {
+  claim every pinch in result { pinched.has(pinch) }
+
+  var earliest_turns = Map<Size, Size>()
+  for pinch in pinched {
+    edit earliest = earliest_turns.get_or_insert(pinch.passage(joints), pinch.turn())
+    earliest = min(earliest, pinch.turn())
+  }
+
+  var due = List<Pinch>()
+  for pinch in pinched {
+    passage = pinch.passage(joints)
+    if earliest_turns.get(passage) == pinch.turn() { due.push(pinch) } else { delayed.add(passage) }
+  }
+
+  due
+}
+
+// Gives each pinched arc what it still lacks after those before it, whose room may move its
+// anchors.
+pub fn relieve(edit columns: [Column], pinched: [Pinch], joints: Joints) {
+  require joints.by_token.size == columns.size
+  proved require every pinch in pinched { pinch.need.right.last < columns.size }
+  claim spread.only_gaps_grew(old columns, columns)
+  claim spread.no_phrase_shrank(old columns, columns) by {
+    spread.phrases_grow(old columns, columns)
+  }
+
+  claim every at, joint in joints.by_token {
+    columns[at].gap_before == (old columns)[at].gap_before
+      or any pinch in pinched { pinch.kind == joint.gap_kind() and pinch.need.has_gap(at) }
+  }
+
+  for pinch in pinched.sorted_by(each => (each.turn(), each.reach)) {
+    spread.move_apart(edit columns, pinch.need, joints.by_token, pinch.kind)
+  }
+}
+
+pub fn Pinch.passage(self, joints: Joints) -> Size { joints.passage_of(@need.left.last) }
+
+// Arcs with an ordinary gap go first, and then the others, from the shortest.
+fn Pinch.turn(self) -> Size {
+  if @kind is :tight { @reach } else { 0 }
+}
+
+fn middle_of(phrase: Phrase, text: Wrapped) -> Int {
+  require phrase.last < text.cells.size
+
+  (text.cells[phrase.first].left + text.cells[phrase.last].right) / 2
+}
+
+// The rest of this file defines the terms that the claims use.
+
+pub spec fn have_room_for_labels(arcs: [Feet], relations: [Relation], spans: [Span]) -> Bool {
+  every at, relation in relations {
+    arcs.get(at) is some(arc) and has_room_for_label(arc, relation, spans)
+  }
+}
+
+pub spec fn has_room_for_label(arc: Feet, relation: Relation, spans: [Span]) -> Bool {
+  if rules.crosses_a_gap(relation, spans) {
+    arc.start.line != arc.end.line or arc.end.x - arc.start.x >= relation.label.width
+  }
+}
+
+pub spec fn Pinch.is_of(self, relation: Relation, spans: [Span]) -> Bool {
+  rules.inner_tokens(relation, spans) is some((left, right))
+    and @need.left.last == left
+    and @need.right.first == right
+}
+
+// It only asks for tight gaps to be widened if it has no others.
+pub spec fn Pinch.spares_tight_gaps(self, joints: Joints) -> Bool {
+  @kind is :ordinary or every at, joint in joints.by_token {
+    if @need.has_gap(at) { joint is :tight_tie }
+  }
+}
+
+pub spec fn is_on_lines_of(foot: Place, anchor: Anchor, spans: [Span], cells: [Cell]) -> Bool {
+  rules.tokens_of(anchor, spans) is some((first, last))
+    and cells.get(first) is some(first_cell)
+    and cells.get(last) is some(last_cell)
+    and first_cell.line <= foot.line <= last_cell.line
+}
