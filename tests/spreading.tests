@@ -1,5 +1,5 @@
-import arctags { Extent, Mark, Relation, lay_out }
-import ./samples { lefts, link, tag, words }
+import arctags { Extent, Mark, Relation, Span, lay_out }
+import ./samples { lefts, lines_of, link, tag, words }
 
 fn expect_label_between_legs(arc: Mark) {
   expect arc.pieces.size == 1
@@ -129,4 +129,37 @@ test "a pinched label gets what it lacks, and no other gap is widened" {
   page = lay_out(words([40; 6]), [tag(0, 2, 20)], relations, 640)
   expect page.arcs[0].to.x - page.arcs[0].from.x == 128
   expect lefts(page) == [0, 48, 96, 188, 236, 304]
+}
+
+fn over_two_arcs(width: arctags.Length) -> List<Relation> {
+  [link(0, 1, 20), link(1, 2, 20), link(0, 2, width)]
+}
+
+test "words aren't spread for an arc whose legs are far enough out in their fans" {
+  var relations = over_two_arcs(96)
+  expect lefts(lay_out(words([40; 3]), [], relations, 640)) == [0, 48, 96]
+
+  relations[2].keep_whole = true
+  page = lay_out(words([40; 3]), [], relations, 136)
+  expect lefts(page) == [0, 48, 96] and lines_of(page) == [(0, 2)]
+}
+
+test "an arc gets just the room that it lacks between its own legs" {
+  page = lay_out(words([40; 3]), [], over_two_arcs(110), 640)
+  expect lefts(page) == [0, 55, 110]
+  expect (page.arcs[2].from.x, page.arcs[2].to.x) == (16, 134)
+}
+
+test "the outermost of several arcs between two words has the most room" {
+  relations = List.filled(3, link(0, 1, 20)) + [link(0, 1, 120)]
+  page = lay_out(words([100, 100]), [], relations, 640)
+  expect lefts(page) == [0, 108]
+  expect (page.arcs[3].from.x, page.arcs[3].to.x) == (38, 170)
+}
+
+test "words aren't spread for an arc whose leg a phrase's arc has moved out" {
+  relations = [samples.arc(:span(0), :token(3), 20), link(1, 4, 140)]
+  page = lay_out(words([40; 5]), [tag(0, 2, 20)], relations, 640)
+  expect lefts(page) == [0, 48, 96, 144, 192]
+  expect page.arcs[1].to.x - page.arcs[1].from.x == 148
 }
