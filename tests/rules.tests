@@ -153,6 +153,38 @@ test "no tight gap is widened for a label that fits once the other arcs have had
   expect tried > 400
 }
 
+test "words aren't spread for the longest mark, if its label already fits" {
+  var tried = 0
+  for seed in 0..600 {
+    document = match seed % 3 {
+      0 => paragraph(seed, page_width: 100_000, span_count: 15)
+      1 => crowd(seed, widest_word: 40, page_width: 100_000)
+      else => even_phrases(seed, page_width: 100_000)
+    }
+
+    longest = document.longest_arc(_ => true) else continue
+    (first, last) = document.outer_tokens(document.relations[longest])
+    if document.spans.any(span => span.last - span.first >= last - first) { continue }
+    if document.expect_no_room_for_fitting_label(longest, margins: document.spacing.foot_gap) {
+      tried += 1
+    }
+  }
+
+  expect tried > 100
+}
+
+test "each arc between words has room for its label, and the longest has no more than it lacked" {
+  var document = paragraph(each(0..100), page_width: 100_000, span_count: 0)
+  document.spacing.foot_gap = each(5, 8)
+  longest = document.longest_arc(_ => true) else return
+  document.relations[longest].label.width = 5000
+  for at, arc in document.laid_out().arcs {
+    relation = document.relations[at]
+    spare = (arc.to.x - arc.from.x).abs() - relation.label.width - document.spacing.foot_gap
+    expect if at == longest { spare == 0 } else { spare >= 0 or relation.from == relation.to }
+  }
+}
+
 test "on one line, a label fits between its legs and over its bracket" {
   seed = each(0..40)
   page = paragraph(seed, page_width: 100_000, span_count: 15).laid_out()
@@ -382,8 +414,8 @@ fn expect_rules(document: Document) {
 // one.
 fn Document.longest_arc(self, is_chosen: fn(Relation) -> Bool) -> Size? {
   lengths = @relations.map(relation => {
-    (from, to) = (@tokens_of(relation.from), @tokens_of(relation.to))
-    if is_chosen(relation) { max(from.1, to.1) - min(from.0, to.0) } else { 0 }
+    (first, last) = @outer_tokens(relation)
+    if is_chosen(relation) { last - first } else { 0 }
   })
 
   at = try lengths.find_max_by(length => length)
@@ -687,6 +719,12 @@ fn expect_label_between_legs(arc: Mark, relation: Relation, document: Document) 
 
 fn Document.is_before(self, earlier: Anchor, later: Anchor) -> Bool {
   @tokens_of(earlier).1 < @tokens_of(later).0
+}
+
+// Returns the first and last tokens of both anchors together.
+fn Document.outer_tokens(self, relation: Relation) -> (Int, Int) {
+  (from, to) = (@tokens_of(relation.from), @tokens_of(relation.to))
+  (min(from.0, to.0), max(from.1, to.1))
 }
 
 // Returns the anchor's first and last tokens.
