@@ -18,7 +18,7 @@ None.
 12. A token with a forced break (a new line or a new paragraph) always begins a line.
 13. Tied tokens, or those of a mark that's kept whole, are parted only if their group would hold a forced break or be wider than the page.
 14. Neighbors on a line are at least `word_gap` apart, or at least `tight_gap` if the later one has a tight tie.
-15. A call with no tight tie gives the layout that it did before there were tight ties, whatever its `tight_gap`.
+15. The tight gap changes nothing on a page with no tight tie.
 16. With wrapping off, no cut arc or its label reaches beyond both the widest line and the widest label's width.
 17. A passage between forced breaks, with no mark that reaches outside it, is spread and wrapped the same whatever comes before or after it.
 
@@ -33,9 +33,10 @@ None.
 - A span with a forced break inside it still gets room for its label.
 - No gap is widened for an arc with a forced break between its anchors. A forced break inside an anchor doesn't count. Any other gap that was widened for an arc stays wide, even if that arc is then cut.
 - Tokens of different heights stand on the bottom of their line.
+- An arc with an ordinary gap gets what it lacks between its own legs, for its label and half a `foot_gap` on each side, even if the label alone would fit. That goes by where the legs would stand with wrapping off.
 - Extra room is shared evenly: among a span's words for its label, and among the ordinary gaps between an arc's anchors for its label.
 - An arc with only tight gaps between its anchors gets no room at first. If it's then uncut and narrower than its label, it counts as pinched, as below, and those gaps share the room. It waits until no arc between the same two forced breaks is pinched that's shorter or has an ordinary gap. An arc's length counts the tokens of both anchors and those between.
-- If a line break or another anchor's arcs push an end in under an uncut arc's label, that arc gets the room that it lacks, and the lines are broken again. Shorter arcs get theirs first, and a longer one only what it lacks after that.
+- If a line break, or room that changes a fan, pushes an end in under an uncut arc's label, that arc gets the room that it lacks, and the lines are broken again. Shorter arcs get theirs first, and a longer one only what it lacks after that. An arc that only loses some of its half gaps gets nothing.
 - Those rounds are limited for each stretch of text between forced breaks. Arcs wait only in the first 16. If a label is still pinched in round 16, or in round 32 where an arc has waited, each arc there with an ordinary gap gets room for its whole label between its anchors. If one is pinched after round 48, arcs over only tight gaps get that too.
 - A label can overhang its stroke if there's no gap to widen (a loop, or anchors that share a token), or if line breaks cut its own mark and leave no piece that's wide enough. It never overhangs the page.
 - With wrapping off, the widest label is that of any span or arc on the page. Only cut arcs stop there, so a loop's label can still overhang the widest line.

@@ -63,6 +63,8 @@ and run it with `stet run demo/main.stet -- 640 > page.svg`.
 
 - Spans may nest, cross or coincide. A relation joins tokens, spans or one of each, and may point
   backward or loop.
+- Marks get their room from the shortest to the longest. An arc gets what it lacks between its own
+  legs, for its label and half a `foot_gap` on each side.
 - A fifth argument, such as `Spacing { word_gap: 12 }`, changes the gaps. Include any padding in a
   label's size. Sizes go up to `max_length` (2^31 − 1), which as a page width turns wrapping off
   for any text that's no longer than that.
@@ -167,6 +169,11 @@ This prints `0 41 108`. With a plain tie, the comma would be at 72.
   two forced breaks gets room for its whole label between its anchors, which can cut a mark that was
   to be kept whole. That's been seen in a regular chain of phrases of 2,000 words, and in irregular
   ones of 10,000. A forced break at each paragraph avoids it.
+- Room that was needed when it was made stays, even if it's then made needless by a longer mark, a
+  changed line break or a tight gap that's widened later.
+- Where anchors overlap, as a word and its phrase do, room or a line break can move an end within its
+  fan. An arc there can be left a little wider than its label needs, or without its half `foot_gap`
+  on each side, though the label still fits.
 - A narrow word also crowds the ends on a tag that's centered over it, if an arc ends on the word
   itself. On a word 2 wide with one arc, two arcs to its tag of 60 end at the same point.
 - Ends only fan out together if their anchors have just the same middle. So a word's legs and its

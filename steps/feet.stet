@@ -76,6 +76,17 @@ pub fn place(relations: [Relation], ground: Ground, foot_gap: Gap) -> List<Feet>
   fanned.map(arc => arc.in_reading_order())
 }
 
+// Returns how much narrower an arc is than if it went from middle to middle. That's negative if its
+// feet are on the outer sides of their fans.
+pub fn Ground.inset(self, relation: Relation, arc: Feet) -> Int {
+  proved require @is_sound(), @has_anchors_of([relation])
+  claim result.abs() <= 2 * arctags.max_length
+
+  (from, to) = (@landing_of(relation.from).middle, @landing_of(relation.to).middle)
+  (start, end) = if arc.is_backward { (to, from) } else { (from, to) }
+  (arc.start.x - start.x) + (end.x - arc.end.x)
+}
+
 fn aim(relations: [Relation], ground: Ground) -> Aimed {
   proved require ground.is_sound(), ground.has_anchors_of(relations)
   claim are_feet_of(result.feet, result.arcs, relations, ground)

@@ -7,24 +7,31 @@ part proofs/spread
 import ../arctags { Anchor, Extent, Gap, Length, Relation, Spacing, Span }
 import ../rules
 import ./joints { GapKind, Joint, Joints }
+import ./legs
 import ./totals { Total }
 import ./wrap { Column }
 
 // The tokens from first to last, including both.
 pub data Phrase { first: Size, last: Size } where first <= last
 
-// The ends of the arcs that land on a phrase. The width includes half a foot_gap on each side.
-type Fan { width: Total = 0, is_on_token: Bool = false }
+// The arc at an index among the relations, and its anchors in reading order.
+type Link { arc: Size, left: Phrase, right: Phrase } where left.last < right.first
 
 // How far apart the middles of two phrases have to be.
 pub data Distance { left: Phrase, right: Phrase, width: Total } where left.last < right.first
 
-// A phrase has to be so wide, or two of them so far apart.
-type Need = width(Phrase, Length) | distance(Distance)
+// A phrase has to be so wide, or an arc's anchors far enough apart for its label.
+type Need = width(Phrase, Length) | distance(Link)
 
 // The space that there has to be between two tokens' columns, from edge to edge.
 pub data Clearance { left: Size, right: Size, width: Total } where left < right
 
+// Each measuring is a pass over the whole text, and the last seldom changes anything.
+const max_measurings = 3
+
+// An arc's room depends on where its legs stand in their fans. But anchors share a fan if they have
+// the same middle, which depends on that room. So the legs are measured before any arc has room,
+// and again after, and the words are spread afresh if they've moved.
 pub fn columns(
   tokens: [Extent],
   spans: [Span],
@@ -41,13 +48,39 @@ pub fn columns(
     if joint is :tight_tie { result[at].gap_before == spacing.tight_gap }
   }
 
-  fans = fans_of(tokens, spans, relations, spacing.foot_gap)
-  var row = List.filled_by(tokens.size, at => {
-    Column { width: tokens[at].width, gap_before: joints.by_token[at].least_gap(spacing) }
-  })
+  fans = fans_of(tokens.size, spans, relations, spacing.foot_gap, page_width)
+  needs = needs_of(spans, relations, joints, fans, page_width).sorted_by(turn)
+  var distances: List<Total> = List.filled(relations.size, 0)
+  var measured = 0
+  loop {
+    invariant distances.size == relations.size and measured <= max_measurings
+    decreases max_measurings - measured
 
-  meet(edit row, needs_of(spans, relations, joints, fans, page_width), joints.by_token)
-  row
+    var row = unspread(tokens, joints.by_token, spacing)
+    meet(edit row, needs, distances, joints.by_token)
+    if measured == max_measurings { return row }
+
+    var needed =
+      legs.distances_needed(row, tokens, spans, relations, joints.by_token, spacing.foot_gap)
+    measured += 1
+
+    // Room may undo the very fan that called for it. Such an arc gets the lesser amount, and more
+    // later if its label is pinched.
+    if measured == max_measurings {
+      for at, distance in distances { needed[at] = min(needed[at], distance) }
+    }
+
+    if needed == distances { return row }
+    distances = needed
+  }
+}
+
+fn unspread(tokens: [Extent], joints: [Joint], spacing: Spacing) -> List<Column> {
+  require joints.size == tokens.size
+
+  List.filled_by(tokens.size, at => {
+    Column { width: tokens[at].width, gap_before: joints[at].least_gap(spacing) }
+  })
 }
 
 // Widens the row's gaps until it has each of the clearances. One that has no ordinary gap gets
@@ -107,10 +140,10 @@ pub fn outer_tokens(relation: Relation, spans: [Span]) -> (Size, Size) {
   (min(from.first, to.first), max(from.last, to.last))
 }
 
-// Widens the row until it meets each need. Nothing shrinks, so a need that was met stays met.
-fn meet(edit row: [Column], needs: [Need], joints: [Joint]) {
+// Widens the row to meet each need in turn. Nothing shrinks, so a need that was met stays met.
+fn meet(edit row: [Column], needs: [Need], distances: [Total], joints: [Joint]) {
   require joints.size == row.size
-  proved require every need in needs { is_among(need, row.size) }
+  proved require every need in needs { is_among(need, row.size, distances.size) }
   claim only_grew(old row, row) and every need in needs { is_met(need, row) }
   claim every at, column in row {
     column.width == (old row)[at].width
@@ -125,33 +158,37 @@ fn meet(edit row: [Column], needs: [Need], joints: [Joint]) {
     if joint is :tight_tie { row[at].gap_before == (old row)[at].gap_before }
   }
 
-  in_turn = needs.sorted_by(turn)
-  for done, need in in_turn {
-    invariant only_grew(old row, row) and every earlier in in_turn[..done] { is_met(earlier, row) }
+  for done, need in needs {
+    invariant only_grew(old row, row) and every earlier in needs[..done] { is_met(earlier, row) }
 
     spec before = row
     match need {
       :width(phrase, width) => widen_columns(edit row, phrase, width)
-      :distance(distance) => move_apart(edit row, distance, joints, :ordinary)
+      :distance(link) => move_apart(edit row, link.distance(distances), joints, :ordinary)
     }
 
     proof phrases_grow(before, row)
   }
 }
 
+fn Link.distance(self, distances: [Total]) -> Distance {
+  require @arc < distances.size
+
+  Distance { left: @left, right: @right, width: distances[@arc] }
+}
+
 fn needs_of(
   spans: [Span],
   relations: [Relation],
   joints: Joints,
-  fans: Map<Phrase, Fan>,
+  fans: Map<Phrase, Length>,
   page_width: Length,
 ) -> List<Need> {
   proved require every span in spans { span.label.width <= page_width }
-  proved require are_given(1 << 56, spans, relations), have_fans(relations, fans, spans)
-  proved require are_on_anchors(fans, spans)
+  proved require are_given(1 << 56, spans, relations), are_on_spans(fans, spans, page_width)
   claim every count: Size {
     if are_given(count, spans, relations) and are_among(fans, count) {
-      every need in result { is_among(need, count) }
+      every need in result { is_among(need, count, relations.size) }
     }
   }
 
@@ -166,68 +203,56 @@ fn needs_of(
     needs.push(:width(Phrase { first: span.first, last: span.last }, span.label.width))
   }
 
-  // A bracket can be widened for its fan, but a token can't. A fan that's wider than the page is
-  // squeezed when its feet are placed.
-  for phrase, fan in fans {
-    if not fan.is_on_token { needs.push(:width(phrase, min(fan.width, page_width))) }
-  }
+  for phrase, width in fans { needs.push(:width(phrase, width)) }
 
-  for relation in relations {
+  for arc, relation in relations {
     // Anchors that share a token have no gap between them to widen, so their label may overhang.
     (left, right) = phrases_apart(relation, spans) else continue
 
     // An arc that's sure to be cut runs to the page's edge, and gets no room between its anchors.
     if joints.force_apart(left.last, right.first) { continue }
-
-    // This leaves half a foot_gap on each side of the label, even if the arc is outermost in both
-    // of its fans.
-    width = totals.add((fans[left].width + fans[right].width).ceil_div(2), relation.label.width)
-    needs.push(:distance(Distance { left, right, width }))
+    needs.push(:distance(Link { arc, left, right }))
   }
 
   needs
 }
 
+// Returns the width of each fan that a bracket can be widened for, with half a foot_gap on each
+// side. That leaves out one with an end on a token, which has to stay within the token.
 fn fans_of(
-  tokens: [Extent],
+  token_count: Size,
   spans: [Span],
   relations: [Relation],
   foot_gap: Gap,
-) -> Map<Phrase, Fan> {
-  proved require are_given(tokens.size, spans, relations)
-  claim have_fans(relations, result, spans) and are_among(result, tokens.size)
-  claim are_on_anchors(result, spans)
+  page_width: Length,
+) -> Map<Phrase, Length> {
+  proved require are_given(token_count, spans, relations)
+  claim are_among(result, token_count) and are_on_spans(result, spans, page_width)
 
-  var fans = Map<Phrase, Fan>()
+  var is_landed_on = List.filled(token_count, false)
+  for done, relation in relations {
+    invariant every earlier in relations[..done] {
+      (if earlier.from is :token(from) { is_landed_on[from] })
+        and (if earlier.to is :token(to) { is_landed_on[to] })
+    }
+
+    if relation.from is :token(at) { is_landed_on[at] = true }
+    if relation.to is :token(at) { is_landed_on[at] = true }
+  }
+
+  var fans = Map<Phrase, Length>()
   for relation in relations {
-    add_end(edit fans, relation.from, tokens, spans, foot_gap)
-    add_end(edit fans, relation.to, tokens, spans, foot_gap)
+    for anchor in [relation.from, relation.to] {
+      phrase = phrase_of(anchor, spans)
+      if phrase.first == phrase.last and is_landed_on[phrase.first] { continue }
+
+      // A fan that's wider than the page is squeezed when its feet are placed.
+      edit width = fans.get_or_insert(phrase, 0)
+      width = min(width + foot_gap, page_width)
+    }
   }
 
   fans
-}
-
-fn add_end(
-  edit fans: Map<Phrase, Fan>,
-  anchor: Anchor,
-  tokens: [Extent],
-  spans: [Span],
-  foot_gap: Gap,
-) {
-  proved require is_given(anchor, tokens.size, spans), are_among(fans, tokens.size)
-  claim has_fan(fans, anchor, spans) and are_among(fans, tokens.size)
-  claim if are_on_anchors(old fans, spans) { are_on_anchors(fans, spans) }
-  claim every other: Anchor {
-    if has_fan(old fans, other, spans) { has_fan(fans, other, spans) }
-  }
-
-  phrase = phrase_of(anchor, spans)
-  edit fan = fans.get_or_insert(phrase, Fan {})
-  fan.width = totals.add(fan.width, foot_gap)
-  if anchor is :token(_) { fan.is_on_token = true }
-  if fan.is_on_token {
-    fan.width = min(fan.width, tokens[phrase.first].width + foot_gap)
-  }
 }
 
 // Returns a relation's anchors in reading order, or none if they share a token.
@@ -253,7 +278,7 @@ fn phrase_of(anchor: Anchor, spans: [Span]) -> Phrase {
 // tokens, since the room that it makes is all of use to the bracket.
 fn turn(need: Need) -> (Int, Int) {
   match need {
-    :distance(distance) => (distance.right.last - distance.left.first, 0)
+    :distance(link) => (link.right.last - link.left.first, 0)
     :width(phrase, _) => (phrase.last - phrase.first, 1)
   }
 }

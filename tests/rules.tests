@@ -153,15 +153,35 @@ test "no tight gap is widened for a label that fits once the other arcs have had
   expect tried > 400
 }
 
-test "words aren't spread for the longest mark, if its label already fits" {
+test "words aren't spread if every label already fits" {
   var tried = 0
-  for seed in 0..600 {
-    document = match seed % 3 {
-      0 => paragraph(seed, page_width: 100_000, span_count: 15)
-      1 => crowd(seed, widest_word: 40, page_width: 100_000)
-      else => even_phrases(seed, page_width: 100_000)
+  for seed in 0..1000 {
+    // With gaps this wide, an arc's label of no width never needs room.
+    var document = unwrapped(seed)
+    document.spacing.word_gap = document.spacing.foot_gap
+    for edit span in document.spans { span.label.width = 0 }
+    for edit relation in document.relations { relation.label.width = 0 }
+
+    // A bracket may still be widened for its fan, which is after the shorter arcs have had room.
+    without = document.laid_out()
+    if places(without) != places(Document { ..document, relations: [] }.laid_out()) { continue }
+    for at, arc in without.arcs {
+      room = (arc.to.x - arc.from.x).abs() - document.spacing.foot_gap
+      document.relations[at].label.width = max(room, 0)
     }
 
+    expect places(document.laid_out()) == places(without)
+    tried += 1
+  }
+
+  expect tried > 500
+}
+
+test "words aren't spread for the longest mark, if its label already fits" {
+  var tried = 0
+  for seed in 0..2000 {
+    // Where anchors overlap, room can change the fans, and what was needed before that may stay.
+    document = unwrapped(seed).without_overlapping_anchors()
     longest = document.longest_arc(_ => true) else continue
     (first, last) = document.outer_tokens(document.relations[longest])
     if document.spans.any(span => span.last - span.first >= last - first) { continue }
@@ -318,6 +338,16 @@ fn linked_phrases(seed: Int, page_width: arctags.Length) -> Document {
   Document { tokens, spans, relations, page_width, spacing: Spacing {} }
 }
 
+// Returns one of several kinds of page, all on one line.
+fn unwrapped(seed: Int) -> Document {
+  match seed % 4 {
+    0 => paragraph(seed, page_width: 100_000, span_count: 15)
+    1 => crowd(seed, widest_word: 40, page_width: 100_000)
+    2 => linked_phrases(seed, page_width: 100_000)
+    else => even_phrases(seed, page_width: 100_000)
+  }
+}
+
 // Returns linked phrases in which half of the gaps are tight, with a few arcs between neighbors.
 fn punctuated(seed: Int, page_width: arctags.Length) -> Document {
   var rng = random.new(u64(seed + 1)), document = linked_phrases(seed, page_width)
@@ -341,6 +371,19 @@ fn Document.with_breaks_and_wishes(self, seed: Int) -> Document {
   spans = @spans.map(span => Span { ..span, keep_whole: rng.below(2) == 0 })
   relations = @relations.map(relation => Relation { ..relation, keep_whole: rng.below(2) == 0 })
   Document { ..self, spans, relations, breaks }
+}
+
+// Leaves out each arc with an anchor that has some of another anchor's tokens, but not just those.
+fn Document.without_overlapping_anchors(self) -> Document {
+  var relations = List<Relation>(), taken = List<(Int, Int)>()
+  for relation in @relations {
+    own: List<(Int, Int)> = [@tokens_of(relation.from), @tokens_of(relation.to)]
+    if own.any(a => (taken + own).any(b => a != b and a.0 <= b.1 and b.0 <= a.1)) { continue }
+    relations.push(relation)
+    taken += own
+  }
+
+  Document { ..self, relations }
 }
 
 fn Document.add_paragraph(edit self, next: Document) {

@@ -56,7 +56,8 @@ test "a short word takes no room for arcs that can't spread beyond it" {
   expect page.arcs.map(arc => arc.from.x) == [3, 2, 0]
 
   labeled = lay_out(words([4, 4]), [], List.filled(3, link(0, 1, 50)), 500)
-  expect lefts(labeled) == [0, 62]
+  expect lefts(labeled) == [0, 61]
+  expect labeled.arcs[0].to.x - labeled.arcs[0].from.x == 58
 }
 
 test "a short word's tag gets room for the arcs that land on it" {
@@ -162,4 +163,19 @@ test "words aren't spread for an arc whose leg a phrase's arc has moved out" {
   page = lay_out(words([40; 5]), [tag(0, 2, 20)], relations, 640)
   expect lefts(page) == [0, 48, 96, 144, 192]
   expect page.arcs[1].to.x - page.arcs[1].from.x == 148
+}
+
+test "an arc's room is exact even if it takes its word out from under a phrase's middle" {
+  // The phrase's arc moves one of these legs in, and the other out, but only until there's room.
+  relation = each(link(0, 1, 60), link(1, 4, 150))
+  relations = [relation, samples.arc(:span(0), :token(3), 20)]
+  arc = lay_out(words([40; 5]), [tag(0, 2, 20)], relations, 640).arcs[0]
+  expect arc.to.x - arc.from.x == relation.label.width + 8
+}
+
+test "a longer arc counts the room of one whose leg a phrase's arcs have moved in" {
+  relations =
+    [samples.arc(:span(0), :token(3), 120), link(0, 4, 240)] + List.filled(3, link(0, 1, 0))
+  page = lay_out(words([40; 5]), [tag(0, 2, 20)], relations, 640)
+  expect lefts(page) == [0, 48, 96, 188, 236]
 }

@@ -16,36 +16,19 @@ pub spec fn is_given(anchor: Anchor, token_count: Int, spans: [Span]) -> Bool {
   }
 }
 
-spec fn are_among(fans: Map<Phrase, Fan>, token_count: Int) -> Bool {
+spec fn are_among(fans: Map<Phrase, Length>, token_count: Int) -> Bool {
   every phrase, _ in fans { phrase.last < token_count }
 }
 
-spec fn is_among(need: Need, token_count: Int) -> Bool {
+spec fn is_among(need: Need, token_count: Int, arc_count: Int) -> Bool {
   match need {
     :width(phrase, _) => phrase.last < token_count
-    :distance(distance) => distance.right.last < token_count
+    :distance(link) => link.right.last < token_count and link.arc < arc_count
   }
 }
 
-spec fn have_fans(relations: [Relation], fans: Map<Phrase, Fan>, spans: [Span]) -> Bool {
-  every relation in relations {
-    has_fan(fans, relation.from, spans) and has_fan(fans, relation.to, spans)
-  }
-}
-
-spec fn has_fan(fans: Map<Phrase, Fan>, anchor: Anchor, spans: [Span]) -> Bool {
-  match anchor {
-    :token(at) => fan_on(at, at, fans) is some(fan) and fan.is_on_token
-    :span(at) => spans.get(at) is some(span) and fan_on(span.first, span.last, fans) is not none
-  }
-}
-
-spec fn fan_on(first: Int, last: Int, fans: Map<Phrase, Fan>) -> Fan? {
-  if 0 <= first <= last <= 1 << 56 { fans.get(Phrase { first, last }) } else { none }
-}
-
-spec fn are_on_anchors(fans: Map<Phrase, Fan>, spans: [Span]) -> Bool {
-  every phrase, fan in fans { fan.is_on_token or is_span(phrase, spans) }
+spec fn are_on_spans(fans: Map<Phrase, Length>, spans: [Span], page_width: Int) -> Bool {
+  every phrase, width in fans { is_span(phrase, spans) and width <= page_width }
 }
 
 spec fn is_span(phrase: Phrase, spans: [Span]) -> Bool {
