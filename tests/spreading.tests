@@ -179,3 +179,14 @@ test "a longer arc counts the room of one whose leg a phrase's arcs have moved i
   page = lay_out(words([40; 5]), [tag(0, 2, 20)], relations, 640)
   expect lefts(page) == [0, 48, 96, 188, 236]
 }
+
+test "a tag's room counts toward an arc of its own length" {
+  spans: List<Span> =
+    each([tag(1, 2, 150)], [tag(0, 1, 20), tag(1, 2, 150)], [tag(1, 2, 150), tag(0, 1, 80)])
+  expect lefts(lay_out(words([30; 3]), spans, [link(0, 1, 50)], 640)) == [0, 58, 137]
+}
+
+test "a tag uses the room of an arc inside it" {
+  bracket = lay_out(words([30, 30]), [tag(0, 1, 100)], [link(0, 1, 60)], 640).brackets[0]
+  expect (bracket.from.x, bracket.to.x) == (0, 100)
+}
