@@ -181,10 +181,21 @@ test "words aren't spread for the longest mark, if its label already fits" {
   var tried = 0
   for seed in 0..2000 {
     // Where anchors overlap, room can change the fans, and what was needed before that may stay.
-    document = unwrapped(seed).without_overlapping_anchors()
+    var document = unwrapped(seed).without_overlapping_anchors()
     longest = document.longest_arc(_ => true) else continue
     (first, last) = document.outer_tokens(document.relations[longest])
-    if document.spans.any(span => span.last - span.first >= last - first) { continue }
+
+    // A tag that's just as long has its room first, unless it's over the same tokens.
+    start = seed / 4 % (document.tokens.size - (last - first))
+    if seed % 3 > 0 {
+      document.spans.push(samples.tag(start, start + last - first, 100 * (last - first)))
+    }
+
+    is_last = not document.spans.any(span => {
+      span.last - span.first > last - first or (span.first, span.last) == (first, last)
+    })
+
+    if not is_last { continue }
     if document.expect_no_room_for_fitting_label(longest, margins: document.spacing.foot_gap) {
       tried += 1
     }
