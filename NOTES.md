@@ -33,6 +33,7 @@ None.
 - A span with a forced break inside it still gets room for its label.
 - No gap is widened for an arc with a forced break between its anchors. A forced break inside an anchor doesn't count. Any other gap that was widened for an arc stays wide, even if that arc is then cut.
 - Tokens of different heights stand on the bottom of their line.
+- Of marks of the same length, tags get their room before arcs. But if a tag lacks room, the arcs over just its tokens get theirs first.
 - An arc with an ordinary gap gets what it lacks between its own legs, for its label and half a `foot_gap` on each side, even if the label alone would fit. That goes by where the legs would stand with wrapping off.
 - Extra room is shared evenly: among a span's words for its label, and among the ordinary gaps between an arc's anchors for its label.
 - An arc with only tight gaps between its anchors gets no room at first. If it's then uncut and narrower than its label, it counts as pinched, as below, and those gaps share the room. It waits until no arc between the same two forced breaks is pinched that's shorter or has an ordinary gap. An arc's length counts the tokens of both anchors and those between.

@@ -49,7 +49,10 @@ pub fn columns(
   }
 
   fans = fans_of(tokens.size, spans, relations, spacing.foot_gap, page_width)
-  needs = needs_of(spans, relations, joints, fans, page_width).sorted_by(turn)
+  var needs = needs_of(spans, relations, joints, fans, page_width)
+  needs.sort_by_int(turn)
+  links = links_by_tokens(needs)
+
   var distances: List<Total> = List.filled(relations.size, 0)
   var measured = 0
   loop {
@@ -57,7 +60,7 @@ pub fn columns(
     decreases max_measurings - measured
 
     var row = unspread(tokens, joints.by_token, spacing)
-    meet(edit row, needs, distances, joints.by_token)
+    meet(edit row, needs, links, distances, joints.by_token)
     if measured == max_measurings { return row }
 
     var needed =
@@ -141,9 +144,10 @@ pub fn outer_tokens(relation: Relation, spans: [Span]) -> (Size, Size) {
 }
 
 // Widens the row to meet each need in turn. Nothing shrinks, so a need that was met stays met.
-fn meet(edit row: [Column], needs: [Need], distances: [Total], joints: [Joint]) {
+fn meet(edit row: [Column], needs: [Need], links: [Link], distances: [Total], joints: [Joint]) {
   require joints.size == row.size
   proved require every need in needs { is_among(need, row.size, distances.size) }
+  proved require every link in links { is_among(:distance(link), row.size, distances.size) }
   claim only_grew(old row, row) and every need in needs { is_met(need, row) }
   claim every at, column in row {
     column.width == (old row)[at].width
@@ -158,18 +162,53 @@ fn meet(edit row: [Column], needs: [Need], distances: [Total], joints: [Joint]) 
     if joint is :tight_tie { row[at].gap_before == (old row)[at].gap_before }
   }
 
+  var widened = Set<Phrase>()
   for done, need in needs {
     invariant only_grew(old row, row) and every earlier in needs[..done] { is_met(earlier, row) }
 
     spec before = row
     match need {
-      :width(phrase, width) => widen_columns(edit row, phrase, width)
+      :width(phrase, width) => {
+        // If a bracket lacks room, the arcs over its own tokens go first, since it can use all of
+        // theirs.
+        if phrase.first < phrase.last
+            and width_up_to(row[phrase.first..phrase.last + 1], width) < width
+            and not widened.has(phrase) {
+          for link in links_over(phrase, links) {
+            move_apart(edit row, link.distance(distances), joints, :ordinary)
+          }
+
+          widened.add(phrase)
+        }
+
+        widen_columns(edit row, phrase, width)
+      }
       :distance(link) => move_apart(edit row, link.distance(distances), joints, :ordinary)
     }
 
     proof phrases_grow(before, row)
   }
 }
+
+// Returns the links of the sorted needs, in the order of their outer tokens.
+fn links_by_tokens(needs: [Need]) -> List<Link> {
+  claim every link in result { needs.has(:distance(link)) }
+
+  var links = needs.filter_map(need => if need is :distance(link) { link } else { none })
+  links.sort_by_int(link => link.left.first)
+  links
+}
+
+// Returns those of the sorted links that reach over just this phrase.
+fn links_over(phrase: Phrase, links: [Link]) -> [Link] {
+  claim every link in result { links.has(link) }
+
+  tokens = (phrase.first, phrase.last)
+  rest = links[links.partition_point(link => link.outer_tokens() < tokens)..]
+  rest[..rest.partition_point(link => link.outer_tokens() == tokens)]
+}
+
+fn Link.outer_tokens(self) -> (Size, Size) { (@left.first, @right.last) }
 
 fn Link.distance(self, distances: [Total]) -> Distance {
   require @arc < distances.size
@@ -274,12 +313,12 @@ fn phrase_of(anchor: Anchor, spans: [Span]) -> Phrase {
   }
 }
 
-// Orders needs by how many tokens they reach over. An arc goes before a bracket over the same
-// tokens, since the room that it makes is all of use to the bracket.
-fn turn(need: Need) -> (Int, Int) {
+// Orders needs by how many tokens they reach over. A bracket goes before an arc of the same length,
+// since its room may move that arc's anchors apart.
+fn turn(need: Need) -> Int {
   match need {
-    :distance(link) => (link.right.last - link.left.first, 0)
-    :width(phrase, _) => (phrase.last - phrase.first, 1)
+    :width(phrase, _) => 2 * (phrase.last - phrase.first)
+    :distance(link) => 2 * (link.right.last - link.left.first) + 1
   }
 }
 
