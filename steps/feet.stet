@@ -143,7 +143,7 @@ fn fan_out(take arcs: List<Feet>, take feet: List<Foot>, foot_gap: Gap) -> List<
   claim every foot in old feet { foot.may_stand_at(foot.x_in(result), old feet, foot_gap) }
   claim are_spaced_in(result, old feet, foot_gap)
 
-  feet.sort_by(foot => (foot.landing.middle, foot.rank()))
+  sort_into_fans(edit feet)
   prove are_distinct(feet)
   prove every middle: Place { fan_size(feet, middle) == fan_size(old feet, middle) }
   xs = spots(feet, foot_gap)
@@ -154,6 +154,36 @@ fn fan_out(take arcs: List<Feet>, take feet: List<Foot>, foot_gap: Gap) -> List<
   }
 
   arcs
+}
+
+// Sorts the feet by their middles, and each fan by rank. On a book, that's much faster in two
+// steps.
+fn sort_into_fans(edit feet: [Foot]) {
+  claim is_permutation(feet, old feet) and are_sorted_into_fans(feet)
+
+  feet.sort_by_int(foot => foot.fan_key())
+  var start = 0
+  for at in 0..feet.size {
+    invariant start <= at and is_permutation(feet, old feet) and are_sorted_into_fans(feet[..start])
+    invariant every i, foot in feet {
+      every earlier in 0..i {
+        feet[earlier].fan_key() < foot.fan_key()
+          or (feet[earlier].fan_key() == foot.fan_key() and not (earlier < start <= i))
+      }
+    }
+
+    invariant at < feet.size or start == at
+
+    if at + 1 < feet.size and feet[at + 1].fan_key() == feet[at].fan_key() { continue }
+    feet[start..at + 1].sort_by(foot => (foot.landing.middle, foot.rank()))
+    start = at + 1
+  }
+}
+
+// Returns a number that grows with the foot's middle. Past 2^31 lines, the fans all share one.
+fn Foot.fan_key(self) -> Int {
+  middle = @landing.middle
+  if middle.line < 1 << 31 { middle.line * (1 << 31) + middle.x } else { 1 << 62 }
 }
 
 // Returns the x of each of the sorted feet. Those with the same middle are a fan, which spreads out

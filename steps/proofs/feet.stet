@@ -79,6 +79,14 @@ spec fn are_sorted_by_middle(feet: [Foot]) -> Bool {
   }
 }
 
+spec fn are_sorted_into_fans(feet: [Foot]) -> Bool {
+  every at, foot in feet {
+    every earlier in 0..at {
+      (feet[earlier].landing.middle, feet[earlier].rank()) <= (foot.landing.middle, foot.rank())
+    }
+  }
+}
+
 spec fn is_between_fans(feet: [Foot], at: Int) -> Bool {
   at <= 0 or at >= feet.size or feet[at - 1].landing.middle != feet[at].landing.middle
 }
