@@ -56,3 +56,16 @@ test "a comma stays by its word when another arc uses up the tries" {
   expect placed.arc_feet[0].end.x - placed.arc_feet[0].start.x == 10 + 100 + 30
   expect placed.text.cells[5].left == placed.text.cells[4].right + 1
 }
+
+test "a passage where an arc had to wait gets as many tries again" {
+  widths: List<Length> = [20, 60, 80, 30, 36, 12]
+  tokens = widths.map(width => Extent { width, height: 20 })
+  relations = [
+    Relation { from: :token(0), to: :span(0), label: Extent { width: 100, height: 10 } },
+    Relation { from: :token(4), to: :token(5), label: Extent { width: 43, height: 10 } },
+  ]
+
+  phrase = Span { first: 1, last: 3, label: Extent { width: 20, height: 10 } }
+  placed = place(tokens, [phrase], relations, Joints(6, [:tight_tie(5)]), 180, Spacing {}, tries: 2)
+  expect placed.arc_feet.map(arc => arc.end.x - arc.start.x) == [108, 51]
+}

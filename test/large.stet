@@ -94,6 +94,31 @@ fn try_tight_ties(book: [Extent], parse: [Relation]) {
   )
 }
 
+// A chain of phrases runs through all of the paragraphs, and every other one has an arc to its
+// comma.
+fn try_paragraphs(book: [Extent]) {
+  phrases = List.filled_by(book.size / 4, at => Span { first: 4 * at, last: 4 * at + 2, label })
+  wide = Extent { width: 150, height: 14 }
+  var links = List<Relation>(), breaks = List<Break>()
+  for at, phrase in phrases {
+    if at % 50 == 0 { breaks.push(:paragraph(phrase.first)) }
+    if at > 0 {
+      links.push(Relation { from: :span(at - 1), to: :span(at), label: wide })
+    }
+
+    if at % 2 == 0 {
+      breaks.push(:tight_tie(phrase.last + 1))
+      links.push(Relation { from: :span(at), to: :token(phrase.last + 1), label })
+    }
+  }
+
+  ensure(labels_fit(timed("punctuated", book, phrases, links, 900, breaks).arcs), "labels to fit")
+
+  page = timed("a paragraph to a line", book, phrases, links, arctags.max_length, breaks)
+  widest = page.tokens.map(box => box.right).max() else 0
+  ensure(page.arcs.all(arc => arc.label.right <= widest), "each label to be by the text")
+}
+
 fn main() {
   // Each word has a tag, and an arc to a word nearby.
   count = 500_000
@@ -105,6 +130,7 @@ fn main() {
   ensure(timed("one line", book, tags, parse, arctags.max_length).lines.size == 1, "one line")
   try_wishes(book)
   try_tight_ties(book, parse)
+  try_paragraphs(book)
 
   // Each phrase is centered over a word and crowds its fan, so the words are spread a second time.
   even = List.filled(150_000, Extent { width: 40, height: 20 })
