@@ -164,18 +164,26 @@ This prints `0 41 108`. With a plain tie, the comma would be at 72.
 
 ## Limits
 
-- A very long passage can be spread more than it needs. Making room for a label moves the line breaks
-  after it, which can pinch other labels. If that goes on for 16 rounds, each arc between the same
-  two forced breaks gets room for its whole label between its anchors, which can cut a mark that was
-  to be kept whole. That's been seen in a regular chain of phrases of 2,000 words, and in irregular
-  ones of 10,000. A forced break at each paragraph avoids it.
+- A very long passage can be spread more than it needs. Making room for a label moves the line
+  breaks after it, which can pinch other labels. If that goes on for 16 rounds or more, each arc
+  between the same two forced breaks may get room for its whole label between its anchors. That can
+  cut a mark that was to be kept whole. It's been seen in a regular chain of phrases of 2,000 words,
+  and in irregular ones of 10,000. After 16 rounds, arcs over tight gaps also stop waiting for the
+  others, which can happen in 3,000 words. NOTES.md has the details.
 - Room that was needed when it was made stays, even if it's then made needless by a longer mark, a
   changed line break or a tight gap that's widened later.
 - Where anchors overlap, as a word and its phrase do, room or a line break can move an end within its
   fan. An arc there can be left a little wider than its label needs, or without its half `foot_gap`
   on each side, though the label still fits.
+- An arc from a word to its own full stop moves the stop if its label doesn't fit. With tokens of 36
+  and 12 and a label of 43, the gap is 27.
+- A tight gap that was widened for an arc stays wide, even if that room then gets the arc cut.
+- A tag's room is shared among all of its tokens, so a wide tag moves a comma that's inside it.
+- A bracket is widened to `foot_gap` for each arc that ends on it, however narrow its label. So many
+  arcs to a word's tag move its comma away, or even to the next line.
 - A narrow word also crowds the ends on a tag that's centered over it, if an arc ends on the word
-  itself. On a word 2 wide with one arc, two arcs to its tag of 60 end at the same point.
+  itself. On a word 2 wide with one arc, two arcs to its tag of 60 end at the same point. A hyphen in
+  the middle of a compound can do that too.
 - Ends only fan out together if their anchors have just the same middle. So a word's legs and its
   phrase's can be close or coincide, and an arc from a word to its own phrase can be one vertical
   line.
@@ -256,12 +264,14 @@ The proofs trust the standard library, such as its sorting.
 Examples, generated pages and a script of large inputs test the rest:
 
 - Little room is wasted: lines are filled, words are spread only for what needs the room, marks take
-  low levels, and a line is no taller than what it holds. NOTES.md says when a gap can be wider.
+  low levels, and a line is no taller than what it holds. The limits above say when a gap can be
+  wider.
 - A passage between forced breaks is spread and wrapped as it is alone.
 - The order that wishes are weighed in, that lines are filled greedily with whole groups, and that
   no gap is widened for an arc across a forced break.
-- An arc's room is shared evenly among the ordinary gaps, and tight gaps are left alone under a label
-  that fits as it is. NOTES.md has an exception, for when the rounds of spreading run out.
+- An arc gets only the room that it lacks, shared evenly among the ordinary gaps. Tight gaps are left
+  alone under a label that fits once shorter arcs and those with ordinary gaps have had their room,
+  unless a very long passage uses up the rounds of spreading.
 - A tightly tied token stays close if it or its word is in a span, apart from the tag's room.
 - The tight gap changes nothing on a page with no tight tie.
 - A label takes the nearest spot to the middle of its piece that's clear of legs, and a cut mark's
