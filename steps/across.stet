@@ -19,12 +19,11 @@ pub data Placed { text: Wrapped, bracket_runs: List<Run>, arc_feet: List<Feet> }
 // them up, but that doesn't affect any other.
 const max_tries = 16
 
-// Words are spread for arcs that land near the middles of their anchors. But a foot is further in
-// if a line break cuts its phrase, or if another anchor's arcs join its fan, and neither is known
-// until the lines are broken. So an arc that's too narrow for its label gets what it lacks, and the
-// lines are broken again, which can pinch other arcs. Each try weighs the wishes afresh, since a
-// group may no longer fit. An arc over only tight gaps gets all of its room this way, and after the
-// others, so that those aren't widened for a label that fits as it is.
+// Words are spread for where the legs would stand with wrapping off. But a foot may be further in
+// if a line break cuts its phrase, or changes its fan. So an arc that's then too narrow for its
+// label gets what it lacks, and the lines are broken again, which can pinch other arcs. Each try
+// weighs the wishes afresh, since a group may no longer fit. An arc over only tight gaps gets all
+// of its room this way, and after the others, so that those aren't widened for a label that fits.
 pub fn place(
   tokens: [Extent],
   spans: [Span],

@@ -4,9 +4,9 @@ import ../arctags { Anchor, Gap, Relation, Span }
 import ../rules
 import ./feet { Feet }
 import ./joints { GapKind, Joints }
+import ./runs { Place }
 import ./spread { Distance, Phrase }
 import ./wrap { Cell, Column, Wrapped }
-import ./runs { Place }
 
 // An uncut arc that's narrower than its label, with the kind of gap that's to be widened for it.
 // Its reach is the number of gaps from the start of one anchor to the end of the other.

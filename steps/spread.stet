@@ -170,7 +170,7 @@ fn meet(edit row: [Column], needs: [Need], links: [Link], distances: [Total], jo
     match need {
       :width(phrase, width) => {
         // If a bracket lacks room, the arcs over its own tokens go first, since it can use all of
-        // theirs.
+        // theirs. That's only done once for a phrase, which may have any number of both.
         if phrase.first < phrase.last
             and width_up_to(row[phrase.first..phrase.last + 1], width) < width
             and not widened.has(phrase) {
