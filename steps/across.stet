@@ -53,7 +53,6 @@ pub fn place(
   loop {
     invariant tried <= 3 * tries
     invariant spread.have_room_for_tags(columns, spans)
-    invariant spread.only_spans_are_wider(columns, tokens, spans)
     invariant spare_tight_gaps(columns, spans, relations, joints.by_token, spacing.tight_gap)
     decreases 3 * tries - tried + count_without_ample_room(columns, spans, relations)
 

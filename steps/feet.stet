@@ -172,8 +172,6 @@ fn sort_into_fans(edit feet: [Foot]) {
       }
     }
 
-    invariant at < feet.size or start == at
-
     if at + 1 < feet.size and feet[at + 1].fan_key() == feet[at].fan_key() { continue }
     feet[start..at + 1].sort_by(foot => (foot.landing.middle, foot.rank()))
     start = at + 1

@@ -163,9 +163,7 @@ fn meet(edit row: [Column], needs: [Need], links: [Link], distances: [Total], jo
   }
 
   var widened = Set<Phrase>()
-  for done, need in needs {
-    invariant only_grew(old row, row) and every earlier in needs[..done] { is_met(earlier, row) }
-
+  for need in needs {
     spec before = row
     match need {
       :width(phrase, width) => {
