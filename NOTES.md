@@ -1,7 +1,7 @@
 # Notes
 
 ## Open questions about the spec
-- **Should a longer arc give back room when a tight gap under it is then widened?** Arcs with ordinary gaps have their room before any tight gap is widened, and room that was needed when it was made may stay, so here it stays. Take tokens of 36, 12 and 40, with a tight tie at 1, an arc from 0 to 1 with a label of 43, and one from 0 to 2 with a label of 77. They start at 0, 63 and 109, though 83 would do for the last.
+- **Should a longer arc give back room when a tight gap under it is then widened?** Arcs with ordinary gaps have their room before any tight gap is widened, and room that was needed when it was made may stay, so here it stays. Take tokens of 36, 12 and 40, with a tight tie at 1, an arc from 0 to 1 with a label of 43, and one from 0 to 2 with a label of 77. They start at 0, 67 and 109, though 87 would do for the last.
 
 ## Rules that must always hold
 1. No label covers another label, or a word.
