@@ -1,5 +1,5 @@
-import arctags { Anchor, Extent, Mark, Point, Rect, Relation, lay_out }
-import ./samples { link, tag, words }
+import arctags { Anchor, Mark, Point, Rect, Relation, lay_out }
+import ./samples { arc, link, tag, words }
 
 fn corners(arc: Mark) -> List<List<(Int, Int)>> {
   arc.paths().map(path => path.map(point => (point.x, point.y)))
@@ -28,14 +28,14 @@ test "a cut arc crosses each line between its ends, and its paths follow its dir
 }
 
 test "an arc lands on a span's label, and is above the brackets" {
-  relation = Relation { from: :token(2), to: :span(0), label: Extent { width: 10, height: 10 } }
+  relation = arc(:token(2), :span(0), 10)
   page = lay_out(words([40, 40, 40]), [tag(0, 1, 20)], [relation], 200)
   expect page.brackets[0].label == Rect { left: 34, top: 20, right: 54, bottom: 30 }
   expect corners(page.arcs[0]) == [[(116, 36), (116, 10), (44, 10), (44, 20)]]
 }
 
 test "a foot that's beside a narrow label lands on the bracket" {
-  relation = Relation { from: :span(0), to: :span(0), label: Extent { width: 0, height: 0 } }
+  relation = arc(:span(0), :span(0), 0, height: 0)
   page = lay_out(words([40]), [tag(0, 0, 4)], [relation], 200)
   expect page.arcs[0].to == Point { x: 24, y: page.brackets[0].pieces[0].y }
 }

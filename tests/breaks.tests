@@ -1,4 +1,4 @@
-import arctags { Break, Extent, Relation, Spacing, lay_out }
+import arctags { Break, Spacing, lay_out }
 import ./samples { arc, lefts, lines_of, link, long_chain, tag, words }
 
 test "the strongest break on a token counts, and one on the first token does nothing" {
@@ -37,10 +37,9 @@ test "with no tokens, there's no first token for a break to name" {
 
 test "an arc across a forced break runs to the page's edge, and no gap is widened for it" {
   (from, to) = each((0, 3), (3, 0))
-  label = Extent { width: 300, height: 12 }
-  relation = Relation { from: :token(from), to: :token(to), label, keep_whole: each(false, true) }
+  relation = link(from, to, 300, keep_whole: each(false, true))
   page = lay_out(words([40; 4]), [], [relation], 640, breaks: [each(:paragraph(2), :line(2))])
-  expect page.tokens.map(token => token.left) == [0, 48, 0, 48]
+  expect lefts(page) == [0, 48, 0, 48]
 
   arc = page.arcs[0]
   expect arc.pieces.map(piece => (piece.line, piece.left, piece.right))
@@ -50,21 +49,21 @@ test "an arc across a forced break runs to the page's edge, and no gap is widene
 
 test "a forced break is between an arc's anchors if it's on the later one, but not the earlier" {
   before = lay_out(words([40; 4]), [], [link(1, 3, 300)], 640, breaks: [:line(1)])
-  expect before.tokens.map(token => token.left) == [0, 0, 154, 308]
+  expect lefts(before) == [0, 0, 154, 308]
 
   between = lay_out(words([40; 4]), [], [link(1, 3, 300)], 640, breaks: [:line(3), :line(1)])
-  expect between.tokens.map(token => token.left) == [0, 0, 48, 0]
+  expect lefts(between) == [0, 0, 48, 0]
 }
 
 test "an arc still gets room if a forced break only cuts its phrase" {
-  relation = Relation { from: :token(0), to: :span(0), label: Extent { width: 300, height: 12 } }
+  relation = arc(:token(0), :span(0), 300)
   arc = lay_out(words([40; 3]), [tag(1, 2, 30)], [relation], 640, breaks: [:line(2)]).arcs[0]
   expect arc.pieces.size == 1 and arc.to.x - arc.from.x == 308
 }
 
 test "a long paragraph doesn't cut a kept-whole arc in the next" {
   (tokens, spans, relations) = long_chain()
-  whole = Relation { ..arc(:token(2000), :token(2001), 120), keep_whole: true }
+  whole = link(2000, 2001, 120, keep_whole: true)
   page =
     lay_out(tokens + words([400, 400]), spans, relations + [whole], 900, breaks: [:paragraph(2000)])
   expect lines_of(page).last() == (2000, 2001)

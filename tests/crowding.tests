@@ -1,15 +1,9 @@
 // Arcs that end on a word with little room for them.
 
-import arctags { Anchor, Extent, Layout, Point, Rect, Relation, Span, lay_out }
-import ./samples { words }
+import arctags { Layout, Point, Rect, Relation, lay_out }
+import ./samples { arc, link, tag, words }
 
-fn relate(from: Anchor, to: Anchor) -> Relation {
-  Relation { from, to, label: Extent { width: 30, height: 14 } }
-}
-
-fn links(ends: [(Int, Int)]) -> List<Relation> {
-  ends.map(((from, to)) => relate(:token(from), :token(to)))
-}
+fn links(ends: [(Int, Int)]) -> List<Relation> { ends.map(((from, to)) => link(from, to, 30)) }
 
 fn is_on_top(end: Point, box: Rect) -> Bool { end.y == box.top and box.left <= end.x <= box.right }
 
@@ -37,8 +31,8 @@ test "six arcs leave a short word in order, each from its own place" {
 }
 
 test "under a wide tag, arcs to the word end on the word and arcs to the tag on the tag" {
-  span = Span { first: 1, last: 1, label: Extent { width: 60, height: 14 } }
-  onto_span = [relate(:token(0), :span(0)), relate(:token(2), :span(0))]
+  span = tag(1, 1, 60)
+  onto_span = [arc(:token(0), :span(0), 30), arc(:token(2), :span(0), 30)]
   page = lay_out(words([40, 6, 40]), [span], links([(0, 1), (2, 1)]) + onto_span, 640)
   for arc in page.arcs[..2] { expect is_on_top(arc.to, page.tokens[1]) }
   for arc in page.arcs[2..] { expect is_on_top(arc.to, page.brackets[0].label) }

@@ -1,5 +1,5 @@
-import arctags { Extent, Relation, lay_out }
-import ./samples { link, tag, words }
+import arctags { lay_out }
+import ./samples { arc, link, tag, words }
 
 test "an arc's label steps aside for a leg that crosses it, by the shorter way" {
   crossing = [link(0, 2, 20), link(1, 3, 20)]
@@ -27,7 +27,7 @@ test "a label stays in the middle if there's nowhere clear" {
 }
 
 test "a label that an arc lands on stays under it" {
-  onto_span = Relation { from: :token(3), to: :span(0), label: Extent { width: 9, height: 9 } }
+  onto_span = arc(:token(3), :span(0), 9, height: 9)
   page = lay_out(words([60, 60, 60, 60]), [tag(0, 2, 20)], [onto_span, link(1, 0, 9)], 500)
   expect page.brackets[0].label.left == 88 and page.arcs[0].to.y == page.brackets[0].label.top
 }

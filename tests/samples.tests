@@ -2,30 +2,47 @@
 
 import arctags { Anchor, Extent, Layout, Length, Relation, Span }
 
+const label_height = 10
+
 // Returns tokens of these widths, each 20 tall.
 pub fn words(widths: [Length]) -> List<Extent> { widths.map(width => Extent { width, height: 20 }) }
 
-// Returns a span whose label is 10 tall.
-pub fn tag(first: Int, last: Int, width: Length) -> Span {
-  Span { first, last, label: Extent { width, height: 10 } }
+pub fn tag(
+  first: Int,
+  last: Int,
+  width: Length,
+  height: Length = label_height,
+  keep_whole: Bool = false,
+) -> Span {
+  Span { first, last, label: Extent { width, height }, keep_whole }
 }
 
-// Returns a relation between two tokens, whose label is 10 tall.
-pub fn link(from: Int, to: Int, width: Length) -> Relation {
-  Relation { from: :token(from), to: :token(to), label: Extent { width, height: 10 } }
+pub fn arc(
+  from: Anchor,
+  to: Anchor,
+  width: Length,
+  height: Length = label_height,
+  keep_whole: Bool = false,
+) -> Relation {
+  Relation { from, to, label: Extent { width, height }, keep_whole }
 }
 
-// Returns a relation between any two anchors, whose label is 12 tall.
-pub fn arc(from: Anchor, to: Anchor, width: Length) -> Relation {
-  Relation { from, to, label: Extent { width, height: 12 } }
+// This is short for an arc between two tokens.
+pub fn link(
+  from: Int,
+  to: Int,
+  width: Length,
+  height: Length = label_height,
+  keep_whole: Bool = false,
+) -> Relation {
+  arc(:token(from), :token(to), width, height, keep_whole)
 }
 
 // Returns a paragraph that uses up the rounds of spreading on a page of 900. Each pair of its words
 // is a phrase, with an arc to the next.
 pub fn long_chain() -> (List<Extent>, List<Span>, List<Relation>) {
   tokens = List.filled_by(2000, at => Extent { width: 8 + at * at % 66, height: 20 })
-  label = Extent { width: 45, height: 12 }
-  spans = List.filled_by(1000, at => Span { first: 2 * at, last: 2 * at + 1, label })
+  spans = List.filled_by(1000, at => tag(2 * at, 2 * at + 1, 45))
   (tokens, spans, List.filled_by(999, at => arc(:span(at), :span(at + 1), 120)))
 }
 

@@ -1,5 +1,5 @@
-import arctags { Extent, Mark, Relation, Span, lay_out }
-import ./samples { lefts, lines_of, link, tag, words }
+import arctags { Mark, Relation, Span, lay_out }
+import ./samples { arc, lefts, lines_of, link, tag, words }
 
 fn expect_label_between_legs(arc: Mark) {
   expect arc.pieces.size == 1
@@ -45,7 +45,7 @@ test "the gaps under an arc share the room, after the shorter arcs have had thei
 }
 
 test "an arc between spans widens only the gap between them" {
-  relation = Relation { from: :span(0), to: :span(1), label: Extent { width: 92, height: 10 } }
+  relation = arc(:span(0), :span(1), 92)
   page = lay_out(words([10, 10, 10, 10]), [tag(0, 1, 5), tag(2, 3, 5)], [relation], 500)
   expect lefts(page) == [0, 18, 100, 118]
 }
@@ -61,14 +61,14 @@ test "a short word takes no room for arcs that can't spread beyond it" {
 }
 
 test "a short word's tag gets room for the arcs that land on it" {
-  relation = Relation { from: :span(0), to: :token(1), label: Extent { width: 0, height: 10 } }
+  relation = arc(:span(0), :token(1), 0)
   page = lay_out(words([4, 90]), [tag(0, 0, 4)], List.filled(3, relation), 500)
   expect lefts(page) == [10, 32]
   expect page.arcs.map(arc => arc.from.x) == [20, 12, 4]
 }
 
 test "a label fits between its legs when a phrase's arcs share its word's fan" {
-  from_phrase = Relation { from: :span(0), to: :token(3), label: Extent { width: 0, height: 10 } }
+  from_phrase = arc(:span(0), :token(3), 0)
   relations = [link(1, 0, 60), link(1, 2, 60), from_phrase, from_phrase, from_phrase]
   page = lay_out(words([40, 40, 40, 40]), [tag(0, 2, 20)], relations, 640)
   for arc in page.arcs[..2] { expect_label_between_legs(arc) }
@@ -80,52 +80,52 @@ test "an arc is given room before a bracket over the same words" {
 
 test "an arc between a phrase and a word gets just the room that it needs" {
   (phrase, word) = each((tag(0, 1, 5), 2), (tag(1, 2, 5), 0))
-  relation = Relation { from: :span(0), to: :token(word), label: Extent { width: 100, height: 10 } }
+  relation = arc(:span(0), :token(word), 100)
   arc = lay_out(words([10, each(140, 141), 10]), [phrase], [relation], 500).arcs[0]
   expect (arc.to.x - arc.from.x).abs() == 108
 }
 
 test "all of a long phrase counts toward the room for its arc" {
-  relation = Relation { from: :span(0), to: :span(1), label: Extent { width: 100, height: 10 } }
+  relation = arc(:span(0), :span(1), 100)
   spans = each([tag(0, 5, 5), tag(6, 6, 5)], [tag(0, 0, 5), tag(1, 6, 5)])
   arc = lay_out(words([20; 7]), spans, [relation], 500).arcs[0]
   expect arc.to.x - arc.from.x == 108
 }
 
 test "a phrase of short words gets room for the arcs that land on it" {
-  relation = Relation { from: :span(0), to: :token(2), label: Extent { width: 0, height: 10 } }
+  relation = arc(:span(0), :token(2), 0)
   page = lay_out(words([2, 2, 90]), [tag(0, 1, 4)], List.filled(3, relation), 500)
   expect page.arcs.map(arc => arc.from.x) == [20, 12, 4]
 }
 
 test "words aren't spread for a phrase's arcs unless those pinch a label" {
-  from_phrase = Relation { from: :span(0), to: :token(2), label: Extent { width: 0, height: 10 } }
+  from_phrase = arc(:span(0), :token(2), 0)
   page = lay_out(words([40, 40, 40]), [tag(0, 1, 20)], [link(0, 1, 60), from_phrase], 640)
   expect lefts(page) == [0, 68, 116]
 }
 
 test "a label fits between its legs when its phrase runs on to the next line" {
-  relation = Relation { from: :token(0), to: :span(0), label: Extent { width: 100, height: 10 } }
+  relation = arc(:token(0), :span(0), 100)
   page = lay_out(words([40, 60, 60, 40]), [tag(1, 3, 20)], [relation], each(180, 200))
   expect page.brackets[0].pieces.size == 2
   expect_label_between_legs(page.arcs[0])
 }
 
 test "a label fits between its legs when its phrase began on the line before" {
-  relation = Relation { from: :span(0), to: :span(1), label: Extent { width: 100, height: 10 } }
+  relation = arc(:span(0), :span(1), 100)
   page = lay_out(words([150, 40, 60, 60, 40]), [tag(1, 3, 20), tag(4, 4, 20)], [relation], 200)
   expect page.brackets[0].label_piece == 1
   expect_label_between_legs(page.arcs[0])
 }
 
 test "a label fits between its legs when a word's arcs push its phrase's end in" {
-  relation = Relation { from: :span(0), to: :token(3), label: Extent { width: 120, height: 10 } }
+  relation = arc(:span(0), :token(3), 120)
   relations = [relation] + List.filled(3, link(0, 1, 0))
   expect_label_between_legs(lay_out(words([40; 4]), [tag(0, 2, 20)], relations, 640).arcs[0])
 }
 
 test "a pinched label gets what it lacks, and no other gap is widened" {
-  relation = Relation { from: :span(0), to: :token(3), label: Extent { width: 120, height: 10 } }
+  relation = arc(:span(0), :token(3), 120)
   relations = [relation, link(4, 5, 60)] + List.filled(3, link(0, 1, 0))
   page = lay_out(words([40; 6]), [tag(0, 2, 20)], relations, 640)
   expect page.arcs[0].to.x - page.arcs[0].from.x == 128
@@ -159,7 +159,7 @@ test "the outermost of several arcs between two words has the most room" {
 }
 
 test "words aren't spread for an arc whose leg a phrase's arc has moved out" {
-  relations = [samples.arc(:span(0), :token(3), 20), link(1, 4, 140)]
+  relations = [arc(:span(0), :token(3), 20), link(1, 4, 140)]
   page = lay_out(words([40; 5]), [tag(0, 2, 20)], relations, 640)
   expect lefts(page) == [0, 48, 96, 144, 192]
   expect page.arcs[1].to.x - page.arcs[1].from.x == 148
@@ -168,14 +168,13 @@ test "words aren't spread for an arc whose leg a phrase's arc has moved out" {
 test "an arc's room is exact even if it takes its word out from under a phrase's middle" {
   // The phrase's arc moves one of these legs in, and the other out, but only until there's room.
   relation = each(link(0, 1, 60), link(1, 4, 150))
-  relations = [relation, samples.arc(:span(0), :token(3), 20)]
+  relations = [relation, arc(:span(0), :token(3), 20)]
   arc = lay_out(words([40; 5]), [tag(0, 2, 20)], relations, 640).arcs[0]
   expect arc.to.x - arc.from.x == relation.label.width + 8
 }
 
 test "a longer arc counts the room of one whose leg a phrase's arcs have moved in" {
-  relations =
-    [samples.arc(:span(0), :token(3), 120), link(0, 4, 240)] + List.filled(3, link(0, 1, 0))
+  relations = [arc(:span(0), :token(3), 120), link(0, 4, 240)] + List.filled(3, link(0, 1, 0))
   page = lay_out(words([40; 5]), [tag(0, 2, 20)], relations, 640)
   expect lefts(page) == [0, 48, 96, 188, 236]
 }

@@ -1,4 +1,4 @@
-import arctags { Break, Extent, Relation, Spacing, Span, lay_out }
+import arctags { Break, Relation, Spacing, lay_out }
 import ./samples { arc, lefts, lines_of, link, tag, words }
 
 test "a tight tie has the tight gap before it, even if that's the larger one" {
@@ -18,7 +18,7 @@ test "a tightly tied token fits by its tight gap, or else takes its word to the 
 }
 
 test "the tight gap comes after a tag's room" {
-  span = Span { first: 0, last: 0, label: Extent { width: 50, height: 12 } }
+  span = tag(0, 0, 50)
   page = lay_out(words([30, 5]), [span], [], 640, breaks: [:tight_tie(1)])
   expect (page.brackets[0].from.x, page.brackets[0].to.x) == (0, 50)
   expect lefts(page) == [10, 51]
@@ -44,7 +44,7 @@ test "a tight tie beats a plain one but not a forced break, and has to name a to
 }
 
 test "a comma under an arc stays by its word, unless its tie is a plain one" {
-  (tokens, relations) = (words([40, 5, 40]), [arc(:token(0), :token(2), 100)])
+  (tokens, relations) = (words([40, 5, 40]), [link(0, 2, 100)])
   page = lay_out(tokens, [], relations, 640, breaks: [:tight_tie(1)])
   expect lefts(page) == [0, 41, 108]
   expect (page.arcs[0].from.x, page.arcs[0].to.x) == (20, 128)
@@ -54,10 +54,8 @@ test "a comma under an arc stays by its word, unless its tie is a plain one" {
 test "the ordinary gaps under an arc share its room evenly" {
   tokens = words([40, 5, 20, 5, 40])
   breaks: List<Break> = [:tight_tie(1), :tight_tie(3)]
-  expect lefts(lay_out(tokens, [], [arc(:token(0), :token(4), 100)], 640, breaks: breaks))
-    == [0, 41, 64, 85, 108]
-  expect lefts(lay_out(tokens, [], [arc(:token(4), :token(0), 101)], 640, breaks: breaks))
-    == [0, 41, 65, 86, 109]
+  expect lefts(lay_out(tokens, [], [link(0, 4, 100)], 640, breaks: breaks)) == [0, 41, 64, 85, 108]
+  expect lefts(lay_out(tokens, [], [link(4, 0, 101)], 640, breaks: breaks)) == [0, 41, 65, 86, 109]
 }
 
 test "a pinched label gets what it lacks from the ordinary gaps" {
@@ -91,7 +89,7 @@ test "no tight gap is widened for a label that fits as it is" {
 }
 
 test "no tight gap is widened for a label that fits once a shorter arc has had its room" {
-  given: List<Relation> = [arc(:token(0), :token(1), 64), arc(:span(0), :token(2), 71)]
+  given: List<Relation> = [link(0, 1, 64), arc(:span(0), :token(2), 71)]
   relations = each(given, given.reversed())
   breaks: List<Break> = [:tight_tie(1), :tight_tie(2)]
   page = lay_out(words([24, 48, 48]), [tag(0, 1, 36)], relations, each(640, 160), breaks: breaks)
@@ -108,7 +106,7 @@ test "no tight gap is widened for a label that fits once another arc has moved t
 }
 
 test "a full stop moves for the label of an arc from its own word" {
-  relations = [arc(:token(0), :token(1), 43)]
+  relations = [link(0, 1, 43)]
   expect lefts(lay_out(words([36, 12]), [], relations, 640, breaks: [:tight_tie(1)])) == [0, 63]
 }
 

@@ -1,4 +1,4 @@
-import arctags { Extent, Layout, Line, Problem, Rect, Spacing, lay_out }
+import arctags { Extent, Line, Problem, Rect, Spacing, lay_out }
 import ./samples { words }
 
 test "no tokens make an empty page" {

@@ -1,13 +1,13 @@
 // Arcs that a forced break cuts, on a page that's wide enough to turn wrapping off.
 
 import arctags { Length, Mark, lay_out, max_length }
-import ./samples { arc, link, tag, words }
+import ./samples { link, tag, words }
 
 fn strokes(mark: Mark) -> List<(Int, Int)> { mark.pieces.map(piece => (piece.left, piece.right)) }
 
 // Returns an arc from the first of four words to the last, with two of them on each line.
 fn cut_arc(label: Length, page_width: Length) -> Mark {
-  relation = arc(:token(0), :token(3), label)
+  relation = link(0, 3, label)
   lay_out(words([40; 4]), [], [relation], page_width, breaks: [:line(2)]).arcs[0]
 }
 

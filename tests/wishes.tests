@@ -1,14 +1,6 @@
 import arctags { Anchor, Break, Extent, Length, Relation, Span, lay_out }
 import random
-import ./samples { lines_of, link, tag, words }
-
-fn whole_tag(first: Int, last: Int, width: Length = 30) -> Span {
-  Span { first, last, label: Extent { width, height: 12 }, keep_whole: true }
-}
-
-fn whole_arc(from: Anchor, to: Anchor, width: Length = 30) -> Relation {
-  Relation { from, to, label: Extent { width, height: 12 }, keep_whole: true }
-}
+import ./samples { arc, lefts, lines_of, link, tag, words }
 
 test "a tied token takes the one before it to the next line" {
   tokens = words([60, 60, 60, 10])
@@ -44,7 +36,7 @@ test "a tie leaves its gap as it was, and one on the first token does nothing" {
 }
 
 test "a span that's kept whole moves to the next line, unless it holds a forced break" {
-  (tokens, spans) = (words([130, 30, 30]), [whole_tag(1, 2, 100)])
+  (tokens, spans) = (words([130, 30, 30]), [tag(1, 2, 100, keep_whole: true)])
   page = lay_out(tokens, spans, [], 200)
   expect lines_of(page) == [(0, 0), (1, 2)]
   expect page.brackets[0].pieces.map(piece => (piece.left, piece.right)) == [(0, 100)]
@@ -55,27 +47,30 @@ test "a span that's kept whole moves to the next line, unless it holds a forced 
 
 test "of two spans that can't both be whole, the shorter wins, and then the first" {
   tokens = words([60; 6])
-  expect lines_of(lay_out(tokens, [whole_tag(0, 2), whole_tag(2, 3)], [], 200))
-    == [(0, 1), (2, 4), (5, 5)]
-  expect lines_of(lay_out(tokens, [whole_tag(0, 2), whole_tag(2, 4)], [], 200)) == [(0, 2), (3, 5)]
-  expect lines_of(lay_out(tokens, [whole_tag(2, 4), whole_tag(0, 2)], [], 200))
-    == [(0, 1), (2, 4), (5, 5)]
+  left = tag(0, 2, 30, keep_whole: true)
+  right = tag(2, 4, 30, keep_whole: true)
+  shorter = tag(2, 3, 30, keep_whole: true)
+  expect lines_of(lay_out(tokens, [left, shorter], [], 200)) == [(0, 1), (2, 4), (5, 5)]
+  expect lines_of(lay_out(tokens, [left, right], [], 200)) == [(0, 2), (3, 5)]
+  expect lines_of(lay_out(tokens, [right, left], [], 200)) == [(0, 1), (2, 4), (5, 5)]
 }
 
 test "a tie beats a span, which beats a relation of its own length" {
   tokens = words([60; 3])
-  expect lines_of(lay_out(tokens, [whole_tag(0, 1)], [], 130, breaks: [:tie(2)]))
-    == [(0, 0), (1, 2)]
-  expect lines_of(lay_out(tokens, [whole_tag(1, 2)], [whole_arc(:token(0), :token(1))], 130))
-    == [(0, 0), (1, 2)]
+  left = tag(0, 1, 30, keep_whole: true)
+  expect lines_of(lay_out(tokens, [left], [], 130, breaks: [:tie(2)])) == [(0, 0), (1, 2)]
+
+  right = tag(1, 2, 30, keep_whole: true)
+  relation = link(0, 1, 30, keep_whole: true)
+  expect lines_of(lay_out(tokens, [right], [relation], 130)) == [(0, 0), (1, 2)]
 }
 
 test "an arc's group takes in a tie, and the room for its label" {
   tokens = words([100, 40, 40, 10])
-  relations = [whole_arc(:token(1), :token(2), 80)]
+  relations = [link(1, 2, 80, keep_whole: true)]
   page = lay_out(tokens, [], relations, each(200, 146), breaks: [:tie(3)])
   expect lines_of(page) == [(0, 0), (1, 3)]
-  expect page.tokens[1..].map(token => token.left) == [0, 88, 136]
+  expect lefts(page)[1..] == [0, 88, 136]
   expect lines_of(lay_out(tokens, [], relations, 145, breaks: [:tie(3)]))
     == [(0, 0), (1, 1), (2, 3)]
 }
@@ -90,14 +85,14 @@ test "a relation's wish covers all of both anchors, however they lie" {
     (:span(2), :span(2)),
   )
 
-  relation = each(whole_arc(a, b), whole_arc(b, a))
+  relation = each(arc(a, b, 30, keep_whole: true), arc(b, a, 30, keep_whole: true))
   expect lines_of(lay_out(words([60; 5]), spans, [relation], 200)) == [(0, 0), (1, 3), (4, 4)]
 }
 
 test "a wish goes by the final widths, when a pinched label has spread its words" {
   // The short arcs push the long one's end in, which takes its group from 216 wide to 228.
   tokens = words([100, 40, 40, 40, 40])
-  relations = [whole_arc(:span(0), :token(4), 120)] + List.filled(3, link(1, 2, 0))
+  relations = [arc(:span(0), :token(4), 120, keep_whole: true)] + List.filled(3, link(1, 2, 0))
   expect lines_of(lay_out(tokens, [tag(1, 3, 20)], relations, 228)) == [(0, 0), (1, 4)]
   expect lines_of(lay_out(tokens, [tag(1, 3, 20)], relations, 227)) == [(0, 2), (3, 4)]
 }
@@ -119,9 +114,9 @@ test "the lines are those of a plain model" {
       0 => breaks.push(if rng.below(2) == 0 { :line(first) } else { :paragraph(first) })
       1..=3 if has_tight_ties and rng.below(2) == 0 => breaks.push(:tight_tie(first))
       1..=3 => breaks.push(:tie(first))
-      4..=7 => spans.push(Span { ..tag(first, last, rng.below(100)), keep_whole })
-      8..=9 => relations.push(Relation { ..link(first, last, rng.below(100)), keep_whole })
-      else => relations.push(Relation { ..link(last, first, rng.below(100)), keep_whole })
+      4..=7 => spans.push(tag(first, last, rng.below(100), keep_whole: keep_whole))
+      8..=9 => relations.push(link(first, last, rng.below(100), keep_whole: keep_whole))
+      else => relations.push(link(last, first, rng.below(100), keep_whole: keep_whole))
     }
   }
 
