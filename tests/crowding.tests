@@ -1,7 +1,7 @@
 // Arcs that end on a word with little room for them.
 
 import arctags { Layout, Point, Rect, Relation, lay_out }
-import ./samples { arc, link, tag, words }
+import ./samples { arc, lines_of, link, strokes, tag, words }
 
 fn links(ends: [(Int, Int)]) -> List<Relation> { ends.map(((from, to)) => link(from, to, 30)) }
 
@@ -59,4 +59,21 @@ test "on a word with room, even if only just, ends are a foot_gap apart around i
   page = lay_out(words([40, each(40, 8), 40]), [], links([(0, 1), (2, 1)]), 640)
   middle = (page.tokens[1].left + page.tokens[1].right) / 2
   expect page.arcs.map(arc => arc.to.x) == [middle - 4, middle + 4]
+}
+
+test "a narrow word crowds the ends on its tag only if an arc ends on the word itself" {
+  (tokens, spans) = (words([2, 40]), [tag(0, 0, 60, height: 12)])
+  var relations = List.filled(2, arc(:token(1), :span(0), 20, height: 12))
+  expect lay_out(tokens, spans, relations, 640).arcs.map(mark => mark.to.x) == [34, 26]
+
+  relations.push(link(1, 0, 20, height: 12))
+  expect lay_out(tokens, spans, relations, 640).arcs.map(mark => mark.to.x) == [30, 30, 29]
+}
+
+test "a cut arc resumes as just a leg if it ends on the corner of a line's first word" {
+  relations = [link(0, 1, 20, height: 12), link(1, 2, 20, height: 12)]
+  page = lay_out(words([90, 8, 40]), [], relations, 100)
+  expect lines_of(page) == [(0, 0), (1, 2)]
+  expect strokes(page.arcs[0]) == [(45, 100), (0, 0)]
+  expect (page.arcs[0].label_piece, page.arcs[0].label.left) == (0, 62)
 }

@@ -1,6 +1,6 @@
 // Short ways to write a test's input, and to read its layout.
 
-import arctags { Anchor, Extent, Layout, Length, Relation, Span }
+import arctags { Anchor, Extent, Layout, Length, Mark, Relation, Span }
 
 const label_height = 10
 
@@ -52,4 +52,9 @@ pub fn lefts(page: Layout) -> List<Int> { page.tokens.map(token => token.left) }
 // Returns the first and last tokens of each line.
 pub fn lines_of(page: Layout) -> List<(Int, Int)> {
   page.lines.map(line => (Int(line.first_token), Int(line.last_token)))
+}
+
+// Returns where each of a mark's pieces starts and ends.
+pub fn strokes(mark: Mark) -> List<(Int, Int)> {
+  mark.pieces.map(piece => (piece.left, piece.right))
 }

@@ -189,3 +189,8 @@ test "a tag uses the room of an arc inside it" {
   bracket = lay_out(words([30, 30]), [tag(0, 1, 100)], [link(0, 1, 60)], 640).brackets[0]
   expect (bracket.from.x, bracket.to.x) == (0, 100)
 }
+
+test "an arc gets half a foot_gap on each side of its label, even if the label alone would fit" {
+  (width, left): (arctags.Length, Int) = each((40, 48), (41, 49), (48, 56))
+  expect lefts(lay_out(words([40, 40]), [], [link(0, 1, width, height: 12)], 640)) == [0, left]
+}

@@ -1,5 +1,5 @@
 import arctags { Break, Relation, Spacing, lay_out }
-import ./samples { arc, lefts, lines_of, link, tag, words }
+import ./samples { arc, lefts, lines_of, link, strokes, tag, words }
 
 test "a tight tie has the tight gap before it, even if that's the larger one" {
   tokens = words([40, 5, 40])
@@ -114,4 +114,34 @@ test "a tight tie is denied if its arc's label makes its group too wide" {
   (tokens, relations) = (words([40, 5]), [link(0, 1, 100)])
   expect lines_of(lay_out(tokens, [], relations, 131, breaks: [:tight_tie(1)])) == [(0, 1)]
   expect lines_of(lay_out(tokens, [], relations, 130, breaks: [:tight_tie(1)])) == [(0, 0), (1, 1)]
+}
+
+test "a longer arc keeps its room when a tight gap under it is then widened" {
+  relations = [link(0, 1, 43, height: 12), link(0, 2, 77, height: 12)]
+  page = lay_out(words([36, 12, 40]), [], relations, 640, breaks: [:tight_tie(1)])
+  expect lefts(page) == [0, 67, 109]
+  expect page.arcs.map(mark => (mark.from.x, mark.to.x)) == [(22, 73), (14, 129)]
+}
+
+test "a tight gap that was widened for an arc stays wide when the arc is then cut" {
+  breaks: List<Break> = [:tight_tie(1), :tight_tie(2)]
+  page = lay_out(words([40, 5, 5]), [], [link(0, 2, 100, height: 12)], 120, breaks: breaks)
+  expect lines_of(page) == [(0, 1), (2, 2)] and page.tokens[1].left == 81
+  expect strokes(page.arcs[0]) == [(20, 120), (0, 2)]
+}
+
+test "a wide tag moves a comma that's inside it" {
+  page = lay_out(words([30, 5]), [tag(0, 1, 90, height: 12)], [], 640, breaks: [:tight_tie(1)])
+  expect strokes(page.brackets[0]) == [(0, 90)]
+  expect lefts(page) == [13, 71]
+}
+
+test "enough arcs to a word's tag widen its bracket, and move its comma" {
+  (tokens, spans) = (words([30, 5, 40, 40, 40, 40]), [tag(0, 0, 20, height: 12)])
+  relations = [2, 3, 4, 5].map(from => arc(:token(from), :span(0), 20, height: 12))
+  three = lay_out(tokens, spans, relations[..3], 640, breaks: [:tight_tie(1)])
+  expect strokes(three.brackets[0]) == [(0, 30)] and lefts(three)[..2] == [0, 31]
+
+  four = lay_out(tokens, spans, relations, 640, breaks: [:tight_tie(1)])
+  expect strokes(four.brackets[0]) == [(0, 32)] and lefts(four)[..2] == [1, 33]
 }

@@ -1,9 +1,7 @@
 // Arcs that a forced break cuts, on a page that's wide enough to turn wrapping off.
 
-import arctags { Length, Mark, lay_out, max_length }
-import ./samples { link, tag, words }
-
-fn strokes(mark: Mark) -> List<(Int, Int)> { mark.pieces.map(piece => (piece.left, piece.right)) }
+import arctags { Break, Length, Mark, lay_out, max_length }
+import ./samples { link, strokes, tag, words }
 
 // Returns an arc from the first of four words to the last, with two of them on each line.
 fn cut_arc(label: Length, page_width: Length) -> Mark {
@@ -45,4 +43,11 @@ test "the widest label may be a cut span's" {
 
 test "with wrapping off, a loop's label stays centered, even past the widest line" {
   expect lay_out(words([100, 20]), [], [link(1, 1, 80)], max_length).arcs[0].label.right == 158
+}
+
+test "with wrapping off, a backward arc crosses a whole line, and has its label on the first" {
+  breaks: List<Break> = [:line(1), :paragraph(2)]
+  page = lay_out(words([40, 100, 40]), [], [link(2, 0, 30, height: 12)], max_length, breaks: breaks)
+  expect strokes(page.arcs[0]) == [(20, 100), (0, 100), (0, 20)]
+  expect (page.arcs[0].label_piece, page.arcs[0].label.left) == (0, 45)
 }
