@@ -85,7 +85,8 @@ test "the rules hold on small pages" (
 }
 
 test "the rules hold on pages like real ones" {
-  expect_rules(paragraph(each(0..40), page_width: each(90, 300, 5000), span_count: each(0, 15)))
+  page_width: arctags.Length = each(90, 300, 5000, 100_000)
+  expect_rules(paragraph(each(0..40), page_width, span_count: each(0, 15)))
 }
 
 test "the rules hold where a few short words have many arcs" {
@@ -157,7 +158,7 @@ test "words aren't spread if every label already fits" {
   var tried = 0
   for seed in 0..1000 {
     // With gaps this wide, an arc's label of no width never needs room.
-    var document = unwrapped(seed)
+    var document = on_one_line(seed)
     document.spacing.word_gap = document.spacing.foot_gap
     for edit span in document.spans { span.label.width = 0 }
     for edit relation in document.relations { relation.label.width = 0 }
@@ -181,7 +182,7 @@ test "words aren't spread for the longest mark, if its label already fits" {
   var tried = 0
   for seed in 0..2000 {
     // Where anchors overlap, room can change the fans, and what was needed before that may stay.
-    var document = unwrapped(seed).without_overlapping_anchors()
+    var document = on_one_line(seed).without_overlapping_anchors()
     longest = document.longest_arc(_ => true) else continue
     (first, last) = document.outer_tokens(document.relations[longest])
 
@@ -213,18 +214,6 @@ test "each arc between words has room for its label, and the longest has no more
     relation = document.relations[at]
     spare = (arc.to.x - arc.from.x).abs() - relation.label.width - document.spacing.foot_gap
     expect if at == longest { spare == 0 } else { spare >= 0 or relation.from == relation.to }
-  }
-}
-
-test "on one line, a label fits between its legs and over its bracket" {
-  seed = each(0..40)
-  page = paragraph(seed, page_width: 100_000, span_count: 15).laid_out()
-  for bracket in page.brackets { expect is_label_within_piece(bracket) }
-
-  words_only = paragraph(seed, page_width: 100_000, span_count: 0)
-  for at, arc in words_only.laid_out().arcs {
-    relation = words_only.relations[at]
-    expect relation.from == relation.to or is_label_within_piece(arc)
   }
 }
 
@@ -349,8 +338,8 @@ fn linked_phrases(seed: Int, page_width: arctags.Length) -> Document {
   Document { tokens, spans, relations, page_width, spacing: Spacing {} }
 }
 
-// Returns one of several kinds of page, all on one line.
-fn unwrapped(seed: Int) -> Document {
+// Returns one of several kinds of page, which is so wide that its text takes only one line.
+fn on_one_line(seed: Int) -> Document {
   match seed % 4 {
     0 => paragraph(seed, page_width: 100_000, span_count: 15)
     1 => crowd(seed, widest_word: 40, page_width: 100_000)
