@@ -1,10 +1,9 @@
 // Tries the rules in NOTES.md on generated pages. The checks look only at the input and the
 // finished layout, and compare every pair of things.
 
-import arctags {
-  Anchor, Break, Extent, Layout, Mark, Point, Rect, Relation, Spacing, Span, lay_out,
-}
+import arctags { Anchor, Break, Extent, Layout, Mark, Point, Rect, Relation, Spacing, Span }
 import random
+import ./documents { Document }
 import ./samples
 
 // Sizes are small, so that things often touch, tie or just fit.
@@ -17,15 +16,6 @@ type DrawnSpan { one_end: u8, other_end: u8, label: Measure, keep_whole: Bool }
 type DrawnAnchor { is_span: Bool, at: u8 }
 type DrawnRelation { from: DrawnAnchor, to: DrawnAnchor, label: Measure, keep_whole: Bool }
 type DrawnBreak { kind: u8, at: u8 }
-
-type Document {
-  tokens: List<Extent>,
-  spans: List<Span>,
-  relations: List<Relation>,
-  page_width: arctags.Length,
-  spacing: Spacing,
-  breaks: List<Break> = [],
-}
 
 fn Measure.extent(self) -> Extent { Extent { width: @width, height: @height } }
 
@@ -148,7 +138,7 @@ test "no tight gap is widened for a label that fits once the other arcs have had
   for seed in 0..4500 {
     document = punctuated(seed, page_width: 120 + seed % 200)
     longest = document.longest_arc(relation => document.has_only_tight_gaps(relation)) else continue
-    if document.expect_no_room_for_fitting_label(longest, margins: 0) { tried += 1 }
+    if expect_no_room_for_fitting_label(document, longest, margins: 0) { tried += 1 }
   }
 
   expect tried > 400
@@ -197,7 +187,7 @@ test "words aren't spread for the longest mark, if its label already fits" {
     })
 
     if not is_last { continue }
-    if document.expect_no_room_for_fitting_label(longest, margins: document.spacing.foot_gap) {
+    if expect_no_room_for_fitting_label(document, longest, margins: document.spacing.foot_gap) {
       tried += 1
     }
   }
@@ -373,59 +363,9 @@ fn Document.with_breaks_and_wishes(self, seed: Int) -> Document {
   Document { ..self, spans, relations, breaks }
 }
 
-// Leaves out each arc with an anchor that has some of another anchor's tokens, but not just those.
-fn Document.without_overlapping_anchors(self) -> Document {
-  var relations = List<Relation>(), taken = List<(Int, Int)>()
-  for relation in @relations {
-    own: List<(Int, Int)> = [@tokens_of(relation.from), @tokens_of(relation.to)]
-    if own.any(a => (taken + own).any(b => a != b and a.0 <= b.1 and b.0 <= a.1)) { continue }
-    relations.push(relation)
-    taken += own
-  }
-
-  Document { ..self, relations }
-}
-
-fn Document.add_paragraph(edit self, next: Document) {
-  (tokens, spans) = (@tokens.size, @spans.size)
-  @tokens += next.tokens
-  @spans += next.spans.map(span => Span {
-    ..span,
-    first: span.first + tokens,
-    last: span.last + tokens,
-  })
-
-  @relations += next.relations.map(relation => Relation {
-    ..relation,
-    from: moved_past(relation.from, tokens, spans),
-    to: moved_past(relation.to, tokens, spans),
-  })
-
-  @breaks.push(:paragraph(tokens))
-  for entry in next.breaks {
-    @breaks.push(match entry {
-      :line(at) => :line(at + tokens)
-      :paragraph(at) => :paragraph(at + tokens)
-      :tie(at) => :tie(at + tokens)
-      :tight_tie(at) => :tight_tie(at + tokens)
-    })
-  }
-}
-
-fn moved_past(anchor: Anchor, token_count: Int, span_count: Int) -> Anchor {
-  match anchor {
-    :token(at) => :token(at + token_count)
-    :span(at) => :span(at + span_count)
-  }
-}
-
 // Returns the x of each token, line by line.
 fn places(page: Layout) -> List<List<Int>> {
   page.lines.map(line => page.tokens[line.first_token..=line.last_token].map(box => box.left))
-}
-
-fn Document.laid_out(self) -> Layout {
-  lay_out(@tokens, @spans, @relations, @page_width, @spacing, @breaks)
 }
 
 fn expect_rules(document: Document) {
@@ -453,22 +393,9 @@ fn expect_rules(document: Document) {
   expect_labels_dodge(page, document)
 }
 
-// Returns the chosen arc that reaches over more tokens than any other that's chosen, if there's
-// one.
-fn Document.longest_arc(self, is_chosen: fn(Relation) -> Bool) -> Size? {
-  lengths = @relations.map(relation => {
-    (first, last) = @outer_tokens(relation)
-    if is_chosen(relation) { last - first } else { 0 }
-  })
-
-  at = try lengths.find_max_by(length => length)
-  if lengths[at] > 0 and lengths.count(length => length == lengths[at]) == 1 { at } else { none }
-}
-
 // Sees where an arc's legs are when its label has no width. The widest label that fits there, with
 // these margins, mustn't move a token. Returns false if no label would fit, or the arc is cut.
-fn Document.expect_no_room_for_fitting_label(self, at: Size, margins: Int) -> Bool {
-  var document = copy self
+fn expect_no_room_for_fitting_label(take document: Document, at: Size, margins: Int) -> Bool {
   document.relations[at].label.width = 0
   without = document.laid_out()
   [piece] = without.arcs[at].pieces else return false
@@ -568,33 +495,6 @@ fn expect_tight_ties_close(page: Layout, document: Document) {
       or document.spans.any(span => span.first <= at and at - 1 <= span.last)
       or document.relations.any(relation => document.may_widen(relation, at))
   }
-}
-
-// The gap before this token is between the relation's anchors, and every gap there is tight.
-fn Document.may_widen(self, relation: Relation, token: Int) -> Bool {
-  (from, to) = (@tokens_of(relation.from), @tokens_of(relation.to))
-  (left, right) = (min(from.1, to.1), max(from.0, to.0))
-  for at in left + 1..=right {
-    if not @is_tight(at) { return false }
-  }
-
-  left < token <= right
-}
-
-fn Document.has_only_tight_gaps(self, relation: Relation) -> Bool {
-  @may_widen(relation, max(@tokens_of(relation.from).0, @tokens_of(relation.to).0))
-}
-
-fn Document.is_forced(self, token: Int) -> Bool {
-  @breaks.has(:line(token)) or @breaks.has(:paragraph(token))
-}
-
-fn Document.is_tight(self, token: Int) -> Bool {
-  @breaks.has(:tight_tie(token)) and not @is_forced(token)
-}
-
-fn Document.least_gap(self, token: Int) -> Int {
-  if @is_tight(token) { @spacing.tight_gap } else { @spacing.word_gap }
 }
 
 // No label or token covers another, and no horizontal stroke passes through one.
@@ -757,24 +657,6 @@ fn expect_label_between_legs(arc: Mark, relation: Relation, document: Document) 
   (from, to) = (relation.from, relation.to)
   if arc.pieces.size == 1 and (document.is_before(from, to) or document.is_before(to, from)) {
     expect is_label_within_piece(arc)
-  }
-}
-
-fn Document.is_before(self, earlier: Anchor, later: Anchor) -> Bool {
-  @tokens_of(earlier).1 < @tokens_of(later).0
-}
-
-// Returns the first and last tokens of both anchors together.
-fn Document.outer_tokens(self, relation: Relation) -> (Int, Int) {
-  (from, to) = (@tokens_of(relation.from), @tokens_of(relation.to))
-  (min(from.0, to.0), max(from.1, to.1))
-}
-
-// Returns the anchor's first and last tokens.
-fn Document.tokens_of(self, anchor: Anchor) -> (Int, Int) {
-  match anchor {
-    :token(at) => (at, at)
-    :span(at) => (@spans[at].first, @spans[at].last)
   }
 }
 
