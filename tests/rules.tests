@@ -1,37 +1,14 @@
 // Tries the rules in NOTES.md on generated pages. The checks look only at the input and the
 // finished layout, and compare every pair of things.
 
-import arctags { Anchor, Break, Extent, Layout, Mark, Point, Rect, Relation, Spacing, Span }
+import arctags { Anchor, Extent, Layout, Mark, Point, Rect, Relation, Spacing, Span }
 import random
 import ./documents { Document }
+import ./generators {
+  DrawnBreak, DrawnRelation, DrawnSpan, Measure, SmallGap, crowd, even_phrases, linked_phrases,
+  on_one_line, paragraph, punctuated, with_breaks_and_wishes,
+}
 import ./samples
-
-// Sizes are small, so that things often touch, tie or just fit.
-type Small = Int where 0 <= it <= 40
-type SmallGap = Int where 1 <= it <= 9
-type Measure { width: Small, height: Small }
-
-// Positions are taken modulo the number of tokens or spans.
-type DrawnSpan { one_end: u8, other_end: u8, label: Measure, keep_whole: Bool }
-type DrawnAnchor { is_span: Bool, at: u8 }
-type DrawnRelation { from: DrawnAnchor, to: DrawnAnchor, label: Measure, keep_whole: Bool }
-type DrawnBreak { kind: u8, at: u8 }
-
-fn Measure.extent(self) -> Extent { Extent { width: @width, height: @height } }
-
-fn DrawnAnchor.among(self, token_count: Size, span_count: Size) -> Anchor {
-  if @is_span and span_count > 0 { :span(@at % span_count) } else { :token(@at % token_count) }
-}
-
-fn DrawnBreak.among(self, token_count: Size) -> Break {
-  at = @at % token_count
-  match @kind % 6 {
-    0 => :line(at)
-    1 => :paragraph(at)
-    2 | 3 => :tie(at)
-    else => :tight_tie(at)
-  }
-}
 
 test "the rules hold on small pages" (
   first: Measure,
@@ -100,12 +77,12 @@ test "the rules hold whatever the breaks and wishes" {
     linked_phrases(seed, page_width),
   )
 
-  expect_rules(document.with_breaks_and_wishes(seed))
+  expect_rules(with_breaks_and_wishes(document, seed))
 }
 
 test "the tight gap changes nothing on a page with no tight tie" {
   seed = each(0..40)
-  var document = linked_phrases(seed, page_width: 330).with_breaks_and_wishes(seed)
+  var document = with_breaks_and_wishes(linked_phrases(seed, page_width: 330), seed)
   document.breaks.retain(entry => entry is not :tight_tie(_))
   expect Document { ..document, spacing: Spacing { tight_gap: 30 } }.laid_out()
     == document.laid_out()
@@ -121,7 +98,7 @@ test "a passage is spread and wrapped as it is alone, whatever comes before or a
     linked_phrases(seed, page_width: 900),
   ]
 
-  passages += passages.map(passage => passage.with_breaks_and_wishes(seed))
+  passages += passages.map(passage => with_breaks_and_wishes(passage, seed))
   var rng = random.new(u64(seed))
   rng.shuffle(edit passages)
 
@@ -242,125 +219,6 @@ test "the rules hold at the largest sizes" {
     },
     breaks: if each(false, true) { [each(:tie(1), :tight_tie(1)), :paragraph(2)] } else { [] },
   })
-}
-
-// Returns 30 tokens, with spans and arcs that are mostly short.
-fn paragraph(seed: Int, page_width: arctags.Length, span_count: Size) -> Document {
-  var rng = random.new(u64(seed))
-  var document = Document { tokens: [], spans: [], relations: [], page_width, spacing: Spacing {} }
-  for _ in 0..30 {
-    document.tokens.push(Extent { width: 4 + rng.below(70), height: 20 })
-  }
-
-  for _ in 0..span_count {
-    first = rng.below(30)
-    last = min(first + rng.below(5), 29)
-    document.spans.push(Span { first, last, label: Extent { width: rng.below(90), height: 14 } })
-  }
-
-  for _ in 0..25 {
-    near = rng.below(30)
-    far = if rng.below(5) == 0 { rng.below(30) } else { (near + rng.below(9) - 4).clamp(0, 29) }
-    document.relations.push(Relation {
-      from: DrawnAnchor { is_span: rng.below(4) == 0, at: u8(near) }.among(30, span_count),
-      to: DrawnAnchor { is_span: rng.below(4) == 0, at: u8(far) }.among(30, span_count),
-      label: Extent { width: rng.below(80), height: 10 + rng.below(5) },
-    })
-  }
-
-  document
-}
-
-// Returns 5 tokens and 2 spans, with up to 15 arcs among them.
-fn crowd(seed: Int, widest_word: Int, page_width: arctags.Length) -> Document {
-  var rng = random.new(u64(seed))
-  tokens = List.filled_by(5, _ => Extent { width: rng.below(widest_word + 1), height: 20 })
-  spans = List.filled_by(2, _ => {
-    first = rng.below(3)
-    Span { first, last: first + rng.below(3), label: Extent { width: rng.below(60), height: 14 } }
-  })
-
-  count = rng.below(16)
-  relations = List.filled_by(count, _ => Relation {
-    from: DrawnAnchor { is_span: rng.below(3) == 0, at: u8(rng.below(5)) }.among(5, 2),
-    to: DrawnAnchor { is_span: rng.below(3) == 0, at: u8(rng.below(5)) }.among(5, 2),
-    label: Extent { width: rng.below(60), height: 14 },
-  })
-
-  Document { tokens, spans, relations, page_width, spacing: Spacing { foot_gap: 1 + rng.below(9) } }
-}
-
-// Returns 8 tokens of one size, each joined to the next, and 3 spans with 8 more arcs among them.
-fn even_phrases(seed: Int, page_width: arctags.Length) -> Document {
-  var rng = random.new(u64(seed))
-  tokens = List.filled(8, Extent { width: rng.below(60), height: 20 })
-  label = Extent { width: rng.below(80), height: 14 }
-  spans = List.filled_by(3, _ => {
-    first = rng.below(6)
-    Span { first, last: first + 1 + rng.below(2), label }
-  })
-
-  var relations = List.filled_by(7, at => Relation { from: :token(at), to: :token(at + 1), label })
-  for _ in 0..8 {
-    relations.push(Relation { from: :span(rng.below(3)), to: :span(rng.below(3)), label })
-  }
-
-  Document { tokens, spans, relations, page_width, spacing: Spacing {} }
-}
-
-// Returns 15 phrases of up to 4 tokens, each with an arc to or from the next.
-fn linked_phrases(seed: Int, page_width: arctags.Length) -> Document {
-  var rng = random.new(u64(seed))
-  var tokens = List<Extent>(), spans = List<Span>()
-  for _ in 0..15 {
-    first = tokens.size
-    for _ in 0..=rng.below(4) { tokens.push(Extent { width: 4 + rng.below(70), height: 20 }) }
-    label = Extent { width: rng.below(90), height: 14 }
-    spans.push(Span { first, last: tokens.size - 1, label })
-  }
-
-  relations = List.filled_by(14, at => {
-    (from, to) = if rng.below(2) == 0 { (at, at + 1) } else { (at + 1, at) }
-    label = Extent { width: rng.below(120), height: 14 }
-    Relation { from: :span(from), to: :span(to), label }
-  })
-
-  Document { tokens, spans, relations, page_width, spacing: Spacing {} }
-}
-
-// Returns one of several kinds of page, which is so wide that its text takes only one line.
-fn on_one_line(seed: Int) -> Document {
-  match seed % 4 {
-    0 => paragraph(seed, page_width: 100_000, span_count: 15)
-    1 => crowd(seed, widest_word: 40, page_width: 100_000)
-    2 => linked_phrases(seed, page_width: 100_000)
-    else => even_phrases(seed, page_width: 100_000)
-  }
-}
-
-// Returns linked phrases in which half of the gaps are tight, with a few arcs between neighbors.
-fn punctuated(seed: Int, page_width: arctags.Length) -> Document {
-  var rng = random.new(u64(seed + 1)), document = linked_phrases(seed, page_width)
-  for at in 1..document.tokens.size {
-    if rng.below(2) == 0 { document.breaks.push(:tight_tie(at)) }
-    if rng.below(4) == 0 {
-      document.relations.push(samples.link(at - 1, at, rng.below(120)))
-    }
-  }
-
-  document
-}
-
-fn Document.with_breaks_and_wishes(self, seed: Int) -> Document {
-  var rng = random.new(u64(seed))
-  count = rng.below(@tokens.size * 3 / 4)
-  breaks = List.filled_by(count, _ => {
-    DrawnBreak { kind: u8(rng.below(6)), at: u8(rng.below(256)) }.among(@tokens.size)
-  })
-
-  spans = @spans.map(span => Span { ..span, keep_whole: rng.below(2) == 0 })
-  relations = @relations.map(relation => Relation { ..relation, keep_whole: rng.below(2) == 0 })
-  Document { ..self, spans, relations, breaks }
 }
 
 // Returns the x of each token, line by line.
