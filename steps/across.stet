@@ -7,6 +7,7 @@ import ../rules
 import ./feet { Feet, Ground }
 import ./joints { Joint, Joints }
 import ./marks
+import ./phrases
 import ./pinches { Pinch }
 import ./runs { Run }
 import ./spread { Clearance }
@@ -133,7 +134,7 @@ fn ample_clearances(
   relations: [Relation],
   joints: Joints,
 ) -> List<Clearance> {
-  proved require spread.are_given(joints.by_token.size, spans, relations)
+  proved require phrases.are_given(joints.by_token.size, spans, relations)
   claim every clearance in result { clearance.right < joints.by_token.size }
   claim are_ample(result, pinched, spans, relations, joints)
   claim are_for_arcs(result, spans, relations)
@@ -141,7 +142,7 @@ fn ample_clearances(
   unsettled = Set.of(pinched.map(pinch => pinch.passage(joints)))
   var ample = List<Clearance>()
   for relation in relations {
-    (left, right) = spread.facing_tokens(relation, spans) else continue
+    (left, right) = phrases.facing_tokens(relation, spans) else continue
     if joints.force_apart(left, right) or not unsettled.has(joints.passage_of(left)) { continue }
     ample.push(Clearance { left, right, width: relation.label.width })
   }

@@ -4,8 +4,9 @@ import ../arctags { Anchor, Gap, Relation, Span }
 import ../rules
 import ./feet { Feet }
 import ./joints { GapKind, Joints }
+import ./phrases { Phrase }
 import ./runs { Place }
-import ./spread { Distance, Phrase }
+import ./spread { Distance }
 import ./wrap { Cell, Column, Wrapped }
 
 // An uncut arc that's narrower than its label, with the kind of gap that's to be widened for it.
@@ -22,7 +23,7 @@ pub fn find(
   foot_gap: Gap,
 ) -> List<Pinch> {
   require arc_feet.size == relations.size, joints.by_token.size == text.cells.size
-  proved require spread.are_given(text.cells.size, spans, relations)
+  proved require phrases.are_given(text.cells.size, spans, relations)
   proved require every at, relation in relations {
     is_on_lines_of(arc_feet[at].foot(true), relation.from, spans, text.cells)
       and is_on_lines_of(arc_feet[at].foot(false), relation.to, spans, text.cells)
@@ -45,7 +46,7 @@ pub fn find(
     (start, end) = (arc_feet[at].start, arc_feet[at].end)
     overhang = relation.label.width - (end.x - start.x)
     if start.line != end.line or overhang <= 0 { continue }
-    (earlier, later) = spread.phrases_apart(relation, spans) else continue
+    (earlier, later) = phrases.anchors_apart(relation, spans) else continue
 
     // The arc lands on the parts of its anchors that are on its own line.
     row = text.rows[start.line]

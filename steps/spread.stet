@@ -4,15 +4,13 @@
 
 part proofs/spread
 
-import ../arctags { Anchor, Extent, Gap, Length, Relation, Spacing, Span }
+import ../arctags { Extent, Gap, Length, Relation, Spacing, Span }
 import ../rules
 import ./joints { GapKind, Joint, Joints }
 import ./legs
+import ./phrases { Phrase }
 import ./totals { Total }
 import ./wrap { Column }
-
-// The tokens from first to last, including both.
-pub data Phrase { first: Size, last: Size } where first <= last
 
 // The arc at an index among the relations, and its anchors in reading order.
 type Link { arc: Size, left: Phrase, right: Phrase } where left.last < right.first
@@ -125,24 +123,6 @@ pub fn make_room(
   }
 }
 
-// Returns the last token of a relation's earlier anchor and the first of its later one, or none if
-// the anchors share a token.
-pub fn facing_tokens(relation: Relation, spans: [Span]) -> (Size, Size)? {
-  proved require is_given(relation.from, 1 << 56, spans), is_given(relation.to, 1 << 56, spans)
-  claim (result is not none) == rules.crosses_a_gap(relation, spans)
-
-  (left, right) = try phrases_apart(relation, spans)
-  (left.last, right.first)
-}
-
-// Returns the first and last tokens of a relation's two anchors together.
-pub fn outer_tokens(relation: Relation, spans: [Span]) -> (Size, Size) {
-  proved require is_given(relation.from, 1 << 56, spans), is_given(relation.to, 1 << 56, spans)
-
-  (from, to) = (phrase_of(relation.from, spans), phrase_of(relation.to, spans))
-  (min(from.first, to.first), max(from.last, to.last))
-}
-
 // Widens the row to meet each need in turn. Nothing shrinks, so a need that was met stays met.
 fn meet(edit row: [Column], needs: [Need], links: [Link], distances: [Total], joints: [Joint]) {
   require joints.size == row.size
@@ -222,9 +202,10 @@ fn needs_of(
   page_width: Length,
 ) -> List<Need> {
   proved require every span in spans { span.label.width <= page_width }
-  proved require are_given(1 << 56, spans, relations), are_on_spans(fans, spans, page_width)
+  proved require phrases.are_given(phrases.max_token_count, spans, relations)
+  proved require are_on_spans(fans, spans, page_width)
   claim every count: Size {
-    if are_given(count, spans, relations) and are_among(fans, count) {
+    if phrases.are_given(count, spans, relations) and are_among(fans, count) {
       every need in result { is_among(need, count, relations.size) }
     }
   }
@@ -244,7 +225,7 @@ fn needs_of(
 
   for arc, relation in relations {
     // Anchors that share a token have no gap between them to widen, so their label may overhang.
-    (left, right) = phrases_apart(relation, spans) else continue
+    (left, right) = phrases.anchors_apart(relation, spans) else continue
 
     // An arc that's sure to be cut runs to the page's edge, and gets no room between its anchors.
     if joints.force_apart(left.last, right.first) { continue }
@@ -263,7 +244,7 @@ fn fans_of(
   foot_gap: Gap,
   page_width: Length,
 ) -> Map<Phrase, Length> {
-  proved require are_given(token_count, spans, relations)
+  proved require phrases.are_given(token_count, spans, relations)
   claim are_among(result, token_count) and are_on_spans(result, spans, page_width)
 
   var is_landed_on = List.filled(token_count, false)
@@ -280,7 +261,7 @@ fn fans_of(
   var fans = Map<Phrase, Length>()
   for relation in relations {
     for anchor in [relation.from, relation.to] {
-      phrase = phrase_of(anchor, spans)
+      phrase = phrases.phrase_of(anchor, spans)
       if phrase.first == phrase.last and is_landed_on[phrase.first] { continue }
 
       // A fan that's wider than the page is squeezed when its feet are placed.
@@ -290,25 +271,6 @@ fn fans_of(
   }
 
   fans
-}
-
-// Returns a relation's anchors in reading order, or none if they share a token.
-pub fn phrases_apart(relation: Relation, spans: [Span]) -> (Phrase, Phrase)? {
-  proved require is_given(relation.from, 1 << 56, spans), is_given(relation.to, 1 << 56, spans)
-
-  from = phrase_of(relation.from, spans)
-  to = phrase_of(relation.to, spans)
-  (left, right) = if from.first <= to.first { (from, to) } else { (to, from) }
-  if left.last < right.first { (left, right) } else { none }
-}
-
-fn phrase_of(anchor: Anchor, spans: [Span]) -> Phrase {
-  proved require is_given(anchor, 1 << 56, spans)
-
-  match anchor {
-    :token(at) => Phrase { first: at, last: at }
-    :span(at) => Phrase { first: spans[at].first, last: spans[at].last }
-  }
 }
 
 // Orders needs by how many tokens they reach over. A bracket goes before an arc of the same length,

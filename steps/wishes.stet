@@ -6,7 +6,7 @@ import ../arctags { Length, Relation, Span }
 import ../rules
 import ./groups { Groups }
 import ./joints { Joint, Joints }
-import ./spread
+import ./phrases
 import ./totals { Total }
 import ./wrap { Cell, Column, Wrapped }
 
@@ -15,7 +15,7 @@ pub data Wish { first: Size, last: Size } where first <= last
 
 // Returns the wishes in the order that they're weighed.
 pub fn in_turn(spans: [Span], relations: [Relation], joints: Joints) -> List<Wish> {
-  proved require spread.are_given(joints.by_token.size, spans, relations)
+  proved require phrases.are_given(joints.by_token.size, spans, relations)
   claim are_asked_for(result, spans, relations, joints)
 
   // The sort is stable, so among marks of one length, spans stay before relations.
@@ -36,7 +36,7 @@ fn of_ties(joints: Joints, kind: Joint) -> List<Wish> {
 }
 
 fn of_marks(spans: [Span], relations: [Relation]) -> List<Wish> {
-  proved require spread.are_given(1 << 56, spans, relations)
+  proved require phrases.are_given(phrases.max_token_count, spans, relations)
   claim every wish: Wish { result.has(wish) == wish.is_for_mark(spans, relations) }
 
   var marks = List<Wish>()
@@ -46,7 +46,7 @@ fn of_marks(spans: [Span], relations: [Relation]) -> List<Wish> {
 
   for relation in relations {
     if not relation.keep_whole { continue }
-    (first, last) = spread.outer_tokens(relation, spans)
+    (first, last) = phrases.outer_tokens(relation, spans)
     marks.push(Wish { first, last })
   }
 

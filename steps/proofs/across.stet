@@ -127,7 +127,7 @@ pub proof fn tight_gaps_show(
   breaks: [Break],
   tight_gap: Int,
 ) {
-  require spread.are_given(cells.size, spans, relations)
+  require phrases.are_given(cells.size, spans, relations)
   require keeps_tight_gaps(cells, spans, relations, joints.by_token, tight_gap)
   require only_spans_have_room(cells, tokens, spans), joints.follow(breaks)
   require boxes.size == cells.size,
