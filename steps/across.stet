@@ -49,7 +49,7 @@ pub fn place(
   }
 
   wish_list = wishes.in_turn(spans, relations, joints)
-  var columns = spread.columns(tokens, spans, relations, joints, page_width, spacing)
+  var columns = spread.spread(tokens, spans, relations, joints, page_width, spacing)
   var tried = 0, delayed = Set<Size>()
   loop {
     invariant tried <= 3 * tries

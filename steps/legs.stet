@@ -9,21 +9,22 @@ import ./totals { Total }
 import ./wrap { Column }
 
 // For each arc, returns how far apart the middles of its anchors have to be, for its legs to hold
-// its label and half a foot_gap on each side. It goes by the fans that this row has, unwrapped.
+// its label and half a foot_gap on each side. It goes by the fans that these columns have,
+// unwrapped.
 pub fn distances_needed(
-  row: [Column],
+  columns: [Column],
   tokens: [Extent],
   spans: [Span],
   relations: [Relation],
   joints: [Joint],
   foot_gap: Gap,
 ) -> List<Total> {
-  require row.size == tokens.size, joints.size == tokens.size
+  require columns.size == tokens.size, joints.size == tokens.size
   proved require rules.can_be_laid_out(tokens, spans, relations, max_length)
-  proved require every at, column in row { tokens[at].width <= column.width }
+  proved require every at, column in columns { tokens[at].width <= column.width }
   claim result.size == relations.size
 
-  text = wrap.wrap(row, joints, List.filled(row.size, false), max_length)
+  text = wrap.wrap(columns, joints, List.filled(columns.size, false), max_length)
   brackets = marks.bracket_runs(spans, text, max_length)
   ground = Ground { tokens, cells: text.cells, brackets }
   arc_feet = feet.place(relations, ground, foot_gap)

@@ -30,7 +30,7 @@ const max_measurings = 3
 // An arc's room depends on where its legs stand in their fans. But anchors share a fan if they have
 // the same middle, which depends on that room. So the legs are measured before any arc has room,
 // and again after, and the words are spread afresh if they've moved.
-pub fn columns(
+pub fn spread(
   tokens: [Extent],
   spans: [Span],
   relations: [Relation],
@@ -57,12 +57,12 @@ pub fn columns(
     invariant distances.size == relations.size and measured <= max_measurings
     decreases max_measurings - measured
 
-    var row = unspread(tokens, joints.by_token, spacing)
-    meet(edit row, needs, links, distances, joints.by_token)
-    if measured == max_measurings { return row }
+    var columns = unspread(tokens, joints.by_token, spacing)
+    meet(edit columns, needs, links, distances, joints.by_token)
+    if measured == max_measurings { return columns }
 
     var needed =
-      legs.distances_needed(row, tokens, spans, relations, joints.by_token, spacing.foot_gap)
+      legs.distances_needed(columns, tokens, spans, relations, joints.by_token, spacing.foot_gap)
     measured += 1
 
     // Room may undo the very fan that called for it. Such an arc gets the lesser amount, and more
@@ -71,7 +71,7 @@ pub fn columns(
       for at, distance in distances { needed[at] = min(needed[at], distance) }
     }
 
-    if needed == distances { return row }
+    if needed == distances { return columns }
     distances = needed
   }
 }
@@ -84,87 +84,87 @@ fn unspread(tokens: [Extent], joints: [Joint], spacing: Spacing) -> List<Column>
   })
 }
 
-// Widens the row's gaps until it has each of the clearances. One that has no ordinary gap gets
+// Widens the gaps until there's each of the clearances. One that has no ordinary gap gets
 // its room from the tight ones, if that's allowed, and otherwise goes without.
 pub fn make_room(
-  edit row: [Column],
+  edit columns: [Column],
   clearances: [Clearance],
   joints: [Joint],
   may_widen_tight: Bool,
 ) {
-  require joints.size == row.size
-  proved require every clearance in clearances { clearance.right < row.size }
-  claim only_gaps_grew(old row, row)
+  require joints.size == columns.size
+  proved require every clearance in clearances { clearance.right < columns.size }
+  claim only_gaps_grew(old columns, columns)
   claim if may_widen_tight {
-    every clearance in clearances { clearance.is_met(row) }
+    every clearance in clearances { clearance.is_met(columns) }
   }
 
   claim every at, joint in joints {
-    if joint is :tight_tie and row[at].gap_before != (old row)[at].gap_before {
+    if joint is :tight_tie and columns[at].gap_before != (old columns)[at].gap_before {
       any clearance in clearances { clearance.may_widen(at, joints) }
     }
   }
 
-  claim no_phrase_shrank(old row, row) by { phrases_grow(old row, row) }
+  claim no_phrase_shrank(old columns, columns) by { phrases_grow(old columns, columns) }
 
   in_turn = clearances.sorted_by(clearance => clearance.right - clearance.left)
   for done, clearance in in_turn {
     invariant if may_widen_tight {
-      every earlier in in_turn[..done] { earlier.is_met(row) }
+      every earlier in in_turn[..done] { earlier.is_met(columns) }
     }
 
-    spec before = row
+    spec before = columns
     prove clearance.has_gap_of(joints[clearance.right].gap_kind(), joints)
-    widen_gaps(edit row, clearance, joints, :ordinary)
+    widen_gaps(edit columns, clearance, joints, :ordinary)
 
     // This does nothing if there was an ordinary gap.
-    if may_widen_tight { widen_gaps(edit row, clearance, joints, :tight) }
-    proof clearances_stay_met(before, row)
+    if may_widen_tight { widen_gaps(edit columns, clearance, joints, :tight) }
+    proof clearances_stay_met(before, columns)
   }
 }
 
-// Widens the row to meet each need in turn. Nothing shrinks, so a need that was met stays met.
-fn meet(edit row: [Column], needs: [Need], links: [Link], distances: [Total], joints: [Joint]) {
-  require joints.size == row.size
-  proved require every need in needs { is_among(need, row.size, distances.size) }
-  proved require every link in links { is_among(:distance(link), row.size, distances.size) }
-  claim only_grew(old row, row) and every need in needs { is_met(need, row) }
-  claim every at, column in row {
-    column.width == (old row)[at].width
+// Widens the columns to meet each need in turn. Nothing shrinks, so a need that was met stays met.
+fn meet(edit columns: [Column], needs: [Need], links: [Link], distances: [Total], joints: [Joint]) {
+  require joints.size == columns.size
+  proved require every need in needs { is_among(need, columns.size, distances.size) }
+  proved require every link in links { is_among(:distance(link), columns.size, distances.size) }
+  claim only_grew(old columns, columns) and every need in needs { is_met(need, columns) }
+  claim every at, column in columns {
+    column.width == (old columns)[at].width
       or any need in needs { need is :width(_, width) and column.width <= width }
   }
 
-  claim every at, column in row {
-    column.width == (old row)[at].width or any need in needs { is_width_over(need, at) }
+  claim every at, column in columns {
+    column.width == (old columns)[at].width or any need in needs { is_width_over(need, at) }
   }
 
   claim every at, joint in joints {
-    if joint is :tight_tie { row[at].gap_before == (old row)[at].gap_before }
+    if joint is :tight_tie { columns[at].gap_before == (old columns)[at].gap_before }
   }
 
   var widened = Set<Phrase>()
   for need in needs {
-    spec before = row
+    spec before = columns
     match need {
       :width(phrase, width) => {
         // If a bracket lacks room, the arcs over its own tokens go first, since it can use all of
         // theirs. That's only done once for a phrase, which may have any number of both.
         if phrase.first < phrase.last
-            and width_up_to(row[phrase.first..phrase.last + 1], width) < width
+            and width_up_to(columns[phrase.first..phrase.last + 1], width) < width
             and not widened.has(phrase) {
           for link in links_over(phrase, links) {
-            move_apart(edit row, link.distance(distances), joints, :ordinary)
+            move_apart(edit columns, link.distance(distances), joints, :ordinary)
           }
 
           widened.add(phrase)
         }
 
-        widen_columns(edit row, phrase, width)
+        widen_columns(edit columns, phrase, width)
       }
-      :distance(link) => move_apart(edit row, link.distance(distances), joints, :ordinary)
+      :distance(link) => move_apart(edit columns, link.distance(distances), joints, :ordinary)
     }
 
-    proof phrases_grow(before, row)
+    proof phrases_grow(before, columns)
   }
 }
 
@@ -283,39 +283,39 @@ fn turn(need: Need) -> Int {
 }
 
 // Widens any gaps of this kind between two phrases, until their middles are far enough apart.
-pub fn move_apart(edit row: [Column], distance: Distance, joints: [Joint], kind: GapKind) {
-  require distance.right.last < row.size, joints.size == row.size
-  claim only_gaps_grew(old row, row)
+pub fn move_apart(edit columns: [Column], distance: Distance, joints: [Joint], kind: GapKind) {
+  require distance.right.last < columns.size, joints.size == columns.size
+  claim only_gaps_grew(old columns, columns)
   claim every at, joint in joints {
-    row[at].gap_before == (old row)[at].gap_before
+    columns[at].gap_before == (old columns)[at].gap_before
       or (joint.gap_kind() == kind and distance.has_gap(at))
   }
 
   (left, right, needed) = (distance.left, distance.right, distance.width)
-  left_half = width_up_to(row[left.first..left.last + 1], 2 * needed).ceil_div(2)
-  right_half = width_up_to(row[right.first..right.last + 1], 2 * needed) / 2
+  left_half = width_up_to(columns[left.first..left.last + 1], 2 * needed).ceil_div(2)
+  right_half = width_up_to(columns[right.first..right.last + 1], 2 * needed) / 2
   width = needed - left_half - right_half
   if width > 0 {
-    widen_gaps(edit row, Clearance { left: left.last, right: right.first, width }, joints, kind)
+    widen_gaps(edit columns, Clearance { left: left.last, right: right.first, width }, joints, kind)
   }
 }
 
 // Widens any gaps of this kind between two tokens evenly, until they have the clearance.
-fn widen_gaps(edit row: [Column], clearance: Clearance, joints: [Joint], kind: GapKind) {
-  require clearance.right < row.size, joints.size == row.size
-  claim only_gaps_grew(old row, row)
-  claim if clearance.has_gap_of(kind, joints) { clearance.is_met(row) }
+fn widen_gaps(edit columns: [Column], clearance: Clearance, joints: [Joint], kind: GapKind) {
+  require clearance.right < columns.size, joints.size == columns.size
+  claim only_gaps_grew(old columns, columns)
+  claim if clearance.has_gap_of(kind, joints) { clearance.is_met(columns) }
   claim every at, joint in joints {
-    if row[at].gap_before != (old row)[at].gap_before {
+    if columns[at].gap_before != (old columns)[at].gap_before {
       joint.gap_kind() == kind
         and clearance.left < at <= clearance.right
-        and not clearance.is_met(old row)
+        and not clearance.is_met(old columns)
     }
   }
 
   Clearance { left, right, width } = clearance
-  ends = row[left].width + row[right].width
-  missing = ends + width - width_up_to(row[left..right + 1], ends + width)
+  ends = columns[left].width + columns[right].width
+  missing = ends + width - width_up_to(columns[left..right + 1], ends + width)
   if missing <= 0 { return }
 
   between = joints[left + 1..right + 1]
@@ -325,54 +325,59 @@ fn widen_gaps(edit row: [Column], clearance: Clearance, joints: [Joint], kind: G
   var done = 0
   for at, joint in between {
     invariant done == between[..at].count(earlier => earlier.gap_kind() == kind)
-    invariant wrap.space_between(left, right, row)
-      == wrap.space_between(left, right, old row)
+    invariant wrap.space_between(left, right, columns)
+      == wrap.space_between(left, right, old columns)
         + done * (missing / gap_count)
         + min(done, missing % gap_count)
 
     if joint.gap_kind() != kind { continue }
-    row[left + 1 + at].gap_before += share(missing, gap_count, done)
+    columns[left + 1 + at].gap_before += share(missing, gap_count, done)
     done += 1
   }
 }
 
 // Widens a phrase's columns evenly, until they and the gaps between them add up to `needed`.
-fn widen_columns(edit row: [Column], phrase: Phrase, needed: Length) {
-  require phrase.last < row.size
-  claim every at, column in old row { column.width <= row[at].width <= max(column.width, needed) }
-  claim every at, column in old row { row[at].gap_before == column.gap_before }
-  claim every at, column in old row {
-    row[at].width == column.width or phrase.first <= at <= phrase.last
+fn widen_columns(edit columns: [Column], phrase: Phrase, needed: Length) {
+  require phrase.last < columns.size
+  claim every at, column in old columns {
+    column.width <= columns[at].width <= max(column.width, needed)
   }
 
-  claim wrap.width_across(phrase.first, phrase.last, row) >= needed
+  claim every at, column in old columns { columns[at].gap_before == column.gap_before }
+  claim every at, column in old columns {
+    columns[at].width == column.width or phrase.first <= at <= phrase.last
+  }
+
+  claim wrap.width_across(phrase.first, phrase.last, columns) >= needed
 
   Phrase { first, last } = phrase
-  missing = needed - width_up_to(row[first..last + 1], needed)
+  missing = needed - width_up_to(columns[first..last + 1], needed)
   if missing <= 0 { return }
 
   count = last - first + 1
   for at in 0..count {
-    invariant wrap.width_across(first, last, row)
-      == wrap.width_across(first, last, old row) + at * (missing / count) + min(at, missing % count)
+    invariant wrap.width_across(first, last, columns)
+      == wrap.width_across(first, last, old columns)
+        + at * (missing / count)
+        + min(at, missing % count)
 
-    row[first + at].width += share(missing, count, at)
+    columns[first + at].width += share(missing, count, at)
   }
 }
 
 // Returns the width of the columns and the gaps between them. It stops counting at `enough`, so
 // that a span over a whole book costs no more than one over a phrase.
-fn width_up_to(row: [Column], enough: Int) -> Int {
-  require row.size > 0, 0 <= enough <= 2 * totals.max_total
+fn width_up_to(columns: [Column], enough: Int) -> Int {
+  require columns.size > 0, 0 <= enough <= 2 * totals.max_total
   claim 0 <= result <= enough + totals.max_total + arctags.max_length
-  claim result >= enough or every at in 1..row.size {
-    row[0].width + row[at].gap_before + row[row.size - 1].width <= result
+  claim result >= enough or every at in 1..columns.size {
+    columns[0].width + columns[at].gap_before + columns[columns.size - 1].width <= result
   }
 
-  claim result >= enough or every column in row { column.width <= result }
+  claim result >= enough or every column in columns { column.width <= result }
 
-  var width = row[0].width
-  for column in row[1..] {
+  var width = columns[0].width
+  for column in columns[1..] {
     if width >= enough { break }
     width += column.gap_before + column.width
   }
@@ -391,26 +396,26 @@ fn share(total: Total, count: Size, at: Size) -> Total {
 // The rest of this file defines the terms that the claims use.
 
 pub spec fn are_columns_for(
-  row: [Column],
+  columns: [Column],
   tokens: [Extent],
   joints: [Joint],
   page_width: Int,
   spacing: Spacing,
 ) -> Bool {
-  row.size == tokens.size and joints.size == tokens.size and every at, column in row {
+  columns.size == tokens.size and joints.size == tokens.size and every at, column in columns {
     tokens[at].width <= column.width <= page_width
       and column.gap_before >= joints[at].least_gap(spacing)
   }
 }
 
-pub spec fn have_room_for_tags(row: [Column], spans: [Span]) -> Bool {
+pub spec fn have_room_for_tags(columns: [Column], spans: [Span]) -> Bool {
   every span in spans {
-    wrap.width_across(span.first, span.last, row) >= span.label.width
+    wrap.width_across(span.first, span.last, columns) >= span.label.width
   }
 }
 
-pub spec fn only_spans_are_wider(row: [Column], tokens: [Extent], spans: [Span]) -> Bool {
-  row.size == tokens.size and every at, column in row {
+pub spec fn only_spans_are_wider(columns: [Column], tokens: [Extent], spans: [Span]) -> Bool {
+  columns.size == tokens.size and every at, column in columns {
     column.width == tokens[at].width or rules.is_in_span(at, spans)
   }
 }
@@ -426,8 +431,8 @@ pub spec fn no_phrase_shrank(before: [Column], after: [Column]) -> Bool {
 // The gap before this token is between the two phrases.
 pub spec fn Distance.has_gap(self, token: Int) -> Bool { @left.last < token <= @right.first }
 
-pub spec fn Clearance.is_met(self, row: [Column]) -> Bool {
-  wrap.space_between(@left, @right, row) >= @width
+pub spec fn Clearance.is_met(self, columns: [Column]) -> Bool {
+  wrap.space_between(@left, @right, columns) >= @width
 }
 
 pub spec fn Clearance.has_gap_of(self, kind: GapKind, joints: [Joint]) -> Bool {

@@ -33,8 +33,10 @@ spec fn is_for_tag(need: Need, span: Span) -> Bool {
 }
 
 // This only looks at widths, since a distance is just an estimate of what an arc needs.
-spec fn is_met(need: Need, row: [Column]) -> Bool {
-  if need is :width(phrase, width) { wrap.width_across(phrase.first, phrase.last, row) >= width }
+spec fn is_met(need: Need, columns: [Column]) -> Bool {
+  if need is :width(phrase, width) {
+    wrap.width_across(phrase.first, phrase.last, columns) >= width
+  }
 }
 
 spec fn only_grew(before: [Column], after: [Column]) -> Bool {
