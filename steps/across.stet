@@ -9,8 +9,9 @@ import ./joints { Joint, Joints }
 import ./marks
 import ./phrases
 import ./pinches { Pinch }
+import ./room { Clearance }
 import ./runs { Run }
-import ./spread { Clearance }
+import ./spread
 import ./wishes { Wish }
 import ./wrap { Cell, Column, Wrapped }
 
@@ -66,7 +67,7 @@ pub fn place(
     if tried == 3 * tries {
       // This spreads the words further than they may need, but those arcs can't be pinched again.
       ample = ample_clearances(pinched, spans, relations, joints)
-      spread.make_room(edit columns, ample, joints.by_token, may_widen_tight: true)
+      room.make_room(edit columns, ample, joints.by_token, may_widen_tight: true)
       proof ample_is_enough(placed, before, tokens, spans, relations, joints, page_width)
     } else {
       if tried < tries {
@@ -84,7 +85,7 @@ pub fn place(
       // After this, only an arc with no ordinary gap can be pinched there. Those get further tries.
       if not out_of_tries.is_empty() {
         ample = ample_clearances(out_of_tries, spans, relations, joints)
-        spread.make_room(edit columns, ample, joints.by_token, may_widen_tight: false)
+        room.make_room(edit columns, ample, joints.by_token, may_widen_tight: false)
       }
     }
 

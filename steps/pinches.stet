@@ -5,8 +5,8 @@ import ../rules
 import ./feet { Feet }
 import ./joints { GapKind, Joints }
 import ./phrases { Phrase }
+import ./room { Distance }
 import ./runs { Place }
-import ./spread { Distance }
 import ./wrap { Cell, Column, Wrapped }
 
 // An uncut arc that's narrower than its label, with the kind of gap that's to be widened for it.
@@ -89,10 +89,8 @@ pub fn first_in_turn(pinched: [Pinch], joints: Joints, edit delayed: Set<Size>) 
 pub fn relieve(edit columns: [Column], pinched: [Pinch], joints: Joints) {
   require joints.by_token.size == columns.size
   proved require every pinch in pinched { pinch.need.right.last < columns.size }
-  claim spread.only_gaps_grew(old columns, columns)
-  claim spread.no_phrase_shrank(old columns, columns) by {
-    spread.phrases_grow(old columns, columns)
-  }
+  claim room.only_gaps_grew(old columns, columns)
+  claim room.no_phrase_shrank(old columns, columns) by { room.phrases_grow(old columns, columns) }
 
   claim every at, joint in joints.by_token {
     columns[at].gap_before == (old columns)[at].gap_before
@@ -100,7 +98,7 @@ pub fn relieve(edit columns: [Column], pinched: [Pinch], joints: Joints) {
   }
 
   for pinch in pinched.sorted_by(each => (each.turn(), each.reach)) {
-    spread.move_apart(edit columns, pinch.need, joints.by_token, pinch.kind)
+    room.move_apart(edit columns, pinch.need, joints.by_token, pinch.kind)
   }
 }
 

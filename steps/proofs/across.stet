@@ -99,7 +99,7 @@ proof fn ample_is_enough(
 
 // No arc loses its ample room, so there are only so many times that another can be given it.
 proof fn ample_room_stays(before: [Column], after: [Column], spans: [Span], relations: [Relation]) {
-  require spread.only_gaps_grew(before, after)
+  require room.only_gaps_grew(before, after)
 
   spec gained = count_without_ample_room(before, spans, relations)
     - count_without_ample_room(after, spans, relations)

@@ -38,21 +38,3 @@ spec fn is_met(need: Need, columns: [Column]) -> Bool {
     wrap.width_across(phrase.first, phrase.last, columns) >= width
   }
 }
-
-spec fn only_grew(before: [Column], after: [Column]) -> Bool {
-  before.size == after.size and every at, column in before {
-    column.width <= after[at].width and column.gap_before <= after[at].gap_before
-  }
-}
-
-pub proof fn phrases_grow(before: [Column], after: [Column]) {
-  require only_grew(before, after)
-  claim no_phrase_shrank(before, after)
-}
-
-proof fn clearances_stay_met(before: [Column], after: [Column]) {
-  require only_gaps_grew(before, after)
-  claim every clearance: Clearance {
-    if clearance.is_met(before) { clearance.is_met(after) }
-  }
-}
