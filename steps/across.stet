@@ -9,7 +9,7 @@ import ./joints { Joint, Joints }
 import ./marks
 import ./phrases
 import ./pinches { Pinch }
-import ./room { Clearance }
+import ./room { Distance }
 import ./runs { Run }
 import ./spread
 import ./wishes { Wish }
@@ -66,8 +66,8 @@ pub fn place(
     spec before = columns
     if tried == 3 * tries {
       // This spreads the words further than they may need, but those arcs can't be pinched again.
-      ample = ample_clearances(pinched, spans, relations, joints)
-      room.make_room(edit columns, ample, joints.by_token, may_widen_tight: true)
+      ample = ample_distances(pinched, columns, spans, relations, joints)
+      room.move_all_apart(edit columns, ample, joints.by_token, may_widen_tight: true)
       proof ample_is_enough(placed, before, tokens, spans, relations, joints, page_width)
     } else {
       if tried < tries {
@@ -84,8 +84,8 @@ pub fn place(
 
       // After this, only an arc with no ordinary gap can be pinched there. Those get further tries.
       if not out_of_tries.is_empty() {
-        ample = ample_clearances(out_of_tries, spans, relations, joints)
-        room.make_room(edit columns, ample, joints.by_token, may_widen_tight: false)
+        ample = ample_distances(out_of_tries, columns, spans, relations, joints)
+        room.move_all_apart(edit columns, ample, joints.by_token, may_widen_tight: false)
       }
     }
 
@@ -127,25 +127,27 @@ fn attempt(
   Placed { text, bracket_runs, arc_feet }
 }
 
-// Returns clearances that have room for each label, wherever on its anchors the arc lands. They're
+// Returns distances that have room for each label, wherever on its anchors the arc lands. They're
 // only for the passages where an arc is pinched, and an arc that's sure to be cut needs none.
-fn ample_clearances(
+fn ample_distances(
   pinched: [Pinch],
+  columns: [Column],
   spans: [Span],
   relations: [Relation],
   joints: Joints,
-) -> List<Clearance> {
+) -> List<Distance> {
+  require columns.size == joints.by_token.size
   proved require phrases.are_given(joints.by_token.size, spans, relations)
-  claim every clearance in result { clearance.right < joints.by_token.size }
-  claim are_ample(result, pinched, spans, relations, joints)
+  claim every distance in result { distance.right.last < joints.by_token.size }
+  claim are_ample(result, pinched, columns, spans, relations, joints)
   claim are_for_arcs(result, spans, relations)
 
   unsettled = Set.of(pinched.map(pinch => pinch.passage(joints)))
-  var ample = List<Clearance>()
+  var ample = List<Distance>()
   for relation in relations {
     (left, right) = phrases.facing_tokens(relation, spans) else continue
     if joints.force_apart(left, right) or not unsettled.has(joints.passage_of(left)) { continue }
-    ample.push(Clearance { left, right, width: relation.label.width })
+    ample.push(Distance.leaving(relation.label.width, left, right, columns))
   }
 
   ample

@@ -6,13 +6,8 @@ import ../rules
 // How a token follows the one before it. Each of these beats those that are listed before it.
 pub type Joint = free | tie | tight_tie | line | paragraph
 
-pub type GapKind = ordinary | tight
-
 pub fn Joint.is_forced(self) -> Bool { self is :line | :paragraph }
-
-pub fn Joint.gap_kind(self) -> GapKind {
-  if self is :tight_tie { :tight } else { :ordinary }
-}
+pub fn Joint.is_tight(self) -> Bool { self is :tight_tie }
 
 // Returns the space before a token with this joint, until it's widened for an arc.
 pub fn Joint.least_gap(self, spacing: Spacing) -> Gap {

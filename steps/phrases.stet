@@ -12,6 +12,9 @@ pub const max_token_count = Size.largest()
 // The tokens from first to last, including both.
 pub data Phrase { first: Size, last: Size } where first <= last
 
+// Returns the number of gaps inside a phrase.
+pub fn Phrase.reach(self) -> Size { @last - @first }
+
 pub fn phrase_of(anchor: Anchor, spans: [Span]) -> Phrase {
   proved require is_given(anchor, max_token_count, spans)
 

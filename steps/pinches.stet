@@ -3,15 +3,16 @@
 import ../arctags { Anchor, Gap, Relation, Span }
 import ../rules
 import ./feet { Feet }
-import ./joints { GapKind, Joints }
+import ./joints { Joints }
 import ./phrases { Phrase }
 import ./room { Distance }
 import ./runs { Place }
 import ./wrap { Cell, Column, Wrapped }
 
-// An uncut arc that's narrower than its label, with the kind of gap that's to be widened for it.
-// Its reach is the number of gaps from the start of one anchor to the end of the other.
-pub data Pinch { need: Distance, kind: GapKind, reach: Size }
+// An uncut arc that's narrower than its label, and whether all of the gaps between its anchors are
+// tight. The distance is between the parts of the anchors that are on the arc's line, while the
+// reach is the number of gaps from the start of one whole anchor to the end of the other.
+pub data Pinch { distance: Distance, is_all_tight: Bool, reach: Size }
 
 // Each pinch needs the distance that would leave half a foot_gap on each side of its label.
 pub fn find(
@@ -31,8 +32,8 @@ pub fn find(
 
   claim result.is_empty() == have_room_for_labels(arc_feet, relations, spans)
   claim every pinch in result {
-    pinch.need.right.last < text.cells.size
-      and pinch.spares_tight_gaps(joints)
+    pinch.distance.right.last < text.cells.size
+      and pinch.is_all_tight == pinch.distance.is_all_tight(joints.by_token)
       and any relation in relations { pinch.is_of(relation, spans) }
   }
 
@@ -53,10 +54,10 @@ pub fn find(
     left = Phrase { first: max(earlier.first, row.first), last: earlier.last }
     right = Phrase { first: later.first, last: min(later.last, row.last) }
     width = middle_of(right, text) - middle_of(left, text) + overhang + foot_gap
-    is_tight = joints.by_token[left.last + 1..right.first + 1].all(joint => joint is :tight_tie)
+    between = joints.by_token[left.last + 1..right.first + 1]
     pinched.push(Pinch {
-      need: Distance { left, right, width },
-      kind: if is_tight { :tight } else { :ordinary },
+      distance: Distance { left, right, width },
+      is_all_tight: between.all(joint => joint.is_tight()),
       reach: later.last - earlier.first,
     })
   }
@@ -88,25 +89,27 @@ pub fn first_in_turn(pinched: [Pinch], joints: Joints, edit delayed: Set<Size>) 
 // anchors.
 pub fn relieve(edit columns: [Column], pinched: [Pinch], joints: Joints) {
   require joints.by_token.size == columns.size
-  proved require every pinch in pinched { pinch.need.right.last < columns.size }
+  proved require every pinch in pinched { pinch.distance.right.last < columns.size }
   claim room.only_gaps_grew(old columns, columns)
   claim room.no_phrase_shrank(old columns, columns) by { room.phrases_grow(old columns, columns) }
 
   claim every at, joint in joints.by_token {
-    columns[at].gap_before == (old columns)[at].gap_before
-      or any pinch in pinched { pinch.kind == joint.gap_kind() and pinch.need.has_gap(at) }
+    columns[at].gap_before == (old columns)[at].gap_before or any pinch in pinched {
+      pinch.distance.has_gap(at)
+        and if joint is :tight_tie { pinch.distance.is_all_tight(joints.by_token) }
+    }
   }
 
   for pinch in pinched.sorted_by(each => (each.turn(), each.reach)) {
-    room.move_apart(edit columns, pinch.need, joints.by_token, pinch.kind)
+    room.move_apart(edit columns, pinch.distance, joints.by_token, may_widen_tight: true)
   }
 }
 
-pub fn Pinch.passage(self, joints: Joints) -> Size { joints.passage_of(@need.left.last) }
+pub fn Pinch.passage(self, joints: Joints) -> Size { joints.passage_of(@distance.left.last) }
 
 // Arcs with an ordinary gap go first, and then the others, from the shortest.
 fn Pinch.turn(self) -> Size {
-  if @kind is :tight { @reach } else { 0 }
+  if @is_all_tight { @reach } else { 0 }
 }
 
 fn middle_of(phrase: Phrase, text: Wrapped) -> Int {
@@ -131,15 +134,8 @@ pub spec fn has_room_for_label(arc: Feet, relation: Relation, spans: [Span]) -> 
 
 pub spec fn Pinch.is_of(self, relation: Relation, spans: [Span]) -> Bool {
   rules.inner_tokens(relation, spans) is some((left, right))
-    and @need.left.last == left
-    and @need.right.first == right
-}
-
-// It only asks for tight gaps to be widened if it has no others.
-pub spec fn Pinch.spares_tight_gaps(self, joints: Joints) -> Bool {
-  @kind is :ordinary or every at, joint in joints.by_token {
-    if @need.has_gap(at) { joint is :tight_tie }
-  }
+    and @distance.left.last == left
+    and @distance.right.first == right
 }
 
 pub spec fn is_on_lines_of(foot: Place, anchor: Anchor, spans: [Span], cells: [Cell]) -> Bool {

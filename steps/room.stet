@@ -3,16 +3,28 @@
 part proofs/room
 
 import ../arctags { Length }
-import ./joints { GapKind, Joint }
+import ./joints { Joint }
 import ./phrases { Phrase }
 import ./totals { Total }
 import ./wrap { Column }
 
-// How far apart the middles of two phrases have to be.
+// The room for an arc, which is how far apart the middles of two phrases have to be.
 pub data Distance { left: Phrase, right: Phrase, width: Total } where left.last < right.first
 
-// The space that there has to be between two tokens' columns, from edge to edge.
-pub data Clearance { left: Size, right: Size, width: Total } where left < right
+// Returns the distance that leaves `space` between two tokens' columns, from edge to edge.
+pub fn Distance.leaving(space: Length, left: Size, right: Size, columns: [Column]) -> Distance {
+  require left < right < columns.size
+  claim result.left.last == left and result.right.first == right and result.leaves(space, columns)
+
+  Distance {
+    left: Phrase { first: left, last: left },
+    right: Phrase { first: right, last: right },
+    width: columns[left].width.ceil_div(2) + space + columns[right].width / 2,
+  }
+}
+
+// Returns both phrases together, with the tokens between them.
+pub fn Distance.tokens(self) -> Phrase { Phrase { first: @left.first, last: @right.last } }
 
 // Widens a phrase's columns evenly, until they and the gaps between them add up to `needed`.
 pub fn widen_columns(edit columns: [Column], phrase: Phrase, needed: Length) {
@@ -43,94 +55,108 @@ pub fn widen_columns(edit columns: [Column], phrase: Phrase, needed: Length) {
   }
 }
 
-// Widens the gaps until there's each of the clearances. One that has no ordinary gap gets
-// its room from the tight ones, if that's allowed, and otherwise goes without.
-pub fn make_room(
+// Moves each pair of phrases apart, from the shortest distance in tokens to the longest.
+pub fn move_all_apart(
   edit columns: [Column],
-  clearances: [Clearance],
+  distances: [Distance],
   joints: [Joint],
   may_widen_tight: Bool,
 ) {
   require joints.size == columns.size
-  proved require every clearance in clearances { clearance.right < columns.size }
+  proved require every distance in distances { distance.right.last < columns.size }
   claim only_gaps_grew(old columns, columns)
   claim if may_widen_tight {
-    every clearance in clearances { clearance.is_met(columns) }
+    every distance in distances { distance.is_met(columns) }
   }
 
   claim every at, joint in joints {
     if joint is :tight_tie and columns[at].gap_before != (old columns)[at].gap_before {
-      any clearance in clearances { clearance.may_widen(at, joints) }
+      any distance in distances { distance.has_gap(at) and distance.is_all_tight(joints) }
     }
   }
 
   claim no_phrase_shrank(old columns, columns) by { phrases_grow(old columns, columns) }
 
-  in_turn = clearances.sorted_by(clearance => clearance.right - clearance.left)
-  for done, clearance in in_turn {
+  in_turn = distances.sorted_by(distance => distance.tokens().reach())
+  for done, distance in in_turn {
     invariant if may_widen_tight {
       every earlier in in_turn[..done] { earlier.is_met(columns) }
     }
 
     spec before = columns
-    prove clearance.has_gap_of(joints[clearance.right].gap_kind(), joints)
-    widen_gaps(edit columns, clearance, joints, :ordinary)
-
-    // This does nothing if there was an ordinary gap.
-    if may_widen_tight { widen_gaps(edit columns, clearance, joints, :tight) }
-    proof clearances_stay_met(before, columns)
+    move_apart(edit columns, distance, joints, may_widen_tight)
+    proof distances_stay_met(before, columns)
   }
 }
 
-// Widens any gaps of this kind between two phrases, until their middles are far enough apart.
-pub fn move_apart(edit columns: [Column], distance: Distance, joints: [Joint], kind: GapKind) {
+// Widens the ordinary gaps between two phrases, until their middles are far enough apart. If there
+// are none, it widens the tight ones if it may, and otherwise does nothing.
+pub fn move_apart(
+  edit columns: [Column],
+  distance: Distance,
+  joints: [Joint],
+  may_widen_tight: Bool,
+) {
   require distance.right.last < columns.size, joints.size == columns.size
   claim only_gaps_grew(old columns, columns)
+  claim if may_widen_tight or not distance.is_all_tight(joints) { distance.is_met(columns) }
   claim every at, joint in joints {
-    columns[at].gap_before == (old columns)[at].gap_before
-      or (joint.gap_kind() == kind and distance.has_gap(at))
+    if columns[at].gap_before != (old columns)[at].gap_before {
+      distance.has_gap(at)
+        and if joint is :tight_tie { may_widen_tight and distance.is_all_tight(joints) }
+    }
   }
 
   (left, right, needed) = (distance.left, distance.right, distance.width)
   left_half = width_up_to(columns[left.first..left.last + 1], 2 * needed).ceil_div(2)
   right_half = width_up_to(columns[right.first..right.last + 1], 2 * needed) / 2
-  width = needed - left_half - right_half
-  if width > 0 {
-    widen_gaps(edit columns, Clearance { left: left.last, right: right.first, width }, joints, kind)
+  space = needed - left_half - right_half
+  if space > 0 {
+    widen_gaps(edit columns, left.last, right.first, space, joints, may_widen_tight)
   }
 }
 
-// Widens any gaps of this kind between two tokens evenly, until they have the clearance.
-fn widen_gaps(edit columns: [Column], clearance: Clearance, joints: [Joint], kind: GapKind) {
-  require clearance.right < columns.size, joints.size == columns.size
+// Widens the gaps between two tokens evenly, until their columns have `space` between them.
+fn widen_gaps(
+  edit columns: [Column],
+  left: Size,
+  right: Size,
+  space: Total,
+  joints: [Joint],
+  may_widen_tight: Bool,
+) {
+  require left < right < columns.size, joints.size == columns.size
   claim only_gaps_grew(old columns, columns)
-  claim if clearance.has_gap_of(kind, joints) { clearance.is_met(columns) }
+  claim if may_widen_tight or not are_all_tight(left, right, joints) {
+    wrap.space_between(left, right, columns) >= space
+  }
+
   claim every at, joint in joints {
     if columns[at].gap_before != (old columns)[at].gap_before {
-      joint.gap_kind() == kind
-        and clearance.left < at <= clearance.right
-        and not clearance.is_met(old columns)
+      left < at <= right
+        and wrap.space_between(left, right, old columns) < space
+        and if joint is :tight_tie { may_widen_tight and are_all_tight(left, right, joints) }
     }
   }
 
-  Clearance { left, right, width } = clearance
   ends = columns[left].width + columns[right].width
-  missing = ends + width - width_up_to(columns[left..right + 1], ends + width)
+  missing = ends + space - width_up_to(columns[left..right + 1], ends + space)
   if missing <= 0 { return }
 
   between = joints[left + 1..right + 1]
-  gap_count = between.count(joint => joint.gap_kind() == kind)
-  if gap_count == 0 { return }
+  is_all_tight = between.all(joint => joint.is_tight())
+  if is_all_tight and not may_widen_tight { return }
 
+  gap_count = between.count(joint => joint.is_tight() == is_all_tight)
   var done = 0
   for at, joint in between {
-    invariant done == between[..at].count(earlier => earlier.gap_kind() == kind)
+    invariant done == between[..at].count(earlier => earlier.is_tight() == is_all_tight)
     invariant wrap.space_between(left, right, columns)
       == wrap.space_between(left, right, old columns)
         + done * (missing / gap_count)
         + min(done, missing % gap_count)
 
-    if joint.gap_kind() != kind { continue }
+    if joint.is_tight() != is_all_tight { continue }
     columns[left + 1 + at].gap_before += share(missing, gap_count, done)
     done += 1
   }

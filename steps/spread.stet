@@ -109,7 +109,7 @@ fn meet(edit columns: [Column], needs: [Need], links: [Link], distances: [Total]
             and room.width_up_to(columns[phrase.first..phrase.last + 1], width) < width
             and not widened.has(phrase) {
           for link in links_over(phrase, links) {
-            room.move_apart(edit columns, link.distance(distances), joints, :ordinary)
+            room.move_apart(edit columns, link.distance(distances), joints, may_widen_tight: false)
           }
 
           widened.add(phrase)
@@ -117,7 +117,8 @@ fn meet(edit columns: [Column], needs: [Need], links: [Link], distances: [Total]
 
         room.widen_columns(edit columns, phrase, width)
       }
-      :distance(link) => room.move_apart(edit columns, link.distance(distances), joints, :ordinary)
+      :distance(link) =>
+        room.move_apart(edit columns, link.distance(distances), joints, may_widen_tight: false)
     }
 
     proof room.phrases_grow(before, columns)

@@ -31,22 +31,23 @@ spec fn is_under_tight_arc(
   }
 }
 
-spec fn are_for_arcs(clearances: [Clearance], spans: [Span], relations: [Relation]) -> Bool {
-  every clearance in clearances {
-    any relation in relations { is_for(clearance, relation, spans) }
+spec fn are_for_arcs(distances: [Distance], spans: [Span], relations: [Relation]) -> Bool {
+  every distance in distances {
+    any relation in relations { is_for(distance, relation, spans) }
   }
 }
 
-// The clearance is from one of the relation's anchors to the other.
-spec fn is_for(clearance: Clearance, relation: Relation, spans: [Span]) -> Bool {
+// The distance is from one of the relation's anchors to the other.
+spec fn is_for(distance: Distance, relation: Relation, spans: [Span]) -> Bool {
   rules.inner_tokens(relation, spans) is some((left, right))
-    and clearance.left == left
-    and clearance.right == right
+    and distance.left.last == left
+    and distance.right.first == right
 }
 
 spec fn are_ample(
-  clearances: [Clearance],
+  distances: [Distance],
   pinched: [Pinch],
+  columns: [Column],
   spans: [Span],
   relations: [Relation],
   joints: Joints,
@@ -54,8 +55,8 @@ spec fn are_ample(
   every relation in relations {
     if (any pinch in pinched { pinch.is_of(relation, spans) })
         and not is_sure_to_be_cut(relation, spans, joints) {
-      any clearance in clearances {
-        is_for(clearance, relation, spans) and clearance.width >= relation.label.width
+      any distance in distances {
+        is_for(distance, relation, spans) and distance.leaves(relation.label.width, columns)
       }
     }
   }

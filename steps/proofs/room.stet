@@ -5,16 +5,32 @@ part of room
 // The gap before this token is between the two phrases.
 pub spec fn Distance.has_gap(self, token: Int) -> Bool { @left.last < token <= @right.first }
 
-pub spec fn Clearance.is_met(self, columns: [Column]) -> Bool {
-  wrap.space_between(@left, @right, columns) >= @width
+pub spec fn Distance.is_all_tight(self, joints: [Joint]) -> Bool {
+  are_all_tight(@left.last, @right.first, joints)
 }
 
-pub spec fn Clearance.has_gap_of(self, kind: GapKind, joints: [Joint]) -> Bool {
-  any at, joint in joints { @left < at <= @right and joint.gap_kind() == kind }
+// Every gap between the two tokens is tight.
+pub spec fn are_all_tight(left: Int, right: Int, joints: [Joint]) -> Bool {
+  every at, joint in joints {
+    if left < at <= right { joint is :tight_tie }
+  }
 }
 
-pub spec fn Clearance.may_widen(self, token: Int, joints: [Joint]) -> Bool {
-  @left < token <= @right and not @has_gap_of(:ordinary, joints)
+pub spec fn Distance.is_met(self, columns: [Column]) -> Bool {
+  wrap.space_between(@left.last, @right.first, columns) + @inner_halves(columns) >= @width
+}
+
+// How much of the distance lies within the two phrases.
+pub spec fn Distance.inner_halves(self, columns: [Column]) -> Int {
+  (wrap.width_across(@left.first, @left.last, columns) + 1) / 2
+    + wrap.width_across(@right.first, @right.last, columns) / 2
+}
+
+// It's between two single tokens, whose columns are at least `space` apart once it's met.
+pub spec fn Distance.leaves(self, space: Int, columns: [Column]) -> Bool {
+  @left.first == @left.last
+    and @right.first == @right.last
+    and @width >= space + @inner_halves(columns)
 }
 
 pub spec fn no_phrase_shrank(before: [Column], after: [Column]) -> Bool {
@@ -42,9 +58,9 @@ pub proof fn phrases_grow(before: [Column], after: [Column]) {
   claim no_phrase_shrank(before, after)
 }
 
-proof fn clearances_stay_met(before: [Column], after: [Column]) {
+proof fn distances_stay_met(before: [Column], after: [Column]) {
   require only_gaps_grew(before, after)
-  claim every clearance: Clearance {
-    if clearance.is_met(before) { clearance.is_met(after) }
+  claim every distance: Distance {
+    if distance.is_met(before) { distance.is_met(after) }
   }
 }
