@@ -8,6 +8,9 @@ import ./phrases { Phrase }
 import ./totals { Total }
 import ./wrap { Column }
 
+// The room for a tag, which is how wide its phrase has to be.
+pub data Width { phrase: Phrase, width: Length }
+
 // The room for an arc, which is how far apart the middles of two phrases have to be.
 pub data Distance { left: Phrase, right: Phrase, width: Total } where left.last < right.first
 
@@ -26,22 +29,28 @@ pub fn Distance.leaving(space: Length, left: Size, right: Size, columns: [Column
 // Returns both phrases together, with the tokens between them.
 pub fn Distance.tokens(self) -> Phrase { Phrase { first: @left.first, last: @right.last } }
 
-// Widens a phrase's columns evenly, until they and the gaps between them add up to `needed`.
-pub fn widen_columns(edit columns: [Column], phrase: Phrase, needed: Length) {
-  require phrase.last < columns.size
+pub fn lacks(columns: [Column], tag: Width) -> Bool {
+  require tag.phrase.last < columns.size
+
+  width_up_to(columns[tag.phrase.first..tag.phrase.last + 1], tag.width) < tag.width
+}
+
+// Widens a phrase's columns evenly, until they and the gaps between them are wide enough.
+pub fn widen_columns(edit columns: [Column], tag: Width) {
+  require tag.phrase.last < columns.size
   claim every at, column in old columns {
-    column.width <= columns[at].width <= max(column.width, needed)
+    column.width <= columns[at].width <= max(column.width, tag.width)
   }
 
   claim every at, column in old columns { columns[at].gap_before == column.gap_before }
   claim every at, column in old columns {
-    columns[at].width == column.width or phrase.first <= at <= phrase.last
+    columns[at].width == column.width or tag.phrase.first <= at <= tag.phrase.last
   }
 
-  claim wrap.width_across(phrase.first, phrase.last, columns) >= needed
+  claim tag.is_met(columns)
 
-  Phrase { first, last } = phrase
-  missing = needed - width_up_to(columns[first..last + 1], needed)
+  Phrase { first, last } = tag.phrase
+  missing = tag.width - width_up_to(columns[first..last + 1], tag.width)
   if missing <= 0 { return }
 
   count = last - first + 1
@@ -164,7 +173,7 @@ fn widen_gaps(
 
 // Returns the width of the columns and the gaps between them. It stops counting at `enough`, so
 // that a span over a whole book costs no more than one over a phrase.
-pub fn width_up_to(columns: [Column], enough: Int) -> Int {
+fn width_up_to(columns: [Column], enough: Int) -> Int {
   require columns.size > 0, 0 <= enough <= 2 * totals.max_total
   claim 0 <= result <= enough + totals.max_total + arctags.max_length
   claim result >= enough or every at in 1..columns.size {

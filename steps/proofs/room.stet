@@ -2,6 +2,10 @@
 
 part of room
 
+pub spec fn Width.is_met(self, columns: [Column]) -> Bool {
+  wrap.width_across(@phrase.first, @phrase.last, columns) >= @width
+}
+
 // The gap before this token is between the two phrases.
 pub spec fn Distance.has_gap(self, token: Int) -> Bool { @left.last < token <= @right.first }
 

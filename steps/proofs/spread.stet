@@ -1,40 +1,28 @@
-// The terms and lemmas that only the proofs in spread.stet use.
+// The terms and lemmas for the claims in spread.stet.
 
 part of spread
 
-spec fn are_among(fans: Map<Phrase, Length>, token_count: Int) -> Bool {
-  every phrase, _ in fans { phrase.last < token_count }
-}
-
-spec fn is_among(need: Need, token_count: Int, arc_count: Int) -> Bool {
-  match need {
-    :width(phrase, _) => phrase.last < token_count
-    :distance(link) => link.right.last < token_count and link.arc < arc_count
+pub spec fn are_columns_for(
+  columns: [Column],
+  tokens: [Extent],
+  joints: [Joint],
+  page_width: Int,
+  spacing: Spacing,
+) -> Bool {
+  columns.size == tokens.size and joints.size == tokens.size and every at, column in columns {
+    tokens[at].width <= column.width <= page_width
+      and column.gap_before >= joints[at].least_gap(spacing)
   }
 }
 
-spec fn are_on_spans(fans: Map<Phrase, Length>, spans: [Span], page_width: Int) -> Bool {
-  every phrase, width in fans { is_span(phrase, spans) and width <= page_width }
+pub spec fn have_room_for_tags(columns: [Column], spans: [Span]) -> Bool {
+  every span in spans {
+    wrap.width_across(span.first, span.last, columns) >= span.label.width
+  }
 }
 
-spec fn is_span(phrase: Phrase, spans: [Span]) -> Bool {
-  any span in spans { span.first == phrase.first and span.last == phrase.last }
-}
-
-spec fn is_width_over(need: Need, token: Int) -> Bool {
-  need is :width(phrase, _) and phrase.first <= token <= phrase.last
-}
-
-spec fn is_for_tag(need: Need, span: Span) -> Bool {
-  need is :width(phrase, width)
-    and phrase.first == span.first
-    and phrase.last == span.last
-    and width == span.label.width
-}
-
-// This only looks at widths, since a distance is just an estimate of what an arc needs.
-spec fn is_met(need: Need, columns: [Column]) -> Bool {
-  if need is :width(phrase, width) {
-    wrap.width_across(phrase.first, phrase.last, columns) >= width
+pub spec fn only_spans_are_wider(columns: [Column], tokens: [Extent], spans: [Span]) -> Bool {
+  columns.size == tokens.size and every at, column in columns {
+    column.width == tokens[at].width or rules.is_in_span(at, spans)
   }
 }
