@@ -17,15 +17,25 @@ import ./wrap { Cell, Column, Wrapped }
 
 pub data Placed { text: Wrapped, bracket_runs: List<Run>, arc_feet: List<Feet> }
 
-// Each try is a pass over the whole page, so they're limited. A long passage of cut phrases can use
-// them up, but that doesn't affect any other.
-const max_tries = 16
+// In a round, the lines are broken and the pinched arcs get what they lack. A passage goes through
+// these phases of rounds, in order, for as long as it has a pinched arc.
+type Phase =
+  | taking_turns  // An arc with only tight gaps waits for the others, since its label may then fit.
+  | catching_up   // No arc waits, and a passage where one did has as many rounds again.
+  | tight_gaps    // The other arcs have had ample room, which leaves those with only tight gaps.
+
+// Each round is a pass over the whole page, so they're limited. A long passage of cut phrases can
+// use them up, but that doesn't affect any other.
+const rounds_per_phase = 16
 
 // Words are spread for where the legs would stand with wrapping off. But a foot may be further in
 // if a line break cuts its phrase, or changes its fan. So an arc that's then too narrow for its
-// label gets what it lacks, and the lines are broken again, which can pinch other arcs. Each try
+// label gets what it lacks, and the lines are broken again, which can pinch other arcs. Each round
 // weighs the wishes afresh, since a group may no longer fit. An arc over only tight gaps gets all
-// of its room this way, and after the others, so that those aren't widened for a label that fits.
+// of its room this way.
+//
+// When a passage's rounds run out, its arcs get ample room, for the whole label between the
+// anchors. That spreads the words further than they may need, but can't be pinched again.
 pub fn place(
   tokens: [Extent],
   spans: [Span],
@@ -33,7 +43,7 @@ pub fn place(
   joints: Joints,
   page_width: Length,
   spacing: Spacing,
-  tries: Size = max_tries,
+  rounds: Size = rounds_per_phase,
 ) -> Placed {
   require joints.by_token.size == tokens.size
   proved require rules.can_be_laid_out(tokens, spans, relations, page_width)
@@ -51,46 +61,67 @@ pub fn place(
 
   wish_list = wishes.in_turn(spans, relations, joints)
   var columns = spread.spread(tokens, spans, relations, joints, page_width, spacing)
-  var tried = 0, delayed = Set<Size>()
-  loop {
-    invariant tried <= 3 * tries
+  var delayed = Set<Size>()  // These are the passages where an arc has waited.
+  for phase in Phase.all {
     invariant spread.have_room_for_tags(columns, spans)
     invariant spare_tight_gaps(columns, spans, relations, joints.by_token, spacing.tight_gap)
-    decreases 3 * tries - tried + count_without_ample_room(columns, spans, relations)
+
+    for round in 0..rounds {
+      invariant spread.have_room_for_tags(columns, spans)
+      invariant spare_tight_gaps(columns, spans, relations, joints.by_token, spacing.tight_gap)
+
+      placed = attempt(columns, wish_list, tokens, spans, relations, joints, page_width, spacing)
+      pinched =
+        pinches.find(placed.text, placed.arc_feet, spans, relations, joints, spacing.foot_gap)
+      if pinched.is_empty() { return placed }
+
+      if phase is :taking_turns {
+        turns = pinches.take_turns(pinched, joints)
+        delayed.extend(turns.waiting_passages)
+        pinches.relieve(edit columns, turns.due, joints)
+      } else {
+        pinches.relieve(edit columns, pinched, joints)
+      }
+
+      if round == rounds - 1 {
+        out_of_rounds = pinched.filter(pinch => {
+          ends_with_ample_room(phase, is_delayed: delayed.has(pinch.passage(joints)))
+        })
+
+        give_ample_room(
+          edit columns,
+          out_of_rounds,
+          spans,
+          relations,
+          joints,
+          may_widen_tight: false,
+        )
+      }
+    }
+  }
+
+  // As a last resort, arcs with only tight gaps get ample room too.
+  loop {
+    invariant spread.have_room_for_tags(columns, spans)
+    invariant spare_tight_gaps(columns, spans, relations, joints.by_token, spacing.tight_gap)
+    decreases count_without_ample_room(columns, spans, relations)
 
     placed = attempt(columns, wish_list, tokens, spans, relations, joints, page_width, spacing)
-    var pinched =
-      pinches.find(placed.text, placed.arc_feet, spans, relations, joints, spacing.foot_gap)
+    pinched = pinches.find(placed.text, placed.arc_feet, spans, relations, joints, spacing.foot_gap)
     if pinched.is_empty() { return placed }
 
     spec before = columns
-    if tried == 3 * tries {
-      // This spreads the words further than they may need, but those arcs can't be pinched again.
-      ample = ample_distances(pinched, columns, spans, relations, joints)
-      room.move_all_apart(edit columns, ample, joints.by_token, may_widen_tight: true)
-      proof ample_is_enough(placed, before, tokens, spans, relations, joints, page_width)
-    } else {
-      if tried < tries {
-        pinched = pinches.first_in_turn(pinched, joints, edit delayed)
-      }
-
-      pinches.relieve(edit columns, pinched, joints)
-      tried += 1
-
-      // Arcs only wait during the first tries, and a passage where any did gets as many again.
-      out_of_tries = pinched.filter(pinch => {
-        tried == if delayed.has(pinch.passage(joints)) { 2 * tries } else { tries }
-      })
-
-      // After this, only an arc with no ordinary gap can be pinched there. Those get further tries.
-      if not out_of_tries.is_empty() {
-        ample = ample_distances(out_of_tries, columns, spans, relations, joints)
-        room.move_all_apart(edit columns, ample, joints.by_token, may_widen_tight: false)
-      }
-    }
-
+    proof ample_is_enough(placed, before, tokens, spans, relations, joints, page_width)
+    give_ample_room(edit columns, pinched, spans, relations, joints, may_widen_tight: true)
     proof ample_room_stays(before, columns, spans, relations)
   }
+}
+
+// Whether a passage that still has a pinched arc in a phase's last round then gets ample room.
+table ends_with_ample_room(phase: Phase, is_delayed: Bool) -> Bool {
+  :taking_turns | false => true
+  :catching_up  | true  => true
+  _             | _     => false
 }
 
 fn attempt(
@@ -125,6 +156,36 @@ fn attempt(
   ground = Ground { tokens, cells: text.cells, brackets: bracket_runs }
   arc_feet = feet.place(relations, ground, spacing.foot_gap)
   Placed { text, bracket_runs, arc_feet }
+}
+
+// Gives ample room to the arcs in each passage that has one of these pinches.
+fn give_ample_room(
+  edit columns: [Column],
+  pinched: [Pinch],
+  spans: [Span],
+  relations: [Relation],
+  joints: Joints,
+  may_widen_tight: Bool,
+) {
+  require columns.size == joints.by_token.size
+  proved require phrases.are_given(columns.size, spans, relations)
+  claim room.only_gaps_grew(old columns, columns) and room.no_phrase_shrank(old columns, columns)
+  claim every at, joint in joints.by_token {
+    if joint is :tight_tie and columns[at].gap_before != (old columns)[at].gap_before {
+      is_under_tight_arc(at, spans, relations, joints.by_token)
+    }
+  }
+
+  claim every relation in relations {
+    if may_widen_tight and any pinch in pinched { pinch.is_of(relation, spans) } {
+      has_ample_room(relation, columns, spans) or is_sure_to_be_cut(relation, spans, joints)
+    }
+  }
+
+  if pinched.is_empty() { return }
+
+  ample = ample_distances(pinched, columns, spans, relations, joints)
+  room.move_all_apart(edit columns, ample, joints.by_token, may_widen_tight)
 }
 
 // Returns distances that have room for each label, wherever on its anchors the arc lands. They're

@@ -14,6 +14,9 @@ import ./wrap { Cell, Column, Wrapped }
 // reach is the number of gaps from the start of one whole anchor to the end of the other.
 pub data Pinch { distance: Distance, is_all_tight: Bool, reach: Size }
 
+// The pinches whose turn it is, and the passage of each one that has to wait.
+pub data Turns { due: List<Pinch>, waiting_passages: List<Size> }
+
 // Each pinch needs the distance that would leave half a foot_gap on each side of its label.
 pub fn find(
   text: Wrapped,
@@ -65,10 +68,10 @@ pub fn find(
   pinched
 }
 
-// Returns the pinches that have their passage's earliest turn. The rest wait until the lines have
-// been broken again, since their labels may fit then, and their passages are added to `delayed`.
-pub fn first_in_turn(pinched: [Pinch], joints: Joints, edit delayed: Set<Size>) -> List<Pinch> {
-  claim every pinch in result { pinched.has(pinch) }
+// A pinch is due if it has its passage's earliest turn. The rest wait until the lines have been
+// broken again, since their labels may fit then.
+pub fn take_turns(pinched: [Pinch], joints: Joints) -> Turns {
+  claim every pinch in result.due { pinched.has(pinch) }
 
   var earliest_turns = Map<Size, Size>()
   for pinch in pinched {
@@ -76,13 +79,17 @@ pub fn first_in_turn(pinched: [Pinch], joints: Joints, edit delayed: Set<Size>) 
     earliest = min(earliest, pinch.turn())
   }
 
-  var due = List<Pinch>()
+  var due = List<Pinch>(), waiting_passages = List<Size>()
   for pinch in pinched {
     passage = pinch.passage(joints)
-    if earliest_turns.get(passage) == pinch.turn() { due.push(pinch) } else { delayed.add(passage) }
+    if earliest_turns.get(passage) == pinch.turn() {
+      due.push(pinch)
+    } else {
+      waiting_passages.push(passage)
+    }
   }
 
-  due
+  Turns { due, waiting_passages }
 }
 
 // Gives each pinched arc what it still lacks after those before it, whose room may move its
