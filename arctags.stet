@@ -320,6 +320,9 @@ pub fn lay_out(
   spec ground = Ground { tokens, cells: text.cells, brackets: bracket_runs }
   proof ends.keep_the_rules(layout, ground, arc_feet, relations, spacing.foot_gap)
   proof ends.enclosed_are_below(layout, ground, arc_feet, relations, spans)
+
+  // With wrapping off, the edge is the furthest that any line or label reaches. That takes two
+  // facts about the layout: that something reaches `edge`, and that nothing reaches `edge + 1`.
   proof edges.contents_show(layout, edge, text, bracket_runs, spans, relations)
   proof edges.contents_show(layout, edge + 1, text, bracket_runs, spans, relations)
   layout

@@ -223,7 +223,7 @@ pub spec fn Placed.is_placing_of(
 ) -> Bool {
   @text.holds(tokens, page_width)
     and @bracket_runs.size == spans.size
-    and (every run in @bracket_runs { run.is_tidy(page_width) })
+    and (every run in @bracket_runs { run.is_on_page_under_its_label(page_width) })
     and (every at, span in spans { marks.is_run_over(@bracket_runs[at], span, @text) })
     and @arc_feet.size == relations.size
     and every at, pair in @arc_feet {

@@ -178,10 +178,21 @@ fn sort_into_fans(edit feet: [Foot]) {
   }
 }
 
-// Returns a number that grows with the foot's middle. Past 2^31 lines, the fans all share one.
+// No x is more than max_length, so with this many keys, a line's all come before the next line's.
+const keys_per_line = arctags.max_length + 1
+
+// This many lines have keys that are less than the largest Int.
+const max_keyed_lines = Int.max_value() / keys_per_line
+
+// Returns a number that grows with the foot's middle. Past max_keyed_lines, the fans all share
+// one, and are told apart by the second step of the sort.
 fn Foot.fan_key(self) -> Int {
   middle = @landing.middle
-  if middle.line < 1 << 31 { middle.line * (1 << 31) + middle.x } else { 1 << 62 }
+  if middle.line < max_keyed_lines {
+    middle.line * keys_per_line + middle.x
+  } else {
+    Int.max_value()
+  }
 }
 
 // Returns the x of each of the sorted feet. Those with the same middle are a fan, which spreads out

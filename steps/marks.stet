@@ -15,7 +15,8 @@ pub fn bracket_runs(spans: [Span], text: Wrapped, page_width: Length) -> List<Ru
   }
 
   proved require every cell in text.cells { cell.right <= page_width }
-  claim result.size == spans.size and every run in result { run.is_tidy(page_width) }
+  claim result.size == spans.size
+    and every run in result { run.is_on_page_under_its_label(page_width) }
   claim every at, span in spans { is_run_over(result[at], span, text) }
 
   line_ends = text.rows.map(row => text.cells[row.last].right)
@@ -59,10 +60,11 @@ pub fn arc_runs(
     pair.start <= pair.end and pair.end.line < line_count and max(pair.start.x, pair.end.x) <= edge
   }
 
-  claim result.size == relations.size and every run in result { run.is_tidy(page_width) }
+  claim result.size == relations.size
+    and every run in result { run.is_on_page_under_its_label(page_width) }
   claim every at, run in result { is_run_between(run, feet[at], relations[at].label, edge) }
   claim every run in result {
-    if run.stretches.size > 1 { run.is_tidy(edge) }
+    if run.stretches.size > 1 { run.is_on_page_under_its_label(edge) }
   }
 
   line_ends = List.filled(line_count, edge)
@@ -301,7 +303,7 @@ pub proof fn keep_the_rules(
   floors: [Total],
   page_width: Int,
 ) {
-  require every run in stacked { run.is_tidy(page_width) }
+  require every run in stacked { run.is_on_page_under_its_label(page_width) }
   require tier.stacks(stacked), show_all(marks, stacked, tier, floors)
   require floors.size == tier.bands.size
   require every line in 0..floors.size {

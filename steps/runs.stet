@@ -46,7 +46,7 @@ pub fn cut(
 
   claim result.stretches[0].left == start.x
     and result.stretches[result.stretches.size - 1].right == end.x
-  claim result.is_tidy(page_width)
+  claim result.is_on_page_under_its_label(page_width)
 
   stretches = List.filled_by(end.line - start.line + 1, at => {
     line = start.line + at
@@ -107,7 +107,7 @@ pub spec fn Run.goes_between(self, first_line: Int, last_line: Int) -> Bool {
 }
 
 // The run is on the page, and its label is over its stretch.
-pub spec fn Run.is_tidy(self, page_width: Int) -> Bool {
+pub spec fn Run.is_on_page_under_its_label(self, page_width: Int) -> Bool {
   @label_left + @label.width <= page_width
     and @has_label_over_stretch()
     and every stretch in @stretches { stretch.right <= page_width }
