@@ -304,134 +304,3 @@ fn Landing.spot(self, at: Size, count: Size, foot_gap: Gap) -> Length {
     @room.left + Int(i128(2 * at + 1) * @room.width() / (2 * count))
   }
 }
-
-// The rest of this file defines the terms that other steps use in their claims.
-
-pub spec fn Feet.are_on(self, relation: Relation, ground: Ground) -> Bool {
-  ground.has_foot(relation.from, @foot(true)) and ground.has_foot(relation.to, @foot(false))
-}
-
-pub spec fn Feet.foot(self, is_from: Bool) -> Place {
-  if is_from == @is_backward { @end } else { @start }
-}
-
-pub spec fn Ground.has_anchors_of(self, relations: [Relation]) -> Bool {
-  every relation in relations {
-    rules.is_given(relation.from, @cells.size, @brackets.size)
-      and rules.is_given(relation.to, @cells.size, @brackets.size)
-  }
-}
-
-pub spec fn Ground.has_foot(self, anchor: Anchor, foot: Place) -> Bool {
-  match anchor {
-    :token(at) => @cells.get(at) is some(cell)
-      and @tokens.get(at) is some(token)
-      and cell.line == foot.line
-      and cell.left_of(token) <= foot.x <= cell.left_of(token) + token.width
-    :span(at) => @brackets.get(at) is some(run)
-      and run.first_line + run.label_at == foot.line
-      and run.stretches[run.label_at].has(foot.x)
-  }
-}
-
-// The line and the x that the arcs on an anchor fan out from.
-pub spec fn Ground.middle_of(self, anchor: Anchor) -> (Int, Int) {
-  match anchor {
-    :token(at) => @middle_of_token(at)
-    :span(at) => {
-      run = @brackets.get(at) else return (-1, 0)
-      stretch = run.stretches[run.label_at]
-      (run.first_line + run.label_at, (stretch.left + stretch.right) / 2)
-    }
-  }
-}
-
-pub spec fn Ground.middle_of_token(self, at: Int) -> (Int, Int) {
-  cell = @cells.get(at) else return (-1, 0)
-  (Int(cell.line), (cell.left + cell.right) / 2)
-}
-
-// The number of ends in the fan at this middle.
-pub spec fn Ground.ends_at(self, middle: (Int, Int), relations: [Relation]) -> Int {
-  relations.count(relation => @middle_of(relation.from) == middle)
-    + relations.count(relation => @middle_of(relation.to) == middle)
-}
-
-// The cells hold their tokens and are in order, and no bracket's label is over just a part of one.
-pub spec fn Ground.is_sound(self) -> Bool {
-  @cells.size == @tokens.size and every at, cell in @cells {
-    cell.left + @tokens[at].width <= cell.right
-      and (every earlier in 0..at {
-        @cells[earlier].line < cell.line
-          or (@cells[earlier].line == cell.line and @cells[earlier].right < cell.left)
-      })
-      and every run in @brackets {
-        room = run.stretches[run.label_at]
-        run.first_line + run.label_at != cell.line
-          or (room.left <= cell.left and cell.right <= room.right)
-          or cell.right < room.left
-          or room.right < cell.left
-      }
-  }
-}
-
-// The ends on each token are in the order of their ranks, and as far apart as it has room for.
-pub spec fn are_fanned_out(
-  arcs: [Feet],
-  relations: [Relation],
-  ground: Ground,
-  foot_gap: Int,
-) -> Bool {
-  arcs.size == relations.size and every a: End {
-    every b: End {
-      if a.token(relations) is some(at)
-          and b.token(relations) == at
-          and ground.rank_of(a, relations) < ground.rank_of(b, relations) {
-        count = ground.ends_at(ground.middle_of_token(at), relations)
-        ground.tokens.get(at) is some(token)
-          and arcs[b.arc].foot(b.is_from).x - arcs[a.arc].foot(a.is_from).x
-            >= rules.least_step(token.width, count, foot_gap)
-      }
-    }
-  }
-}
-
-// The ends on each token or span are in the order of their ranks.
-pub spec fn are_in_rank_order(arcs: [Feet], relations: [Relation], ground: Ground) -> Bool {
-  arcs.size == relations.size and every a: End {
-    every b: End {
-      if a.anchor(relations) is some(anchor)
-          and b.anchor(relations) == anchor
-          and ground.rank_of(a, relations) < ground.rank_of(b, relations) {
-        arcs[a.arc].foot(a.is_from).x <= arcs[b.arc].foot(b.is_from).x
-      }
-    }
-  }
-}
-
-// No end is further from its token's middle than half a foot_gap for each end in the fan.
-pub spec fn are_near_middles(
-  arcs: [Feet],
-  relations: [Relation],
-  ground: Ground,
-  foot_gap: Int,
-) -> Bool {
-  arcs.size == relations.size and every end: End {
-    if end.token(relations) is some(at) {
-      middle = ground.middle_of_token(at)
-      2 * (arcs[end.arc].foot(end.is_from).x - middle.1).abs()
-        <= ground.ends_at(middle, relations) * foot_gap
-    }
-  }
-}
-
-pub spec fn Ground.rank_of(self, end: End, relations: [Relation]) -> (Int, Int, Int, Int) {
-  relation = relations.get(end.arc) else return (0, 0, 0, 0)
-  (from, to) = (@middle_of(relation.from), @middle_of(relation.to))
-  other = if end.is_from { to } else { from }
-  if end.is_from != (to < from) {
-    (if from == to { 1 } else { 3 }, -other.0, -other.1, -end.arc)
-  } else {
-    (if from == to { 2 } else { 0 }, -other.0, -other.1, end.arc)
-  }
-}

@@ -1,6 +1,48 @@
-// The terms and lemmas that only the proofs in across.stet use.
+// The terms and lemmas for the claims in across.stet.
 
 part of across
+
+pub spec fn Placed.is_placing_of(
+  self,
+  tokens: [Extent],
+  spans: [Span],
+  relations: [Relation],
+  page_width: Int,
+) -> Bool {
+  @text.holds(tokens, page_width)
+    and @bracket_runs.size == spans.size
+    and (every run in @bracket_runs { run.is_on_page_under_its_label(page_width) })
+    and (every at, span in spans { marks.is_run_over(@bracket_runs[at], span, @text) })
+    and @arc_feet.size == relations.size
+    and every at, pair in @arc_feet {
+      pair.start <= pair.end and pair.are_on(relations[at], @ground(tokens))
+    }
+}
+
+pub spec fn Placed.ground(self, tokens: [Extent]) -> Ground {
+  Ground { tokens, cells: @text.cells, brackets: @bracket_runs }
+}
+
+pub spec fn keeps_tight_gaps(
+  cells: [Cell],
+  spans: [Span],
+  relations: [Relation],
+  joints: [Joint],
+  tight_gap: Int,
+) -> Bool {
+  cells.size == joints.size and every at in 1..cells.size {
+    if joints[at] is :tight_tie and cells[at - 1].line == cells[at].line {
+      cells[at].left == cells[at - 1].right + tight_gap
+        or is_under_tight_arc(at, spans, relations, joints)
+    }
+  }
+}
+
+pub spec fn only_spans_have_room(cells: [Cell], tokens: [Extent], spans: [Span]) -> Bool {
+  cells.size == tokens.size and every at, cell in cells {
+    cell.right - cell.left == tokens[at].width or rules.is_in_span(at, spans)
+  }
+}
 
 spec fn spare_tight_gaps(
   columns: [Column],
