@@ -1,5 +1,7 @@
 // Settles what the caller's breaks ask for at each token.
 
+part proofs/joints
+
 import ../arctags { Break, Gap, Spacing }
 import ../rules
 
@@ -61,18 +63,5 @@ fn joint_of(entry: Break) -> Joint {
     :paragraph(_) => :paragraph
     :tie(_) => :tie
     :tight_tie(_) => :tight_tie
-  }
-}
-
-pub spec fn Joints.have_forced_between(self, left: Int, right: Int) -> Bool {
-  any at, joint in @by_token { left < at <= right and joint.is_forced() }
-}
-
-pub spec fn Joints.follow(self, breaks: [Break]) -> Bool {
-  every at in 1..@by_token.size {
-    @by_token[at].is_forced() == rules.is_forced(at, breaks)
-      and (@by_token[at] is :paragraph) == rules.begins_paragraph(at, breaks)
-      and (@by_token[at] is :tight_tie) == rules.is_tightly_tied(at, breaks)
-      and (@by_token[at] is :tie) == rules.is_plainly_tied(at, breaks)
   }
 }

@@ -1,5 +1,7 @@
 // Gives room to the arcs that are too narrow for their labels once the lines are broken.
 
+part proofs/pinches
+
 import ../arctags { Anchor, Gap, Relation, Span }
 import ../rules
 import ./feet { Feet }
@@ -123,31 +125,4 @@ fn middle_of(phrase: Phrase, text: Wrapped) -> Int {
   require phrase.last < text.cells.size
 
   (text.cells[phrase.first].left + text.cells[phrase.last].right) / 2
-}
-
-// The rest of this file defines the terms that the claims use.
-
-pub spec fn have_room_for_labels(arcs: [Feet], relations: [Relation], spans: [Span]) -> Bool {
-  every at, relation in relations {
-    arcs.get(at) is some(arc) and has_room_for_label(arc, relation, spans)
-  }
-}
-
-pub spec fn has_room_for_label(arc: Feet, relation: Relation, spans: [Span]) -> Bool {
-  if rules.crosses_a_gap(relation, spans) {
-    arc.start.line != arc.end.line or arc.end.x - arc.start.x >= relation.label.width
-  }
-}
-
-pub spec fn Pinch.is_of(self, relation: Relation, spans: [Span]) -> Bool {
-  rules.inner_tokens(relation, spans) is some((left, right))
-    and @distance.left.last == left
-    and @distance.right.first == right
-}
-
-pub spec fn is_on_lines_of(foot: Place, anchor: Anchor, spans: [Span], cells: [Cell]) -> Bool {
-  rules.tokens_of(anchor, spans) is some((first, last))
-    and cells.get(first) is some(first_cell)
-    and cells.get(last) is some(last_cell)
-    and first_cell.line <= foot.line <= last_cell.line
 }
