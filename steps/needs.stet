@@ -30,13 +30,14 @@ pub fn of_tags(
     any tag in result { is_for_label(tag, span) }
   }
 
+  fans = fans_of(token_count, spans, relations, foot_gap, page_width)
   var tags = List<Width>()
+  tags.reserve(spans.size + fans.size)
   for span in spans {
     phrase = Phrase { first: span.first, last: span.last }
     tags.push(Width { phrase, width: span.label.width })
   }
 
-  fans = fans_of(token_count, spans, relations, foot_gap, page_width)
   for phrase, width in fans { tags.push(Width { phrase, width }) }
 
   // The sort is stable, so it keeps the order of those of one length.
@@ -104,6 +105,7 @@ pub fn of_arcs(
   ground = Ground { tokens, cells: text.cells, brackets }
   arc_feet = feet.place(relations, ground, foot_gap)
   var arcs = List<Distance>()
+  arcs.reserve(relations.size)
   for at, relation in relations {
     invariant arcs.size == count_given_room(relations[..at], spans, joints)
 
