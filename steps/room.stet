@@ -120,9 +120,12 @@ pub fn move_apart(
   left_half = width_up_to(columns[left.first..left.last + 1], 2 * needed).ceil_div(2)
   right_half = width_up_to(columns[right.first..right.last + 1], 2 * needed) / 2
   space = needed - left_half - right_half
+  prove left_half + right_half <= distance.inner_halves(columns)
   if space > 0 {
     widen_gaps(edit columns, left.last, right.first, space, joints, may_widen_tight)
   }
+
+  proof phrases_grow(old columns, columns)
 }
 
 // Widens the gaps between two tokens evenly, until their columns have `space` between them.
