@@ -1,5 +1,7 @@
 # Notes
 
+README.md says what the words here mean.
+
 ## Rules that must always hold
 1. No label covers another label, or a word.
 2. An arc that's nested within another lies below it, on every line that they share.
@@ -14,10 +16,9 @@
 11. No input makes `lay_out` hang, or panic unless its sizes add up to more than 2^60.
 12. A token with a forced break (a new line or a new paragraph) always begins a line.
 13. Tied tokens, or those of a mark that's kept whole, are parted only if their group would hold a forced break or be wider than the page.
-14. Neighbors on a line are at least `word_gap` apart, or at least `tight_gap` if the later one has a tight tie.
-15. The tight gap changes nothing on a page with no tight tie.
-16. With wrapping off, no cut arc or its label reaches beyond both the widest line and the widest label's width.
-17. A passage between forced breaks, with no mark that reaches outside it, is spread and wrapped the same whatever comes before or after it.
+14. Neighbors on a line are at least `word_gap` apart, or at least `tight_gap` if the later one has a tight tie. `tight_gap` applies nowhere else.
+15. With wrapping off, no cut arc or its label reaches beyond both the widest line and the widest label's width.
+16. A passage with no mark that reaches outside it is spread and wrapped the same whatever comes before or after it.
 
 ## Other rules that a user would notice
 
@@ -29,9 +30,9 @@
 ### Room for labels
 - Of marks of the same length, tags get their room before arcs. But if a tag lacks room, the arcs over just its tokens get theirs first. An arc's length counts the tokens of both anchors and those between.
 - A span's words share the room for its label evenly, even if there's a forced break inside it. An arc still gets room if a forced break is only inside one of its anchors.
-- An arc with an ordinary gap gets room for its half gaps even if the label alone would fit. That goes by where its legs would stand with wrapping off.
+- An arc with an ordinary gap gets half a `foot_gap` on each side of its label, even if the label alone would fit. That goes by where its legs would stand with wrapping off.
 - If a line break, or room that changes a fan, pinches an arc, it gets the room that it lacks and the lines are broken again, which makes one round. Shorter arcs get theirs first, and a longer one only what it lacks after that. An arc that only loses some of its half gaps gets nothing.
-- An arc with only tight gaps gets room only when it's pinched. In the first 16 rounds, it waits until no arc in its passage is pinched that's shorter or has an ordinary gap.
+- An arc with only tight gaps gets room only when it's pinched, and those gaps share it evenly. In the first 16 rounds, it waits until no arc in its passage is pinched that's shorter or has an ordinary gap.
 - If a passage still has a pinched arc in round 16, or in round 32 where an arc has waited, each arc there with an ordinary gap gets room for its whole label between its anchors. If one is pinched after round 48, arcs with only tight gaps get that too.
 
 ### Where labels go
@@ -41,7 +42,7 @@
 - A span's label stays in the middle if an arc lands on it.
 
 ### Ends and levels
-- A fan is squeezed if it has no room. A token has room if the ends fit from corner to corner, while a bracket needs half a `foot_gap` more at each end.
+- The ends in a fan are closer than `foot_gap` if there's no room. A token has room if the ends fit from corner to corner, while a bracket needs half a `foot_gap` more at each end.
 - Of brackets over the same words, or arcs between the same anchors, the one that was given first is lowest. But if two anchors overlap and their fans mingle, a later arc can land within an earlier one, and then it's lower.
 - A loop on the word where another arc ends stands beside that arc, unless their ends coincide. Ends that coincide share horizontal space, so their arcs take different levels.
 - A mark's level can change from line to line.
