@@ -29,8 +29,10 @@ pub fn Distance.leaving(space: Length, left: Size, right: Size, columns: [Column
 // Returns both phrases together, with the tokens between them.
 pub fn Distance.tokens(self) -> Phrase { Phrase { first: @left.first, last: @right.last } }
 
+// Returns whether a tag's phrase is still too narrow for it.
 pub fn lacks(columns: [Column], tag: Width) -> Bool {
   require tag.phrase.last < columns.size
+  claim result or tag.is_met(columns)
 
   width_up_to(columns[tag.phrase.first..tag.phrase.last + 1], tag.width) < tag.width
 }

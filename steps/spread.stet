@@ -92,16 +92,19 @@ fn meet(edit columns: [Column], tags: [Width], arcs: [Distance], joints: [Joint]
   var own_arcs = arcs_of_narrow_tags(columns, tags, arcs), done: Size = 0
   for tag in tags {
     invariant done <= arcs.size
+    invariant every phrase, own in own_arcs {
+      every arc in own { arc.right.last == phrase.last }
+    }
 
     spec before = columns
     rest = arcs[done..]
     shorter = rest.find_where(arc => arc.tokens().reach() >= tag.phrase.reach()) else rest.size
     meet_arcs(edit columns, rest[..shorter], joints)
     done += shorter
+    proof room.phrases_grow(before, columns)
 
-    if room.lacks(columns, tag) and own_arcs.swap_remove(tag.phrase) is some(own) {
-      meet_arcs(edit columns, own, joints)
-    }
+    if not room.lacks(columns, tag) { continue }
+    if own_arcs.swap_remove(tag.phrase) is some(own) { meet_arcs(edit columns, own, joints) }
 
     room.widen_columns(edit columns, tag)
     proof room.phrases_grow(before, columns)
