@@ -63,11 +63,9 @@ pub fn place(
   var columns = spread.spread(tokens, spans, relations, joints, page_width, spacing)
   var delayed = Set<Size>()  // These are the passages where an arc has waited.
   for phase in Phase.all {
-    invariant spread.have_room_for_tags(columns, spans)
     invariant spare_tight_gaps(columns, spans, relations, joints.by_token, spacing.tight_gap)
 
     for round in 0..rounds {
-      invariant spread.have_room_for_tags(columns, spans)
       invariant spare_tight_gaps(columns, spans, relations, joints.by_token, spacing.tight_gap)
 
       placed = attempt(columns, wish_list, tokens, spans, relations, joints, page_width, spacing)

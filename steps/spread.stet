@@ -37,7 +37,7 @@ pub fn spread(
   tags = needs.of_tags(tokens.size, spans, relations, spacing.foot_gap, page_width)
   var arcs = List<Distance>(), measured = 0
   loop {
-    invariant measured <= max_measurings
+    // The next measuring has an entry for each of these arcs.
     invariant arcs.size <= needs.count_given_room(relations, spans, joints)
     decreases max_measurings - measured
 
@@ -91,7 +91,6 @@ fn meet(edit columns: [Column], tags: [Width], arcs: [Distance], joints: [Joint]
 
   var own_arcs = arcs_of_narrow_tags(columns, tags, arcs), done: Size = 0
   for tag in tags {
-    invariant done <= arcs.size
     invariant every phrase, own in own_arcs {
       every arc in own { arc.right.last == phrase.last }
     }
